@@ -1,0 +1,81 @@
+// Reads the one request that there is:
+//
+//     CROSS ID START LANDING KNOTS [leave=TIME] [within=METERS]
+import time
+import ./geo { Degrees, Latitude, Longitude, Position }
+
+pub const max_size = 512
+
+const id_characters = ascii_set_where(c => c is 'a'..='z' | 'A'..='Z' | '0'..='9' | '-')
+
+// The sender chooses it and the reply repeats it, since datagrams can arrive late or twice.
+pub type Id = Text where 1 <= it.size <= 16
+
+pub type Knots = Decimal(2)
+pub type Speed = Knots where 0.1 <= it <= 10
+pub type ToleranceMeters = Int where 25 <= it <= 2000
+
+const default_tolerance: ToleranceMeters = 200
+
+pub data Request {
+  start: Position,
+  landing: Position,
+  speed: Speed,
+  departure: Moment,  // always a whole minute
+  tolerance: ToleranceMeters,
+}
+
+pub table Mistake | advice: Str {
+  syntax          | "CROSS id start landing knots [leave=time] [within=meters]"
+  start           | "want latitude,longitude in degrees"
+  landing         | "want latitude,longitude in degrees"
+  knots           | "want 0.1 to 10"
+  leave           | "want a time like 2027-06-05T09:00:00Z"
+  within          | "want 25 to 2000 meters"
+}
+
+pub data Envelope { id: Id, words: List<Text> }
+
+// Returns none for a datagram that isn't meant as a request. That mustn't get a reply, or two
+// servers could be made to answer each other forever.
+pub fn open(datagram: [u8]) -> Envelope? {
+  words = (try datagram.utf8()).words().list()
+  [verb, id, ..] = words[..] else return none
+  if not verb.equals_no_case_ascii("CROSS") { return none }
+  if not id.bytes.all(byte => id_characters.has(byte)) { return none }
+  Envelope { id: try Id.of(id), words: words[2..].map(word => Text(word)) }
+}
+
+// Reads the words that follow the id.
+pub fn parse(words: [Text], now: Moment) -> Request fails Mistake {
+  [start, landing, knots, ..] = words else fail :syntax
+  var departure: Moment? = none, tolerance: ToleranceMeters? = none
+  for option in words[3..] {
+    match option.cut('=') {
+      ("leave", some(text)) if departure is none => departure = time.parse(text) else fail :leave
+      ("within", some(text)) if tolerance is none =>
+        tolerance = parse_tolerance(text) else fail :within
+      else => fail :syntax
+    }
+  }
+
+  Request {
+    start: parse_position(start) else fail :start,
+    landing: parse_position(landing) else fail :landing,
+    speed: parse_speed(knots) else fail :knots,
+    departure: (departure else now).round_up(1m),
+    tolerance: tolerance else default_tolerance,
+  }
+}
+
+fn parse_position(text: Str) -> Position? {
+  (latitude, longitude) = text.cut(',')
+  Position {
+    latitude: try Latitude.of(try Degrees.read(latitude)),
+    longitude: try Longitude.of(try Degrees.read(try longitude)),
+  }
+}
+
+fn parse_speed(text: Str) -> Speed? { Speed.of(try Knots.read(text)) }
+
+fn parse_tolerance(text: Str) -> ToleranceMeters? { ToleranceMeters.of(try text.to_int()) }

@@ -1,0 +1,42 @@
+fn at(text: Str) -> Moment { time.parse(text) else panic("that's a time") }
+
+fn read_request(line: Str) -> Request {
+  envelope = open("CROSS 7 {line}") else panic("that's a request")
+  parse(envelope.words, now: at("2027-06-05T09:00:01Z"))
+}
+
+test "a start, a landing and a speed are enough" {
+  expect read_request("48.5,-123.25 48.55,-123 2.75\r\n") == Request {
+    start: Position { latitude: 48.5, longitude: -123.25 },
+    landing: Position { latitude: 48.55, longitude: -123 },
+    speed: 2.75,
+    departure: at("2027-06-05T09:01:00Z"),
+    tolerance: 200,
+  }
+}
+
+test "a guide may state the tolerance, and the departure in local time" {
+  request = read_request("0,0 1,1 3 within=25 leave=2027-06-05T07:30:00-07:00")
+  expect request.tolerance == 25 and request.departure == at("2027-06-05T14:30:00Z")
+}
+
+test "a mistake is named" {
+  expect read_request("0,0 1,1") fails :syntax
+  expect read_request("0,0 1,1 3 {each("fast", "witin=50", "within=50 within=60")}") fails :syntax
+  expect read_request(
+    "{each("0", "0,", "90.1,0", "0,-180.1", "0,0,0", "nan,0")} 1,1 3"
+  ) fails :start
+  expect read_request("0,0 1N,1W 3") fails :landing
+}
+
+test "a number or a time that's out of range is refused" {
+  expect read_request("0,0 1,1 {each("0", "0.09", "10.01", "-3", "inf")}") fails :knots
+  expect read_request("0,0 1,1 3 within={each("", "24", "2001")}") fails :within
+  expect read_request("0,0 1,1 3 leave={each("09:00", "2027-06-05T09:00:00")}") fails :leave
+}
+
+test "only the verb and an id make a datagram a request" {
+  expect open("cross Ab-9")?.id == "Ab-9"
+  expect open(each("", "CROSS", "CROSS 0,0 1,1 3", "CROSS 12345678901234567", "ERROR 7")) is none
+  expect open(concat(["CROSS 7 ", [u8(0xff)]])) is none
+}
