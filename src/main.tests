@@ -3,8 +3,22 @@ import server/scenarios { checkpoint, send_sigterm, udp_connect_to, write_bytes 
 
 with scenarios
 
+const options: [Str] = ["--listen", "127.0.0.1:8090", "--chart", "chart.json"]
+
+// Still water on the equator, with land to the east and excluded water to the north.
+const pond = `
+  {
+    "south": 0, "west": 0, "cell_width": 0.01, "cell_height": 0.01, "variation": 0,
+    "terrain": ["x#", ".#"],
+    "hours": [
+      {"time": "2027-06-05T09:00:00Z", "currents": [[null, null], [[0, 0], null]]},
+      {"time": "2027-06-05T10:00:00Z", "currents": [[null, null], [[0, 0], null]]}
+    ]
+  }
+  `
+
 fn with_server(scenario: fn()) {
-  scenarios.run(main, settings: ["--listen", "127.0.0.1:8090"], scenario)
+  scenarios.run(main, settings: options, files: [("chart.json", pond)], scenario)
 }
 
 // Sends one datagram and returns the reply, which is empty if none comes.
@@ -15,8 +29,26 @@ fn ask(guide: Str, text: Str) -> Text {
 
 test "a reply repeats the request's id" {
   with_server(() => {
-    expect ask("ann", "CROSS a1 0,0 0,0.1 3") == "NONE a1 blocked=no-data\n"
+    expect ask("ann", "CROSS a1 0,0 0,0.01 3") == "NONE a1\n"
     expect ask("ann", "CROSS a2 0,0 0,0.1 30") == "ERROR a2 knots: want 0.1 to 10\n"
+  })
+}
+
+test "a crossing has to start on open water, and end on the chart" {
+  with_server(() => {
+    expect ask("ann", "CROSS 1 0,-0.001 0,0.01 3") == "ERROR 1 start: off the chart\n"
+    expect ask("ann", "CROSS 2 0,0.01 0,0 3").starts_with("ERROR 2 start: on land")
+    expect ask("ann", "CROSS 3 0.01,0 0,0 3") == "ERROR 3 start: in excluded water\n"
+    expect ask("ann", "CROSS 4 0,0 0,0.02 3") == "ERROR 4 landing: off the chart\n"
+    expect ask("ann", "CROSS 5 0,0 0.01,0 3") == "ERROR 5 landing: in excluded water\n"
+  })
+}
+
+test "the server doesn't start with a flawed chart" {
+  ragged = pond.replace("x#", "x")
+  scenarios.run(main, autostart: false, files: [("chart.json", ragged)], () => {
+    run = scenarios.run_command(options.join(" "))
+    expect run.exit_code == 2 and run.stderr.contains("aren't all the same length")
   })
 }
 

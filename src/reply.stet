@@ -1,10 +1,16 @@
 // Turns a request into the text of its reply.
+import ./chart { Chart }
+import ./plan
 import ./request { Envelope }
 
-pub fn answer(envelope: Envelope, now: Moment) -> Text {
-  _ = request.parse(envelope.words, now) catch mistake {
+pub fn answer(chart: Chart, envelope: Envelope, now: Moment) -> Text {
+  asked = request.parse(envelope.words, now) catch mistake {
     return "ERROR {envelope.id} {mistake.name}: {mistake.advice}\n"
   }
 
-  "NONE {envelope.id} blocked=no-data\n"  // There are no charts yet.
+  if plan.refusal(chart, asked) is some(refusal) {
+    return "ERROR {envelope.id} {refusal.subject}: {refusal.advice}\n"
+  }
+
+  "NONE {envelope.id}\n"  // There's no search yet.
 }

@@ -1,0 +1,58 @@
+const sample = `
+  {
+    "south": 48.5, "west": -123.2, "cell_width": 0.02, "cell_height": 0.01, "variation": 15.2,
+    "terrain": [".#", "x."],
+    "hours": [
+      {"time": "2027-06-05T09:00:00Z", "currents": [[[1, 2], null], [[3, 4], [5, -6]]]},
+      {"time": "2027-06-05T11:00:00Z", "currents": [[[7, 8], null], [null, [0, 0]]]}
+    ]
+  }
+  `
+
+fn terrain_at(chart: Chart, latitude: Latitude, longitude: Longitude) -> Terrain? {
+  chart.terrain_at(chart.point_of(Position { latitude, longitude }))
+}
+
+test "the first row is the northern one, and a cell has its south and west edges" {
+  chart = decode(sample)
+  expect terrain_at(chart, 48.5, -123.2) == :excluded
+  expect terrain_at(chart, 48.51, -123.2) == :water
+  expect terrain_at(chart, 48.51, -123.18) == :land
+  expect terrain_at(chart, 48.509999999, -123.18) == :water
+  expect terrain_at(chart, each(48.499999999, 48.52), -123.19) is none
+  expect terrain_at(chart, 48.505, each(-123.200000001, -123.16)) is none
+}
+
+test "a chart may span the 180th meridian" {
+  chart = decode(sample.replace("-123.2", "179.98"))
+  expect terrain_at(chart, 48.515, 179.99) == :water
+  expect terrain_at(chart, 48.515, each(180, -180, -179.99)) == :land
+}
+
+test "a null cell and a skipped hour stay missing" {
+  expect json.encode(decode(sample).hours)
+    == `[[[[3,4],[5,-6]],[[1,2],null]],[],[[null,[0,0]],[[7,8],null]]]`
+}
+
+test "a flawed grid is refused" {
+  expect decode(sample.replace(`".#", "x."`, each("", `""`))) fails Flaw.empty
+  expect decode(sample.replace(`"x."`, `"x"`)) fails Flaw.terrain_shape
+  expect decode(sample.replace(`"x."`, `"x "`)) fails Flaw.terrain_symbol
+  expect decode(sample.replace("48.5", each("84.99", "-85.01"))) fails Flaw.too_large
+  expect decode(sample.replace(each("[1, 2], ", "[[7, 8], null], "), "")) fails Flaw.currents_shape(
+    _
+  )
+}
+
+test "hours have to be whole, and in order" {
+  expect decode(sample.replace("T11:00", "T11:30")) fails Flaw.not_on_the_hour(_)
+  expect decode(sample.replace("T11", each("T09", "T08"))) fails Flaw.out_of_order(_)
+  expect decode(sample.replace("2027-06-05T11", "2207-06-05T11")) fails Flaw.too_late(_)
+}
+
+test "half a current, a filler for missing data or a forgotten variation is refused" {
+  expect decode(
+    sample.replace("[1, 2]", each("[1]", "[]", "[1, null]", "[-9999, -9999]"))
+  ) fails json.Error { .. }
+  expect decode(sample.replace(`"variation": 15.2,`, "")) fails json.Error { .. }
+}
