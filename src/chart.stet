@@ -1,5 +1,5 @@
 // A grid of cells that are water, land or excluded, and the current in each cell on each hour.
-import ./geo { Degrees, Latitude, Longitude, Position }
+import ./geo { Degrees, Latitude, Longitude, Position, Scale, Velocity }
 
 pub type Terrain = water | land | excluded
 
@@ -33,6 +33,8 @@ pub data Point { east: Int, north: Int }
 data Cell { column: Int, row: Int }
 
 const full_circle: Degrees = 360
+const units_per_degree = 1e9
+const seconds_per_hour = 3600
 
 // Longitude is counted eastward from the corner, so a chart may span the 180th meridian.
 pub fn Chart.point_of(self, position: Position) -> Point {
@@ -53,3 +55,88 @@ fn Chart.terrain_in(self, cell: Cell) -> Terrain? { (try @terrain.get(cell.row))
 
 // Returns none off the chart.
 pub fn Chart.terrain_at(self, point: Point) -> Terrain? { @terrain_in(@cell_of(point)) }
+
+// The hour that `time` is in, counted from the chart's first.
+fn Chart.hour_of(self, time: Moment) -> Int {
+  (time.seconds() - @first_hour.seconds()).floor_div(seconds_per_hour)
+}
+
+fn Chart.flow_in(self, cell: Cell, hour: Int) -> Flow? {
+  try (try (try @hours.get(hour)).get(cell.row)).get(cell.column)
+}
+
+// Blends the cell's currents on the hour before and the hour after. Returns none unless it has
+// both.
+pub fn Chart.current_at(self, point: Point, time: Moment) -> Velocity? {
+  cell = @cell_of(point)
+  hour = @hour_of(time)
+  before = try @flow_in(cell, hour)
+  after = try @flow_in(cell, hour + 1)
+  share = (time - @first_hour).float_seconds() / F64(seconds_per_hour) - F64(hour)
+  Velocity { east: blend(before.0, after.0, share), north: blend(before.1, after.1, share) }
+}
+
+fn blend(before: FlowPart, after: FlowPart, share: F64) -> F64 {
+  (F64(before) + F64(after - before) * share) / 100.0
+}
+
+// What can end a track.
+pub table Obstacle | word: Str {
+  land             | "land"
+  excluded         | "excluded"
+  no_data          | "no-data"
+  off_chart        | "off-chart"
+  too_long         | "too-long"
+}
+
+fn Chart.obstacle_in(self, cell: Cell, hour: Int) -> Obstacle? {
+  match @terrain_in(cell) {
+    none => :off_chart
+    some(:land) => :land
+    some(:excluded) => :excluded
+    some(:water) if @flow_in(cell, hour) is none or @flow_in(cell, hour + 1) is none => :no_data
+    some(:water) => none
+  }
+}
+
+// Looks in every cell of the rectangle that has `a` and `b` as its corners, so that a step can't
+// jump over a reef, cut a corner, or slip between two cells that only touch diagonally.
+pub fn Chart.obstacle_between(self, a: Point, b: Point, time: Moment) -> Obstacle? {
+  low = @cell_of(Point { east: min(a.east, b.east), north: min(a.north, b.north) })
+  high = @cell_of(Point { east: max(a.east, b.east), north: max(a.north, b.north) })
+  hour = @hour_of(time)
+  for row in low.row..=high.row {
+    for column in low.column..=high.column {
+      if @obstacle_in(Cell { column, row }, hour) is some(obstacle) { return obstacle }
+    }
+  }
+
+  none
+}
+
+// How many meters a degree spans at a point that's on the chart.
+pub fn Chart.scale_at(self, point: Point) -> Scale {
+  geo.scale_at(F64(@corner.latitude) + F64(point.north) / units_per_degree)
+}
+
+// Where something that moves steadily from a point on the chart is after `duration`.
+pub fn Chart.moved(self, from: Point, velocity: Velocity, duration: Duration) -> Point {
+  scale = @scale_at(from)
+  seconds = duration.float_seconds()
+  Point {
+    east: from.east + to_units(velocity.east * seconds / scale.east),
+    north: from.north + to_units(velocity.north * seconds / scale.north),
+  }
+}
+
+fn to_units(degrees: F64) -> Int {
+  (degrees * units_per_degree).round().to_int() else panic("a chart stays away from the poles")
+}
+
+// Rounded up. It takes the Earth to be flat at `scale`, which is closest for points near each
+// other.
+pub fn Point.millimeters_to(self, other: Point, scale: Scale) -> Int {
+  east = F64(other.east - @east) / units_per_degree * scale.east
+  north = F64(other.north - @north) / units_per_degree * scale.north
+  ((east * east + north * north).sqrt() * 1000.0).ceil().to_int() else panic("a scale is finite")
+}

@@ -1,0 +1,106 @@
+// Steps one steady heading through the charts.
+import ./chart { Chart, Obstacle, Point }
+import ./geo { Scale, Velocity }
+import ./request { Request, Speed, ToleranceMeters }
+
+// A departure is on a whole minute, so no step straddles an hour.
+pub const step_seconds = 15
+const step_time = Duration.from_seconds(step_seconds)
+
+// Twelve hours, which is about a whole cycle of the tide.
+const max_steps = 12 * 3600 / step_seconds
+
+const meters_per_second_in_a_knot = 1852.0 / 3600.0
+
+// In whole degrees from magnetic north, since nobody can hold a kayak to less than one.
+pub type Heading = Int where 0 <= it < 360
+
+// A request, placed on a chart.
+pub data Trip {
+  start: Point,
+  landing: Point,
+  scale_at_landing: Scale,
+  speed: Speed,
+  departure: Moment,
+  tolerance: ToleranceMeters,
+}
+
+pub fn Trip.new(chart: Chart, request: Request) -> Trip {
+  landing = chart.point_of(request.landing)
+  Trip {
+    start: chart.point_of(request.start),
+    landing,
+    scale_at_landing: chart.scale_at(landing),
+    speed: request.speed,
+    departure: request.departure,
+    tolerance: request.tolerance,
+  }
+}
+
+fn Trip.time_after(self, steps: Int) -> Moment { @departure + step_time * steps }
+
+fn Trip.millimeters_left(self, point: Point) -> Int {
+  point.millimeters_to(@landing, @scale_at_landing)
+}
+
+// `track` has the start, and then the place after each step.
+pub data Crossing { heading: Heading, track: List<Point>, miss_millimeters: Int }
+
+pub fn Crossing.seconds(self) -> Int { (@track.size - 1) * step_seconds }
+
+// `blocked_by` is what ended the track, if it was then nearer to the landing than ever before.
+pub data Miss { nearest_millimeters: Int, blocked_by: Obstacle? }
+
+pub type Outcome = arrives(Crossing) | misses(Miss)
+
+type Step = to(Point) | blocked(Obstacle)
+
+// The group's velocity through the water.
+fn paddling(chart: Chart, speed: Speed, heading: Heading) -> Velocity {
+  angle = (F64(heading) + chart.variation).to_radians()
+  meters_per_second = F64(speed) * meters_per_second_in_a_knot
+  Velocity { east: meters_per_second * angle.sin(), north: meters_per_second * angle.cos() }
+}
+
+// The step that follows `steps_done` others, and begins at `from`.
+fn step(chart: Chart, trip: Trip, paddle: Velocity, from: Point, steps_done: Int) -> Step {
+  if steps_done >= max_steps { return :blocked(:too_long) }
+  time = trip.time_after(steps_done)
+  current = chart.current_at(from, time) else return :blocked(:no_data)
+  over_ground = Velocity { east: paddle.east + current.east, north: paddle.north + current.north }
+  to = chart.moved(from, over_ground, step_time)
+  if chart.obstacle_between(from, to, time) is some(obstacle) {
+    :blocked(obstacle)
+  } else {
+    :to(to)
+  }
+}
+
+// Once a track is within the tolerance, it goes on for as long as that brings it nearer. Stopping
+// at the edge would understate the time, and would make a heading that grazes it look the best.
+pub fn follow(chart: Chart, trip: Trip, heading: Heading) -> Outcome {
+  paddle = paddling(chart, trip.speed, heading)
+  var track: List<Point> = [trip.start]
+  var left = trip.millimeters_left(trip.start)
+  var nearest = left
+  loop {
+    steps_done = track.size - 1
+    is_within_tolerance = left <= trip.tolerance * 1000
+    match step(chart, trip, paddle, track[steps_done], steps_done) {
+      :to(next) => {
+        left_at_next = trip.millimeters_left(next)
+        if is_within_tolerance and left_at_next >= left { break }
+        track.push(next)
+        left = left_at_next
+        nearest = min(nearest, left)
+      }
+      :blocked(_) if is_within_tolerance => break
+      :blocked(obstacle) => {
+        blocked_by: Obstacle? = if left == nearest { obstacle } else { none }
+        return :misses(Miss { nearest_millimeters: nearest, blocked_by })
+      }
+    }
+  }
+
+  :arrives(Crossing { heading, track, miss_millimeters: left })
+}
