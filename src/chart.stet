@@ -99,14 +99,56 @@ fn Chart.obstacle_in(self, cell: Cell, hour: Int) -> Obstacle? {
   }
 }
 
+// The point is on water that isn't excluded, and has currents for the hours on both sides of
+// `time`.
+pub spec fn Chart.is_charted_water(self, point: Point, time: Moment) -> Bool {
+  row = point.north.floor_div(@cell_height.units)
+  column = point.east.floor_div(@cell_width.units)
+  hour = (time.seconds() - @first_hour.seconds()).floor_div(3600)
+  @is_charted_cell(row, column, hour)
+}
+
+spec fn Chart.is_charted_cell(self, row: Int, column: Int, hour: Int) -> Bool {
+  0 <= row < @terrain.size
+    and 0 <= column < @terrain[row].size
+    and @terrain[row][column] == :water
+    and @has_flow(hour, row, column)
+    and @has_flow(hour + 1, row, column)
+}
+
+spec fn Chart.has_flow(self, hour: Int, row: Int, column: Int) -> Bool {
+  0 <= hour < @hours.size
+    and 0 <= row < @hours[hour].size
+    and 0 <= column < @hours[hour][row].size
+    and @hours[hour][row][column] is not none
+}
+
+// All of the rectangle between `a` and `b` is charted water, so the line between them is too.
+pub spec fn Chart.is_clear_between(self, a: Point, b: Point, time: Moment) -> Bool {
+  every point: Point {
+    if min(a.east, b.east) <= point.east <= max(a.east, b.east)
+        and min(a.north, b.north) <= point.north <= max(a.north, b.north) {
+      @is_charted_water(point, time)
+    }
+  }
+}
+
 // Looks in every cell of the rectangle that has `a` and `b` as its corners, so that a step can't
 // jump over a reef, cut a corner, or slip between two cells that only touch diagonally.
 pub fn Chart.obstacle_between(self, a: Point, b: Point, time: Moment) -> Obstacle? {
+  claim if result is none { @is_clear_between(a, b, time) }
+
   low = @cell_of(Point { east: min(a.east, b.east), north: min(a.north, b.north) })
   high = @cell_of(Point { east: max(a.east, b.east), north: max(a.north, b.north) })
   hour = @hour_of(time)
-  for row in low.row..=high.row {
-    for column in low.column..=high.column {
+  for row in low.row..high.row + 1 {
+    invariant every done in low.row..row {
+      every column in low.column..high.column + 1 { @is_charted_cell(done, column, hour) }
+    }
+
+    for column in low.column..high.column + 1 {
+      invariant every done in low.column..column { @is_charted_cell(row, done, hour) }
+
       if @obstacle_in(Cell { column, row }, hour) is some(obstacle) { return obstacle }
     }
   }

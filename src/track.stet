@@ -64,6 +64,10 @@ fn paddling(chart: Chart, speed: Speed, heading: Heading) -> Velocity {
 
 // The step that follows `steps_done` others, and begins at `from`.
 fn step(chart: Chart, trip: Trip, paddle: Velocity, from: Point, steps_done: Int) -> Step {
+  claim if result is :to(next) {
+    steps_done < max_steps and chart.is_clear_between(from, next, trip.time_after(steps_done))
+  }
+
   if steps_done >= max_steps { return :blocked(:too_long) }
   time = trip.time_after(steps_done)
   current = chart.current_at(from, time) else return :blocked(:no_data)
@@ -76,14 +80,70 @@ fn step(chart: Chart, trip: Trip, paddle: Velocity, from: Point, steps_done: Int
   }
 }
 
+// Where a replay of `heading` is after some steps, or none if something has stopped it by then.
+spec fn replayed(chart: Chart, trip: Trip, heading: Heading, steps: Int) -> Point? {
+  if steps <= 0 { return trip.start }
+  if steps > max_steps { return none }
+  from = try replayed(chart, trip, heading, steps - 1)
+  :to(next) =
+    step(chart, trip, paddling(chart, trip.speed, heading), from, steps - 1) else return none
+  next
+}
+
+proof fn stays_stopped(chart: Chart, trip: Trip, heading: Heading, stopped: Int, later: Int) {
+  require replayed(chart, trip, heading, stopped) is none, stopped <= later
+
+  claim replayed(chart, trip, heading, later) is none
+
+  if later > stopped { stays_stopped(chart, trip, heading, stopped, later - 1) }
+}
+
+// A replay of `heading` comes within the tolerance of the landing.
+pub spec fn gets_there(chart: Chart, trip: Trip, heading: Heading) -> Bool {
+  any steps in 0..=max_steps {
+    replayed(chart, trip, heading, steps) is some(point) and trip.has_arrived(point)
+  }
+}
+
+spec fn Trip.has_arrived(self, point: Point) -> Bool {
+  point.millimeters_to(@landing, @scale_at_landing) <= @tolerance * 1000
+}
+
+// What's promised of every crossing that a guide is offered.
+pub spec fn is_sound(chart: Chart, trip: Trip, crossing: Crossing) -> Bool {
+  track = crossing.track
+  1 <= track.size <= max_steps + 1
+    and (every steps, point in track { replayed(chart, trip, crossing.heading, steps) == point })
+    and trip.has_arrived(track[track.size - 1])
+    and every steps in 1..track.size {
+      chart.is_clear_between(track[steps - 1], track[steps], trip.time_after(steps - 1))
+    }
+}
+
 // Once a track is within the tolerance, it goes on for as long as that brings it nearer. Stopping
 // at the edge would understate the time, and would make a heading that grazes it look the best.
 pub fn follow(chart: Chart, trip: Trip, heading: Heading) -> Outcome {
+  claim if result is :arrives(crossing) {
+    crossing.heading == heading and is_sound(chart, trip, crossing)
+  }
+
+  claim if result is :misses(_) { not gets_there(chart, trip, heading) }
+
   paddle = paddling(chart, trip.speed, heading)
   var track: List<Point> = [trip.start]
   var left = trip.millimeters_left(trip.start)
   var nearest = left
   loop {
+    invariant 1 <= track.size <= max_steps + 1
+    invariant every steps, point in track { replayed(chart, trip, heading, steps) == point }
+    invariant every steps in 1..track.size {
+      chart.is_clear_between(track[steps - 1], track[steps], trip.time_after(steps - 1))
+    }
+
+    invariant left == trip.millimeters_left(track[track.size - 1])
+    invariant trip.has_arrived(track[track.size - 1])
+      or every point in track { not trip.has_arrived(point) }
+
     steps_done = track.size - 1
     is_within_tolerance = left <= trip.tolerance * 1000
     match step(chart, trip, paddle, track[steps_done], steps_done) {
@@ -96,6 +156,12 @@ pub fn follow(chart: Chart, trip: Trip, heading: Heading) -> Outcome {
       }
       :blocked(_) if is_within_tolerance => break
       :blocked(obstacle) => {
+        prove every later in track.size..=max_steps {
+          replayed(chart, trip, heading, later) is none
+        } by {
+          stays_stopped(chart, trip, heading, track.size, later)
+        }
+
         blocked_by: Obstacle? = if left == nearest { obstacle } else { none }
         return :misses(Miss { nearest_millimeters: nearest, blocked_by })
       }
