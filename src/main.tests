@@ -1,4 +1,5 @@
 // These tests run the real main on a simulated network and clock.
+import time
 import server/scenarios { checkpoint, send_sigterm, udp_connect_to, write_bytes }
 
 with scenarios
@@ -17,6 +18,8 @@ const pond = `
   }
   `
 
+const across = "0.005,0 0.005,0.01 3 leave=2027-06-05T09:00:00Z"
+
 fn with_server(scenario: fn()) {
   scenarios.run(main, settings: options, files: [("chart.json", pond)], scenario)
 }
@@ -29,8 +32,16 @@ fn ask(guide: Str, text: Str) -> Text {
 
 test "a reply repeats the request's id" {
   with_server(() => {
-    expect ask("ann", "CROSS a1 0,0 0,0.01 3") == "NONE a1\n"
+    expect ask("ann", "CROSS a1 {across}").starts_with("HEADING a1 090M")
     expect ask("ann", "CROSS a2 0,0 0,0.1 30") == "ERROR a2 knots: want 0.1 to 10\n"
+  })
+}
+
+test "a guide who gives no time leaves now, and these charts say nothing about now" {
+  with_server(() => {
+    minute = time.Timestamp.of(Moment.from_ms(checkpoint().at).round_up(1m))
+    expect ask("ann", "CROSS 1 0.005,0 0.005,0.01 3")
+      .starts_with("NONE 1 nearest=1114m blocked=no-data within=200m leave={minute}\n")
   })
 }
 

@@ -52,7 +52,8 @@ pub fn parse(words: [Text], now: Moment) -> Request fails Mistake {
   var departure: Moment? = none, tolerance: ToleranceMeters? = none
   for option in words[3..] {
     match option.cut('=') {
-      ("leave", some(text)) if departure is none => departure = time.parse(text) else fail :leave
+      ("leave", some(text)) if departure is none =>
+        departure = parse_departure(text) else fail :leave
       ("within", some(text)) if tolerance is none =>
         tolerance = parse_tolerance(text) else fail :within
       else => fail :syntax
@@ -63,7 +64,7 @@ pub fn parse(words: [Text], now: Moment) -> Request fails Mistake {
     start: parse_position(start) else fail :start,
     landing: parse_position(landing) else fail :landing,
     speed: parse_speed(knots) else fail :knots,
-    departure: (departure else now).round_up(1m),
+    departure: departure else now.round_up(1m),
     tolerance: tolerance else default_tolerance,
   }
 }
@@ -77,5 +78,11 @@ fn parse_position(text: Str) -> Position? {
 }
 
 fn parse_speed(text: Str) -> Speed? { Speed.of(try Knots.read(text)) }
+
+// A reply repeats the time in UTC, so it has to have a four-digit year there too.
+fn parse_departure(text: Str) -> Moment? {
+  departure = (try time.parse(text)).round_up(1m)
+  if time.min_millis <= departure.ms() <= time.max_millis { departure } else { none }
+}
 
 fn parse_tolerance(text: Str) -> ToleranceMeters? { ToleranceMeters.of(try text.to_int()) }

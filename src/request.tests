@@ -35,6 +35,12 @@ test "a number or a time that's out of range is refused" {
   expect read_request("0,0 1,1 3 leave={each("09:00", "2027-06-05T09:00:00")}") fails :leave
 }
 
+test "a departure is rounded up to a minute, which has to be before the year 10000" {
+  expect read_request("0,0 1,1 3 leave=2027-06-05T09:59:00.5Z").departure
+    == at("2027-06-05T10:00:00Z")
+  expect read_request("0,0 1,1 3 leave=9999-12-31T23:59:59Z") fails :leave
+}
+
 test "only the verb and an id make a datagram a request" {
   expect open("cross Ab-9")?.id == "Ab-9"
   expect open(each("", "CROSS", "CROSS 0,0 1,1 3", "CROSS 12345678901234567", "ERROR 7")) is none

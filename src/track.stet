@@ -39,14 +39,21 @@ pub fn Trip.new(chart: Chart, request: Request) -> Trip {
 
 fn Trip.time_after(self, steps: Int) -> Moment { @departure + step_time * steps }
 
-fn Trip.millimeters_left(self, point: Point) -> Int {
+pub fn Trip.millimeters_left(self, point: Point) -> Int {
   point.millimeters_to(@landing, @scale_at_landing)
+}
+
+pub fn Trip.is_near_enough(self, millimeters_left: Int) -> Bool {
+  millimeters_left <= @tolerance * 1000
 }
 
 // `track` has the start, and then the place after each step.
 pub data Crossing { heading: Heading, track: List<Point>, miss_millimeters: Int }
 
 pub fn Crossing.seconds(self) -> Int { (@track.size - 1) * step_seconds }
+
+// Rounded up.
+pub fn Crossing.minutes(self) -> Int { @seconds().ceil_div(60) }
 
 // `blocked_by` is what ended the track, if it was then nearer to the landing than ever before.
 pub data Miss { nearest_millimeters: Int, blocked_by: Obstacle? }
@@ -145,7 +152,7 @@ pub fn follow(chart: Chart, trip: Trip, heading: Heading) -> Outcome {
       or every point in track { not trip.has_arrived(point) }
 
     steps_done = track.size - 1
-    is_within_tolerance = left <= trip.tolerance * 1000
+    is_within_tolerance = trip.is_near_enough(left)
     match step(chart, trip, paddle, track[steps_done], steps_done) {
       :to(next) => {
         left_at_next = trip.millimeters_left(next)

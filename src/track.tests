@@ -67,7 +67,7 @@ test "a track can't slip between two cells of land that touch at a corner" {
 test "a track can't use an hour that has no currents" {
   expect blocked_by(open_water([(0, 0), (0, 0), none, (0, 0)]), "0.015,0.005 0.015,0.065 3", 90)
     == :no_data
-  leave = each("2027-06-05T08:59:00Z", "2027-06-05T12:30:00Z", "9999-12-31T23:59:59Z")
+  leave = each("2027-06-05T08:59:00Z", "2027-06-05T12:30:00Z", "9999-12-31T23:59:00Z")
   expect blocked_by(open_water(steady(0, 0)), "{eastward} leave={leave}", 90) == :no_data
 }
 

@@ -1,0 +1,45 @@
+import ./chart { FlowPart }
+import ./samples { chart_of, eastward, open_water, request_of, steady }
+
+fn crossing(chart: Chart, line: Str) -> Crossing {
+  :found(found) = find_heading(chart, Trip(chart, request_of(line))) else panic("no heading")
+  found
+}
+
+fn shortfall(chart: Chart, line: Str) -> Shortfall {
+  :no_heading(why) = find_heading(chart, Trip(chart, request_of(line))) else panic("a heading")
+  why
+}
+
+test "the heading is the textbook ferry angle, however wide the tolerance" {
+  // The sine of the angle is the current over the paddler's 154 cm/s.
+  (north, heading) = each((0, 90), (77, 120), (-109, 45))
+  expect crossing(
+    open_water(steady(0, FlowPart(north))),
+    "{eastward} within={each(100, 2000)}",
+  ).heading == heading
+}
+
+test "of two headings that arrive, the quick one is offered" {
+  // In a 4 knot current toward the landing, a group that faces upstream gets there too.
+  found = crossing(open_water(steady(206, 0)), eastward)
+  expect found.heading == 90 and found.seconds() < 30 * 60
+}
+
+test "a cross current that's faster than the group leaves no heading" {
+  why = shortfall(open_water(steady(0, 200)), eastward)
+  expect why.nearest_millimeters > 3_000_000
+}
+
+test "what's in the way is named" {
+  (symbol, obstacle) = each(("#", Obstacle.land), ("x", Obstacle.excluded), ("?", Obstacle.no_data))
+  chart = chart_of([".......", "...{symbol}...", "......."], steady(0, 0))
+
+  // The headings that clear it run off this narrow chart while they're still closing in.
+  expect shortfall(chart, eastward).obstacles == [obstacle, :off_chart]
+}
+
+test "a turning tide can carry a steady heading around an island" {
+  rows = [".......", "...#...", "......."]
+  expect crossing(chart_of(rows, [(0, 100), (0, -100), (0, -100)]), eastward).heading == 90
+}
