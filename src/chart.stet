@@ -44,6 +44,15 @@ pub fn Chart.point_of(self, position: Position) -> Point {
   }
 }
 
+// The reverse of `point_of`, for a point that's on the chart.
+pub fn Chart.position_of(self, point: Point) -> Position {
+  longitude = @corner.longitude + Degrees.units(point.east)
+  Position {
+    latitude: @corner.latitude + Degrees.units(point.north),
+    longitude: if longitude > 180 { longitude - full_circle } else { longitude },
+  }
+}
+
 fn Chart.cell_of(self, point: Point) -> Cell {
   Cell {
     column: point.east.floor_div(@cell_width.units),

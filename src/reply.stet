@@ -1,10 +1,13 @@
 // Turns a request into the text of its reply.
 import time
-import ./chart { Chart }
+import ./chart { Chart, Point }
+import ./geo { Degrees }
 import ./plan { Plan }
 import ./request { Envelope, Id }
 import ./search { Shortfall }
 import ./track { Crossing }
+
+type ShownDegrees = Decimal(5)  // The last place is about a meter.
 
 pub fn answer(chart: Chart, envelope: Envelope, now: Moment) -> Text {
   asked = request.parse(envelope.words, now) catch mistake {
@@ -15,20 +18,39 @@ pub fn answer(chart: Chart, envelope: Envelope, now: Moment) -> Text {
     return "ERROR {envelope.id} {refusal.subject}: {refusal.advice}\n"
   }
 
-  plan_text(envelope.id, made)
+  plan_text(chart, envelope.id, made)
 }
 
-fn plan_text(id: Id, made: Plan) -> Text {
+fn plan_text(chart: Chart, id: Id, made: Plan) -> Text {
   terms = "within={made.trip.tolerance}m leave={time.Timestamp.of(made.trip.departure)}"
   match made.finding {
     :found(crossing) =>
       "HEADING {id} {crossing_text(crossing)} miss={meters(crossing.miss_millimeters)} {terms}\n"
+        + checkpoints_text(chart, crossing)
     :no_heading(shortfall) => "NONE {id} {shortfall_text(shortfall)} {terms}\n"
   }
 }
 
 fn crossing_text(crossing: Crossing) -> Text {
   "{crossing.heading.zero_pad(3)}M minutes={crossing.minutes()}"
+}
+
+fn checkpoints_text(chart: Chart, crossing: Crossing) -> Text {
+  var text = ""
+  for checkpoint in crossing.checkpoints() {
+    text.add("CHECK +{checkpoint.minutes} {position_text(chart, checkpoint.point)}\n")
+  }
+
+  text + "END +{crossing.minutes()} {position_text(chart, crossing.end())}\n"
+}
+
+fn position_text(chart: Chart, point: Point) -> Text {
+  position = chart.position_of(point)
+  "{rounded(position.latitude)},{rounded(position.longitude)}"
+}
+
+fn rounded(degrees: Degrees) -> ShownDegrees {
+  ShownDegrees.from_decimal(degrees, :half_even) else panic("dropping places can't overflow")
 }
 
 fn shortfall_text(shortfall: Shortfall) -> Text {

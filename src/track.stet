@@ -4,7 +4,7 @@ import ./geo { Scale, Velocity }
 import ./request { Request, Speed, ToleranceMeters }
 
 // A departure is on a whole minute, so no step straddles an hour.
-pub const step_seconds = 15
+const step_seconds = 15
 const step_time = Duration.from_seconds(step_seconds)
 
 // Twelve hours, which is about a whole cycle of the tide.
@@ -54,6 +54,27 @@ pub fn Crossing.seconds(self) -> Int { (@track.size - 1) * step_seconds }
 
 // Rounded up.
 pub fn Crossing.minutes(self) -> Int { @seconds().ceil_div(60) }
+
+pub data Checkpoint { minutes: Int, point: Point }
+
+const max_checkpoints = 6
+
+// Where the group should be at a few round times before the end. They're points of the track, and
+// so they follow its curve, which can be far from the straight line to the landing.
+pub fn Crossing.checkpoints(self) -> List<Checkpoint> {
+  claim result.size <= max_checkpoints
+  claim every mark in result { @track.get(mark.minutes * 60 / step_seconds) == mark.point }
+
+  last_minute = max(@minutes() - 1, 0)
+  interval = [5, 10, 15, 20, 30, 60, 120].first_where(gap => last_minute / gap <= max_checkpoints)
+    else panic("a track lasts twelve hours at most")
+  List.filled_by(last_minute / interval, index => {
+    minutes = (index + 1) * interval
+    Checkpoint { minutes, point: @track[minutes * 60 / step_seconds] }
+  })
+}
+
+pub fn Crossing.end(self) -> Point { @track.last() else panic("a track has its start") }
 
 // `blocked_by` is what ended the track, if it was then nearer to the landing than ever before.
 pub data Miss { nearest_millimeters: Int, blocked_by: Obstacle? }

@@ -80,3 +80,16 @@ test "a track ends after twelve hours" {
 test "what stops a track that has passed the landing isn't to blame" {
   expect blocked_by(open_water(steady(0, 0)), eastward, 85) is none
 }
+
+test "checkpoints come at round times before the end, however long the crossing" {
+  (steps, expected) = each<(Int, List<Int>)>(
+    (20, []),
+    (21, [5]),
+    (140, [5, 10, 15, 20, 25, 30]),
+    (141, [10, 20, 30]),
+    (max_steps, [120, 240, 360, 480, 600]),
+  )
+  points = List.filled_by(steps + 1, east => Point { east, north: 0 })
+  found = Crossing { heading: 90, track: points, miss_millimeters: 0 }
+  expect found.checkpoints().map(mark => mark.minutes) == expected
+}
