@@ -13,7 +13,18 @@ pub table Refusal   | subject: Str | advice: Str {
   already_there     | "within"     | "the start is already that near the landing"
 }
 
-pub data Plan { trip: Trip, finding: Finding }
+// The later departures that are compared, in minutes after the one that was asked for.
+const delays: List<Int> = [15, 30, 45, 60, 90, 120]
+
+// Less than this isn't worth waiting for, and could be just the effect of rounding a heading.
+const min_minutes_saved = 10
+
+pub data Later { delay: Int, finding: Finding }
+
+// It's `unknown` if no later departure helps, but missing data might be hiding one that does.
+pub type Waiting = helps(delay: Int) | no_help | unknown
+
+pub data Plan { trip: Trip, finding: Finding, later: List<Later>, waiting: Waiting }
 
 // A landing may be on land, since a track only has to end near it.
 fn place_on_chart(chart: Chart, request: Request) -> Trip fails Refusal {
@@ -36,9 +47,61 @@ fn place_on_chart(chart: Chart, request: Request) -> Trip fails Refusal {
   trip
 }
 
+fn is_improvement(first: Finding, later: Finding) -> Bool {
+  later_minutes = later.minutes() else return false
+  first_minutes = first.minutes() else return true
+  first_minutes - later_minutes >= min_minutes_saved
+}
+
+// Picks the quickest of the departures that help, or the earliest of those if they tie.
+fn judge_waiting(first: Finding, later: [Later]) -> Waiting {
+  claim (result is :helps(_)) == later.any(option => is_improvement(first, option.finding))
+  claim if result is :helps(delay) {
+    any option in later {
+      option.delay == delay and is_worth_the_wait(first, option.finding)
+    }
+  }
+
+  claim if result is :no_help {
+    every option in later { not option.finding.lacks_data() }
+  }
+
+  helpful = later.filter(option => is_improvement(first, option.finding))
+  if helpful.min_by(option => option.finding.minutes() else panic("a helpful one has a heading"))
+      is some(best) {
+    return :helps(best.delay)
+  }
+
+  if later.any(option => option.finding.lacks_data()) { :unknown } else { :no_help }
+}
+
+// Nobody waits to find that there's no heading then, or that it's no quicker.
+spec fn is_worth_the_wait(first: Finding, later: Finding) -> Bool {
+  later is :found(after)
+    and if first is :found(before) { after.track.size < before.track.size } else { true }
+}
+
 pub fn make(chart: Chart, request: Request) -> Plan fails Refusal {
   claim if succeeds { search.is_right(chart, Trip(chart, request), result.finding) }
+  claim if succeeds {
+    every option in result.later {
+      search.is_right(chart, Trip(chart, request).delayed(option.delay), option.finding)
+    }
+  }
+
+  claim if succeeds and result.waiting is :helps(delay) {
+    any option in result.later {
+      option.delay == delay and is_worth_the_wait(result.finding, option.finding)
+    }
+  }
 
   trip = place_on_chart(chart, request)
-  Plan { trip, finding: find_heading(chart, trip) }
+  finding = find_heading(chart, trip)
+  var later = List<Later>()
+  for delay in delays {
+    later.push(Later { delay, finding: find_heading(chart, trip.delayed(delay)) })
+  }
+
+  waiting = judge_waiting(finding, later)
+  Plan { trip, finding, later, waiting }
 }

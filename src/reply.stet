@@ -2,7 +2,7 @@
 import time
 import ./chart { Chart, Point }
 import ./geo { Degrees }
-import ./plan { Plan }
+import ./plan { Later, Plan, Waiting }
 import ./request { Envelope, Id }
 import ./search { Shortfall }
 import ./track { Crossing }
@@ -22,12 +22,34 @@ pub fn answer(chart: Chart, envelope: Envelope, now: Moment) -> Text {
 }
 
 fn plan_text(chart: Chart, id: Id, made: Plan) -> Text {
+  first_departure_text(chart, id, made)
+    + made.later.map(later_text).join("")
+    + waiting_text(made.waiting)
+}
+
+fn first_departure_text(chart: Chart, id: Id, made: Plan) -> Text {
   terms = "within={made.trip.tolerance}m leave={time.Timestamp.of(made.trip.departure)}"
   match made.finding {
     :found(crossing) =>
       "HEADING {id} {crossing_text(crossing)} miss={meters(crossing.miss_millimeters)} {terms}\n"
         + checkpoints_text(chart, crossing)
     :no_heading(shortfall) => "NONE {id} {shortfall_text(shortfall)} {terms}\n"
+  }
+}
+
+fn later_text(later: Later) -> Text {
+  match later.finding {
+    :found(crossing) => "LATER +{later.delay} {crossing_text(crossing)}\n"
+    :no_heading(_) if later.finding.lacks_data() => "LATER +{later.delay} no-data\n"
+    :no_heading(_) => "LATER +{later.delay} none\n"
+  }
+}
+
+fn waiting_text(waiting: Waiting) -> Text {
+  match waiting {
+    :helps(delay) => "WAITING helps +{delay}\n"
+    :no_help => "WAITING no-help\n"
+    :unknown => "WAITING unknown\n"
   }
 }
 

@@ -39,3 +39,57 @@ test "a start that's already within the tolerance is refused" {
   expect reply_lines(open_water(steady(0, 0)), "0.015,0.005 0.015,0.006 3")
     == ["ERROR 7 within: the start is already that near the landing"]
 }
+
+test "waiting helps when a cross current is slackening" {
+  chart = open_water([(0, 140), (0, 100), (0, 0), (0, 0), (0, 0)])
+
+  // At +60 the current averages 47 cm/s over the crossing, which takes a ferry angle of 18 degrees.
+  expect reply_lines(chart, eastward).last_items(4) == [
+    "LATER +60 108M minutes=64",
+    "LATER +90 095M minutes=61",
+    "LATER +120 090M minutes=60",
+    "WAITING helps +120",
+  ]
+}
+
+test "waiting helps when there's no heading until the tide eases" {
+  lines = reply_lines(open_water([(0, 400), (0, 400), (0, 0), (0, 0), (0, 0)]), eastward)
+  expect lines[0].starts_with("NONE 7") and lines[1] == "LATER +15 none"
+  expect lines.last_items(2) == ["LATER +120 090M minutes=60", "WAITING helps +120"]
+}
+
+test "waiting is no help in a steady current" {
+  expect reply_lines(open_water(steady(0, 77)), eastward).last_items(2)
+    == ["LATER +120 120M minutes=70", "WAITING no-help"]
+}
+
+test "a departure that runs past the last chart isn't taken to have still water" {
+  expect reply_lines(open_water(steady(0, 77, hours: 3)), eastward).last_items(5) == [
+    "LATER +45 120M minutes=70",
+    "LATER +60 no-data",
+    "LATER +90 no-data",
+    "LATER +120 no-data",
+    "WAITING unknown",
+  ]
+}
+
+test "the longest reply fits in the 508 bytes that any network carries whole" {
+  corner = geo.Position { latitude: -80, longitude: -170 }
+  chart = Chart { ..open_water([]), corner }
+  point = Point { east: 0, north: 0 }
+  crossing = Crossing {
+    heading: 0,
+    track: List.filled(420 * 4 + 1, point),
+    miss_millimeters: 2_000_000,
+  }
+
+  made = Plan {
+    trip: track.Trip(chart, samples.request_of("-80,-170 -80,-170 3 within=2000")),
+    finding: :found(crossing),
+    later: [15, 30, 45, 60, 90, 120].map(delay => Later { delay, finding: :found(crossing) }),
+    waiting: :helps(120),
+  }
+
+  text = plan_text(chart, "0123456789abcdef", made)
+  expect text.count("CHECK") == 6 and text.size <= 508
+}

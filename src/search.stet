@@ -8,6 +8,15 @@ pub data Shortfall { nearest_millimeters: Int, obstacles: List<Obstacle> }
 
 pub type Finding = found(Crossing) | no_heading(Shortfall)
 
+pub fn Finding.minutes(self) -> Int? {
+  if self is :found(crossing) { crossing.minutes() } else { none }
+}
+
+// There's no heading, but there might be one if the charts were complete.
+pub fn Finding.lacks_data(self) -> Bool {
+  self is :no_heading(shortfall) and shortfall.obstacles.has(:no_data)
+}
+
 // In milliseconds. Each meter of miss counts as three seconds, which is longer than paddling it
 // would take. So a heading that's aimed at the landing beats a quicker one that grazes the
 // tolerance, and still beats one that takes far longer to end a few meters nearer.

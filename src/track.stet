@@ -37,6 +37,10 @@ pub fn Trip.new(chart: Chart, request: Request) -> Trip {
   }
 }
 
+pub fn Trip.delayed(self, minutes: Int) -> Trip {
+  Trip { ..self, departure: @departure + 1m * minutes }
+}
+
 fn Trip.time_after(self, steps: Int) -> Moment { @departure + step_time * steps }
 
 pub fn Trip.millimeters_left(self, point: Point) -> Int {
