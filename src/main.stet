@@ -1,21 +1,30 @@
-// crossing --listen HOST:PORT --chart FILE
+// crossing --listen HOST:PORT --chart FILE [--per-minute N]
 //
 // Answers each datagram that is a request with one datagram, and remembers nothing of it.
 
+import addr
 import cli
+import cores
 import io
 import net
 import serving
 import tasks
+import server/rate
 import ./chart { Chart }
 import ./chart_file
 import ./reply
 import ./request
 
 data Options is cli.Cli {
-  listen: net.Address,  // where requests arrive
-  chart: cli.File,      // the land, the excluded water and the hourly currents, as JSON
+  listen: net.Address,          // where requests arrive
+  chart: cli.File,              // the land, the excluded water and the hourly currents, as JSON
+  per_minute: PerMinute = 120,  // how many requests to answer from one address
 }
+
+type PerMinute = Int where 1 <= it <= 1_000_000
+
+// A request that can't be answered in this time is told that the server is busy.
+const answer_time_limit = 10s
 
 data Datagram { sender: net.Peer, bytes: List<u8> }
 
@@ -28,20 +37,39 @@ fn next_datagram(socket: net.Socket) -> tasks.Next<Datagram> {
   }
 }
 
-fn handle_datagram(socket: net.Socket, chart: Chart, datagram: Datagram) {
+// One IPv6 customer has a whole /64 network, so that counts as one address.
+fn rate_key(address: addr.Addr) -> Text {
+  match address.unmapped() {
+    :v4(bits) => "{addr.Addr.v4(bits)}"
+    :v6(network, _) => "{addr.Addr.v6(network, 0)}"
+  }
+}
+
+fn handle_datagram(socket: net.Socket, chart: Chart, quota: rate.Rate, datagram: Datagram) {
   envelope = request.open(datagram.bytes) else return
-  text = reply.answer(chart, envelope, Clock.now())
+  sender = datagram.sender.endpoint() else return
+
+  // A sender's address can be forged, so even a refusal could be used to flood someone else.
+  if not rate.spend(quota, rate_key(sender.address), 1) { return }
+
+  now = Clock.now()
+  answer = tasks.limit_waits(answer_time_limit, () => {
+    cores.compute(() => reply.answer(chart, envelope, now))
+  })
+
+  text = answer else reply.busy(envelope.id)
 
   // A reply that can't be sent is like one that's lost on the way, and the guide asks again.
   _ = Udp.reply(socket, datagram.sender, text)
 }
 
 // Returns true if it was canceled, and false if the socket failed.
-fn serve(socket: net.Socket, chart: Chart) -> Bool {
+fn serve(socket: net.Socket, chart: Chart, per_minute: PerMinute) -> Bool {
+  quota = rate.Rate { name: "requests", n: per_minute, per: 1m }
   tasks.workers<Datagram>(
     limits: tasks.request_limits,
     () => next_datagram(socket),
-    datagram => handle_datagram(socket, chart, datagram),
+    datagram => handle_datagram(socket, chart, quota, datagram),
   )
   tasks.is_canceled()
 }
@@ -58,7 +86,9 @@ fn main() -> u8 {
   }
 
   Console.line("listening on {options.listen}")
-  was_told_to_stop =
-    tasks.cancel_when(() => serve(socket, chart), () => { _ = Signal.wait_for_term() })
+  was_told_to_stop = tasks.cancel_when(
+    () => serve(socket, chart, options.per_minute),
+    () => { _ = Signal.wait_for_term() },
+  )
   if was_told_to_stop { 0 } else { io.report(1, "crossing: the socket failed") }
 }

@@ -1,6 +1,6 @@
 // These tests run the real main on a simulated network and clock.
 import time
-import server/scenarios { checkpoint, send_sigterm, udp_connect_to, write_bytes }
+import server/scenarios { checkpoint, send_sigterm, udp_connect_to, wait, write_bytes }
 
 with scenarios
 
@@ -20,8 +20,8 @@ const pond = `
 
 const across = "0.005,0 0.005,0.01 3 leave=2027-06-05T09:00:00Z"
 
-fn with_server(scenario: fn()) {
-  scenarios.run(main, settings: options, files: [("chart.json", pond)], scenario)
+fn with_server(more_options: [Str] = [], scenario: fn()) {
+  scenarios.run(main, settings: options + more_options, files: [("chart.json", pond)], scenario)
 }
 
 // Sends one datagram and returns the reply, which is empty if none comes.
@@ -69,6 +69,38 @@ test "a datagram that isn't a request gets no reply" {
     expect ask("ann", "CROSS a1".pad_end(request.max_size + 1)) == ""
     expect ask("ann", "CROSS a1".pad_end(request.max_size)).starts_with("ERROR a1 syntax")
   })
+}
+
+test "guides who ask at once each get the answer that they'd get alone" {
+  with_server(() => {
+    requests = List.filled_by(3, i => "CROSS {i} {across.replace(" 3 ", " {i + 2} ")}")
+    alone = requests.map(text => ask("ann", text))
+    together = simulate(only: [], () => tasks.map_index(3, i => ask("guide-{i}", requests[i])))
+    expect together == alone and alone[0] != alone[1]
+  })
+}
+
+test "an address that's over its quota hears nothing, on any port, until a minute has passed" {
+  with_server(["--per-minute", "2"], () => {
+    for _ in 0..2 {
+      expect ask("ann", "CROSS 1 {across}").starts_with("HEADING 1")
+    }
+
+    expect ask("ann", "CROSS 1 {across}") == "" and ask("ann's other port", "CROSS 1") == ""
+    wait(1m)
+    expect ask("ann", "CROSS 1 {across}").starts_with("HEADING 1")
+  })
+}
+
+fn key_of(address: Str) -> Text {
+  rate_key(addr.parse(address) else panic("that's an address"))
+}
+
+test "each IPv4 address and each IPv6 network has its own quota" {
+  expect key_of("192.0.2.1") != key_of("192.0.2.2")
+  expect key_of("::ffff:192.0.2.1") == key_of("192.0.2.1")
+  expect key_of("2001:db8::1") == key_of("2001:db8::2")
+  expect key_of("2001:db8::1") != key_of("2001:db8:0:1::1")
 }
 
 test "the server stops cleanly when it's told to" {

@@ -21,6 +21,8 @@ pub fn answer(chart: Chart, envelope: Envelope, now: Moment) -> Text {
   plan_text(chart, envelope.id, made)
 }
 
+pub fn busy(id: Id) -> Text { "BUSY {id}\n" }
+
 fn plan_text(chart: Chart, id: Id, made: Plan) -> Text {
   first_departure_text(chart, id, made)
     + made.later.map(later_text).join("")
