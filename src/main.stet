@@ -65,7 +65,8 @@ fn handle_datagram(socket: net.Socket, chart: Chart, quota: rate.Rate, datagram:
 
 // Returns true if it was canceled, and false if the socket failed.
 fn serve(socket: net.Socket, chart: Chart, per_minute: PerMinute) -> Bool {
-  quota = rate.Rate { name: "requests", n: per_minute, per: 1m }
+  // A whole minute's quota at once could keep every core busy for longer than the time limit.
+  quota = rate.Rate { name: "requests", n: per_minute, per: 1m, burst: per_minute.ceil_div(6) }
   tasks.workers<Datagram>(
     limits: tasks.request_limits,
     () => next_datagram(socket),

@@ -80,14 +80,11 @@ test "guides who ask at once each get the answer that they'd get alone" {
   })
 }
 
-test "an address that's over its quota hears nothing, on any port, until a minute has passed" {
-  with_server(["--per-minute", "2"], () => {
-    for _ in 0..2 {
-      expect ask("ann", "CROSS 1 {across}").starts_with("HEADING 1")
-    }
-
+test "an address that's over its quota hears nothing, on any port, until the quota refills" {
+  with_server(["--per-minute", "6"], () => {
+    expect ask("ann", "CROSS 1 {across}").starts_with("HEADING 1")
     expect ask("ann", "CROSS 1 {across}") == "" and ask("ann's other port", "CROSS 1") == ""
-    wait(1m)
+    wait(1s)  // Each silence took five seconds.
     expect ask("ann", "CROSS 1 {across}").starts_with("HEADING 1")
   })
 }

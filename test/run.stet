@@ -47,7 +47,14 @@ fn main() {
   program = Env.get("PROGRAM") else panic("PROGRAM isn't set")
   port = settings.port("PORT") else panic("PORT isn't set")
   io.save("chart.json", large_chart())
-  command = exec.any_program(program, ["--listen", "127.0.0.1:{port}", "--chart", "chart.json"])
+  command = exec.any_program(program, [
+    "--listen",
+    "127.0.0.1:{port}",
+    "--chart",
+    "chart.json",
+    "--per-minute",
+    "600",
+  ])
   :started(server) = exec.start(command, exec.Start { output: :pipe, error: :inherit })
     else panic("the server didn't start")
   if Exec.stream(server, :output)?.next() is none { panic("the server didn't start") }
