@@ -145,7 +145,7 @@ pub spec fn Chart.is_clear_between(self, a: Point, b: Point, time: Moment) -> Bo
 // Looks in every cell of the rectangle that has `a` and `b` as its corners, so that a step can't
 // jump over a reef, cut a corner, or slip between two cells that only touch diagonally.
 pub fn Chart.obstacle_between(self, a: Point, b: Point, time: Moment) -> Obstacle? {
-  claim if result is none { @is_clear_between(a, b, time) }
+  claim (result is none) == @is_clear_between(a, b, time)
 
   low = @cell_of(Point { east: min(a.east, b.east), north: min(a.north, b.north) })
   high = @cell_of(Point { east: max(a.east, b.east), north: max(a.north, b.north) })
@@ -158,7 +158,15 @@ pub fn Chart.obstacle_between(self, a: Point, b: Point, time: Moment) -> Obstacl
     for column in low.column..high.column + 1 {
       invariant every done in low.column..column { @is_charted_cell(row, done, hour) }
 
-      if @obstacle_in(Cell { column, row }, hour) is some(obstacle) { return obstacle }
+      if @obstacle_in(Cell { column, row }, hour) is some(obstacle) {
+        spec inside = Point {
+          east: max(min(a.east, b.east), column * @cell_width.units),
+          north: max(min(a.north, b.north), row * @cell_height.units),
+        }
+
+        prove not @is_charted_water(inside, time)
+        return obstacle
+      }
     }
   }
 
