@@ -18,3 +18,26 @@ SPEC.md is a short brief, so these were decided without the owner.
 5. The duration and the positions to check are those of the heading that I was offered.
 6. I'm only told to wait for a departure that has a heading of its own, and a better one.
 7. My answer depends on my request, the charts and the time, and not on what anyone sent before.
+
+## Other rules
+- A start has to be in a cell of open water, even if the group is on a beach. A landing may be on
+  land, but not in excluded water or off the chart.
+- A start that's already within the tolerance of the landing is refused.
+- Once a track is within the tolerance, it goes on until it would get no nearer or is blocked. The
+  duration is to that point. Durations and distances are rounded up.
+- Of the headings that arrive, the quickest is offered, counting each meter of miss as three seconds.
+- On a long crossing, whole degrees may all miss a tight tolerance. The reply is then `NONE`, and its
+  `nearest` shows how wide a tolerance would do.
+- Positions to check are 5, 10, 15, 20, 30, 60 or 120 minutes apart: the least that gives at most six.
+- A later departure comes without positions. Ask again with its time to get them.
+- If later departures that help are equally quick, the earliest is named.
+- A departure may be in the past, if the charts cover it.
+- A datagram gets no reply if it's too long, isn't UTF-8, doesn't begin with `CROSS` (in any case)
+  and an id, or is over its address's quota. An IPv6 /64 network counts as one address.
+- The quota's counts are all that the server remembers, and they only decide whether it replies.
+  Nobody signs in, so someone who forges a guide's address can use up that guide's quota.
+- A chart's cells are 0.0001° to 1° on a side, and each has its south and west edges. A chart stays
+  within latitude 85°, spans at most 180° of longitude and under 100,000 hours, and may cross the
+  180th meridian. Each part of a current is at most 1,200 cm/s.
+- The server exits with 2 for a bad option or chart, 1 if its socket fails, and 0 when told to stop.
+  New charts take a restart.

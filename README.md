@@ -1,3 +1,87 @@
 # Heading Across the Current
 A stateless UDP server that finds the steady compass heading for a kayak crossing through changing
 tidal currents, and compares departure times.
+
+    stet build
+    tmp/main --listen 127.0.0.1:9000 --chart examples/strait.json
+
+Then, in bash:
+
+    exec 3<>/dev/udp/127.0.0.1/9000
+    echo "CROSS 7 48.545,-123.168 48.545,-123.049 3 leave=2027-06-05T08:00:00Z" >&3
+    dd bs=512 count=1 status=none <&3
+
+The reply is below. That chart is made up, so don't paddle by it.
+
+    HEADING 7 114M minutes=110 miss=117m within=200m leave=2027-06-05T08:00:00Z
+    CHECK +20 48.54543,-123.14629
+    CHECK +40 48.54713,-123.12468
+    CHECK +60 48.54914,-123.10318
+    CHECK +80 48.54977,-123.08184
+    CHECK +100 48.54768,-123.06072
+    END +110 48.54565,-123.05024
+    LATER +15 111M minutes=107
+    LATER +30 108M minutes=104
+    LATER +45 105M minutes=102
+    LATER +60 101M minutes=99
+    LATER +90 092M minutes=95
+    LATER +120 082M minutes=93
+    WAITING helps +120
+
+## The protocol
+A request is one datagram of up to 512 bytes, and its reply is one of up to 508. If no reply comes,
+send the request again.
+
+    CROSS ID START LANDING KNOTS [leave=TIME] [within=METERS]
+
+- `ID` is up to 16 letters, digits and hyphens, and the reply repeats it.
+- `START` and `LANDING` are `latitude,longitude`, with up to nine decimal places.
+- `KNOTS` is the slowest paddler's speed through the water, from 0.1 to 10, with up to two places.
+- `leave` is an RFC 3339 time, or else now. It's rounded up to a whole minute.
+- `within` is the tolerance, from 25 to 2000, or else 200.
+
+| A line of the reply | What it says |
+|-|-|
+| `HEADING ID 114M minutes= miss= within= leave=` | Hold 114° magnetic. The track ends `miss` from the landing. |
+| `CHECK +20 POSITION`, `END +110 POSITION` | Where the group should be, that many minutes after leaving. |
+| `NONE ID nearest= [blocked=] within= leave=` | No heading came nearer than `nearest`. `blocked` lists what stopped tracks that were still closing in: `land`, `excluded`, `no-data`, `off-chart` or `too-long`. |
+| `LATER +15 111M minutes=107` | The heading for leaving 15 minutes later. In its place may be `none`, or `no-data` if missing currents could be hiding one. |
+| `WAITING helps +120` | The quickest of the later departures that help. Otherwise it's `no-help`, or `unknown` if one of them has `no-data`. |
+| `ERROR ID FIELD: ADVICE` | The request can't be planned as it is. |
+| `BUSY ID` | It couldn't be planned within ten seconds. |
+
+One address is answered 120 times a minute, and 20 times in a burst. Raise both with `--per-minute`
+if many messengers share a gateway.
+
+## The chart
+It's one JSON file, which is read at startup. examples/strait.json is a whole one.
+
+- `south` and `west` are its corner, and `cell_width` and `cell_height` a cell's size, in degrees.
+- `variation` is how many degrees magnetic north is east of true north.
+- `terrain` has a string for each row, north first: `.` is water, `#` is land and `x` is excluded.
+- `hours` lists a `time` and its `currents`, in order. Those have the terrain's rows and columns,
+  and each is `[east, north]` in whole cm/s, the way the water flows, or `null` if it isn't known.
+  An hour may be left out, and then all of its currents are unknown.
+
+**To replay a heading,** take steps of 15 seconds on the WGS 84 ellipsoid, for up to twelve hours.
+Each adds the paddling to the current where and when the step begins, which is that cell's, blended
+linearly between the hour before and the hour after. A step can be taken only if every cell in the
+rectangle that it spans is water, with currents for both of those hours.
+
+## What's proved, and what's only tested
+Proved for every chart and request, for the departure that was asked for and each later one:
+- The track of an offered heading is that heading's replay, and it ends within the tolerance.
+- Every point between two of its steps is on water that isn't excluded, with currents for both hours.
+- A departure has no heading only if no whole degree's replay comes within the tolerance.
+- Waiting is only said to help for a departure that has a heading, and a quicker one if both do.
+- Each position to check is the track's point at that minute.
+
+The proofs take the arithmetic of a step and of a distance as it's written. That arithmetic is only
+tested, and so are reading charts and requests, placing a position on the chart, choosing among the
+headings that arrive, and the reply's text and size. The tests use worked examples, and
+src/model.tests replays whole replies through random charts with arithmetic of its own. The quota,
+guides who ask at once and shutdown are tested too. `BUSY` was only tried by hand, under load.
+
+## The code
+In src/, main serves datagrams, request reads them and reply writes the answers. plan compares
+departures, search tries each heading, and track steps one through a chart, which chart_file reads.

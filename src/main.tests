@@ -30,6 +30,17 @@ fn ask(guide: Str, text: Str) -> Text {
   write_bytes(guide, text, 5s).bytes().utf8_lossy()
 }
 
+const strait: [u8] = embed "../examples/strait.json"
+
+test "the example in README.md" {
+  scenarios.run(main, settings: options, files: [("chart.json", strait)], () => {
+    text = ask("ann", "CROSS 7 48.545,-123.168 48.545,-123.049 3 leave=2027-06-05T08:00:00Z\n")
+    expect text.starts_with("HEADING 7 114M minutes=110 miss=117m within=200m")
+    expect text.contains("\nEND +110 48.54565,-123.05024\n")
+    expect text.ends_with("\nLATER +120 082M minutes=93\nWAITING helps +120\n")
+  })
+}
+
 test "a reply repeats the request's id" {
   with_server(() => {
     expect ask("ann", "CROSS a1 {across}").starts_with("HEADING a1 090M")
