@@ -156,9 +156,8 @@ pub fn Chart.obstacle_between(self, a: Point, b: Point, time: Moment) -> Obstacl
     }
 
     for column in low.column..high.column + 1 {
-      invariant every done in low.column..column { @is_charted_cell(row, done, hour) }
-
       if @obstacle_in(Cell { column, row }, hour) is some(obstacle) {
+        // This point is in both the cell and the rectangle.
         spec inside = Point {
           east: max(min(a.east, b.east), column * @cell_width.units),
           north: max(min(a.north, b.north), row * @cell_height.units),

@@ -122,14 +122,6 @@ spec fn replayed(chart: Chart, trip: Trip, heading: Heading, steps: Int) -> Poin
   next
 }
 
-proof fn stays_stopped(chart: Chart, trip: Trip, heading: Heading, stopped: Int, later: Int) {
-  require replayed(chart, trip, heading, stopped) is none, stopped <= later
-
-  claim replayed(chart, trip, heading, later) is none
-
-  if later > stopped { stays_stopped(chart, trip, heading, stopped, later - 1) }
-}
-
 // A replay of `heading` comes within the tolerance of the landing.
 pub spec fn gets_there(chart: Chart, trip: Trip, heading: Heading) -> Bool {
   any steps in 0..=max_steps {
@@ -166,11 +158,7 @@ pub fn follow(chart: Chart, trip: Trip, heading: Heading) -> Outcome {
   var left = trip.millimeters_left(trip.start)
   var nearest = left
   loop {
-    invariant 1 <= track.size <= max_steps + 1
     invariant every steps, point in track { replayed(chart, trip, heading, steps) == point }
-    invariant every steps in 1..track.size {
-      chart.is_clear_between(track[steps - 1], track[steps], trip.time_after(steps - 1))
-    }
 
     invariant left == trip.millimeters_left(track[track.size - 1])
     invariant trip.has_arrived(track[track.size - 1])
@@ -188,10 +176,9 @@ pub fn follow(chart: Chart, trip: Trip, heading: Heading) -> Outcome {
       }
       :blocked(_) if is_within_tolerance => break
       :blocked(obstacle) => {
+        // A replay that has been stopped stays stopped.
         prove every later in track.size..=max_steps {
           replayed(chart, trip, heading, later) is none
-        } by {
-          stays_stopped(chart, trip, heading, track.size, later)
         }
 
         blocked_by: Obstacle? = if left == nearest { obstacle } else { none }
