@@ -35,6 +35,11 @@ test "with no heading, the reply says how near one came and what was in the way"
       + "leave=2027-06-05T09:00:00Z"
 }
 
+test "a group that's swept backward is told that no heading gets any nearer" {
+  expect reply_lines(open_water(steady(-200, 0)), eastward)[0]
+    == "NONE 7 nearest=5566m within=200m leave=2027-06-05T09:00:00Z"
+}
+
 test "a start that's already within the tolerance is refused" {
   expect reply_lines(open_water(steady(0, 0)), "0.015,0.005 0.015,0.006 3")
     == ["ERROR 7 within: the start is already that near the landing"]
