@@ -9,11 +9,15 @@ SPEC.md is a short brief, so these were decided without the owner.
 - **What is "a little later", and what "helps"?** Up to two hours later. It helps if it saves ten
   minutes of paddling, or has a heading when the departure that was asked for has none.
 - **Should a track keep a margin from land?** None is kept. A chart can mark one as excluded.
+- **When might missing currents be hiding a heading?** Whenever any heading's track runs into them,
+  even while it's moving away from the landing, since the tide may turn. So on a chart with many
+  gaps, a departure with no heading will mostly say `no-data` and seldom `none`.
 
 ## Rules that always hold
 1. If I hold the heading that I was offered, the charts bring me within the tolerance of my landing.
 2. That track never crosses land or excluded water, not even a corner of it between two steps.
-3. Missing current data is never taken for still water: no track goes where or when there's none.
+3. Missing current data is never taken for still water: no track goes where or when there's none,
+   and I'm told `no-data` whenever it could be hiding a heading.
 4. I'm not told that there's no heading when a whole compass degree would get me there.
 5. The duration and the positions to check are those of the heading that I was offered.
 6. I'm only told to wait for a departure that has a heading of its own, and a better one.

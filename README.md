@@ -44,7 +44,7 @@ send the request again.
 |-|-|
 | `HEADING ID 114M minutes= miss= within= leave=` | Hold 114° magnetic. The track ends `miss` from the landing. |
 | `CHECK +20 POSITION`, `END +110 POSITION` | Where the group should be, that many minutes after leaving. |
-| `NONE ID nearest= [blocked=] within= leave=` | No heading came nearer than `nearest`. `blocked` lists what stopped tracks that were still closing in: `land`, `excluded`, `no-data`, `off-chart` or `too-long`. |
+| `NONE ID nearest= [blocked=] within= leave=` | No heading came nearer than `nearest`. `blocked` lists what stopped tracks that were still closing in: `land`, `excluded`, `no-data`, `off-chart` or `too-long`. It has `no-data` if that stopped any track at all. |
 | `LATER +15 111M minutes=107` | The heading for leaving 15 minutes later. In its place may be `none`, or `no-data` if missing currents could be hiding one. |
 | `WAITING helps +120` | The quickest of the later departures that help. Otherwise it's `no-help`, or `unknown` if one of them has `no-data`. |
 | `ERROR ID FIELD: ADVICE` | The request can't be planned as it is. |

@@ -78,6 +78,20 @@ test "a departure that runs past the last chart isn't taken to have still water"
   ]
 }
 
+test "charts that end during a foul tide don't rule out a heading" {
+  row = ".".repeat(30)
+  line = "0.005,0.245 0.005,0.295 3"
+  foul = steady(-200, 0, hours: 4)
+  lines = reply_lines(chart_of([row], foul), line)
+  expect lines[0].starts_with("NONE 7 nearest=5566m blocked=no-data ")
+  expect lines.last_items(2) == ["LATER +120 no-data", "WAITING unknown"]
+
+  // This is what the missing hours were hiding.
+  lines_in_full = reply_lines(chart_of([row], foul + steady(100, 0)), line)
+  expect lines_in_full[0].starts_with("HEADING 7 090M")
+  expect lines_in_full.last() == "WAITING helps +120"
+}
+
 test "the longest reply fits in the 508 bytes that any network carries whole" {
   corner = geo.Position { latitude: -80, longitude: -170 }
   chart = Chart { ..open_water([]), corner }

@@ -3,7 +3,7 @@
 import ./chart { Chart, Obstacle }
 import ./track { Crossing, Trip, follow }
 
-// How near any heading came, and what stopped those that were still closing in.
+// How near any heading came, and what was to blame for their misses.
 pub data Shortfall { nearest_millimeters: Int, obstacles: List<Obstacle> }
 
 pub type Finding = found(Crossing) | no_heading(Shortfall)

@@ -81,6 +81,7 @@ pub fn Crossing.checkpoints(self) -> List<Checkpoint> {
 pub fn Crossing.end(self) -> Point { @track.last() else panic("a track has its start") }
 
 // `blocked_by` is what ended the track, if it was then nearer to the landing than ever before.
+// Missing data is always named, since the unknown currents might have turned any track around.
 pub data Miss { nearest_millimeters: Int, blocked_by: Obstacle? }
 
 pub type Outcome = arrives(Crossing) | misses(Miss)
@@ -181,7 +182,8 @@ pub fn follow(chart: Chart, trip: Trip, heading: Heading) -> Outcome {
           replayed(chart, trip, heading, later) is none
         }
 
-        blocked_by: Obstacle? = if left == nearest { obstacle } else { none }
+        is_to_blame = left == nearest or obstacle == :no_data
+        blocked_by: Obstacle? = if is_to_blame { obstacle } else { none }
         return :misses(Miss { nearest_millimeters: nearest, blocked_by })
       }
     }
