@@ -15,6 +15,7 @@ pub type Grid<T> = List<List<T>>
 
 pub type CellSize = Degrees where 0.0001 <= it <= 1
 pub type Variation = F64 where -180.0 <= it <= 180.0
+pub type WholeHour = Moment where it.micros() % 1h.micros() == 0
 
 pub data Chart {
   corner: Position,  // the southwest one
@@ -22,7 +23,7 @@ pub data Chart {
   cell_height: CellSize,
   variation: Variation,  // how many degrees magnetic north is east of true north
   terrain: Grid<Terrain>,
-  first_hour: Moment,
+  first_hour: WholeHour,
   hours: List<Grid<Flow?>>,  // An hour that wasn't supplied has no rows.
 }
 
@@ -67,6 +68,9 @@ pub fn Chart.terrain_at(self, point: Point) -> Terrain? { @terrain_in(@cell_of(p
 
 // The hour that `time` is in, counted from the chart's first.
 fn Chart.hour_of(self, time: Moment) -> Int {
+  claim result == @hour_at(time)
+
+  prove @first_hour.micros() == @first_hour.seconds() * 1_000_000
   (time.seconds() - @first_hour.seconds()).floor_div(seconds_per_hour)
 }
 
@@ -77,15 +81,20 @@ fn Chart.flow_in(self, cell: Cell, hour: Int) -> Flow? {
 // Blends the cell's currents on the hour before and the hour after. Returns none unless it has
 // both.
 pub fn Chart.current_at(self, point: Point, time: Moment) -> Velocity? {
+  claim (result is not none) == @has_currents(point, time)
+  claim if result is some(current) { @is_current(current, point, time) }
+
   cell = @cell_of(point)
   hour = @hour_of(time)
   before = try @flow_in(cell, hour)
   after = try @flow_in(cell, hour + 1)
-  share = (time - @first_hour).float_seconds() / F64(seconds_per_hour) - F64(hour)
+  share = (time - time.round_down(1h)).float_seconds() / F64(seconds_per_hour)
   Velocity { east: blend(before.0, after.0, share), north: blend(before.1, after.1, share) }
 }
 
 fn blend(before: FlowPart, after: FlowPart, share: F64) -> F64 {
+  claim if 0.0 <= share <= 1.0 { is_weighted_mean(result, before, after, share) }
+
   (F64(before) + F64(after - before) * share) / 100.0
 }
 
@@ -108,13 +117,47 @@ fn Chart.obstacle_in(self, cell: Cell, hour: Int) -> Obstacle? {
   }
 }
 
+// The claims look things up by these, and share no helper with the code.
+spec fn Chart.row_at(self, point: Point) -> Int { point.north.floor_div(@cell_height.units) }
+spec fn Chart.column_at(self, point: Point) -> Int { point.east.floor_div(@cell_width.units) }
+
+spec fn Chart.hour_at(self, time: Moment) -> Int {
+  (time.micros() - @first_hour.micros()).floor_div(3_600_000_000)
+}
+
+spec fn Chart.has_flow(self, hour: Int, row: Int, column: Int) -> Bool {
+  0 <= hour < @hours.size
+    and 0 <= row < @hours[hour].size
+    and 0 <= column < @hours[hour][row].size
+    and @hours[hour][row][column] is not none
+}
+
+// The point's cell has currents for the hours on both sides of `time`.
+pub spec fn Chart.has_currents(self, point: Point, time: Moment) -> Bool {
+  @has_flow(@hour_at(time), @row_at(point), @column_at(point))
+    and @has_flow(@hour_at(time) + 1, @row_at(point), @column_at(point))
+}
+
+// `current` is the mean of those two, weighted by how near `time` is to each.
+spec fn Chart.is_current(self, current: Velocity, point: Point, time: Moment) -> Bool {
+  (hour, row, column) = (@hour_at(time), @row_at(point), @column_at(point))
+  late = F64(time.micros().floor_mod(3_600_000_000)) / 1e6 / 3600.0
+  @has_currents(point, time)
+    and @hours[hour][row][column] is some(before)
+    and @hours[hour + 1][row][column] is some(after)
+    and is_weighted_mean(current.east, before.0, after.0, late)
+    and is_weighted_mean(current.north, before.1, after.1, late)
+}
+
+// Rounding may cost a millionth of a centimeter a second.
+spec fn is_weighted_mean(speed: F64, before: FlowPart, after: FlowPart, late: F64) -> Bool {
+  (speed * 100.0 - (F64(before) * (1.0 - late) + F64(after) * late)).abs() <= 1e-6
+}
+
 // The point is on water that isn't excluded, and has currents for the hours on both sides of
 // `time`.
 pub spec fn Chart.is_charted_water(self, point: Point, time: Moment) -> Bool {
-  row = point.north.floor_div(@cell_height.units)
-  column = point.east.floor_div(@cell_width.units)
-  hour = (time.seconds() - @first_hour.seconds()).floor_div(3600)
-  @is_charted_cell(row, column, hour)
+  @is_charted_cell(@row_at(point), @column_at(point), @hour_at(time))
 }
 
 spec fn Chart.is_charted_cell(self, row: Int, column: Int, hour: Int) -> Bool {
@@ -123,13 +166,6 @@ spec fn Chart.is_charted_cell(self, row: Int, column: Int, hour: Int) -> Bool {
     and @terrain[row][column] == :water
     and @has_flow(hour, row, column)
     and @has_flow(hour + 1, row, column)
-}
-
-spec fn Chart.has_flow(self, hour: Int, row: Int, column: Int) -> Bool {
-  0 <= hour < @hours.size
-    and 0 <= row < @hours[hour].size
-    and 0 <= column < @hours[hour][row].size
-    and @hours[hour][row][column] is not none
 }
 
 // All of the rectangle between `a` and `b` is charted water, so the line between them is too.
