@@ -125,6 +125,15 @@ spec fn Chart.hour_at(self, time: Moment) -> Int {
   (time.micros() - @first_hour.micros()).floor_div(3_600_000_000)
 }
 
+pub spec fn Chart.terrain_under(self, point: Point) -> Terrain? {
+  (row, column) = (@row_at(point), @column_at(point))
+  if 0 <= row < @terrain.size and 0 <= column < @terrain[row].size {
+    @terrain[row][column]
+  } else {
+    none
+  }
+}
+
 spec fn Chart.has_flow(self, hour: Int, row: Int, column: Int) -> Bool {
   0 <= hour < @hours.size
     and 0 <= row < @hours[hour].size
@@ -168,13 +177,39 @@ spec fn Chart.is_charted_cell(self, row: Int, column: Int, hour: Int) -> Bool {
     and @has_flow(hour + 1, row, column)
 }
 
+// The point is in the rectangle that has `a` and `b` as its corners.
+pub spec fn Point.is_between(self, a: Point, b: Point) -> Bool {
+  min(a.east, b.east) <= @east <= max(a.east, b.east)
+    and min(a.north, b.north) <= @north <= max(a.north, b.north)
+}
+
 // All of the rectangle between `a` and `b` is charted water, so the line between them is too.
 pub spec fn Chart.is_clear_between(self, a: Point, b: Point, time: Moment) -> Bool {
   every point: Point {
-    if min(a.east, b.east) <= point.east <= max(a.east, b.east)
-        and min(a.north, b.north) <= point.north <= max(a.north, b.north) {
-      @is_charted_water(point, time)
-    }
+    if point.is_between(a, b) { @is_charted_water(point, time) }
+  }
+}
+
+// The obstacle is at some point of that rectangle.
+pub spec fn Chart.is_in_the_way(
+  self,
+  obstacle: Obstacle,
+  a: Point,
+  b: Point,
+  time: Moment,
+) -> Bool {
+  any point: Point {
+    point.is_between(a, b) and @has_obstacle(obstacle, point, time)
+  }
+}
+
+spec fn Chart.has_obstacle(self, obstacle: Obstacle, point: Point, time: Moment) -> Bool {
+  match obstacle {
+    :land => @terrain_under(point) == :land
+    :excluded => @terrain_under(point) == :excluded
+    :no_data => @terrain_under(point) == :water and not @has_currents(point, time)
+    :off_chart => @terrain_under(point) is none
+    :too_long => false
   }
 }
 
@@ -182,6 +217,7 @@ pub spec fn Chart.is_clear_between(self, a: Point, b: Point, time: Moment) -> Bo
 // jump over a reef, cut a corner, or slip between two cells that only touch diagonally.
 pub fn Chart.obstacle_between(self, a: Point, b: Point, time: Moment) -> Obstacle? {
   claim (result is none) == @is_clear_between(a, b, time)
+  claim if result is some(obstacle) { @is_in_the_way(obstacle, a, b, time) }
 
   low = @cell_of(Point { east: min(a.east, b.east), north: min(a.north, b.north) })
   high = @cell_of(Point { east: max(a.east, b.east), north: max(a.north, b.north) })
@@ -199,6 +235,8 @@ pub fn Chart.obstacle_between(self, a: Point, b: Point, time: Moment) -> Obstacl
           north: max(min(a.north, b.north), row * @cell_height.units),
         }
 
+        prove @row_at(inside) == row and @column_at(inside) == column
+        prove inside.is_between(a, b) and @has_obstacle(obstacle, inside, time)
         prove not @is_charted_water(inside, time)
         return obstacle
       }

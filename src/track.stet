@@ -97,8 +97,10 @@ fn paddling(chart: Chart, speed: Speed, heading: Heading) -> Velocity {
 
 // The step that follows `steps_done` others, and begins at `from`.
 fn step(chart: Chart, trip: Trip, paddle: Velocity, from: Point, steps_done: Int) -> Step {
-  claim if result is :to(next) {
-    steps_done < max_steps and chart.is_clear_between(from, next, trip.time_after(steps_done))
+  claim match result {
+    :to(next) => stepped(chart, trip, paddle, from, steps_done) == next
+    :blocked(obstacle) => stepped(chart, trip, paddle, from, steps_done) is none
+      and blocks(obstacle, chart, trip, paddle, from, steps_done)
   }
 
   if steps_done >= max_steps { return :blocked(:too_long) }
@@ -113,19 +115,58 @@ fn step(chart: Chart, trip: Trip, paddle: Velocity, from: Point, steps_done: Int
   }
 }
 
+// The claims' own account of a replay, from README.md: steps of 15 seconds, for twelve hours.
+const last_step = 2880
+
+spec fn Trip.time_at(self, steps: Int) -> Moment { @departure + 15s * steps }
+
+// Where a step would end if nothing were in its way, or none if its current isn't known.
+spec fn aim(chart: Chart, paddle: Velocity, from: Point, time: Moment) -> Point? {
+  current = try chart.current_at(from, time)
+  velocity = Velocity { east: paddle.east + current.east, north: paddle.north + current.north }
+  chart.moved(from, velocity, 15s)
+}
+
+// A step is taken if there's time left and its way is clear, and not otherwise.
+spec fn stepped(
+  chart: Chart,
+  trip: Trip,
+  paddle: Velocity,
+  from: Point,
+  steps_done: Int,
+) -> Point? {
+  if steps_done >= last_step { return none }
+  time = trip.time_at(steps_done)
+  to = try aim(chart, paddle, from, time)
+  if chart.is_clear_between(from, to, time) { to } else { none }
+}
+
+// The obstacle is really in that step's way.
+spec fn blocks(
+  obstacle: Obstacle,
+  chart: Chart,
+  trip: Trip,
+  paddle: Velocity,
+  from: Point,
+  steps_done: Int,
+) -> Bool {
+  if steps_done >= last_step { return obstacle == :too_long }
+  time = trip.time_at(steps_done)
+  to = aim(chart, paddle, from, time) else return obstacle == :no_data
+  chart.is_in_the_way(obstacle, from, to, time)
+}
+
 // Where a replay of `heading` is after some steps, or none if something has stopped it by then.
 spec fn replayed(chart: Chart, trip: Trip, heading: Heading, steps: Int) -> Point? {
   if steps <= 0 { return trip.start }
-  if steps > max_steps { return none }
+  if steps > last_step { return none }
   from = try replayed(chart, trip, heading, steps - 1)
-  :to(next) =
-    step(chart, trip, paddling(chart, trip.speed, heading), from, steps - 1) else return none
-  next
+  stepped(chart, trip, paddling(chart, trip.speed, heading), from, steps - 1)
 }
 
 // A replay of `heading` comes within the tolerance of the landing.
 pub spec fn gets_there(chart: Chart, trip: Trip, heading: Heading) -> Bool {
-  any steps in 0..=max_steps {
+  any steps in 0..=last_step {
     replayed(chart, trip, heading, steps) is some(point) and trip.has_arrived(point)
   }
 }
@@ -137,11 +178,11 @@ spec fn Trip.has_arrived(self, point: Point) -> Bool {
 // What's promised of every crossing that a guide is offered.
 pub spec fn is_sound(chart: Chart, trip: Trip, crossing: Crossing) -> Bool {
   track = crossing.track
-  1 <= track.size <= max_steps + 1
+  1 <= track.size <= last_step + 1
     and (every steps, point in track { replayed(chart, trip, crossing.heading, steps) == point })
     and trip.has_arrived(track[track.size - 1])
     and every steps in 1..track.size {
-      chart.is_clear_between(track[steps - 1], track[steps], trip.time_after(steps - 1))
+      chart.is_clear_between(track[steps - 1], track[steps], trip.time_at(steps - 1))
     }
 }
 
@@ -178,7 +219,7 @@ pub fn follow(chart: Chart, trip: Trip, heading: Heading) -> Outcome {
       :blocked(_) if is_within_tolerance => break
       :blocked(obstacle) => {
         // A replay that has been stopped stays stopped.
-        prove every later in track.size..=max_steps {
+        prove every later in track.size..=last_step {
           replayed(chart, trip, heading, later) is none
         }
 
