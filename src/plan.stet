@@ -82,11 +82,17 @@ spec fn is_worth_the_wait(first: Finding, later: Finding) -> Bool {
 }
 
 pub fn make(chart: Chart, request: Request) -> Plan fails Refusal {
-  claim if succeeds { search.is_right(chart, Trip(chart, request), result.finding) }
+  claim if succeeds { identical(result.trip, Trip(chart, request)) }
+  claim if succeeds { search.is_right(chart, result.trip, result.finding) }
   claim if succeeds {
     every option in result.later {
-      search.is_right(chart, Trip(chart, request).delayed(option.delay), option.finding)
+      search.is_right(chart, result.trip.delayed(option.delay), option.finding)
     }
+  }
+
+  claim if succeeds {
+    result.trip.leaves_on_the_minute()
+      and every delay in delays { result.trip.delayed(delay).leaves_on_the_minute() }
   }
 
   claim if succeeds and result.waiting is :helps(delay) {

@@ -15,13 +15,17 @@ pub type Knots = Decimal(2)
 pub type Speed = Knots where 0.1 <= it <= 10
 pub type ToleranceMeters = Int where 25 <= it <= 2000
 
+// A whole minute. A reply repeats it in UTC, so it has to have a four-digit year there.
+pub type Departure = Moment
+  where it.micros() % 1m.micros() == 0 and time.min_millis <= it.ms() <= time.max_millis
+
 const default_tolerance: ToleranceMeters = 200
 
 pub data Request {
   start: Position,
   landing: Position,
   speed: Speed,
-  departure: Moment,  // always a whole minute
+  departure: Departure,
   tolerance: ToleranceMeters,
 }
 
@@ -49,7 +53,7 @@ pub fn open(datagram: [u8]) -> Envelope? {
 // Reads the words that follow the id.
 pub fn parse(words: [Text], now: Moment) -> Request fails Mistake {
   [start, landing, knots, ..] = words else fail :syntax
-  var departure: Moment? = none, tolerance: ToleranceMeters? = none
+  var departure: Departure? = none, tolerance: ToleranceMeters? = none
   for option in words[3..] {
     match option.cut('=') {
       ("leave", some(text)) if departure is none =>
@@ -79,10 +83,6 @@ fn parse_position(text: Str) -> Position? {
 
 fn parse_speed(text: Str) -> Speed? { Speed.of(try Knots.read(text)) }
 
-// A reply repeats the time in UTC, so it has to have a four-digit year there too.
-fn parse_departure(text: Str) -> Moment? {
-  departure = (try time.parse(text)).round_up(1m)
-  if time.min_millis <= departure.ms() <= time.max_millis { departure } else { none }
-}
+fn parse_departure(text: Str) -> Departure? { Departure.of((try time.parse(text)).round_up(1m)) }
 
 fn parse_tolerance(text: Str) -> ToleranceMeters? { ToleranceMeters.of(try text.to_int()) }

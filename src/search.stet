@@ -22,11 +22,39 @@ pub fn Finding.lacks_data(self) -> Bool {
 // tolerance, and still beats one that takes far longer to end a few meters nearer.
 fn cost(crossing: Crossing) -> Int { crossing.seconds() * 1000 + crossing.miss_millimeters * 3 }
 
-// The finding is a sound crossing if any heading gets there, and otherwise it says that none does.
+// In millimeters of miss, at three seconds to the meter. A step is 15 seconds.
+spec fn score(crossing: Crossing) -> Int { crossing.track.size * 5000 + crossing.miss_millimeters }
+
+// No heading below `limit` has a better crossing.
+spec fn is_best(chart: Chart, trip: Trip, crossing: Crossing, limit: Int) -> Bool {
+  every rival: Crossing {
+    if rival.heading < limit and track.is_sound(chart, trip, rival) {
+      score(crossing) <= score(rival)
+    }
+  }
+}
+
+spec fn is_true_of_every_heading(chart: Chart, trip: Trip, shortfall: Shortfall) -> Bool {
+  nearest = shortfall.nearest_millimeters
+  (every heading in 0..360 { not track.gets_there(chart, trip, heading) })
+    and (every heading in 0..360 { track.comes_no_nearer_than(nearest, chart, trip, heading) })
+    and (any heading in 0..360 { track.comes_as_near_as(nearest, chart, trip, heading) })
+    and (every obstacle in shortfall.obstacles {
+      any heading in 0..360 { track.is_stopped_by(obstacle, chart, trip, heading) }
+    })
+    and (shortfall.obstacles.has(:no_data)
+      or every heading in 0..360 { track.is_stopped_whatever_is_missing(chart, trip, heading) })
+}
+
+// The finding is the best sound crossing if any heading gets there, and otherwise it says why none
+// does.
 pub spec fn is_right(chart: Chart, trip: Trip, finding: Finding) -> Bool {
+  opaque
+
   match finding {
-    :found(crossing) => track.is_sound(chart, trip, crossing)
-    :no_heading(_) => every heading in 0..360 { not track.gets_there(chart, trip, heading) }
+    :found(crossing) =>
+      track.is_sound(chart, trip, crossing) and is_best(chart, trip, crossing, 360)
+    :no_heading(shortfall) => is_true_of_every_heading(chart, trip, shortfall)
   }
 }
 
@@ -35,15 +63,35 @@ pub fn find_heading(chart: Chart, trip: Trip) -> Finding {
 
   var best: Crossing? = none
   var nearest = trip.millimeters_left(trip.start), obstacles = Set<Obstacle>()
+  prove track.comes_as_near_as(nearest, chart, trip, 0)
   for heading in 0..360 {
     invariant if best is some(crossing) {
-      track.is_sound(chart, trip, crossing)
-    } else {
-      every tried in 0..heading { not track.gets_there(chart, trip, tried) }
+      track.is_sound(chart, trip, crossing) and is_best(chart, trip, crossing, heading)
+    }
+
+    invariant if best is none {
+      every tried in 0..heading {
+        not track.gets_there(chart, trip, tried)
+          and track.comes_no_nearer_than(nearest, chart, trip, tried)
+          and (obstacles.has(:no_data) or track.is_stopped_whatever_is_missing(chart, trip, tried))
+      }
+    }
+
+    invariant any tried in 0..360 { track.comes_as_near_as(nearest, chart, trip, tried) }
+    invariant every obstacle in obstacles {
+      any tried in 0..360 { track.is_stopped_by(obstacle, chart, trip, tried) }
     }
 
     match follow(chart, trip, heading) {
       :arrives(crossing) => {
+        prove every other: Crossing {
+          if other.heading == heading and track.is_sound(chart, trip, other) {
+            score(other) == score(crossing)
+          }
+        } by {
+          track.is_the_only_one(chart, trip, crossing, other)
+        }
+
         if best is some(rival) and cost(rival) <= cost(crossing) { continue }
         best = crossing
       }
@@ -55,8 +103,8 @@ pub fn find_heading(chart: Chart, trip: Trip) -> Finding {
   }
 
   if best is some(crossing) { return :found(crossing) }
-  :no_heading(Shortfall {
-    nearest_millimeters: nearest,
-    obstacles: Obstacle.all.filter(obstacle => obstacles.has(obstacle)),
-  })
+  in_order = Obstacle.all.filter(obstacle => obstacles.has(obstacle))
+  prove every obstacle in in_order { obstacles.has(obstacle) }
+  prove in_order.has(:no_data) == obstacles.has(:no_data)
+  :no_heading(Shortfall { nearest_millimeters: nearest, obstacles: in_order })
 }

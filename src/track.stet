@@ -57,7 +57,11 @@ pub data Crossing { heading: Heading, track: List<Point>, miss_millimeters: Int 
 pub fn Crossing.seconds(self) -> Int { (@track.size - 1) * step_seconds }
 
 // Rounded up.
-pub fn Crossing.minutes(self) -> Int { @seconds().ceil_div(60) }
+pub fn Crossing.minutes(self) -> Int {
+  claim (result - 1) * steps_per_minute < @track.size - 1 <= result * steps_per_minute
+
+  @seconds().ceil_div(60)
+}
 
 pub data Checkpoint { minutes: Int, point: Point }
 
@@ -67,7 +71,16 @@ const max_checkpoints = 6
 // so they follow its curve, which can be far from the straight line to the landing.
 pub fn Crossing.checkpoints(self) -> List<Checkpoint> {
   claim result.size <= max_checkpoints
-  claim every mark in result { @track.get(mark.minutes * 60 / step_seconds) == mark.point }
+  claim every mark in result {
+    0 < mark.minutes < @minutes() and @track.get(mark.minutes * steps_per_minute) == mark.point
+  }
+
+  // They're evenly spaced all the way to the end, and only the shortest crossings have none.
+  claim result.is_empty() == (@minutes() <= 5)
+  claim if result.first() is some(first) {
+    (every index, mark in result { mark.minutes == (index + 1) * first.minutes })
+      and @minutes() <= (result.size + 1) * first.minutes
+  }
 
   last_minute = max(@minutes() - 1, 0)
   interval = [5, 10, 15, 20, 30, 60, 120].first_where(gap => last_minute / gap <= max_checkpoints)
@@ -117,6 +130,7 @@ fn step(chart: Chart, trip: Trip, paddle: Velocity, from: Point, steps_done: Int
 
 // The claims' own account of a replay, from README.md: steps of 15 seconds, for twelve hours.
 const last_step = 2880
+const steps_per_minute = 4
 
 spec fn Trip.time_at(self, steps: Int) -> Moment { @departure + 15s * steps }
 
@@ -124,7 +138,7 @@ spec fn Trip.time_at(self, steps: Int) -> Moment { @departure + 15s * steps }
 spec fn aim(chart: Chart, paddle: Velocity, from: Point, time: Moment) -> Point? {
   current = try chart.current_at(from, time)
   velocity = Velocity { east: paddle.east + current.east, north: paddle.north + current.north }
-  chart.moved(from, velocity, 15s)
+  if chart.moved(from, velocity, 15s) returns _ { chart.moved(from, velocity, 15s) } else { none }
 }
 
 // A step is taken if there's time left and its way is clear, and not otherwise.
@@ -135,6 +149,8 @@ spec fn stepped(
   from: Point,
   steps_done: Int,
 ) -> Point? {
+  opaque
+
   if steps_done >= last_step { return none }
   time = trip.time_at(steps_done)
   to = try aim(chart, paddle, from, time)
@@ -150,6 +166,8 @@ spec fn blocks(
   from: Point,
   steps_done: Int,
 ) -> Bool {
+  opaque
+
   if steps_done >= last_step { return obstacle == :too_long }
   time = trip.time_at(steps_done)
   to = aim(chart, paddle, from, time) else return obstacle == :no_data
@@ -171,19 +189,103 @@ pub spec fn gets_there(chart: Chart, trip: Trip, heading: Heading) -> Bool {
   }
 }
 
-spec fn Trip.has_arrived(self, point: Point) -> Bool {
-  point.millimeters_to(@landing, @scale_at_landing) <= @tolerance * 1000
+pub spec fn comes_as_near_as(distance: Int, chart: Chart, trip: Trip, heading: Heading) -> Bool {
+  opaque
+
+  any steps in 0..=last_step {
+    replayed(chart, trip, heading, steps) is some(point) and trip.distance_from(point) == distance
+  }
 }
 
-// What's promised of every crossing that a guide is offered.
+pub spec fn comes_no_nearer_than(
+  distance: Int,
+  chart: Chart,
+  trip: Trip,
+  heading: Heading,
+) -> Bool {
+  opaque
+
+  every steps in 0..=last_step {
+    if replayed(chart, trip, heading, steps) is some(point) {
+      trip.distance_from(point) >= distance
+    }
+  }
+}
+
+pub spec fn is_stopped_by(obstacle: Obstacle, chart: Chart, trip: Trip, heading: Heading) -> Bool {
+  opaque
+
+  any steps in 0..=last_step {
+    replayed(chart, trip, heading, steps) is some(from)
+      and blocks(obstacle, chart, trip, paddling(chart, trip.speed, heading), from, steps)
+  }
+}
+
+// It runs on known currents into something that more data wouldn't take away.
+pub spec fn is_stopped_whatever_is_missing(chart: Chart, trip: Trip, heading: Heading) -> Bool {
+  opaque
+
+  any obstacle: Obstacle {
+    obstacle != :no_data and is_stopped_by(obstacle, chart, trip, heading)
+  }
+}
+
+pub spec fn Trip.distance_from(self, point: Point) -> Int {
+  if point.millimeters_to(@landing, @scale_at_landing) returns _ {
+    point.millimeters_to(@landing, @scale_at_landing)
+  } else {
+    Int.max_value()
+  }
+}
+
+pub spec fn Trip.has_arrived(self, point: Point) -> Bool {
+  @distance_from(point) <= @tolerance * 1000
+}
+
+// The group has arrived at `point`, and going on to `next` would bring it no nearer.
+spec fn Trip.is_done(self, point: Point, next: Point?) -> Bool {
+  @has_arrived(point)
+    and if next is some(further) { @distance_from(further) >= @distance_from(point) } else { true }
+}
+
+// What's promised of every crossing that a guide is offered. Each heading has at most one.
 pub spec fn is_sound(chart: Chart, trip: Trip, crossing: Crossing) -> Bool {
   track = crossing.track
   1 <= track.size <= last_step + 1
     and (every steps, point in track { replayed(chart, trip, crossing.heading, steps) == point })
-    and trip.has_arrived(track[track.size - 1])
+    and trip.is_done(track[track.size - 1], replayed(chart, trip, crossing.heading, track.size))
+    and crossing.miss_millimeters == trip.distance_from(track[track.size - 1])
+    and (every steps in 1..track.size { not trip.is_done(track[steps - 1], track[steps]) })
     and every steps in 1..track.size {
       chart.is_clear_between(track[steps - 1], track[steps], trip.time_at(steps - 1))
     }
+}
+
+// Lets a search compare the crossing that it followed with any that's sound.
+pub proof fn is_the_only_one(chart: Chart, trip: Trip, a: Crossing, b: Crossing) {
+  require is_sound(chart, trip, a), is_sound(chart, trip, b), a.heading == b.heading
+
+  claim a.track.size == b.track.size and a.miss_millimeters == b.miss_millimeters
+}
+
+pub spec fn Trip.leaves_on_the_minute(self) -> Bool { @departure.micros() % 60_000_000 == 0 }
+
+// A step is only checked against the hour that it begins in. This says that no moment of it is
+// spent on land, in excluded water or without currents.
+pub proof fn is_never_in_trouble(
+  chart: Chart,
+  trip: Trip,
+  crossing: Crossing,
+  steps: Int,
+  point: Point,
+  time: Moment,
+) {
+  require trip.leaves_on_the_minute()
+  require is_sound(chart, trip, crossing), 1 <= steps < crossing.track.size
+  require point.is_between(crossing.track[steps - 1], crossing.track[steps])
+  require trip.time_at(steps - 1) <= time < trip.time_at(steps)
+
+  claim chart.terrain_under(point) == :water and chart.has_currents(point, time)
 }
 
 // Once a track is within the tolerance, it goes on for as long as that brings it nearer. Stopping
@@ -193,7 +295,13 @@ pub fn follow(chart: Chart, trip: Trip, heading: Heading) -> Outcome {
     crossing.heading == heading and is_sound(chart, trip, crossing)
   }
 
-  claim if result is :misses(_) { not gets_there(chart, trip, heading) }
+  claim if result is :misses(miss) {
+    not gets_there(chart, trip, heading)
+      and comes_as_near_as(miss.nearest_millimeters, chart, trip, heading)
+      and comes_no_nearer_than(miss.nearest_millimeters, chart, trip, heading)
+      and (if miss.blocked_by is some(obstacle) { is_stopped_by(obstacle, chart, trip, heading) })
+      and (miss.blocked_by == :no_data or is_stopped_whatever_is_missing(chart, trip, heading))
+  }
 
   paddle = paddling(chart, trip.speed, heading)
   var track: List<Point> = [trip.start]
@@ -202,7 +310,10 @@ pub fn follow(chart: Chart, trip: Trip, heading: Heading) -> Outcome {
   loop {
     invariant every steps, point in track { replayed(chart, trip, heading, steps) == point }
 
+    invariant every steps in 1..track.size { not trip.is_done(track[steps - 1], track[steps]) }
     invariant left == trip.millimeters_left(track[track.size - 1])
+    invariant every point in track { trip.distance_from(point) >= nearest }
+    invariant any point in track { trip.distance_from(point) == nearest }
     invariant trip.has_arrived(track[track.size - 1])
       or every point in track { not trip.has_arrived(point) }
 
@@ -223,6 +334,8 @@ pub fn follow(chart: Chart, trip: Trip, heading: Heading) -> Outcome {
           replayed(chart, trip, heading, later) is none
         }
 
+        prove is_stopped_by(obstacle, chart, trip, heading)
+        prove comes_as_near_as(nearest, chart, trip, heading)
         is_to_blame = left == nearest or obstacle == :no_data
         blocked_by: Obstacle? = if is_to_blame { obstacle } else { none }
         return :misses(Miss { nearest_millimeters: nearest, blocked_by })
