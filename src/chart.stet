@@ -39,6 +39,8 @@ const seconds_per_hour = 3600
 
 // Longitude is counted eastward from the corner, so a chart may span the 180th meridian.
 pub fn Chart.point_of(self, position: Position) -> Point {
+  claim @is_place_of(result, position)
+
   Point {
     east: (position.longitude.units - @corner.longitude.units).floor_mod(full_circle.units),
     north: position.latitude.units - @corner.latitude.units,
@@ -47,6 +49,8 @@ pub fn Chart.point_of(self, position: Position) -> Point {
 
 // The reverse of `point_of`, for a point that's on the chart.
 pub fn Chart.position_of(self, point: Point) -> Position {
+  claim if 0 <= point.east < full_circle.units { @is_place_of(point, result) }
+
   longitude = @corner.longitude + Degrees.units(point.east)
   Position {
     latitude: @corner.latitude + Degrees.units(point.north),
@@ -120,6 +124,13 @@ fn Chart.obstacle_in(self, cell: Cell, hour: Int) -> Obstacle? {
 // The claims look things up by these, and share no helper with the code.
 spec fn Chart.row_at(self, point: Point) -> Int { point.north.floor_div(@cell_height.units) }
 spec fn Chart.column_at(self, point: Point) -> Int { point.east.floor_div(@cell_width.units) }
+
+// Going that far from the corner, and less than once round the world, leads to `position`.
+pub spec fn Chart.is_place_of(self, point: Point, position: Position) -> Bool {
+  0 <= point.east < 360_000_000_000
+    and (@corner.longitude.units + point.east - position.longitude.units) % 360_000_000_000 == 0
+    and @corner.latitude.units + point.north == position.latitude.units
+}
 
 spec fn Chart.hour_at(self, time: Moment) -> Int {
   (time.micros() - @first_hour.micros()).floor_div(3_600_000_000)

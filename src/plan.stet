@@ -81,8 +81,30 @@ spec fn is_worth_the_wait(first: Finding, later: Finding) -> Bool {
     and if first is :found(before) { after.track.size < before.track.size } else { true }
 }
 
+spec fn is_deserved(refusal: Refusal, chart: Chart, trip: Trip) -> Bool {
+  match refusal {
+    :start_off_chart => chart.terrain_under(trip.start) is none
+    :start_on_land => chart.terrain_under(trip.start) == :land
+    :start_excluded => chart.terrain_under(trip.start) == :excluded
+    :landing_off_chart => chart.terrain_under(trip.landing) is none
+    :landing_excluded => chart.terrain_under(trip.landing) == :excluded
+    :already_there => trip.has_arrived(trip.start)
+  }
+}
+
 pub fn make(chart: Chart, request: Request) -> Plan fails Refusal {
-  claim if succeeds { identical(result.trip, Trip(chart, request)) }
+  // A request is refused for a reason that's true of it, and is planned if there's none.
+  claim if fails refusal { is_deserved(refusal, chart, Trip(chart, request)) }
+  claim if succeeds {
+    every refusal: Refusal { not is_deserved(refusal, chart, result.trip) }
+  }
+
+  claim if succeeds { result.trip.is_as_asked(chart, request) }
+
+  claim if succeeds {
+    result.later.map(option => option.delay) == [15, 30, 45, 60, 90, 120]
+  }
+
   claim if succeeds { search.is_right(chart, result.trip, result.finding) }
   claim if succeeds {
     every option in result.later {
@@ -104,7 +126,9 @@ pub fn make(chart: Chart, request: Request) -> Plan fails Refusal {
   trip = place_on_chart(chart, request)
   finding = find_heading(chart, trip)
   var later = List<Later>()
-  for delay in delays {
+  for at, delay in delays {
+    invariant later.map(option => option.delay) == delays[..at]
+
     later.push(Later { delay, finding: find_heading(chart, trip.delayed(delay)) })
   }
 

@@ -46,3 +46,21 @@ test "only the verb and an id make a datagram a request" {
   expect open(each("", "CROSS", "CROSS 0,0 1,1 3", "CROSS 12345678901234567", "ERROR 7")) is none
   expect open(concat(["CROSS 7 ", [u8(0xff)]])) is none
 }
+
+// Any request that README.md allows is read as it was meant.
+test "a request reads back as it was written" (request: Request, is_reversed: Bool) {
+  var options: List<Text> = [
+    "leave={time.Timestamp.of(request.departure)}",
+    "within={request.tolerance}",
+  ]
+  if is_reversed { options.reverse() }
+  start = "{request.start.latitude},{request.start.longitude}"
+  landing = "{request.landing.latitude},{request.landing.longitude}"
+  expect read_request("{start} {landing} {request.speed} {options.join(" ")}") == request
+}
+
+test "the ends of each range are allowed" {
+  expect read_request("90,180 -90,-180 {each("0.1", "10")} within={each(25, 2000)}") succeeds
+  expect read_request("0.000000001,0 1,1 3").start.latitude == 0.000000001
+  expect read_request("0,0 1,1 3 leave={each("0000-01-01T00:00", "9999-12-31T23:59")}:00Z") succeeds
+}

@@ -37,7 +37,16 @@ pub fn Trip.new(chart: Chart, request: Request) -> Trip {
   }
 }
 
+pub spec fn Trip.is_as_asked(self, chart: Chart, request: Request) -> Bool {
+  chart.is_place_of(@start, request.start)
+    and chart.is_place_of(@landing, request.landing)
+    and identical(@scale_at_landing, chart.scale_at(@landing))
+    and (@speed, @departure, @tolerance) == (request.speed, request.departure, request.tolerance)
+}
+
 pub fn Trip.delayed(self, minutes: Int) -> Trip {
+  claim identical(result, Trip { ..self, departure: @departure + 60s * minutes })
+
   Trip { ..self, departure: @departure + 1m * minutes }
 }
 
