@@ -55,16 +55,7 @@ fn is_improvement(first: Finding, later: Finding) -> Bool {
 
 // Picks the quickest of the departures that help, or the earliest of those if they tie.
 fn judge_waiting(first: Finding, later: [Later]) -> Waiting {
-  claim (result is :helps(_)) == later.any(option => is_improvement(first, option.finding))
-  claim if result is :helps(delay) {
-    any option in later {
-      option.delay == delay and is_worth_the_wait(first, option.finding)
-    }
-  }
-
-  claim if result is :no_help {
-    every option in later { not option.finding.lacks_data() }
-  }
+  claim is_fair(result, first, later)
 
   helpful = later.filter(option => is_improvement(first, option.finding))
   if helpful.min_by(option => option.finding.minutes() else panic("a helpful one has a heading"))
@@ -73,6 +64,32 @@ fn judge_waiting(first: Finding, later: [Later]) -> Waiting {
   }
 
   if later.any(option => option.finding.lacks_data()) { :unknown } else { :no_help }
+}
+
+// The rule in NOTES.md. `later` is in order of departure.
+spec fn is_fair(waiting: Waiting, first: Finding, later: [Later]) -> Bool {
+  match waiting {
+    :helps(delay) => any at, option in later {
+      option.delay == delay and helps(first, option.finding) and is_first_quickest(later, at)
+    }
+    :no_help | :unknown => (every option in later { not helps(first, option.finding) })
+      and (waiting == :unknown) == any option in later {
+        option.finding is :no_heading(shortfall) and shortfall.obstacles.has(:no_data)
+      }
+  }
+}
+
+spec fn helps(first: Finding, later: Finding) -> Bool {
+  later is :found(after)
+    and if first is :found(before) { after.minutes() + 10 <= before.minutes() } else { true }
+}
+
+spec fn is_first_quickest(later: [Later], best: Int) -> Bool {
+  0 <= best < later.size and later[best].finding is :found(chosen) and every at, option in later {
+    if option.finding is :found(rival) {
+      chosen.minutes() < rival.minutes() or (chosen.minutes() == rival.minutes() and best <= at)
+    }
+  }
 }
 
 // Nobody waits to find that there's no heading then, or that it's no quicker.
@@ -117,6 +134,7 @@ pub fn make(chart: Chart, request: Request) -> Plan fails Refusal {
       and every delay in delays { result.trip.delayed(delay).leaves_on_the_minute() }
   }
 
+  claim if succeeds { is_fair(result.waiting, result.finding, result.later) }
   claim if succeeds and result.waiting is :helps(delay) {
     any option in result.later {
       option.delay == delay and is_worth_the_wait(result.finding, option.finding)
