@@ -1,6 +1,6 @@
 // Reads the operator's chart from JSON. Anything doubtful is refused, and not guessed at.
 import json { Json }
-import ./chart { CellSize, Chart, Flow, Grid, Terrain, Variation }
+import ./chart { CellSize, Chart, Flow, Grid, Terrain, Variation, WholeHour }
 import ./geo { Latitude, Longitude, Position }
 
 // Nearer the poles a compass is of little use, and a degree of longitude shrinks to nothing.
@@ -55,8 +55,50 @@ table terrain_of(symbol: u8) -> Terrain? {
   else => none
 }
 
-pub fn decode(text: [u8]) -> Chart {
-  file = json.decode_strict<File>(text)
+pub fn decode(text: [u8]) -> Chart { to_chart(json.decode_strict<File>(text)) }
+
+spec fn is_row_of(cells: [Terrain], symbols: [u8]) -> Bool {
+  cells.size == symbols.size and every column, cell in cells {
+    symbols[column] == match cell {
+      :water => '.'
+      :land => '#'
+      :excluded => 'x'
+    }
+  }
+}
+
+spec fn is_at(hour: Hour, first: Moment, index: Int) -> Bool {
+  hour.time.micros() == first.micros() + index * 3_600_000_000
+}
+
+// Each of the file's hours is in its place, and no other place has any currents.
+spec fn are_hours_of(grids: [Grid<Flow?>], first: Moment, hours: [Hour]) -> Bool {
+  (every hour in hours {
+    any index, grid in grids {
+      is_at(hour, first, index) and grid == hour.currents.reversed()
+    }
+  })
+    and every index, grid in grids {
+      grid.is_empty() or any hour in hours { is_at(hour, first, index) }
+    }
+}
+
+fn to_chart(take file: File) -> Chart fails Flaw {
+  spec given = old file
+  claim if succeeds {
+    result.corner == Position { latitude: given.south, longitude: given.west }
+      and (result.cell_width, result.cell_height) == (given.cell_width, given.cell_height)
+      and identical(result.variation, given.variation)
+  }
+
+  claim if succeeds {
+    result.terrain.size == given.terrain.size and every row, cells in result.terrain {
+      is_row_of(cells, given.terrain[given.terrain.size - 1 - row].bytes)
+    }
+  }
+
+  claim if succeeds { are_hours_of(result.hours, result.first_hour, given.hours) }
+
   rows = file.terrain.size
   columns = file.terrain.first()?.size else 0
   if columns == 0 or file.hours.is_empty() { fail Flaw.empty }
@@ -66,18 +108,21 @@ pub fn decode(text: [u8]) -> Chart {
     fail Flaw.too_large
   }
 
+  first_time = file.hours[0].time
   Chart {
     corner: Position { latitude: file.south, longitude: file.west },
     cell_width: file.cell_width,
     cell_height: file.cell_height,
     variation: file.variation,
     terrain: file.terrain.reversed().map(row => read_terrain_row(row, columns)),
-    first_hour: file.hours[0].time,
+    first_hour: WholeHour.of(first_time) else fail :not_on_the_hour(first_time),
     hours: read_hours(take file.hours, rows, columns),
   }
 }
 
 fn read_terrain_row(row: Str, columns: Int) -> List<Terrain> fails Flaw {
+  claim if succeeds { is_row_of(result, row.bytes) }
+
   cells = row.bytes.map(symbol => terrain_of(symbol) else fail Flaw.terrain_symbol)
   if cells.size != columns { fail :terrain_shape }
   cells
@@ -85,13 +130,18 @@ fn read_terrain_row(row: Str, columns: Int) -> List<Terrain> fails Flaw {
 
 // Puts each hour at its distance from the first, so that a gap can't shift the tide.
 fn read_hours(take hours: List<Hour>, rows: Int, columns: Int) -> List<Grid<Flow?>> fails Flaw {
+  claim if succeeds { are_hours_of(result, (old hours)[0].time, old hours) }
+
   first = hours[0].time
   var grids = List<Grid<Flow?>>()
-  for hour in take hours {
+  for at, hour in take hours {
+    invariant are_hours_of(grids, first, (old hours)[..at])
+    invariant at == 0 or first.micros() % 3_600_000_000 == 0
+
     time = hour.time
     var currents = take hour.currents
     index = (time - first) / 1h
-    if time.round_down(1h) != time { fail :not_on_the_hour(time) }
+    if WholeHour.of(time) is none { fail :not_on_the_hour(time) }
     if index < grids.size { fail :out_of_order(time) }
     if index >= max_hours { fail :too_late(time) }
     if currents.size != rows or currents.any(row => row.size != columns) {

@@ -56,3 +56,8 @@ test "half a current, a filler for missing data or a forgotten variation is refu
   ) fails json.Error { .. }
   expect decode(sample.replace(`"variation": 15.2,`, "")) fails json.Error { .. }
 }
+
+test "a first hour that isn't whole is refused" {
+  time = each("T09:30:00", "T09:00:00.001")
+  expect decode(sample.replace("T09:00:00", time)) fails Flaw.not_on_the_hour(_)
+}
