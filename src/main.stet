@@ -26,6 +26,8 @@ type PerMinute = Int where 1 <= it <= 1_000_000
 // A request that can't be answered in this time is told that the server is busy.
 const answer_time_limit = 10s
 
+claim never uses Udp.reply except [handle_datagram]
+
 data Datagram { sender: net.Peer, bytes: List<u8> }
 
 fn next_datagram(socket: net.Socket) -> tasks.Next<Datagram> {
@@ -46,6 +48,19 @@ fn rate_key(address: addr.Addr) -> Text {
 }
 
 fn handle_datagram(socket: net.Socket, chart: Chart, quota: rate.Rate, datagram: Datagram) {
+  claim Udp.reply.calls.size <= 1
+  claim before Udp.reply(_, peer, _) { peer == datagram.sender and rate.spend returned true }
+
+  // An answer is worked out from just the chart, this datagram and the time.
+  claim before reply.answer(used, asked, time) {
+    identical(used, chart) and request.open(datagram.bytes) == asked and Clock.now returned time
+  }
+
+  claim before Udp.reply(_, _, bytes) {
+    (any reply.answer(_, _, _) returned text { bytes == text.bytes })
+      or any reply.busy(_) returned text { bytes == text.bytes }
+  }
+
   envelope = request.open(datagram.bytes) else return
   sender = datagram.sender.endpoint() else return
 
