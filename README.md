@@ -65,8 +65,9 @@ It's one JSON file, which is read at startup. examples/strait.json is a whole on
 
 **To replay a heading,** take steps of 15 seconds on the WGS 84 ellipsoid, for up to twelve hours.
 Each adds the paddling to the current where and when the step begins, which is that cell's, blended
-linearly between the hour before and the hour after. A step can be taken only if every cell in the
-rectangle that it spans is water, with currents for both of those hours.
+linearly between the hour before and the hour after. Its end is rounded to a billionth of a degree.
+A step can be taken only if every cell in the rectangle that it spans is water, with currents for
+both of those hours. The distance to the landing uses the length of a degree there.
 
 ## What's proved, and what's only tested
 Proved for every chart and request, for the departure that was asked for and each later one:

@@ -1,6 +1,7 @@
-// Replays what a guide is told through random charts, as README.md says to. It goes from a chart's
-// JSON to a reply's text, and shares no arithmetic with the server.
+// A slow, plain planner that writes the whole reply from README.md and NOTES.md. The server has to
+// write the same one, given the chart's JSON and the request's text. They share no code.
 import json
+import math { pi }
 import random
 import ./chart_file
 import ./reply
@@ -8,10 +9,13 @@ import ./request
 import ./samples { nine_o_clock }
 
 const side = 6  // in cells
-const cell_degrees = 0.005
+const cell = 5_000_000
+const degree = 1_000_000_000
 
-data Place { latitude: F64, longitude: F64 }
+// In billionths of a degree.
+data Place { latitude: Int, longitude: Int }
 
+// The rows go from north to south, and the hours begin at nine o'clock.
 data Sea {
   corner: Place,
   variation: F64,
@@ -26,8 +30,8 @@ fn between(edit rng: random.Rng, low: Int, high: Int) -> Int { low + rng.below(h
 fn random_sea(edit rng: random.Rng) -> Sea {
   Sea {
     corner: Place {
-      latitude: F64(between(edit rng, -75, 75)),
-      longitude: F64(between(edit rng, -179, 179)),
+      latitude: between(edit rng, -75, 75) * degree,
+      longitude: between(edit rng, -179, 179) * degree,
     },
     variation: F64(between(edit rng, -300, 300)) / 10.0,
     terrain: List.filled_by(side, _ => List.filled_by(side, _ => random_symbol(edit rng)).join("")),
@@ -58,12 +62,20 @@ fn random_currents(edit rng: random.Rng) -> List<List<(Int, Int)?>> {
 
 fn Sea.random_place(self, edit rng: random.Rng) -> Place {
   Place {
-    latitude: @corner.latitude + (F64(rng.below(side * 50)) + 0.5) * cell_degrees / 50.0,
-    longitude: @corner.longitude + (F64(rng.below(side * 50)) + 0.5) * cell_degrees / 50.0,
+    latitude: @corner.latitude + rng.below(side * cell),
+    longitude: @corner.longitude + rng.below(side * cell),
   }
 }
 
-fn Place.text(self) -> Text { "{@latitude.to_fixed(5)},{@longitude.to_fixed(5)}" }
+fn degrees_text(billionths: Int, places: Int = 9) -> Text {
+  units = billionths.mul_div(1, 10.pow(9 - places), :half_even) else panic("that's small")
+  sign = if units < 0 { "-" } else { "" }
+  "{sign}{units.abs() / 10.pow(places)}.{(units.abs() % 10.pow(places)).zero_pad(places)}"
+}
+
+fn Place.text(self, places: Int = 9) -> Text {
+  "{degrees_text(@latitude, places)},{degrees_text(@longitude, places)}"
+}
 
 fn Sea.file(self) -> Text {
   var hours = List<Text>()
@@ -72,30 +84,47 @@ fn Sea.file(self) -> Text {
     hours.push("\{\"time\":\"{nine_o_clock() + 1h * index}\",\"currents\":{json.encode(currents)}}")
   }
 
-  "\{\"south\":{@corner.latitude},\"west\":{@corner.longitude},\"variation\":{@variation},"
-    + "\"cell_width\":{cell_degrees},\"cell_height\":{cell_degrees},"
+  "\{\"south\":{degrees_text(@corner.latitude)},\"west\":{degrees_text(@corner.longitude)},"
+    + "\"cell_width\":{degrees_text(cell)},\"cell_height\":{degrees_text(cell)},"
+    + "\"variation\":{@variation},"
     + "\"terrain\":{json.encode(@terrain)},\"hours\":[{hours.join(",")}]}"
 }
 
-// The usual series for the meters in a degree of longitude, and of latitude.
-fn meters_per_degree(place: Place) -> (F64, F64) {
-  angle = place.latitude.to_radians()
-  (
-    111_412.84 * angle.cos() - 93.5 * (3.0 * angle).cos() + 0.118 * (5.0 * angle).cos(),
-    111_132.954 - 559.822 * (2.0 * angle).cos() + 1.175 * (4.0 * angle).cos(),
-  )
+// The meters in a degree of longitude, and of latitude, from the two axes of WGS 84.
+fn meters_per_degree(latitude: Int) -> (F64, F64) {
+  a = 6_378_137.0
+  b = a * (1.0 - 1.0 / 298.257223563)
+  angle = F64(latitude) * 1e-9 * pi / 180.0
+  across = a * angle.cos()
+  up = b * angle.sin()
+  root = (across * across + up * up).sqrt()
+  (a * across / root * pi / 180.0, a * a * b * b / (root * root * root) * pi / 180.0)
 }
 
-fn Place.meters_to(self, other: Place) -> F64 {
-  (east, north) = meters_per_degree(other)
-  ((@longitude - other.longitude) * east).hypot((@latitude - other.latitude) * north)
+test "the model's degrees match the usual series" {
+  for latitude in -85..=85 {
+    angle = F64(latitude).to_radians()
+    (east, north) = meters_per_degree(latitude * degree)
+    usual_east = 111_412.84 * angle.cos() - 93.5 * (3.0 * angle).cos() + 0.118 * (5.0 * angle).cos()
+    usual_north = 111_132.954 - 559.822 * (2.0 * angle).cos() + 1.175 * (4.0 * angle).cos()
+    expect (east - usual_east).abs() < 0.1 and (north - usual_north).abs() < 0.1
+  }
 }
 
-// In meters a second. It's none wherever a kayak mustn't be.
-fn Sea.current(self, place: Place, second: Int) -> (F64, F64)? {
-  row = side - 1 - (try ((place.latitude - @corner.latitude) / cell_degrees).floor().to_int())
-  column = try ((place.longitude - @corner.longitude) / cell_degrees).floor().to_int()
-  if (try @terrain.get(row)).get(column) != '.' { return none }
+fn whole(number: F64) -> Int { number.to_int() else panic("{number} isn't finite") }
+
+fn Sea.row_of(self, place: Place) -> Int {
+  @terrain.size - 1 - (place.latitude - @corner.latitude).floor_div(cell)
+}
+
+fn Sea.column_of(self, place: Place) -> Int {
+  (place.longitude - @corner.longitude).floor_div(cell)
+}
+
+fn Sea.symbol_in(self, row: Int, column: Int) -> u8? { (try @terrain.get(row)).get(column) }
+
+// In meters a second.
+fn Sea.current_in(self, row: Int, column: Int, second: Int) -> (F64, F64)? {
   before = try (try try @hours.get(second / 3600))[row][column]
   after = try (try try @hours.get(second / 3600 + 1))[row][column]
   late = F64(second % 3600) / 3600.0
@@ -105,61 +134,139 @@ fn Sea.current(self, place: Place, second: Int) -> (F64, F64)? {
   )
 }
 
-// Where the group is every 15 seconds, until something stops it.
-fn Sea.replay(self, crossing: Crossing, heading: Int, delay_minutes: Int) -> List<Place> {
-  angle = (F64(heading) + @variation).to_radians()
-  speed = crossing.knots * 0.514444444
+fn Sea.obstacle_between(self, a: Place, b: Place, second: Int) -> Text? {
+  rows = (@row_of(a), @row_of(b))
+  columns = (@column_of(a), @column_of(b))
+  for row in reverse min(rows.0, rows.1)..max(rows.0, rows.1) + 1 {
+    for column in min(columns.0, columns.1)..=max(columns.0, columns.1) {
+      match @symbol_in(row, column) {
+        none => return "off-chart"
+        some('#') => return "land"
+        some('x') => return "excluded"
+        else => if @current_in(row, column, second) is none { return "no-data" }
+      }
+    }
+  }
+
+  none
+}
+
+// Where the group is every 15 seconds, and what stops it in the end.
+fn Sea.replay(self, crossing: Crossing, heading: Int, delay: Int) -> (List<Place>, Text) {
+  angle = (F64(heading) + @variation) * pi / 180.0
+  speed = crossing.knots * 1852.0 / 3600.0
+  (paddled_east, paddled_north) = (speed * angle.sin(), speed * angle.cos())
   var places: List<Place> = [crossing.start]
-  loop {
+  for elapsed in 0..12 * 3600 by 15 {
     from = places[places.size - 1]
-    second = delay_minutes * 60 + (places.size - 1) * 15
-    (east, north) = @current(from, second) else return places
-    scale = meters_per_degree(from)
+    second = delay * 60 + elapsed
+    (east, north) =
+      @current_in(@row_of(from), @column_of(from), second) else return (places, "no-data")
+    scale = meters_per_degree(from.latitude)
     to = Place {
-      latitude: from.latitude + (north + speed * angle.cos()) * 15.0 / scale.1,
-      longitude: from.longitude + (east + speed * angle.sin()) * 15.0 / scale.0,
+      latitude: from.latitude + whole(((north + paddled_north) * 15e9 / scale.1).round()),
+      longitude: from.longitude + whole(((east + paddled_east) * 15e9 / scale.0).round()),
     }
 
-    // A step is shorter than these cells, so its corners are in all the cells that it touches.
-    corners = [to, Place { ..to, latitude: from.latitude }, Place { ..from, latitude: to.latitude }]
-    if corners.any(corner => @current(corner, second) is none) { return places }
+    if @obstacle_between(from, to, second) is some(obstacle) { return (places, obstacle) }
     places.push(to)
   }
+
+  (places, "too-long")
 }
 
-fn number_in(word: Str) -> Int {
-  word.trim_prefix("minutes=").trim_suffix("M").to_int() else panic("{word} has no number")
+fn Crossing.millimeters_left(self, places: [Place]) -> List<Int> {
+  (east, north) = meters_per_degree(@landing.latitude)
+  places.map(place => {
+    x = F64(place.longitude - @landing.longitude) * east
+    y = F64(place.latitude - @landing.latitude) * north
+    whole(((x * x + y * y).sqrt() / 1e6).ceil())
+  })
 }
 
-fn place_in(word: Str) -> Place {
-  [some(latitude), some(longitude)] =
-    word.split(',').map(part => part.to_float())[..] else panic("{word} isn't a position")
-  Place { latitude, longitude }
-}
+data Arrival { heading: Int, track: List<Place>, miss: Int }
 
-// Returns the track, up to the end of the stated minute.
-fn Sea.expect_arrival(
-  self,
-  crossing: Crossing,
-  heading: Str,
-  minutes: Str,
-  delay: Int,
-) -> List<Place> {
-  track = copy @replay(crossing, number_in(heading), delay).first_items(number_in(minutes) * 4 + 1)
-  last_minute = track[number_in(minutes) * 4 - 3..]
-  expect last_minute.any(place => place.meters_to(crossing.landing) <= F64(crossing.within))
-  track
-}
+fn Arrival.seconds(self) -> Int { (@track.size - 1) * 15 }
+fn Arrival.minutes(self) -> Int { (@seconds() + 59) / 60 }
+fn Arrival.text(self) -> Text { "{@heading.zero_pad(3)}M minutes={@minutes()}" }
 
-fn Sea.expect_no_arrival(self, crossing: Crossing, delay: Int) {
+data Departure { delay: Int, best: Arrival?, nearest: Int, blocked: Set<Text> }
+
+fn Sea.depart(self, crossing: Crossing, delay: Int) -> Departure {
+  var arrivals = List<Arrival>(), nearest = Int.max_value(), blocked = Set<Text>()
   for heading in 0..360 {
-    track = @replay(crossing, heading, delay)
-    expect track.all(place => place.meters_to(crossing.landing) > F64(crossing.within))
+    (places, obstacle) = @replay(crossing, heading, delay)
+    left = crossing.millimeters_left(places)
+    least = left.min() else panic("a track has its start")
+    nearest = min(nearest, least)
+    if left.last() == least or obstacle == "no-data" { blocked.add(obstacle) }
+    var end = left.find_where(distance => distance <= crossing.within * 1000) else continue
+    while end + 1 < left.size and left[end + 1] < left[end] { end += 1 }
+    arrivals.push(Arrival { heading, track: places[..end + 1], miss: left[end] })
   }
+
+  best = arrivals.sorted_by(one => (one.seconds() * 1000 + one.miss * 3, one.heading))
+  Departure { delay, best: best.first(), nearest, blocked }
 }
 
-// Checks every line of a reply, and returns the first word.
-fn check_random_crossing(seed: Int) -> Text {
+fn Sea.refusal(self, crossing: Crossing) -> Text? {
+  start = @symbol_in(@row_of(crossing.start), @column_of(crossing.start))
+  landing = @symbol_in(@row_of(crossing.landing), @column_of(crossing.landing))
+  if start is none { return "start: off the chart" }
+  if start == '#' { return "start: on land, so give a point on the water" }
+  if start == 'x' { return "start: in excluded water" }
+  if landing is none { return "landing: off the chart" }
+  if landing == 'x' { return "landing: in excluded water" }
+  if crossing.millimeters_left([crossing.start])[0] > crossing.within * 1000 { return none }
+  "within: the start is already that near the landing"
+}
+
+fn first_lines(first: Departure, terms: Str) -> List<Text> {
+  best = first.best else {
+    words = ["land", "excluded", "no-data", "off-chart", "too-long"].filter(
+      word => first.blocked.has(word)
+    )
+    blocked = if words.is_empty() { "" } else { " blocked={words.join(",")}" }
+    return ["NONE 1 nearest={(first.nearest + 999) / 1000}m{blocked} {terms}"]
+  }
+
+  var lines: List<Text> = ["HEADING 1 {best.text()} miss={(best.miss + 999) / 1000}m {terms}"]
+  gap = [5, 10, 15, 20, 30, 60, 120].first_where(gap => 7 * gap >= best.minutes())
+    else panic("that's over twelve hours")
+  for minute in 1..best.minutes() {
+    if minute % gap == 0 {
+      lines.push("CHECK +{minute} {best.track[minute * 4].text(5)}")
+    }
+  }
+
+  lines + ["END +{best.minutes()} {best.track[best.track.size - 1].text(5)}"]
+}
+
+fn Sea.reply(self, crossing: Crossing) -> List<Text> {
+  if @refusal(crossing) is some(refusal) { return ["ERROR 1 {refusal}"] }
+  first = @depart(crossing, 0)
+  var lines = first_lines(first, "within={crossing.within}m leave=2027-06-05T09:00:00Z")
+  var waiting: Text = "no-help", to_beat = first.best.map(best => best.minutes() - 9) else 999
+  for delay in [15, 30, 45, 60, 90, 120] {
+    later = @depart(crossing, delay)
+    if later.best is some(best) {
+      lines.push("LATER +{delay} {best.text()}")
+      if best.minutes() < to_beat {
+        waiting = "helps +{delay}"
+        to_beat = best.minutes()
+      }
+    } else if later.blocked.has("no-data") {
+      lines.push("LATER +{delay} no-data")
+      if waiting == "no-help" { waiting = "unknown" }
+    } else {
+      lines.push("LATER +{delay} none")
+    }
+  }
+
+  lines + ["WAITING {waiting}"]
+}
+
+fn random_crossing(seed: Int) -> (Sea, Crossing) {
   var rng = random.new(seed)
   sea = random_sea(edit rng)
   crossing = Crossing {
@@ -169,34 +276,34 @@ fn check_random_crossing(seed: Int) -> Text {
     within: between(edit rng, 25, 200),
   }
 
+  (sea, crossing)
+}
+
+fn Sea.servers_reply(self, crossing: Crossing) -> Text {
   line = "CROSS 1 {crossing.start.text()} {crossing.landing.text()} {crossing.knots} "
     + "within={crossing.within}"
   envelope = request.open(line) else panic("that's a request")
-  text = reply.answer(chart_file.decode(sea.file()), envelope, nine_o_clock())
-  var track = List<Place>()
-  for reply_line in text.lines() {
-    match reply_line.words().list() {
-      ["HEADING", _, heading, minutes, ..] =>
-        track = sea.expect_arrival(crossing, heading, minutes, 0)
-      ["CHECK", minutes, position] =>
-        expect track[number_in(minutes) * 4].meters_to(place_in(position)) < 1.0
-      ["END", _, position] =>
-        expect track.last_items(4).any(place => place.meters_to(place_in(position)) < 1.0)
-      ["LATER", delay, heading, minutes] =>
-        _ = sea.expect_arrival(crossing, heading, minutes, number_in(delay))
-      ["NONE", ..] => sea.expect_no_arrival(crossing, 0)
-      ["LATER", delay, "none" | "no-data"] => sea.expect_no_arrival(crossing, number_in(delay))
-      ["WAITING", ..] | ["ERROR", _, "start:" | "landing:" | "within:", ..] => {}
-      else => panic("an unexpected line: {reply_line}")
-    }
-  }
-
-  Text(text.cut(' ').0)
+  reply.answer(chart_file.decode(@file()), envelope, nine_o_clock())
 }
 
-test "a replay agrees with the reply" (seed: Int) { _ = check_random_crossing(seed) }
+fn checked_reply(seed: Int) -> Text {
+  (sea, crossing) = random_crossing(seed)
+  text = sea.servers_reply(crossing)
+  expect text == sea.reply(crossing).join("\n") + "\n"
+  text
+}
 
-test "the random crossings often have a heading, and often have none" {
-  words = List.filled_by(40, seed => check_random_crossing(seed))
-  expect words.count(word => word == "HEADING") >= 10 and words.count(word => word == "NONE") >= 5
+test "the server writes the model's reply" (seed: Int) {
+  set_time_limit(120s)
+  _ = checked_reply(seed)
+}
+
+test "the random crossings often have a heading, often have none, and use every kind of line" {
+  set_time_limit(120s)
+  replies = List.filled_by(40, seed => checked_reply(seed))
+  expect replies.count(text => text.starts_with("HEADING")) >= 10
+  expect replies.count(text => text.starts_with("NONE")) >= 5
+  all = replies.join("")
+  kinds = ["ERROR", "CHECK", "blocked=", " none", " no-data\n", "helps", "no-help", "unknown"]
+  expect kinds.filter(kind => not all.contains(kind)).is_empty()
 }
