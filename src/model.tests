@@ -8,8 +8,6 @@ import ./reply
 import ./request
 import ./samples { nine_o_clock }
 
-const side = 6  // in cells
-const cell = 5_000_000
 const degree = 1_000_000_000
 
 // In billionths of a degree.
@@ -18,52 +16,88 @@ data Place { latitude: Int, longitude: Int }
 // The rows go from north to south, and the hours begin at nine o'clock.
 data Sea {
   corner: Place,
+  cell_width: Int,
+  cell_height: Int,
   variation: F64,
   terrain: List<Text>,
   hours: List<List<List<(Int, Int)?>>?>,
 }
 
-data Crossing { start: Place, landing: Place, knots: F64, within: Int }
+data Crossing { start: Place, landing: Place, knots: F64, within: Int, minutes_past_nine: Int }
 
 fn between(edit rng: random.Rng, low: Int, high: Int) -> Int { low + rng.below(high - low + 1) }
 
-fn random_sea(edit rng: random.Rng) -> Sea {
+// Where a chart lies, and whether a step can span several of its cells.
+type Region = anywhere | meridian_180 | zero_zero | polar
+type Cells = coarse | fine
+
+fn random_sea(edit rng: random.Rng, region: Region, cells: Cells) -> Sea {
+  (side, least, most) = match cells {
+    :coarse => (6, 3_000_000, 8_000_000)
+    :fine => (30, 100_000, 400_000)  // From 11 m, where a step can be over 100 m.
+  }
+
+  // Near a pole it takes ten times the degrees to make a chart as wide.
+  cell_width = between(edit rng, least, most) * (if region == :polar { 10 } else { 1 })
+  cell_height = between(edit rng, least, most)
+  (width, height) = (cell_width * side, cell_height * side)
+  latitude = between(edit rng, -75 * degree, 75 * degree)
+  longitude = between(edit rng, -179 * degree, 179 * degree)
+  corner = match region {
+    :anywhere => Place { latitude, longitude }
+    :meridian_180 => Place { latitude, longitude: 180 * degree - width / 2 }
+    :zero_zero => Place { latitude: -height / 2, longitude: -width / 2 }
+    :polar => Place {
+      latitude: if latitude > 0 { 85 * degree - height } else { -85 * degree },
+      longitude,
+    }
+  }
+
+  // Half of the charts have no gaps, or nearly every failure would be put down to missing data.
+  has_gaps = rng.below(2) == 0
   Sea {
-    corner: Place {
-      latitude: between(edit rng, -75, 75) * degree,
-      longitude: between(edit rng, -179, 179) * degree,
-    },
+    corner,
+    cell_width,
+    cell_height,
     variation: F64(between(edit rng, -300, 300)) / 10.0,
-    terrain: List.filled_by(side, _ => List.filled_by(side, _ => random_symbol(edit rng)).join("")),
-    hours: List.filled_by(5, hour => if hour > 0 and rng.below(10) == 0 {
-      none
-    } else {
-      random_currents(edit rng)
+    terrain: List.filled_by(side, _ => {
+      List.filled_by(side, _ => random_symbol(edit rng, side)).join("")
+    }),
+    hours: List.filled_by(if has_gaps { 5 } else { 16 }, hour => {
+      if has_gaps and hour > 0 and rng.below(10) == 0 { return none }
+      random_currents(edit rng, side, has_gaps)
     }),
   }
 }
 
-fn random_symbol(edit rng: random.Rng) -> Text {
-  match rng.below(20) {
+// A finer chart has about as many obstacles, so that tracks still get through.
+fn random_symbol(edit rng: random.Rng, side: Int) -> Text {
+  match rng.below(side * side / 2) {
     0 => "#"
     1 => "x"
     else => "."
   }
 }
 
-fn random_currents(edit rng: random.Rng) -> List<List<(Int, Int)?>> {
+fn random_currents(edit rng: random.Rng, side: Int, has_gaps: Bool) -> List<List<(Int, Int)?>> {
   east = between(edit rng, -90, 90)
   north = between(edit rng, -90, 90)
   List.filled_by(side, _ => List.filled_by<(Int, Int)?>(side, _ => {
-    if rng.below(40) == 0 { return none }
+    if has_gaps and rng.below(side * side) == 0 { return none }
     (east + between(edit rng, -40, 40), north + between(edit rng, -40, 40))
   }))
 }
 
+// It's sometimes on the edge of a cell or a hair short of it, and that may be off the chart.
+fn random_offset(edit rng: random.Rng, cell_count: Int, cell_size: Int) -> Int {
+  if rng.below(8) > 0 { return rng.below(cell_count * cell_size) }
+  between(edit rng, 0, cell_count) * cell_size - rng.below(2)
+}
+
 fn Sea.random_place(self, edit rng: random.Rng) -> Place {
   Place {
-    latitude: @corner.latitude + rng.below(side * cell),
-    longitude: @corner.longitude + rng.below(side * cell),
+    latitude: @corner.latitude + random_offset(edit rng, @terrain.size, @cell_height),
+    longitude: @corner.longitude + random_offset(edit rng, @terrain[0].size, @cell_width),
   }
 }
 
@@ -74,7 +108,8 @@ fn degrees_text(billionths: Int, places: Int = 9) -> Text {
 }
 
 fn Place.text(self, places: Int = 9) -> Text {
-  "{degrees_text(@latitude, places)},{degrees_text(@longitude, places)}"
+  longitude = if @longitude > 180 * degree { @longitude - 360 * degree } else { @longitude }
+  "{degrees_text(@latitude, places)},{degrees_text(longitude, places)}"
 }
 
 fn Sea.file(self) -> Text {
@@ -85,7 +120,7 @@ fn Sea.file(self) -> Text {
   }
 
   "\{\"south\":{degrees_text(@corner.latitude)},\"west\":{degrees_text(@corner.longitude)},"
-    + "\"cell_width\":{degrees_text(cell)},\"cell_height\":{degrees_text(cell)},"
+    + "\"cell_width\":{degrees_text(@cell_width)},\"cell_height\":{degrees_text(@cell_height)},"
     + "\"variation\":{@variation},"
     + "\"terrain\":{json.encode(@terrain)},\"hours\":[{hours.join(",")}]}"
 }
@@ -114,11 +149,11 @@ test "the model's degrees match the usual series" {
 fn whole(number: F64) -> Int { number.to_int() else panic("{number} isn't finite") }
 
 fn Sea.row_of(self, place: Place) -> Int {
-  @terrain.size - 1 - (place.latitude - @corner.latitude).floor_div(cell)
+  @terrain.size - 1 - (place.latitude - @corner.latitude).floor_div(@cell_height)
 }
 
 fn Sea.column_of(self, place: Place) -> Int {
-  (place.longitude - @corner.longitude).floor_div(cell)
+  (place.longitude - @corner.longitude).floor_div(@cell_width)
 }
 
 fn Sea.symbol_in(self, row: Int, column: Int) -> u8? { (try @terrain.get(row)).get(column) }
@@ -159,7 +194,7 @@ fn Sea.replay(self, crossing: Crossing, heading: Int, delay: Int) -> (List<Place
   var places: List<Place> = [crossing.start]
   for elapsed in 0..12 * 3600 by 15 {
     from = places[places.size - 1]
-    second = delay * 60 + elapsed
+    second = (crossing.minutes_past_nine + delay) * 60 + elapsed
     (east, north) =
       @current_in(@row_of(from), @column_of(from), second) else return (places, "no-data")
     scale = meters_per_degree(from.latitude)
@@ -174,6 +209,8 @@ fn Sea.replay(self, crossing: Crossing, heading: Int, delay: Int) -> (List<Place
 
   (places, "too-long")
 }
+
+fn Crossing.leave(self) -> Text { "2027-06-05T09:{@minutes_past_nine.zero_pad(2)}:00Z" }
 
 fn Crossing.millimeters_left(self, places: [Place]) -> List<Int> {
   (east, north) = meters_per_degree(@landing.latitude)
@@ -245,7 +282,7 @@ fn first_lines(first: Departure, terms: Str) -> List<Text> {
 fn Sea.reply(self, crossing: Crossing) -> List<Text> {
   if @refusal(crossing) is some(refusal) { return ["ERROR 1 {refusal}"] }
   first = @depart(crossing, 0)
-  var lines = first_lines(first, "within={crossing.within}m leave=2027-06-05T09:00:00Z")
+  var lines = first_lines(first, "within={crossing.within}m leave={crossing.leave()}")
   var waiting: Text = "no-help", to_beat = first.best.map(best => best.minutes() - 9) else 999
   for delay in [15, 30, 45, 60, 90, 120] {
     later = @depart(crossing, delay)
@@ -266,14 +303,15 @@ fn Sea.reply(self, crossing: Crossing) -> List<Text> {
   lines + ["WAITING {waiting}"]
 }
 
-fn random_crossing(seed: Int) -> (Sea, Crossing) {
+fn random_crossing(seed: Int, region: Region, cells: Cells) -> (Sea, Crossing) {
   var rng = random.new(seed)
-  sea = random_sea(edit rng)
+  sea = random_sea(edit rng, region, cells)
   crossing = Crossing {
     start: sea.random_place(edit rng),
     landing: sea.random_place(edit rng),
-    knots: F64(between(edit rng, 100, 500)) / 100.0,
-    within: between(edit rng, 25, 200),
+    knots: F64(between(edit rng, 10, if rng.below(3) == 0 { 1000 } else { 400 })) / 100.0,
+    within: between(edit rng, 25, if cells == :fine { 60 } else { 400 }),
+    minutes_past_nine: rng.below(60),
   }
 
   (sea, crossing)
@@ -281,29 +319,65 @@ fn random_crossing(seed: Int) -> (Sea, Crossing) {
 
 fn Sea.servers_reply(self, crossing: Crossing) -> Text {
   line = "CROSS 1 {crossing.start.text()} {crossing.landing.text()} {crossing.knots} "
-    + "within={crossing.within}"
+    + "within={crossing.within} leave={crossing.leave()}"
   envelope = request.open(line) else panic("that's a request")
   reply.answer(chart_file.decode(@file()), envelope, nine_o_clock())
 }
 
-fn checked_reply(seed: Int) -> Text {
-  (sea, crossing) = random_crossing(seed)
+fn checked_reply(seed: Int, region: Region, cells: Cells) -> Text {
+  (sea, crossing) = random_crossing(seed, region, cells)
   text = sea.servers_reply(crossing)
   expect text == sea.reply(crossing).join("\n") + "\n"
   text
 }
 
-test "the server writes the model's reply" (seed: Int) {
+test "the server writes the model's reply" (seed: Int, region: Region, cells: Cells) {
   set_time_limit(120s)
-  _ = checked_reply(seed)
+  _ = checked_reply(seed, region, cells)
 }
 
-test "the random crossings often have a heading, often have none, and use every kind of line" {
+test "every kind of chart often has a heading, and often has none" {
   set_time_limit(120s)
-  replies = List.filled_by(40, seed => checked_reply(seed))
+  (region, cells) = (each(Region.all), each(Cells.all))
+  replies = List.filled_by(40, seed => checked_reply(seed, region, cells))
   expect replies.count(text => text.starts_with("HEADING")) >= 10
   expect replies.count(text => text.starts_with("NONE")) >= 5
   all = replies.join("")
   kinds = ["ERROR", "CHECK", "blocked=", " none", " no-data\n", "helps", "no-help", "unknown"]
   expect kinds.filter(kind => not all.contains(kind)).is_empty()
+}
+
+// Rule 3 from the guide's side. It doesn't use the model, which might share a mistake in the rule.
+test "a departure that's ruled out stays so, whatever the missing currents are" (
+  seed: Int,
+  region: Region,
+) {
+  set_time_limit(120s)
+  (sea, crossing) = random_crossing(seed, region, :coarse)
+  var rng = random.new(seed)
+  known_hours = between(edit rng, 2, 5)
+  partial = Sea { ..sea, hours: sea.hours.first_items(known_hours) }
+  complete = Sea {
+    ..sea,
+    hours: List.filled_by<List<List<(Int, Int)?>>?>(16, hour => {
+      var currents = random_currents(edit rng, sea.terrain.size, has_gaps: false)
+      if partial.hours.get(hour) is some(some(known)) {
+        for row, flows in known {
+          for column, flow in flows {
+            if flow is not none { currents[row][column] = flow }
+          }
+        }
+      }
+
+      currents
+    }),
+  }
+
+  told = partial.servers_reply(crossing)
+  truth = complete.servers_reply(crossing)
+  for line in told.lines() {
+    if line.ends_with(" none") or (line.starts_with("NONE") and not line.contains("no-data")) {
+      expect truth.lines().has(line)
+    }
+  }
 }
