@@ -74,6 +74,13 @@ test "the server doesn't start with a flawed chart" {
   })
 }
 
+test "a bad option exits with 2, and a port that's taken with 1" {
+  with_server(() => {
+    expect scenarios.run_command("{options.join(" ")} --per-minute 0").exit_code == 2
+    expect scenarios.run_command(options.join(" ")).exit_code == 1
+  })
+}
+
 test "a datagram that isn't a request gets no reply" {
   with_server(() => {
     expect ask("ann", "ERROR a2 knots: want 0.1 to 10\n") == ""
