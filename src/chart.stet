@@ -248,7 +248,6 @@ pub fn Chart.obstacle_between(self, a: Point, b: Point, time: Moment) -> Obstacl
 
         prove @row_at(inside) == row and @column_at(inside) == column
         prove inside.is_between(a, b) and @has_obstacle(obstacle, inside, time)
-        prove not @is_charted_water(inside, time)
         return obstacle
       }
     }

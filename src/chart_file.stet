@@ -135,6 +135,7 @@ fn read_hours(take hours: List<Hour>, rows: Int, columns: Int) -> List<Grid<Flow
   first = hours[0].time
   var grids = List<Grid<Flow?>>()
   for at, hour in take hours {
+    // The hours so far are in their places, which are whole hours from the first.
     invariant are_hours_of(grids, first, (old hours)[..at])
     invariant at == 0 or first.micros() % 3_600_000_000 == 0
 

@@ -144,9 +144,7 @@ pub fn make(chart: Chart, request: Request) -> Plan fails Refusal {
   trip = place_on_chart(chart, request)
   finding = find_heading(chart, trip)
   var later = List<Later>()
-  for at, delay in delays {
-    invariant later.map(option => option.delay) == delays[..at]
-
+  for delay in delays {
     later.push(Later { delay, finding: find_heading(chart, trip.delayed(delay)) })
   }
 

@@ -34,6 +34,8 @@ spec fn is_best(chart: Chart, trip: Trip, crossing: Crossing, limit: Int) -> Boo
   }
 }
 
+// No heading arrives, `nearest` is the least distance of any, and each obstacle stops one. Missing
+// data goes unnamed only if it makes no difference.
 spec fn is_true_of_every_heading(chart: Chart, trip: Trip, shortfall: Shortfall) -> Bool {
   nearest = shortfall.nearest_millimeters
   (every heading in 0..360 { not track.gets_there(chart, trip, heading) })
@@ -63,7 +65,6 @@ pub fn find_heading(chart: Chart, trip: Trip) -> Finding {
 
   var best: Crossing? = none
   var nearest = trip.millimeters_left(trip.start), obstacles = Set<Obstacle>()
-  prove track.comes_as_near_as(nearest, chart, trip, 0)
   for heading in 0..360 {
     invariant if best is some(crossing) {
       track.is_sound(chart, trip, crossing) and is_best(chart, trip, crossing, heading)
@@ -84,6 +85,7 @@ pub fn find_heading(chart: Chart, trip: Trip) -> Finding {
 
     match follow(chart, trip, heading) {
       :arrives(crossing) => {
+        // Any sound crossing on this heading scores the same as the one that was followed.
         prove every other: Crossing {
           if other.heading == heading and track.is_sound(chart, trip, other) {
             score(other) == score(crossing)
@@ -104,7 +106,6 @@ pub fn find_heading(chart: Chart, trip: Trip) -> Finding {
 
   if best is some(crossing) { return :found(crossing) }
   in_order = Obstacle.all.filter(obstacle => obstacles.has(obstacle))
-  prove every obstacle in in_order { obstacles.has(obstacle) }
   prove in_order.has(:no_data) == obstacles.has(:no_data)
   :no_heading(Shortfall { nearest_millimeters: nearest, obstacles: in_order })
 }

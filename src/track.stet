@@ -143,7 +143,9 @@ const steps_per_minute = 4
 
 spec fn Trip.time_at(self, steps: Int) -> Moment { @departure + 15s * steps }
 
-// Where a step would end if nothing were in its way, or none if its current isn't known.
+// Where a step would end if nothing were in its way, or none if its current isn't known. Here and
+// in `distance_from`, `returns _` gives the proofs a value for inputs on which the code would
+// panic.
 spec fn aim(chart: Chart, paddle: Velocity, from: Point, time: Moment) -> Point? {
   current = try chart.current_at(from, time)
   velocity = Velocity { east: paddle.east + current.east, north: paddle.north + current.north }
@@ -319,10 +321,11 @@ pub fn follow(chart: Chart, trip: Trip, heading: Heading) -> Outcome {
   loop {
     invariant every steps, point in track { replayed(chart, trip, heading, steps) == point }
 
-    invariant every steps in 1..track.size { not trip.is_done(track[steps - 1], track[steps]) }
-    invariant left == trip.millimeters_left(track[track.size - 1])
+    // `nearest` is the least distance so far.
     invariant every point in track { trip.distance_from(point) >= nearest }
     invariant any point in track { trip.distance_from(point) == nearest }
+
+    // A track never leaves the tolerance, so one that's blocked outside it never arrived.
     invariant trip.has_arrived(track[track.size - 1])
       or every point in track { not trip.has_arrived(point) }
 
@@ -343,8 +346,6 @@ pub fn follow(chart: Chart, trip: Trip, heading: Heading) -> Outcome {
           replayed(chart, trip, heading, later) is none
         }
 
-        prove is_stopped_by(obstacle, chart, trip, heading)
-        prove comes_as_near_as(nearest, chart, trip, heading)
         is_to_blame = left == nearest or obstacle == :no_data
         blocked_by: Obstacle? = if is_to_blame { obstacle } else { none }
         return :misses(Miss { nearest_millimeters: nearest, blocked_by })
