@@ -26,6 +26,8 @@ pub data Trip {
 }
 
 pub fn Trip.new(chart: Chart, request: Request) -> Trip {
+  claim result.is_as_asked(chart, request)
+
   landing = chart.point_of(request.landing)
   Trip {
     start: chart.point_of(request.start),
