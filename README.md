@@ -80,17 +80,18 @@ Proved for every chart and request, for the departure that was asked for and eac
   is then the least distance of any replay, and each obstacle that's named stops one of them.
   `no-data` is left out only if every replay meets land, excluded water, the edge or the time limit.
 - No heading that arrives beats the one that's offered, counting a meter of miss as three seconds.
-- The duration is the track's. The positions to check are its points at those minutes, evenly spaced.
+- The duration is the track's. The positions to check are its points at those minutes, evenly
+  spaced.
 
 Also proved:
-- A request that has been read is refused only for a reason that's true of it. Otherwise it's planned
-  with its own start, landing, speed, time and tolerance, and with all six later departures.
+- A request that has been read is refused only for a reason that's true of it. Otherwise it's
+  planned with its own start, landing, speed, time and tolerance, and with all six later departures.
 - Waiting is said to help just when a later departure saves ten minutes or has a heading where there
   was none, and the quickest is named. Otherwise it's `unknown` just when one of them has `no-data`.
 - A chart that's accepted has its file's terrain and currents, each in its own cell and hour, and no
   other currents.
-- A datagram gets at most one reply, which goes to its sender, and only if the quota allowed it. That
-  is `BUSY`, or else it's worked out from nothing but the datagram, the chart and the time.
+- A datagram gets at most one reply, which goes to its sender, and only if the quota allowed it.
+  That is `BUSY`, or else it's worked out from nothing but the datagram, the chart and the time.
 
 **Where the proofs stop.** They're about the plan's values and not the reply's text, and about calls
 that return, so they don't rule out a panic or say that a reply is sent. They take as written the
@@ -98,11 +99,12 @@ float arithmetic of the paddling, of how far a step moves and of a distance.
 
 **Only tested:** that arithmetic, reading JSON and requests, that a good chart is accepted, the
 reply's text and size, that `blocked` has every obstacle that it should, and how ties between
-headings and the spacing of positions are chosen. src/model.tests has a plain planner of its own, and
-the server has to write exactly its reply on random charts. Those include cells shorter than a step,
-the 180th meridian and latitude 85°. Simulations test the quota, guides who ask at once, shutdown and
-the exit codes, though not a socket that fails while in use. The scripts in test/ try the built
-server on a large chart, with a crowd, and with a request that's slow enough to be told `BUSY`.
+headings and the spacing of positions are chosen. src/model.tests has a plain planner of its own,
+and the server has to write exactly its reply on random charts. Those include cells shorter than a
+step, the 180th meridian and latitude 85°. Simulations test the quota, guides who ask at once,
+shutdown and the exit codes, though not a socket that fails while in use. The scripts in test/ try
+the built server on a large chart, with a crowd, and with a request that's slow enough to be told
+`BUSY`.
 
 **Checked at run time:** that a departure is a whole minute and a chart's first hour is whole, the
 ranges of the numbers that are read, and that a step and a distance come out finite.

@@ -323,6 +323,10 @@ pub fn follow(chart: Chart, trip: Trip, heading: Heading) -> Outcome {
   loop {
     invariant every steps, point in track { replayed(chart, trip, heading, steps) == point }
 
+    // `left` is the last point's distance, and there was no reason to stop at an earlier one.
+    invariant left == trip.distance_from(track[track.size - 1])
+    invariant every steps in 1..track.size { not trip.is_done(track[steps - 1], track[steps]) }
+
     // `nearest` is the least distance so far.
     invariant every point in track { trip.distance_from(point) >= nearest }
     invariant any point in track { trip.distance_from(point) == nearest }
