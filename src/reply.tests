@@ -78,6 +78,25 @@ test "a departure that runs past the last chart isn't taken to have still water"
   ]
 }
 
+test "a crossing isn't quicker because the charts end before it does" {
+  // At +60 the last hour goes by with 177 m of the foul tide still to paddle.
+  chart = open_water(steady(-130, 0, hours: 4))
+  lines = reply_lines(chart, "0.015,0.005 0.015,0.015 3 leave=2027-06-05T09:55:00Z")
+  expect lines[0].starts_with("HEADING 7 090M minutes=77 ")
+  expect lines.last() == "WAITING unknown"
+}
+
+test "waiting is no help if the tide then sweeps the group past its landing" {
+  chart = open_water(steady(0, 0, hours: 2) + steady(100, 200, hours: 14))
+  lines = reply_lines(chart, "{eastward} within=2000")
+  expect lines[0].starts_with("HEADING 7 090M minutes=60 miss=10m ")
+  expect lines.last() == "WAITING no-help"
+
+  // This one is shorter, but only because it ends two kilometers out.
+  expect reply_lines(chart, "{eastward} within=2000 leave=2027-06-05T11:00:00Z")[0]
+    .starts_with("HEADING 7 151M minutes=43 miss=1995m ")
+}
+
 test "charts that end during a foul tide don't rule out a heading" {
   row = ".".repeat(30)
   line = "0.005,0.245 0.005,0.295 3"
