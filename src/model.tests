@@ -381,3 +381,18 @@ test "a departure that's ruled out stays so, whatever the missing currents are" 
     }
   }
 }
+
+// Rule 6 from the guide's side, and also without the model. The group is slow and the departures
+// are close together, so that the charts often end on some crossing's last stretch.
+test "waiting never helps if the currents never change, wherever the charts end" (seed: Int) {
+  set_time_limit(120s)
+  (sea, crossing) = random_crossing(seed, :anywhere, :coarse)
+  var rng = random.new(seed)
+  unchanging = Sea { ..sea, hours: List.filled(3, sea.hours[0]) }
+  knots = F64(between(edit rng, 10, 200)) / 100.0
+  within = between(edit rng, 25, 1000)
+  for minutes_past_nine in 0..60 by 10 {
+    asked = Crossing { ..crossing, knots, within, minutes_past_nine }
+    expect not unchanging.servers_reply(asked).contains("WAITING helps")
+  }
+}

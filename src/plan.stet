@@ -92,10 +92,13 @@ spec fn is_first_quickest(later: [Later], best: Int) -> Bool {
   }
 }
 
-// Nobody waits to find that there's no heading then, or that it's no quicker.
+// Nobody waits to find that there's no heading then, that it's no quicker, or that it's a crossing
+// which would have been passed over for the one that they gave up.
 spec fn is_worth_the_wait(first: Finding, later: Finding) -> Bool {
   later is :found(after)
-    and if first is :found(before) { after.track.size < before.track.size } else { true }
+    and if first is :found(before) {
+      after.track.size < before.track.size and search.score(after) < search.score(before)
+    }
 }
 
 spec fn is_deserved(refusal: Refusal, chart: Chart, trip: Trip) -> Bool {

@@ -23,7 +23,9 @@ pub fn Finding.lacks_data(self) -> Bool {
 fn cost(crossing: Crossing) -> Int { crossing.seconds() * 1000 + crossing.miss_millimeters * 3 }
 
 // In millimeters of miss, at three seconds to the meter. A step is 15 seconds.
-spec fn score(crossing: Crossing) -> Int { crossing.track.size * 5000 + crossing.miss_millimeters }
+pub spec fn score(crossing: Crossing) -> Int {
+  crossing.track.size * 5000 + crossing.miss_millimeters
+}
 
 // No heading below `limit` has a better crossing.
 spec fn is_best(chart: Chart, trip: Trip, crossing: Crossing, limit: Int) -> Bool {
