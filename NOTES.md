@@ -6,8 +6,9 @@ SPEC.md is a short brief, so these were decided without the owner.
 - **What is "the stated tolerance"?** The guide may state it, and it's 200 m otherwise. It's a
   straight distance, so the last stretch from the track's end to the landing isn't checked.
 - **Is a compass heading magnetic?** Taken as yes. The chart has to give its variation.
-- **What is "a little later", and what "helps"?** Up to two hours later. It helps if it saves ten
-  minutes of paddling, or has a heading when the departure that was asked for has none.
+- **What is "a little later", and what "helps"?** Up to two hours later. It helps if it has a
+  heading when the departure that was asked for has none. Otherwise it has to save ten minutes of
+  paddling, and more than three seconds for each meter that it ends farther from the landing.
 - **Should a track keep a margin from land?** None is kept. A chart can mark one as excluded.
 - **When might missing currents be hiding a heading?** Whenever any heading's track runs into them,
   even while it's moving away from the landing, since the tide may turn. So on a chart with many
@@ -35,8 +36,11 @@ SPEC.md is a short brief, so these were decided without the owner.
 - On a long crossing, whole degrees may all miss a tight tolerance. The reply is then `NONE`, and its
   `nearest` shows how wide a tolerance would do.
 - Positions to check are 5, 10, 15, 20, 30, 60 or 120 minutes apart: the least that gives at most six.
-- A later departure comes without positions. Ask again with its time to get them.
-- If later departures that help are equally quick, the earliest is named.
+- A later departure comes without its miss or positions. Ask again with its time to get them.
+- A crossing is *cut off* if the currents run out where and when it ends, so that it might have gone
+  on longer. It's still offered, but a later one that's cut off never counts as saving time.
+- Later departures that help are ranked as headings are, except that one that's cut off comes last.
+  Of two that tie, the earlier is named.
 - A departure may be in the past, if the charts cover it.
 - A datagram gets no reply if it's too long, isn't UTF-8, doesn't begin with `CROSS` (in any case)
   and an id, or is over its address's quota. An IPv6 /64 network counts as one address.

@@ -46,7 +46,7 @@ send the request again.
 | `CHECK +20 POSITION`, `END +110 POSITION` | Where the group should be, that many minutes after leaving. |
 | `NONE ID nearest= [blocked=] within= leave=` | No heading came nearer than `nearest`. `blocked` lists what stopped tracks that were still closing in: `land`, `excluded`, `no-data`, `off-chart` or `too-long`. It has `no-data` if that stopped any track at all. |
 | `LATER +15 111M minutes=107` | The heading for leaving 15 minutes later. In its place may be `none`, or `no-data` if missing currents could be hiding one. |
-| `WAITING helps +120` | The quickest of the later departures that help. Otherwise it's `no-help`, or `unknown` if one of them has `no-data`. |
+| `WAITING helps +120` | The best of the later departures that help, counting both time and miss. Otherwise it's `no-help`, or `unknown` if one of them has `no-data` or its currents run out as it ends. |
 | `ERROR ID FIELD: ADVICE` | The request can't be planned as it is. |
 | `BUSY ID` | It couldn't be planned within ten seconds. |
 
@@ -86,8 +86,9 @@ Proved for every chart and request, for the departure that was asked for and eac
 Also proved:
 - A request that has been read is refused only for a reason that's true of it. Otherwise it's
   planned with its own start, landing, speed, time and tolerance, and with all six later departures.
-- Waiting is said to help just when a later departure saves ten minutes or has a heading where there
-  was none, and the quickest is named. Otherwise it's `unknown` just when one of them has `no-data`.
+- Waiting is said to help just when a later departure has a heading where there was none, or saves
+  ten minutes, is better once its miss is counted, and doesn't end as its currents run out. The best
+  is named. Otherwise it's `unknown` just when one of them has `no-data` or does end that way.
 - A chart that's accepted has its file's terrain and currents, each in its own cell and hour, and no
   other currents.
 - A datagram gets at most one reply, which goes to its sender, and only if the quota allowed it.

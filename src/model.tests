@@ -221,10 +221,11 @@ fn Crossing.millimeters_left(self, places: [Place]) -> List<Int> {
   })
 }
 
-data Arrival { heading: Int, track: List<Place>, miss: Int }
+data Arrival { heading: Int, track: List<Place>, miss: Int, is_cut_off: Bool }
 
 fn Arrival.seconds(self) -> Int { (@track.size - 1) * 15 }
 fn Arrival.minutes(self) -> Int { (@seconds() + 59) / 60 }
+fn Arrival.cost(self) -> Int { @seconds() * 1000 + @miss * 3 }
 fn Arrival.text(self) -> Text { "{@heading.zero_pad(3)}M minutes={@minutes()}" }
 
 data Departure { delay: Int, best: Arrival?, nearest: Int, blocked: Set<Text> }
@@ -239,10 +240,12 @@ fn Sea.depart(self, crossing: Crossing, delay: Int) -> Departure {
     if left.last() == least or obstacle == "no-data" { blocked.add(obstacle) }
     var end = left.find_where(distance => distance <= crossing.within * 1000) else continue
     while end + 1 < left.size and left[end + 1] < left[end] { end += 1 }
-    arrivals.push(Arrival { heading, track: places[..end + 1], miss: left[end] })
+    second = (crossing.minutes_past_nine + delay) * 60 + end * 15
+    is_cut_off = @current_in(@row_of(places[end]), @column_of(places[end]), second) is none
+    arrivals.push(Arrival { heading, track: places[..end + 1], miss: left[end], is_cut_off })
   }
 
-  best = arrivals.sorted_by(one => (one.seconds() * 1000 + one.miss * 3, one.heading))
+  best = arrivals.sorted_by(one => (one.cost(), one.heading))
   Departure { delay, best: best.first(), nearest, blocked }
 }
 
@@ -283,23 +286,26 @@ fn Sea.reply(self, crossing: Crossing) -> List<Text> {
   if @refusal(crossing) is some(refusal) { return ["ERROR 1 {refusal}"] }
   first = @depart(crossing, 0)
   var lines = first_lines(first, "within={crossing.within}m leave={crossing.leave()}")
-  var waiting: Text = "no-help", to_beat = first.best.map(best => best.minutes() - 9) else 999
+  var waiting: Text = "no-help", helpful = List<(Bool, Int, Int)>()
   for delay in [15, 30, 45, 60, 90, 120] {
     later = @depart(crossing, delay)
     if later.best is some(best) {
       lines.push("LATER +{delay} {best.text()}")
-      if best.minutes() < to_beat {
-        waiting = "helps +{delay}"
-        to_beat = best.minutes()
-      }
+      if best.is_cut_off { waiting = "unknown" }
+      is_helpful = first.best.map(given => {
+        given.minutes() > best.minutes() + 9 and given.cost() > best.cost() and not best.is_cut_off
+      })
+
+      if is_helpful != false { helpful.push((best.is_cut_off, best.cost(), delay)) }
     } else if later.blocked.has("no-data") {
       lines.push("LATER +{delay} no-data")
-      if waiting == "no-help" { waiting = "unknown" }
+      waiting = "unknown"
     } else {
       lines.push("LATER +{delay} none")
     }
   }
 
+  if helpful.sorted().first() is some((_, _, delay)) { waiting = "helps +{delay}" }
   lines + ["WAITING {waiting}"]
 }
 
@@ -310,7 +316,11 @@ fn random_crossing(seed: Int, region: Region, cells: Cells) -> (Sea, Crossing) {
     start: sea.random_place(edit rng),
     landing: sea.random_place(edit rng),
     knots: F64(between(edit rng, 10, if rng.below(3) == 0 { 1000 } else { 400 })) / 100.0,
-    within: between(edit rng, 25, if cells == :fine { 60 } else { 400 }),
+    within: between(
+      edit rng,
+      25,
+      if cells == :fine { 60 } else if seed % 3 == 0 { 2000 } else { 400 },
+    ),
     minutes_past_nine: rng.below(60),
   }
 

@@ -1,7 +1,7 @@
 // Works out what to tell a guide.
 import ./chart { Chart }
 import ./request { Request }
-import ./search { Finding, find_heading }
+import ./search { Finding, cost, find_heading }
 import ./track { Trip }
 
 pub table Refusal   | subject: Str | advice: Str {
@@ -47,22 +47,28 @@ fn place_on_chart(chart: Chart, request: Request) -> Trip fails Refusal {
   trip
 }
 
+// A crossing may be shorter only because it ends farther from the landing, so its minutes alone
+// don't show that it's better.
 fn is_improvement(first: Finding, later: Finding) -> Bool {
-  later_minutes = later.minutes() else return false
-  first_minutes = first.minutes() else return true
-  first_minutes - later_minutes >= min_minutes_saved
+  :found(after) = later else return false
+  :found(before) = first else return true
+  not after.is_cut_off
+    and before.minutes() - after.minutes() >= min_minutes_saved
+    and cost(after) < cost(before)
 }
 
-// Picks the quickest of the departures that help, or the earliest of those if they tie.
+// The lowest is the best.
+fn rank(helpful: Later) -> (Bool, Int) {
+  :found(crossing) = helpful.finding else panic("a helpful departure has a heading")
+  (crossing.is_cut_off, cost(crossing))
+}
+
+// Picks the best of the departures that help, or the earliest of those if they tie.
 fn judge_waiting(first: Finding, later: [Later]) -> Waiting {
   claim is_fair(result, first, later)
 
   helpful = later.filter(option => is_improvement(first, option.finding))
-  if helpful.min_by(option => option.finding.minutes() else panic("a helpful one has a heading"))
-      is some(best) {
-    return :helps(best.delay)
-  }
-
+  if helpful.min_by(rank) is some(best) { return :helps(best.delay) }
   if later.any(option => option.finding.lacks_data()) { :unknown } else { :no_help }
 }
 
@@ -70,24 +76,36 @@ fn judge_waiting(first: Finding, later: [Later]) -> Waiting {
 spec fn is_fair(waiting: Waiting, first: Finding, later: [Later]) -> Bool {
   match waiting {
     :helps(delay) => any at, option in later {
-      option.delay == delay and helps(first, option.finding) and is_first_quickest(later, at)
+      option.delay == delay and helps(first, option.finding) and is_first_best(first, later, at)
     }
     :no_help | :unknown => (every option in later { not helps(first, option.finding) })
       and (waiting == :unknown) == any option in later {
-        option.finding is :no_heading(shortfall) and shortfall.obstacles.has(:no_data)
+        match option.finding {
+          :found(crossing) => crossing.is_cut_off
+          :no_heading(shortfall) => shortfall.obstacles.has(:no_data)
+        }
       }
   }
 }
 
 spec fn helps(first: Finding, later: Finding) -> Bool {
   later is :found(after)
-    and if first is :found(before) { after.minutes() + 10 <= before.minutes() } else { true }
+    and if first is :found(before) {
+      not after.is_cut_off
+        and after.minutes() + 10 <= before.minutes()
+        and search.score(after) < search.score(before)
+    }
 }
 
-spec fn is_first_quickest(later: [Later], best: Int) -> Bool {
+spec fn is_first_best(first: Finding, later: [Later], best: Int) -> Bool {
   0 <= best < later.size and later[best].finding is :found(chosen) and every at, option in later {
-    if option.finding is :found(rival) {
-      chosen.minutes() < rival.minutes() or (chosen.minutes() == rival.minutes() and best <= at)
+    if option.finding is :found(rival) and helps(first, option.finding) {
+      if chosen.is_cut_off != rival.is_cut_off {
+        rival.is_cut_off
+      } else {
+        search.score(chosen) < search.score(rival)
+          or (search.score(chosen) == search.score(rival) and best <= at)
+      }
     }
   }
 }

@@ -2,9 +2,9 @@ import ./chart { Point }
 import ./search { Shortfall }
 import ./track { Crossing }
 
-fn taking(minutes: Size) -> Finding {
+fn taking(minutes: Size, miss_meters: Size = 0, is_cut_off: Bool = false) -> Finding {
   points = List.filled(minutes * 4 + 1, Point { east: 0, north: 0 })
-  :found(Crossing { heading: 90, track: points, miss_millimeters: 0 })
+  :found(Crossing { heading: 90, track: points, miss_millimeters: miss_meters * 1000, is_cut_off })
 }
 
 fn stopped_by(obstacle: chart.Obstacle) -> Finding {
@@ -23,8 +23,20 @@ test "waiting has to save ten minutes" {
   expect judge(taking(60), [taking(51), taking(50)]) == :helps(30)
 }
 
-test "the quickest departure is picked, and the earlier of two that tie" {
+test "the best departure is picked, and the earlier of two that tie" {
   expect judge(stopped_by(:land), [taking(200), taking(40), taking(40)]) == :helps(30)
+}
+
+test "the time that's saved has to outweigh any extra miss" {
+  expect judge(taking(60), [taking(50, miss_meters: 200)]) == :no_help
+  expect judge(taking(60), [taking(50, miss_meters: 199)]) == :helps(15)
+  expect judge(taking(60, miss_meters: 2000), [taking(51)]) == :no_help
+}
+
+test "a departure isn't picked for ending farther out, or for being cut off" {
+  expect judge(stopped_by(:land), [taking(40, miss_meters: 900), taking(50)]) == :helps(30)
+  expect judge(stopped_by(:land), [taking(40, is_cut_off: true), taking(50)]) == :helps(30)
+  expect judge(stopped_by(:land), [taking(40, is_cut_off: true)]) == :helps(15)
 }
 
 test "missing data leaves the question open, unless another departure settles it" {

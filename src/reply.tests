@@ -119,6 +119,7 @@ test "the longest reply fits in the 508 bytes that any network carries whole" {
     heading: 0,
     track: List.filled(420 * 4 + 1, point),
     miss_millimeters: 2_000_000,
+    is_cut_off: false,
   }
 
   made = Plan {

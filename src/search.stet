@@ -8,19 +8,18 @@ pub data Shortfall { nearest_millimeters: Int, obstacles: List<Obstacle> }
 
 pub type Finding = found(Crossing) | no_heading(Shortfall)
 
-pub fn Finding.minutes(self) -> Int? {
-  if self is :found(crossing) { crossing.minutes() } else { none }
-}
-
-// There's no heading, but there might be one if the charts were complete.
+// Missing currents might be hiding a heading, or the end of the crossing that was found.
 pub fn Finding.lacks_data(self) -> Bool {
-  self is :no_heading(shortfall) and shortfall.obstacles.has(:no_data)
+  match self {
+    :found(crossing) => crossing.is_cut_off
+    :no_heading(shortfall) => shortfall.obstacles.has(:no_data)
+  }
 }
 
 // In milliseconds. Each meter of miss counts as three seconds, which is longer than paddling it
-// would take. So a heading that's aimed at the landing beats a quicker one that grazes the
-// tolerance, and still beats one that takes far longer to end a few meters nearer.
-fn cost(crossing: Crossing) -> Int { crossing.seconds() * 1000 + crossing.miss_millimeters * 3 }
+// takes unless the tide nearly stops the group. So a heading that's aimed at the landing beats a
+// quicker one that grazes the tolerance, and one that takes far longer to end a few meters nearer.
+pub fn cost(crossing: Crossing) -> Int { crossing.seconds() * 1000 + crossing.miss_millimeters * 3 }
 
 // In millimeters of miss, at three seconds to the meter. A step is 15 seconds.
 pub spec fn score(crossing: Crossing) -> Int {

@@ -62,8 +62,12 @@ pub fn Trip.is_near_enough(self, millimeters_left: Int) -> Bool {
   millimeters_left <= @tolerance * 1000
 }
 
-// `track` has the start, and then the place after each step.
-pub data Crossing { heading: Heading, track: List<Point>, miss_millimeters: Int }
+pub data Crossing {
+  heading: Heading,
+  track: List<Point>,  // the start, and then the place after each step
+  miss_millimeters: Int,
+  is_cut_off: Bool,  // The currents run out where it ends, so it might have gone on longer.
+}
 
 pub fn Crossing.seconds(self) -> Int { (@track.size - 1) * step_seconds }
 
@@ -268,6 +272,8 @@ pub spec fn is_sound(chart: Chart, trip: Trip, crossing: Crossing) -> Bool {
     and (every steps, point in track { replayed(chart, trip, crossing.heading, steps) == point })
     and trip.is_done(track[track.size - 1], replayed(chart, trip, crossing.heading, track.size))
     and crossing.miss_millimeters == trip.distance_from(track[track.size - 1])
+    and crossing.is_cut_off
+      == not chart.has_currents(track[track.size - 1], trip.time_at(track.size - 1))
     and (every steps in 1..track.size { not trip.is_done(track[steps - 1], track[steps]) })
     and every steps in 1..track.size {
       chart.is_clear_between(track[steps - 1], track[steps], trip.time_at(steps - 1))
@@ -359,5 +365,6 @@ pub fn follow(chart: Chart, trip: Trip, heading: Heading) -> Outcome {
     }
   }
 
-  :arrives(Crossing { heading, track, miss_millimeters: left })
+  is_cut_off = chart.current_at(track[track.size - 1], trip.time_after(track.size - 1)) is none
+  :arrives(Crossing { heading, track, miss_millimeters: left, is_cut_off })
 }
