@@ -26,6 +26,19 @@ test "of two headings that arrive, the quick one is offered" {
   expect found.heading == 90 and found.seconds() < 30 * 60
 }
 
+test "a landing on the shore is reached, however the steps fall" {
+  // A step at 4 knots is 31 m, so the last whole one can end outside the tolerance.
+  chart = chart_of([".....##", ".....##", ".....##"], steady(0, 0))
+  expect crossing(chart, "0.015,0.005{each(0..=9)} 0.015,0.05 4 within=25").heading == 90
+}
+
+test "a fast step doesn't carry the group over its landing unnoticed" {
+  // Either way a step is about 70 m, and the tolerance is 50 m across.
+  (east, knots) = each((0, 10), (300, 3))
+  chart = open_water(steady(FlowPart(east), 0))
+  expect crossing(chart, "0.015,0.005{each(0..=9)} 0.015,0.05 {knots} within=25").heading == 90
+}
+
 test "a cross current that's faster than the group leaves no heading" {
   why = shortfall(open_water(steady(0, 200)), eastward)
   expect why.nearest_millimeters > 3_000_000
