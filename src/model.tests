@@ -186,28 +186,55 @@ fn Sea.obstacle_between(self, a: Place, b: Place, second: Int) -> Text? {
   none
 }
 
-// Where the group is every 15 seconds, and what stops it in the end.
-fn Sea.replay(self, crossing: Crossing, heading: Int, delay: Int) -> (List<Place>, Text) {
+// In meters a second, east and north.
+fn Sea.paddling(self, crossing: Crossing, heading: Int) -> (F64, F64) {
   angle = (F64(heading) + @variation) * pi / 180.0
   speed = crossing.knots * 1852.0 / 3600.0
-  (paddled_east, paddled_north) = (speed * angle.sin(), speed * angle.cos())
+  (speed * angle.sin(), speed * angle.cos())
+}
+
+// Where a step that begins at `second` is some `seconds` later, if its current is known.
+fn Sea.moved(self, from: Place, paddling: (F64, F64), second: Int, seconds: Int) -> Place? {
+  (east, north) = try @current_in(@row_of(from), @column_of(from), second)
+  scale = meters_per_degree(from.latitude)
+  billionths = F64(seconds) * 1e9
+  Place {
+    latitude: from.latitude + whole(((north + paddling.1) * billionths / scale.1).round()),
+    longitude: from.longitude + whole(((east + paddling.0) * billionths / scale.0).round()),
+  }
+}
+
+// Where the group is every 15 seconds, and what stops it in the end.
+fn Sea.replay(self, crossing: Crossing, heading: Int, delay: Int) -> (List<Place>, Text) {
+  paddling = @paddling(crossing, heading)
   var places: List<Place> = [crossing.start]
   for elapsed in 0..12 * 3600 by 15 {
     from = places[places.size - 1]
     second = (crossing.minutes_past_nine + delay) * 60 + elapsed
-    (east, north) =
-      @current_in(@row_of(from), @column_of(from), second) else return (places, "no-data")
-    scale = meters_per_degree(from.latitude)
-    to = Place {
-      latitude: from.latitude + whole(((north + paddled_north) * 15e9 / scale.1).round()),
-      longitude: from.longitude + whole(((east + paddled_east) * 15e9 / scale.0).round()),
-    }
-
+    to = @moved(from, paddling, second, 15) else return (places, "no-data")
     if @obstacle_between(from, to, second) is some(obstacle) { return (places, obstacle) }
     places.push(to)
   }
 
   (places, "too-long")
+}
+
+// Where the group is at each whole second inside a step that begins at `from`, until it's blocked.
+fn Sea.inside_step(
+  self,
+  crossing: Crossing,
+  heading: Int,
+  from: Place,
+  second: Int,
+) -> List<Place> {
+  var places = List<Place>()
+  for seconds in 1..15 {
+    place = @moved(from, @paddling(crossing, heading), second, seconds) else break
+    if @obstacle_between(from, place, second) is not none { break }
+    places.push(place)
+  }
+
+  places
 }
 
 fn Crossing.leave(self) -> Text { "2027-06-05T09:{@minutes_past_nine.zero_pad(2)}:00Z" }
@@ -404,5 +431,27 @@ test "waiting never helps if the currents never change, wherever the charts end"
   for minutes_past_nine in 0..60 by 10 {
     asked = Crossing { ..crossing, knots, within, minutes_past_nine }
     expect not unchanging.servers_reply(asked).contains("WAITING helps")
+  }
+}
+
+// Rule 4, from a known answer: the landing is put where some heading takes the group.
+test "a landing has a heading if the group would pass over it, or be stopped there" (
+  seed: Int,
+  region: Region,
+  cells: Cells,
+) {
+  set_time_limit(120s)
+  (sea, drawn) = random_crossing(seed, region, cells)
+  var rng = random.new(seed)
+  crossing = Crossing { ..drawn, within: 25, knots: F64(between(edit rng, 300, 1000)) / 100.0 }
+  heading = rng.below(360)
+  (places, _) = sea.replay(crossing, heading, delay: 0)
+  for steps in [rng.below(places.size), places.size - 1] {
+    if steps == 12 * 60 * 4 { continue }  // The twelve hours are up.
+    second = crossing.minutes_past_nine * 60 + steps * 15
+    inside = sea.inside_step(crossing, heading, places[steps], second)
+    landing = if steps == places.size - 1 { inside.last() } else { rng.choice(inside) }
+    asked = Crossing { ..crossing, landing: landing else continue }
+    expect not sea.servers_reply(asked).starts_with("NONE")
   }
 }

@@ -126,8 +126,8 @@ fn paddling(chart: Chart, speed: Speed, heading: Heading) -> Velocity {
 // The step that follows `steps_done` others, and begins at `from`.
 fn step(chart: Chart, trip: Trip, paddle: Velocity, from: Point, steps_done: Int) -> Step {
   claim match result {
-    :to(next) => stepped(chart, trip, paddle, from, steps_done) == next
-    :blocked(obstacle) => stepped(chart, trip, paddle, from, steps_done) is none
+    :to(next) => stepped(chart, trip, paddle, from, steps_done, 15s) == next
+    :blocked(obstacle) => stepped(chart, trip, paddle, from, steps_done, 15s) is none
       and blocks(obstacle, chart, trip, paddle, from, steps_done)
   }
 
@@ -149,13 +149,17 @@ const steps_per_minute = 4
 
 spec fn Trip.time_at(self, steps: Int) -> Moment { @departure + 15s * steps }
 
-// Where a step would end if nothing were in its way, or none if its current isn't known. Here and
-// in `distance_from`, `returns _` gives the proofs a value for inputs on which the code would
-// panic.
-spec fn aim(chart: Chart, paddle: Velocity, from: Point, time: Moment) -> Point? {
+// Where a step would be after `length` if nothing were in its way, or none if its current isn't
+// known. Here and in `distance_between`, `returns _` gives the proofs a value for inputs on which
+// the code would panic.
+spec fn aim(chart: Chart, paddle: Velocity, from: Point, time: Moment, length: Duration) -> Point? {
   current = try chart.current_at(from, time)
   velocity = Velocity { east: paddle.east + current.east, north: paddle.north + current.north }
-  if chart.moved(from, velocity, 15s) returns _ { chart.moved(from, velocity, 15s) } else { none }
+  if chart.moved(from, velocity, length) returns _ {
+    chart.moved(from, velocity, length)
+  } else {
+    none
+  }
 }
 
 // A step is taken if there's time left and its way is clear, and not otherwise.
@@ -165,12 +169,13 @@ spec fn stepped(
   paddle: Velocity,
   from: Point,
   steps_done: Int,
+  length: Duration,
 ) -> Point? {
   opaque
 
   if steps_done >= last_step { return none }
   time = trip.time_at(steps_done)
-  to = try aim(chart, paddle, from, time)
+  to = try aim(chart, paddle, from, time, length)
   if chart.is_clear_between(from, to, time) { to } else { none }
 }
 
@@ -187,7 +192,7 @@ spec fn blocks(
 
   if steps_done >= last_step { return obstacle == :too_long }
   time = trip.time_at(steps_done)
-  to = aim(chart, paddle, from, time) else return obstacle == :no_data
+  to = aim(chart, paddle, from, time, 15s) else return obstacle == :no_data
   chart.is_in_the_way(obstacle, from, to, time)
 }
 
@@ -196,13 +201,49 @@ spec fn replayed(chart: Chart, trip: Trip, heading: Heading, steps: Int) -> Poin
   if steps <= 0 { return trip.start }
   if steps > last_step { return none }
   from = try replayed(chart, trip, heading, steps - 1)
-  stepped(chart, trip, paddling(chart, trip.speed, heading), from, steps - 1)
+  stepped(chart, trip, paddling(chart, trip.speed, heading), from, steps - 1, 15s)
 }
 
-// A replay of `heading` comes within the tolerance of the landing.
+// Neither end of a step is within the tolerance, but some of its way could be. `next` is none if
+// the step is blocked.
+spec fn Trip.could_skip_landing(self, from: Point, next: Point?) -> Bool {
+  not @has_arrived(from)
+    and if next is some(to) {
+      not @has_arrived(to)
+        and @distance_from(from) - @distance_between(from, to) <= @tolerance * 1000
+    }
+}
+
+// Where a replay is some seconds into such a step, if it gets that far and is within the tolerance.
+spec fn arrival_midway(
+  chart: Chart,
+  trip: Trip,
+  heading: Heading,
+  steps_done: Int,
+  seconds: Int,
+) -> Point? {
+  from = try replayed(chart, trip, heading, steps_done)
+  if not trip.could_skip_landing(from, replayed(chart, trip, heading, steps_done + 1)) {
+    return none
+  }
+
+  paddle = paddling(chart, trip.speed, heading)
+  point = try stepped(chart, trip, paddle, from, steps_done, 1s * seconds)
+  if trip.has_arrived(point) { point } else { none }
+}
+
+spec fn arrives_midway(chart: Chart, trip: Trip, heading: Heading, steps_done: Int) -> Bool {
+  any seconds in 1..15 {
+    arrival_midway(chart, trip, heading, steps_done, seconds) is not none
+  }
+}
+
+// A replay of `heading` comes within the tolerance of the landing, at the end of a step or at a
+// whole second of one.
 pub spec fn gets_there(chart: Chart, trip: Trip, heading: Heading) -> Bool {
   any steps in 0..=last_step {
-    replayed(chart, trip, heading, steps) is some(point) and trip.has_arrived(point)
+    (replayed(chart, trip, heading, steps) is some(point) and trip.has_arrived(point))
+      or arrives_midway(chart, trip, heading, steps)
   }
 }
 
@@ -247,13 +288,15 @@ pub spec fn is_stopped_whatever_is_missing(chart: Chart, trip: Trip, heading: He
   }
 }
 
-pub spec fn Trip.distance_from(self, point: Point) -> Int {
-  if point.millimeters_to(@landing, @scale_at_landing) returns _ {
-    point.millimeters_to(@landing, @scale_at_landing)
+spec fn Trip.distance_between(self, from: Point, to: Point) -> Int {
+  if from.millimeters_to(to, @scale_at_landing) returns _ {
+    from.millimeters_to(to, @scale_at_landing)
   } else {
     Int.max_value()
   }
 }
+
+pub spec fn Trip.distance_from(self, point: Point) -> Int { @distance_between(point, @landing) }
 
 pub spec fn Trip.has_arrived(self, point: Point) -> Bool {
   @distance_from(point) <= @tolerance * 1000
