@@ -32,7 +32,8 @@ SPEC.md is a short brief, so these were decided without the owner.
   duration is to that point. Durations and distances are rounded up.
 - Of the headings that arrive, the quickest is offered, counting each meter of miss as three seconds.
   Of two that tie, it's the lower number.
-- If several things are in one step's way, the southernmost is named, and then the westernmost.
+- If several things are in one step's way, missing data is named if it's among them. Otherwise it's
+  the southernmost, and then the westernmost.
 - On a long crossing, whole degrees may all miss a tight tolerance. The reply is then `NONE`, and its
   `nearest` shows how wide a tolerance would do.
 - Positions to check are 5, 10, 15, 20, 30, 60 or 120 minutes apart: the least that gives at most six.

@@ -44,7 +44,7 @@ send the request again.
 |-|-|
 | `HEADING ID 114M minutes= miss= within= leave=` | Hold 114° magnetic. The track ends `miss` from the landing. |
 | `CHECK +20 POSITION`, `END +110 POSITION` | Where the group should be, that many minutes after leaving. |
-| `NONE ID nearest= [blocked=] within= leave=` | No heading came nearer than `nearest`. `blocked` lists what stopped tracks that were still closing in: `land`, `excluded`, `no-data`, `off-chart` or `too-long`. It has `no-data` if that stopped any track at all. |
+| `NONE ID nearest= [blocked=] within= leave=` | No step of any heading ended nearer than `nearest`. `blocked` lists what stopped tracks that were still closing in: `land`, `excluded`, `no-data`, `off-chart` or `too-long`. It has `no-data` if that stopped any track at all. |
 | `LATER +15 111M minutes=107` | The heading for leaving 15 minutes later. In its place may be `none`, or `no-data` if missing currents could be hiding one. |
 | `WAITING helps +120` | The best of the later departures that help, counting both time and miss. Otherwise it's `no-help`, or `unknown` if one of them has `no-data` or its currents run out as it ends. |
 | `ERROR ID FIELD: ADVICE` | The request can't be planned as it is. |
@@ -69,16 +69,22 @@ linearly between the hour before and the hour after. Its end is rounded to a bil
 A step can be taken only if every cell in the rectangle that it spans is water, with currents for
 both of those hours. The distance to the landing uses the length of a degree there.
 
+A step may pass through the tolerance without ending in it, or be blocked after reaching it. The
+track then ends partway through that step, at the whole second that's nearest to the landing, of
+those whose way is clear. That still counts as a whole step in the duration.
+
 ## What's proved, and what's only tested
 Proved for every chart and request, for the departure that was asked for and each later one:
 - The track of an offered heading is that heading's replay. It ends within the tolerance, at the
-  first point there that the next step wouldn't improve on, and the miss is that point's distance.
+  first point there that the next step wouldn't improve on, or else partway through a step as above.
+  The miss is that point's distance.
 - At every moment of every step, it's on water that isn't excluded, with currents for both hours.
 - A step's current is its cell's blend of those two hours, and is unknown if either is missing.
 - A step is blocked only by something that's in its way, or after twelve hours.
-- A departure has no heading only if no whole degree's replay comes within the tolerance. `nearest`
-  is then the least distance of any replay, and each obstacle that's named stops one of them.
-  `no-data` is left out only if every replay meets land, excluded water, the edge or the time limit.
+- A departure has no heading only if no whole degree's replay comes within the tolerance, at the end
+  of a step or partway through one. `nearest` is then the least distance at the end of any step, and
+  each obstacle that's named stops some replay. `no-data` is left out only if every replay meets
+  land, excluded water, the edge or the time limit, with no missing data in that step's way.
 - No heading that arrives beats the one that's offered, counting a meter of miss as three seconds.
 - The duration is the track's. The positions to check are its points at those minutes, evenly
   spaced.
@@ -96,7 +102,8 @@ Also proved:
 
 **Where the proofs stop.** They're about the plan's values and not the reply's text, and about calls
 that return, so they don't rule out a panic or say that a reply is sent. They take as written the
-float arithmetic of the paddling, of how far a step moves and of a distance.
+float arithmetic of the paddling, of how far a step moves and of a distance. They also take it that
+a step can't pass through the tolerance if it begins more than its own length outside it.
 
 **Only tested:** that arithmetic, reading JSON and requests, that a good chart is accepted, the
 reply's text and size, that `blocked` has every obstacle that it should, and how ties between

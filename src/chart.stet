@@ -225,20 +225,39 @@ spec fn Chart.has_obstacle(self, obstacle: Obstacle, point: Point, time: Moment)
 }
 
 // Looks in every cell of the rectangle that has `a` and `b` as its corners, so that a step can't
-// jump over a reef, cut a corner, or slip between two cells that only touch diagonally.
+// jump over a reef, cut a corner, or slip between two cells that only touch diagonally. Missing
+// data is named before any other obstacle.
 pub fn Chart.obstacle_between(self, a: Point, b: Point, time: Moment) -> Obstacle? {
   claim (result is none) == @is_clear_between(a, b, time)
   claim if result is some(obstacle) { @is_in_the_way(obstacle, a, b, time) }
+  claim (result == :no_data) == @is_in_the_way(:no_data, a, b, time)
 
   low = @cell_of(Point { east: min(a.east, b.east), north: min(a.north, b.north) })
   high = @cell_of(Point { east: max(a.east, b.east), north: max(a.north, b.north) })
   hour = @hour_of(time)
+  var found: Obstacle? = none
   for row in low.row..high.row + 1 {
+    invariant if found is some(obstacle) {
+      obstacle != :no_data and @is_in_the_way(obstacle, a, b, time)
+    }
+
     invariant every done in low.row..row {
-      every column in low.column..high.column + 1 { @is_charted_cell(done, column, hour) }
+      every column in low.column..high.column + 1 { @is_passed(done, column, hour, found) }
     }
 
     for column in low.column..high.column + 1 {
+      invariant if found is some(obstacle) {
+        obstacle != :no_data and @is_in_the_way(obstacle, a, b, time)
+      }
+
+      invariant every done in low.row..row {
+        every any_column in low.column..high.column + 1 {
+          @is_passed(done, any_column, hour, found)
+        }
+      }
+
+      invariant every done in low.column..column { @is_passed(row, done, hour, found) }
+
       if @obstacle_in(Cell { column, row }, hour) is some(obstacle) {
         // This point is in both the cell and the rectangle.
         spec inside = Point {
@@ -248,12 +267,22 @@ pub fn Chart.obstacle_between(self, a: Point, b: Point, time: Moment) -> Obstacl
 
         prove @row_at(inside) == row and @column_at(inside) == column
         prove inside.is_between(a, b) and @has_obstacle(obstacle, inside, time)
-        return obstacle
+        if obstacle == :no_data { return obstacle }
+        found = found else obstacle
       }
     }
   }
 
-  none
+  found
+}
+
+// What `obstacle_between` knows of a cell that it has gone past.
+spec fn Chart.is_passed(self, row: Int, column: Int, hour: Int, found: Obstacle?) -> Bool {
+  @is_charted_cell(row, column, hour)
+    or (found is not none
+      and not (0 <= row < @terrain.size
+        and 0 <= column < @terrain[row].size
+        and @terrain[row][column] == :water))
 }
 
 // How many meters a degree spans at a point that's on the chart.

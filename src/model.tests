@@ -172,18 +172,19 @@ fn Sea.current_in(self, row: Int, column: Int, second: Int) -> (F64, F64)? {
 fn Sea.obstacle_between(self, a: Place, b: Place, second: Int) -> Text? {
   rows = (@row_of(a), @row_of(b))
   columns = (@column_of(a), @column_of(b))
+  var words = List<Text>()
   for row in reverse min(rows.0, rows.1)..max(rows.0, rows.1) + 1 {
     for column in min(columns.0, columns.1)..=max(columns.0, columns.1) {
       match @symbol_in(row, column) {
-        none => return "off-chart"
-        some('#') => return "land"
-        some('x') => return "excluded"
+        none => words.push("off-chart")
+        some('#') => words.push("land")
+        some('x') => words.push("excluded")
         else => if @current_in(row, column, second) is none { return "no-data" }
       }
     }
   }
 
-  none
+  words.first()
 }
 
 // In meters a second, east and north.
@@ -255,6 +256,32 @@ fn Arrival.minutes(self) -> Int { (@seconds() + 59) / 60 }
 fn Arrival.cost(self) -> Int { @seconds() * 1000 + @miss * 3 }
 fn Arrival.text(self) -> Text { "{@heading.zero_pad(3)}M minutes={@minutes()}" }
 
+// The part of a replay that leads to the landing, if it gets there.
+fn Sea.track_to_landing(
+  self,
+  crossing: Crossing,
+  heading: Int,
+  delay: Int,
+  places: [Place],
+) -> List<Place>? {
+  left = crossing.millimeters_left(places)
+  tolerance = crossing.within * 1000
+  longest_step = whole(((crossing.knots * 0.52 + 2.0) * 15e3).ceil())  // Currents are under 2 m/s.
+  first_within = left.find_where(distance => distance <= tolerance)
+  for steps in 0..(first_within.map(at => at - 1) else min(places.size, 12 * 60 * 4)) {
+    if left[steps] > tolerance + longest_step { continue }
+    second = (crossing.minutes_past_nine + delay) * 60 + steps * 15
+    inside = @inside_step(crossing, heading, places[steps], second)
+    distances = crossing.millimeters_left(inside)
+    nearest = distances.find_min_by(distance => distance) else continue
+    if distances[nearest] <= tolerance { return places[..steps + 1] + [inside[nearest]] }
+  }
+
+  var end = try first_within
+  while end + 1 < left.size and left[end + 1] < left[end] { end += 1 }
+  places[..end + 1]
+}
+
 data Departure { delay: Int, best: Arrival?, nearest: Int, blocked: Set<Text> }
 
 fn Sea.depart(self, crossing: Crossing, delay: Int) -> Departure {
@@ -265,11 +292,12 @@ fn Sea.depart(self, crossing: Crossing, delay: Int) -> Departure {
     least = left.min() else panic("a track has its start")
     nearest = min(nearest, least)
     if left.last() == least or obstacle == "no-data" { blocked.add(obstacle) }
-    var end = left.find_where(distance => distance <= crossing.within * 1000) else continue
-    while end + 1 < left.size and left[end + 1] < left[end] { end += 1 }
+    track = @track_to_landing(crossing, heading, delay, places) else continue
+    end = track.size - 1
+    miss = crossing.millimeters_left([track[end]])[0]
     second = (crossing.minutes_past_nine + delay) * 60 + end * 15
-    is_cut_off = @current_in(@row_of(places[end]), @column_of(places[end]), second) is none
-    arrivals.push(Arrival { heading, track: places[..end + 1], miss: left[end], is_cut_off })
+    is_cut_off = @current_in(@row_of(track[end]), @column_of(track[end]), second) is none
+    arrivals.push(Arrival { heading, track, miss, is_cut_off })
   }
 
   best = arrivals.sorted_by(one => (one.cost(), one.heading))
@@ -445,6 +473,7 @@ test "a landing has a heading if the group would pass over it, or be stopped the
   var rng = random.new(seed)
   crossing = Crossing { ..drawn, within: 25, knots: F64(between(edit rng, 300, 1000)) / 100.0 }
   heading = rng.below(360)
+  if sea.symbol_in(sea.row_of(crossing.start), sea.column_of(crossing.start)) != '.' { return }
   (places, _) = sea.replay(crossing, heading, delay: 0)
   for steps in [rng.below(places.size), places.size - 1] {
     if steps == 12 * 60 * 4 { continue }  // The twelve hours are up.

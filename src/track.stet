@@ -64,7 +64,7 @@ pub fn Trip.is_near_enough(self, millimeters_left: Int) -> Bool {
 
 pub data Crossing {
   heading: Heading,
-  track: List<Point>,  // the start, and then the place after each step
+  track: List<Point>,  // the start, and then the place after each step. The last may be cut short.
   miss_millimeters: Int,
   is_cut_off: Bool,  // The currents run out where it ends, so it might have gone on longer.
 }
@@ -123,24 +123,58 @@ fn paddling(chart: Chart, speed: Speed, heading: Heading) -> Velocity {
   Velocity { east: meters_per_second * angle.sin(), north: meters_per_second * angle.cos() }
 }
 
-// The step that follows `steps_done` others, and begins at `from`.
-fn step(chart: Chart, trip: Trip, paddle: Velocity, from: Point, steps_done: Int) -> Step {
+// The first `length` of the step that follows `steps_done` others, and begins at `from`.
+fn step(
+  chart: Chart,
+  trip: Trip,
+  paddle: Velocity,
+  from: Point,
+  steps_done: Int,
+  length: Duration,
+) -> Step {
   claim match result {
-    :to(next) => stepped(chart, trip, paddle, from, steps_done, 15s) == next
-    :blocked(obstacle) => stepped(chart, trip, paddle, from, steps_done, 15s) is none
-      and blocks(obstacle, chart, trip, paddle, from, steps_done)
+    :to(next) => stepped(chart, trip, paddle, from, steps_done, length) == next
+    :blocked(obstacle) => stepped(chart, trip, paddle, from, steps_done, length) is none
+      and if length == 15s { blocks(obstacle, chart, trip, paddle, from, steps_done) }
   }
 
   if steps_done >= max_steps { return :blocked(:too_long) }
   time = trip.time_after(steps_done)
   current = chart.current_at(from, time) else return :blocked(:no_data)
   over_ground = Velocity { east: paddle.east + current.east, north: paddle.north + current.north }
-  to = chart.moved(from, over_ground, step_time)
+  to = chart.moved(from, over_ground, length)
   if chart.obstacle_between(from, to, time) is some(obstacle) {
     :blocked(obstacle)
   } else {
     :to(to)
   }
+}
+
+// A step can be longer than the tolerance is wide, and one that's blocked may have reached it
+// first. `left` is the distance to the landing from `from`, where the step begins.
+fn Trip.may_skip_landing(self, from: Point, left: Int, taken: Step) -> Bool {
+  if @is_near_enough(left) { return false }
+  :to(next) = taken else return true
+  @is_near_enough(left - from.millimeters_to(next, @scale_at_landing))
+    and not @is_near_enough(@millimeters_left(next))
+}
+
+// Where such a step comes nearest to the landing at a whole second before its end, if that's within
+// the tolerance.
+fn end_midway(chart: Chart, trip: Trip, paddle: Velocity, from: Point, steps_done: Int) -> Point? {
+  claim is_nearest_midway(result, chart, trip, paddle, from, steps_done, 15)
+
+  var best: Point? = none
+  for seconds in 1..step_seconds {
+    invariant is_nearest_midway(best, chart, trip, paddle, from, steps_done, seconds)
+
+    :to(point) = step(chart, trip, paddle, from, steps_done, 1s * seconds) else continue
+    left = trip.millimeters_left(point)
+    if best is some(rival) and trip.millimeters_left(rival) <= left { continue }
+    if trip.is_near_enough(left) { best = point }
+  }
+
+  best
 }
 
 // The claims' own account of a replay, from README.md: steps of 15 seconds, for twelve hours.
@@ -179,7 +213,8 @@ spec fn stepped(
   if chart.is_clear_between(from, to, time) { to } else { none }
 }
 
-// The obstacle is really in that step's way.
+// The obstacle is really in that step's way. Missing data that's in its way is always the one
+// that's named, since it might hide a landing that comes before any other obstacle.
 spec fn blocks(
   obstacle: Obstacle,
   chart: Chart,
@@ -194,6 +229,7 @@ spec fn blocks(
   time = trip.time_at(steps_done)
   to = aim(chart, paddle, from, time, 15s) else return obstacle == :no_data
   chart.is_in_the_way(obstacle, from, to, time)
+    and (obstacle == :no_data or not chart.is_in_the_way(:no_data, from, to, time))
 }
 
 // Where a replay of `heading` is after some steps, or none if something has stopped it by then.
@@ -214,28 +250,53 @@ spec fn Trip.could_skip_landing(self, from: Point, next: Point?) -> Bool {
     }
 }
 
-// Where a replay is some seconds into such a step, if it gets that far and is within the tolerance.
-spec fn arrival_midway(
+// `end` is the nearest place within the tolerance that a step reaches before `limit` seconds, and
+// is none if there's no such place.
+spec fn is_nearest_midway(
+  end: Point?,
+  chart: Chart,
+  trip: Trip,
+  paddle: Velocity,
+  from: Point,
+  steps_done: Int,
+  limit: Int,
+) -> Bool {
+  (if end is some(nearest) {
+    trip.has_arrived(nearest) and any seconds in 1..limit {
+      stepped(chart, trip, paddle, from, steps_done, 1s * seconds) == nearest
+    }
+  })
+    and every seconds in 1..limit {
+      if stepped(chart, trip, paddle, from, steps_done, 1s * seconds) is some(point)
+          and trip.has_arrived(point) {
+        end is some(nearest) and trip.distance_from(nearest) <= trip.distance_from(point)
+      }
+    }
+}
+
+// A replay comes within the tolerance at a whole second of such a step.
+spec fn arrives_midway(chart: Chart, trip: Trip, heading: Heading, steps_done: Int) -> Bool {
+  paddle = paddling(chart, trip.speed, heading)
+  replayed(chart, trip, heading, steps_done) is some(from)
+    and trip.could_skip_landing(from, replayed(chart, trip, heading, steps_done + 1))
+    and any seconds in 1..15 {
+      stepped(chart, trip, paddle, from, steps_done, 1s * seconds) is some(point)
+        and trip.has_arrived(point)
+    }
+}
+
+// And `end` is where it's nearest then.
+spec fn ends_midway(
+  end: Point,
   chart: Chart,
   trip: Trip,
   heading: Heading,
   steps_done: Int,
-  seconds: Int,
-) -> Point? {
-  from = try replayed(chart, trip, heading, steps_done)
-  if not trip.could_skip_landing(from, replayed(chart, trip, heading, steps_done + 1)) {
-    return none
-  }
-
+) -> Bool {
   paddle = paddling(chart, trip.speed, heading)
-  point = try stepped(chart, trip, paddle, from, steps_done, 1s * seconds)
-  if trip.has_arrived(point) { point } else { none }
-}
-
-spec fn arrives_midway(chart: Chart, trip: Trip, heading: Heading, steps_done: Int) -> Bool {
-  any seconds in 1..15 {
-    arrival_midway(chart, trip, heading, steps_done, seconds) is not none
-  }
+  replayed(chart, trip, heading, steps_done) is some(from)
+    and trip.could_skip_landing(from, replayed(chart, trip, heading, steps_done + 1))
+    and is_nearest_midway(end, chart, trip, paddle, from, steps_done, 15)
 }
 
 // A replay of `heading` comes within the tolerance of the landing, at the end of a step or at a
@@ -311,12 +372,17 @@ spec fn Trip.is_done(self, point: Point, next: Point?) -> Bool {
 // What's promised of every crossing that a guide is offered. Each heading has at most one.
 pub spec fn is_sound(chart: Chart, trip: Trip, crossing: Crossing) -> Bool {
   track = crossing.track
-  1 <= track.size <= last_step + 1
-    and (every steps, point in track { replayed(chart, trip, crossing.heading, steps) == point })
-    and trip.is_done(track[track.size - 1], replayed(chart, trip, crossing.heading, track.size))
-    and crossing.miss_millimeters == trip.distance_from(track[track.size - 1])
-    and crossing.is_cut_off
-      == not chart.has_currents(track[track.size - 1], trip.time_at(track.size - 1))
+  last = track.size - 1
+  0 <= last <= last_step
+    and (every steps in 0..last {
+      replayed(chart, trip, crossing.heading, steps) == track[steps]
+    })
+    and ((replayed(chart, trip, crossing.heading, last) == track[last]
+        and trip.is_done(track[last], replayed(chart, trip, crossing.heading, last + 1)))
+      or (last > 0 and ends_midway(track[last], chart, trip, crossing.heading, last - 1)))
+    and (every steps in 0..last - 1 { not arrives_midway(chart, trip, crossing.heading, steps) })
+    and crossing.miss_millimeters == trip.distance_from(track[last])
+    and crossing.is_cut_off == not chart.has_currents(track[last], trip.time_at(last))
     and (every steps in 1..track.size { not trip.is_done(track[steps - 1], track[steps]) })
     and every steps in 1..track.size {
       chart.is_clear_between(track[steps - 1], track[steps], trip.time_at(steps - 1))
@@ -371,10 +437,14 @@ pub fn follow(chart: Chart, trip: Trip, heading: Heading) -> Outcome {
   var nearest = left
   loop {
     invariant every steps, point in track { replayed(chart, trip, heading, steps) == point }
+    invariant every steps in 1..track.size {
+      chart.is_clear_between(track[steps - 1], track[steps], trip.time_at(steps - 1))
+    }
 
     // `left` is the last point's distance, and there was no reason to stop at an earlier one.
     invariant left == trip.distance_from(track[track.size - 1])
     invariant every steps in 1..track.size { not trip.is_done(track[steps - 1], track[steps]) }
+    invariant every steps in 0..track.size - 1 { not arrives_midway(chart, trip, heading, steps) }
 
     // `nearest` is the least distance so far.
     invariant every point in track { trip.distance_from(point) >= nearest }
@@ -386,7 +456,17 @@ pub fn follow(chart: Chart, trip: Trip, heading: Heading) -> Outcome {
 
     steps_done = track.size - 1
     is_within_tolerance = trip.is_near_enough(left)
-    match step(chart, trip, paddle, track[steps_done], steps_done) {
+    from = track[steps_done]
+    taken = step(chart, trip, paddle, from, steps_done, step_time)
+    if trip.may_skip_landing(from, left, taken)
+        and end_midway(chart, trip, paddle, from, steps_done) is some(end) {
+      prove chart.is_clear_between(from, end, trip.time_at(steps_done))
+      track.push(end)
+      left = trip.millimeters_left(end)
+      break
+    }
+
+    match taken {
       :to(next) => {
         left_at_next = trip.millimeters_left(next)
         if is_within_tolerance and left_at_next >= left { break }

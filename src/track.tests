@@ -48,7 +48,10 @@ test "at 60 degrees south, the same longitudes are half as far apart" {
 test "a track stops at the shore, and has arrived if the landing is near enough" {
   chart = chart_of([".....##", ".....##", ".....##"], steady(0, 0))
   expect crossing(chart, "0.015,0.005 0.015,0.051 3", 90).miss_millimeters / 1000 == 120
-  expect blocked_by(chart, "0.015,0.005 0.015,0.051 3 within=120", 90) == :land
+
+  // The landing is 111.3 m inland.
+  expect crossing(chart, "0.015,0.005 0.015,0.051 3 within=120", 90).miss_millimeters / 1000 == 112
+  expect blocked_by(chart, "0.015,0.005 0.015,0.051 3 within=111", 90) == :land
 }
 
 test "a step can't jump over a strip that's narrower than it is" {
@@ -57,6 +60,21 @@ test "a step can't jump over a strip that's narrower than it is" {
   row = "{".".repeat(each(20..27))}{symbol}{".".repeat(30)}"
   chart = chart_of([row], steady(0, 0), cell_size: 0.0001)
   expect blocked_by(chart, "0.00005,0 0.00005,0.005 10 within=25", 90) == obstacle
+}
+
+test "a step that's blocked reaches a landing before the obstacle, but not one beyond it" {
+  // The first step would be 77 m, and the strip begins after 56 m.
+  (symbol, obstacle) = each(("#", Obstacle.land), ("x", Obstacle.excluded), ("?", Obstacle.no_data))
+  chart = chart_of([".....{symbol}....."], steady(0, 0), cell_size: 0.0001)
+  found = crossing(chart, "0.00005,0 0.00005,0.0006 10 within=25", 90)
+  expect found.track.size == 2 and found.miss_millimeters / 1000 == 15
+  expect blocked_by(chart, "0.00005,0 0.00005,0.0007 10 within=25", 90) == obstacle
+}
+
+test "missing data is named even if there's land beyond it, since it may hide the landing" {
+  line = "0.00005,0.00075 0.00005,0.0002 10 within=25"
+  expect blocked_by(chart_of([".#...?.."], steady(0, 0), cell_size: 0.0001), line, 270) == :no_data
+  expect outcome(chart_of([".#......"], steady(0, 0), cell_size: 0.0001), line, 270) is :arrives(_)
 }
 
 test "a track can't slip between two cells of land that touch at a corner" {
