@@ -74,7 +74,6 @@ pub fn Chart.terrain_at(self, point: Point) -> Terrain? { @terrain_in(@cell_of(p
 fn Chart.hour_of(self, time: Moment) -> Int {
   claim result == @hour_at(time)
 
-  prove @first_hour.micros() == @first_hour.seconds() * 1_000_000
   (time.seconds() - @first_hour.seconds()).floor_div(seconds_per_hour)
 }
 
@@ -237,6 +236,7 @@ pub fn Chart.obstacle_between(self, a: Point, b: Point, time: Moment) -> Obstacl
   hour = @hour_of(time)
   var found: Obstacle? = none
   for row in low.row..high.row + 1 {
+    // What's been found is in the way, and none of the cells so far lacks data.
     invariant if found is some(obstacle) {
       obstacle != :no_data and @is_in_the_way(obstacle, a, b, time)
     }
@@ -246,17 +246,11 @@ pub fn Chart.obstacle_between(self, a: Point, b: Point, time: Moment) -> Obstacl
     }
 
     for column in low.column..high.column + 1 {
-      invariant if found is some(obstacle) {
-        obstacle != :no_data and @is_in_the_way(obstacle, a, b, time)
-      }
-
       invariant every done in low.row..row {
         every any_column in low.column..high.column + 1 {
           @is_passed(done, any_column, hour, found)
         }
       }
-
-      invariant every done in low.column..column { @is_passed(row, done, hour, found) }
 
       if @obstacle_in(Cell { column, row }, hour) is some(obstacle) {
         // This point is in both the cell and the rectangle.

@@ -166,6 +166,7 @@ fn end_midway(chart: Chart, trip: Trip, paddle: Velocity, from: Point, steps_don
 
   var best: Point? = none
   for seconds in 1..step_seconds {
+    // `best` is right for the seconds so far.
     invariant is_nearest_midway(best, chart, trip, paddle, from, steps_done, seconds)
 
     :to(point) = step(chart, trip, paddle, from, steps_done, 1s * seconds) else continue
