@@ -110,9 +110,8 @@ reply's text and size, that `blocked` has every obstacle that it should, and how
 headings and the spacing of positions are chosen. src/model.tests has a plain planner of its own,
 and the server has to write exactly its reply on random charts. Those include cells shorter than a
 step, the 180th meridian and latitude 85°. Simulations test the quota, guides who ask at once,
-shutdown and the exit codes, though not a socket that fails while in use. The scripts in test/ try
-the built server on a large chart, with a crowd, and with a request that's slow enough to be told
-`BUSY`.
+shutdown, the exit codes and a socket that fails. The scripts in test/ try the built server on a
+large chart, with a crowd, and with a request that's slow enough to be told `BUSY`.
 
 **Checked at run time:** that a departure is a whole minute and a chart's first hour is whole, the
 ranges of the numbers that are read, and that a step and a distance come out finite.

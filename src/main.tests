@@ -98,6 +98,22 @@ test "guides who ask at once each get the answer that they'd get alone" {
   })
 }
 
+// These are refused before any planning, so many more orders of the tasks can be tried.
+test "guides whose requests are refused at once each get their own refusal" {
+  with_server(() => {
+    places = ["0,-1 0,0", "0,0 0,1", "0,0 0.01,0"]
+    replies = simulate(only: [], () => {
+      tasks.map_index(3, i => ask("guide-{i}", "CROSS {i} {places[i]} 3"))
+    })
+
+    expect replies == [
+      "ERROR 0 start: off the chart\n",
+      "ERROR 1 landing: off the chart\n",
+      "ERROR 2 landing: in excluded water\n",
+    ]
+  })
+}
+
 test "an address that's over its quota hears nothing, on any port, until the quota refills" {
   with_server(["--per-minute", "6"], () => {
     expect ask("ann", "CROSS 1 {across}").starts_with("HEADING 1")
@@ -124,4 +140,11 @@ test "the server stops cleanly when it's told to" {
     send_sigterm()
     expect since.exit_codes() == [0]
   })
+}
+
+test "a socket that fails while in use ends the serving, and isn't taken for a stop" {
+  socket = net.listen_udp("127.0.0.1", 8090)
+  Udp.receive.answer_next(each(:closed, :malformed))
+  was_told_to_stop = serve(socket, chart_file.decode(pond), per_minute: 120)
+  expect not was_told_to_stop
 }
