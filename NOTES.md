@@ -5,14 +5,28 @@ SPEC.md is a short brief, so these were decided without the owner.
 
 - **What is "the stated tolerance"?** The guide may state it, and it's 200 m otherwise. It's a
   straight distance, so the last stretch from the track's end to the landing isn't checked.
+- **Should a guide be warned about that last stretch?** There's no warning. A heading is offered
+  even if a spit or a strip of excluded water lies between its end and the landing, and the reply
+  looks like any other. The alternatives are a warning, or no heading.
 - **Is a compass heading magnetic?** Taken as yes. The chart has to give its variation.
 - **What is "a little later", and what "helps"?** Up to two hours later. It helps if it has a
   heading when the departure that was asked for has none. Otherwise it has to save ten minutes of
   paddling, and more than three seconds for each meter that it ends farther from the landing.
-- **Should a track keep a margin from land?** None is kept. A chart can mark one as excluded.
+- **Should a track keep a margin from land?** None is kept. A chart can mark one as excluded. A
+  track may also end right at the edge of excluded water, and its minutes are rounded up, so a group
+  that goes by the clock and not by the `END` position may paddle into it for up to a minute.
 - **When might missing currents be hiding a heading?** Whenever any heading's track runs into them,
   even while it's moving away from the landing, since the tide may turn. So on a chart with many
   gaps, a departure with no heading will mostly say `no-data` and seldom `none`.
+- **Should rule 3 also cover a better heading than the one that was found?** It doesn't. A departure
+  that has a heading is judged by it, so `WAITING no-help` can be said when a gap hides a far better
+  later crossing. The alternative is `unknown`, which would replace nearly every `no-help` on a
+  chart with gaps. Likewise, waiting "helps" if the first departure has only `no-data`.
+- **Should a current of -999 or 999 be refused?** Those are common fillers for missing data, but
+  they're under the limit, so they're read as 19 knots. A lower limit would catch them.
+- **How many guides have to be served at once?** On a large chart a request takes half a second of a
+  core, so each address can keep a core busy within its quota. On four cores, six such addresses
+  made everyone wait seven seconds. The alternative is a lower default for `--per-minute`.
 
 ## Rules that always hold
 1. If I hold the heading that I was offered, the charts bring me within the tolerance of my landing.

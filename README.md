@@ -42,7 +42,7 @@ send the request again.
 
 | A line of the reply | What it says |
 |-|-|
-| `HEADING ID 114M minutes= miss= within= leave=` | Hold 114° magnetic. The track ends `miss` from the landing. |
+| `HEADING ID 114M minutes= miss= within= leave=` | Hold 114° magnetic. The track ends `miss` from the landing, and the rest of the way isn't checked. |
 | `CHECK +20 POSITION`, `END +110 POSITION` | Where the group should be, that many minutes after leaving. |
 | `NONE ID nearest= [blocked=] within= leave=` | No step of any heading ended nearer than `nearest`. `blocked` lists what stopped tracks that were still closing in: `land`, `excluded`, `no-data`, `off-chart` or `too-long`. It has `no-data` if that stopped any track at all. |
 | `LATER +15 111M minutes=107` | The heading for leaving 15 minutes later. In its place may be `none`, or `no-data` if missing currents could be hiding one. |
@@ -103,7 +103,8 @@ Also proved:
 **Where the proofs stop.** They're about the plan's values and not the reply's text, and about calls
 that return, so they don't rule out a panic or say that a reply is sent. They take as written the
 float arithmetic of the paddling, of how far a step moves and of a distance. They also take it that
-a step can't pass through the tolerance if it begins more than its own length outside it.
+a step can't pass through the tolerance if it begins more than its own length outside it. "Best" and
+`no-help` are about the crossings that the charts show, and missing currents may hide a better one.
 
 **Only tested:** that arithmetic, reading JSON and requests, that a good chart is accepted, the
 reply's text and size, that `blocked` has every obstacle that it should, and how ties between
