@@ -3,30 +3,11 @@
 ## Open questions
 SPEC.md is a short brief, so these were decided without the owner.
 
-- **What is "the stated tolerance"?** The guide may state it, and it's 200 m otherwise. It's a
-  straight distance, so the last stretch from the track's end to the landing isn't checked.
 - **Should a guide be warned about that last stretch?** There's no warning. A heading is offered
   even if a spit or a strip of excluded water lies between its end and the landing, and the reply
   looks like any other. The alternatives are a warning, or no heading.
-- **Is a compass heading magnetic?** Taken as yes. The chart has to give its variation.
-- **What is "a little later", and what "helps"?** Up to two hours later. It helps if it has a
-  heading when the departure that was asked for has none. Otherwise it has to save ten minutes of
-  paddling, and more than three seconds for each meter that it ends farther from the landing.
-- **Should a track keep a margin from land?** None is kept. A chart can mark one as excluded. A
-  track may also end right at the edge of excluded water, and its minutes are rounded up, so a group
-  that goes by the clock and not by the `END` position may paddle into it for up to a minute.
-- **When might missing currents be hiding a heading?** Whenever any heading's track runs into them,
-  even while it's moving away from the landing, since the tide may turn. So on a chart with many
-  gaps, a departure with no heading will mostly say `no-data` and seldom `none`.
-- **Should rule 3 also cover a better heading than the one that was found?** It doesn't. A departure
-  that has a heading is judged by it, so `WAITING no-help` can be said when a gap hides a far better
-  later crossing. The alternative is `unknown`, which would replace nearly every `no-help` on a
-  chart with gaps. Likewise, waiting "helps" if the first departure has only `no-data`.
 - **Should a current of -999 or 999 be refused?** Those are common fillers for missing data, but
   they're under the limit, so they're read as 19 knots. A lower limit would catch them.
-- **How many guides have to be served at once?** On a large chart a request takes half a second of a
-  core, so each address can keep a core busy within its quota. On four cores, six such addresses
-  made everyone wait seven seconds. The alternative is a lower default for `--per-minute`.
 
 ## Rules that always hold
 1. If I hold the heading that I was offered, the charts bring me within the tolerance of my landing.
@@ -39,6 +20,17 @@ SPEC.md is a short brief, so these were decided without the owner.
 7. My answer depends on my request, the charts and the time, and not on what anyone sent before.
 
 ## Other rules
+- The tolerance is a straight distance. The guide may state it, and it's 200 m otherwise.
+- Headings are magnetic, so a chart has to give its variation.
+- No margin is kept from land or excluded water, though a chart can mark one as excluded. A track
+  may end right at the edge of either.
+- "A little later" is up to two hours. A later departure *helps* if it has a heading when the one
+  that was asked for has none, even if that one has `no-data`. Otherwise it has to save ten minutes
+  of paddling, and more than three seconds for each meter that it ends farther from the landing.
+- A departure with no heading says `no-data` whenever any heading's track runs into missing
+  currents, even while it's moving away from the landing, since the tide may turn.
+- A departure that has a heading is judged by it, even if a gap might hide a better one. So
+  `WAITING no-help` can be said when a gap hides a far better later crossing.
 - A start has to be in a cell of open water, even if the group is on a beach. A landing may be on
   land, but not in excluded water or off the chart.
 - A start that's already within the tolerance of the landing is refused.
@@ -59,6 +51,8 @@ SPEC.md is a short brief, so these were decided without the owner.
 - A departure may be in the past, if the charts cover it.
 - A datagram gets no reply if it's too long, isn't UTF-8, doesn't begin with `CROSS` (in any case)
   and an id, or is over its address's quota. An IPv6 /64 network counts as one address.
+- The default quota is 120 requests a minute for each address, though on a large chart that lets
+  one address keep a core busy.
 - The quota's counts are all that the server remembers, and they only decide whether it replies.
   Nobody signs in, so someone who forges a guide's address can use up that guide's quota.
 - A chart's cells are 0.0001° to 1° on a side, and each has its south and west edges. A chart stays

@@ -50,6 +50,9 @@ send the request again.
 | `ERROR ID FIELD: ADVICE` | The request can't be planned as it is. |
 | `BUSY ID` | It couldn't be planned within ten seconds. |
 
+**Hold the heading until the `END` position, and not until its minute.** The minutes are rounded up,
+and a track keeps no margin, so a group that goes by the clock may paddle on into excluded water.
+
 One address is answered 120 times a minute, and 20 times in a burst. Raise both with `--per-minute`
 if many messengers share a gateway.
 
