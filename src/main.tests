@@ -74,6 +74,25 @@ test "the server doesn't start with a flawed chart" {
   })
 }
 
+fn pond_with(current: Str) -> Text {
+  pond.replace(`10:00:00Z", "currents": [[null`, `10:00:00Z", "currents": [[` + current)
+}
+
+test "the server doesn't start with a filler for a current, and says where it is" {
+  (current, part) = each(("[999, 0]", 0), ("[-999, -999]", 0), ("[0, 901]", 1))
+  scenarios.run(main, autostart: false, files: [("chart.json", pond_with(current))], () => {
+    run = scenarios.run_command(options.join(" "))
+    expect run.exit_code == 2
+    expect run.stderr.contains("\"hours[1].currents[0][0][{part}]\": must be -900 to 900")
+  })
+}
+
+test "the server starts with a current that's right at the limit" {
+  scenarios.run(main, settings: options, files: [("chart.json", pond_with("[900, -900]"))], () => {
+    expect ask("ann", "CROSS 1 {across}").starts_with("HEADING 1 090M")
+  })
+}
+
 test "a bad option exits with 2, and a port that's taken with 1" {
   with_server(() => {
     expect scenarios.run_command("{options.join(" ")} --per-minute 0").exit_code == 2
