@@ -57,6 +57,23 @@ test "half a current, a filler for missing data or a forgotten variation is refu
   expect decode(sample.replace(`"variation": 15.2,`, "")) fails json.Error { .. }
 }
 
+test "a chart is accepted just when no part of a current is over 900 cm/s, wherever it is" {
+  (current, changed, place) = each(
+    ("[1, 2]", "[N, 2]", "hours[0].currents[0][0][0]"),
+    ("[5, -6]", "[5, N]", "hours[0].currents[1][1][1]"),
+    ("[3, 4]", "[N, 4]", "hours[0].currents[1][0][0]"),                    // in excluded water
+    ("[[7, 8], null]", "[[7, 8], [0, N]]", "hours[1].currents[0][1][1]"),  // on land
+  )
+  for speed in -1300..=1300 {
+    file = sample.replace(current, changed.replace("N", "{speed}"))
+    if speed.abs() <= 900 {
+      expect decode(file) succeeds
+    } else {
+      expect decode(file) fails json.Error { path, .. } and path == place
+    }
+  }
+}
+
 test "a first hour that isn't whole is refused" {
   time = each("T09:30:00", "T09:00:00.001")
   expect decode(sample.replace("T09:00:00", time)) fails Flaw.not_on_the_hour(_)
