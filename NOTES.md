@@ -6,8 +6,6 @@ SPEC.md is a short brief, so these were decided without the owner.
 - **Should a guide be warned about that last stretch?** There's no warning. A heading is offered
   even if a spit or a strip of excluded water lies between its end and the landing, and the reply
   looks like any other. The alternatives are a warning, or no heading.
-- **Should a current of -999 or 999 be refused?** Those are common fillers for missing data, but
-  they're under the limit, so they're read as 19 knots. A lower limit would catch them.
 
 ## Rules that always hold
 1. If I hold the heading that I was offered, the charts bring me within the tolerance of my landing.
@@ -57,6 +55,6 @@ SPEC.md is a short brief, so these were decided without the owner.
   Nobody signs in, so someone who forges a guide's address can use up that guide's quota.
 - A chart's cells are 0.0001° to 1° on a side, and each has its south and west edges. A chart stays
   within latitude 85°, spans at most 180° of longitude and under 100,000 hours, and may cross the
-  180th meridian. Each part of a current is at most 1,200 cm/s.
+  180th meridian.
 - The server exits with 2 for a bad option or chart, 1 if its socket fails, and 0 when told to stop.
   New charts take a restart.

@@ -65,6 +65,9 @@ It's one JSON file, which is read at startup. examples/strait.json is a whole on
 - `hours` lists a `time` and its `currents`, in order. Those have the terrain's rows and columns,
   and each is `[east, north]` in whole cm/s, the way the water flows, or `null` if it isn't known.
   An hour may be left out, and then all of its currents are unknown.
+- Each part of a current is from -900 to 900, so a chart with a filler such as 999 or -999 is
+  refused. A smaller filler, such as 99 or 0, can't be told from a real current, and has to be
+  written as `null`.
 
 **To replay a heading,** take steps of 15 seconds on the WGS 84 ellipsoid, for up to twelve hours.
 Each adds the paddling to the current where and when the step begins, which is that cell's, blended

@@ -3,9 +3,9 @@ import ./geo { Degrees, Latitude, Longitude, Position, Scale, Velocity }
 
 pub type Terrain = water | land | excluded
 
-// In centimeters a second. The limit is above any tide on Earth, so it catches a filler such as
-// -9999 that stands for missing data.
-pub type FlowPart = i16 where -1200 <= it <= 1200
+// In centimeters a second. The limit is low enough to catch a filler such as 999 or -999 that
+// stands for missing data.
+pub type FlowPart = i16 where -900 <= it <= 900
 
 // How fast the water moves east, and north.
 pub type Flow = (FlowPart, FlowPart)

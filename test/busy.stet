@@ -11,9 +11,9 @@ const rows = 60
 // middle. So every track leaps to and fro over thousands of cells, for all of twelve hours.
 fn whirlpool() -> Text {
   currents = List.filled_by(rows, row => {
-    north = if row < rows / 2 { -1200 } else { 1200 }
+    north = if row < rows / 2 { -900 } else { 900 }
     cells = List.filled_by(columns, column => {
-      "[{if column < columns / 2 { 1200 } else { -1200 }},{north}]"
+      "[{if column < columns / 2 { 900 } else { -900 }},{north}]"
     })
 
     "[{cells.join(",")}]"
