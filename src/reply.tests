@@ -111,6 +111,54 @@ test "charts that end during a foul tide don't rule out a heading" {
   expect lines_in_full.last() == "WAITING helps +120"
 }
 
+// Nine rows of cells that are 111 m each way. Each has 30 of water and then a tail, and the water
+// is still from eight o'clock until two.
+fn shore_with(tails: [Str]) -> Chart {
+  rows = tails.map(tail => ".".repeat(30) + tail)
+  chart = chart_of(rows.map(row => row[..]), steady(0, 0, hours: 7), cell_size: 0.001)
+  Chart { ..chart, first_hour: nine_o_clock() - 1h }
+}
+
+const at_eight = "leave=2027-06-05T08:00:00Z"
+
+// Due east along the middle row, to the second cell of its tail unless another landing is given.
+fn to_the_shore(tails: [Str], landing: Str = "0.0045,0.0313", options: Str = "") -> List<Text> {
+  reply_lines(shore_with(tails), "0.0045,0.0005 {landing} 3 {at_eight} {options}")
+}
+
+fn each_later(finding: Str, verdict: Str) -> List<Text> {
+  [15, 30, 45, 60, 90, 120].map(delay => "LATER +{delay} {finding}") + ["WAITING {verdict}"]
+}
+
+test "there's no heading to a landing that's behind a spit or excluded water" {
+  (tail, word) = each(("#....", "land"), ("x....", "excluded"), ("x####", "excluded"))
+  lines = to_the_shore([tail; 9])
+  expect lines[0] == "NONE 7 nearest=165m blocked={word},off-chart within=200m {at_eight}"
+  expect lines[1..] == each_later("none", "no-help")
+}
+
+test "a landing may be up a beach, and have excluded water beside the way to it" {
+  var tails: [Str; 9] = ["#####"; 9]
+  tails[3] = each("#####", "x####")
+  lines = to_the_shore(tails)
+  expect lines[0] == "HEADING 7 090M minutes=36 miss=165m within=200m {at_eight}"
+  expect lines.has("END +36 0.00450,0.02982")
+}
+
+test "a heading that clears an islet is offered, and not a better one that ends behind it" {
+  tails = [".....", ".....", ".....", "#....", "#....", "#....", ".....", ".....", "....."]
+  lines = to_the_shore(tails, landing: "0.0046,0.0311")
+  expect lines[0] == "HEADING 7 087M minutes=37 miss=168m within=200m {at_eight}"
+  expect lines.has("END +37 0.00611,0.03103")
+  expect lines.last_items(7) == each_later("087M minutes=37", "no-help")
+}
+
+test "missing currents that stop a track short of a spit are named too" {
+  lines = to_the_shore(["?#..."; 9], landing: "0.0045,0.0323", options: "within=400")
+  expect lines[0] == "NONE 7 nearest=276m blocked=land,no-data,off-chart within=400m {at_eight}"
+  expect lines[1..] == each_later("no-data", "unknown")
+}
+
 test "the longest reply fits in the 508 bytes that any network carries whole" {
   corner = geo.Position { latitude: -80, longitude: -170 }
   chart = Chart { ..open_water([]), corner }
