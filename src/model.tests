@@ -249,6 +249,42 @@ fn Crossing.millimeters_left(self, places: [Place]) -> List<Int> {
   })
 }
 
+// Places on the line from `from` to `to`, in order: its ends, wherever it meets the edge of a cell,
+// and one between each of those and the next.
+fn Sea.places_along(self, from: Place, to: Place) -> List<Place> {
+  (north, east) = (to.latitude - from.latitude, to.longitude - from.longitude)
+  var fractions: List<(Int, Int)> = [(0, 1), (1, 1)]
+  for edge in 0..=max(@terrain.size, @terrain[0].size) {
+    for (to_edge, to_end) in [
+      (@corner.latitude + edge * @cell_height - from.latitude, north),
+      (@corner.longitude + edge * @cell_width - from.longitude, east),
+    ] {
+      if to_edge.sign() == to_end.sign() and to_edge.abs() < to_end.abs() {
+        fractions.push((to_edge.abs(), to_end.abs()))
+      }
+    }
+  }
+
+  fractions.sort_with((a, b) => a.0 * b.1 < b.0 * a.1)
+  List.filled_by(fractions.size * 2 - 1, at => {
+    (a, b) = (fractions[at / 2], fractions[(at + 1) / 2])
+    Place {
+      latitude: from.latitude + (north * (a.0 + b.0)).floor_div(a.1 + b.1),
+      longitude: from.longitude + (east * (a.0 + b.0)).floor_div(a.1 + b.1),
+    }
+  })
+}
+
+fn Sea.symbol_at(self, place: Place) -> u8 {
+  @symbol_in(@row_of(place), @column_of(place)) else panic("that's off the chart")
+}
+
+fn Sea.barrier(self, end: Place, landing: Place) -> Text? {
+  symbols = @places_along(end, landing).map(place => @symbol_at(place))
+  if symbols.has('x') { return "excluded" }
+  if symbols.contains("#.") { "land" } else { none }
+}
+
 data Arrival { heading: Int, track: List<Place>, miss: Int, is_cut_off: Bool }
 
 fn Arrival.seconds(self) -> Int { (@track.size - 1) * 15 }
@@ -290,11 +326,26 @@ fn Sea.depart(self, crossing: Crossing, delay: Int) -> Departure {
     (places, obstacle) = @replay(crossing, heading, delay)
     left = crossing.millimeters_left(places)
     least = left.min() else panic("a track has its start")
-    nearest = min(nearest, least)
-    if left.last() == least or obstacle == "no-data" { blocked.add(obstacle) }
-    track = @track_to_landing(crossing, heading, delay, places) else continue
+    track = @track_to_landing(crossing, heading, delay, places) else {
+      nearest = min(nearest, least)
+      if left.last() == least or obstacle == "no-data" { blocked.add(obstacle) }
+      continue
+    }
+
     end = track.size - 1
     miss = crossing.millimeters_left([track[end]])[0]
+    if @barrier(track[end], crossing.landing) is some(barrier) {
+      nearest = min(nearest, miss)
+      blocked.add(barrier)
+
+      // The track has all of the replay just when it ends in the step that was blocked.
+      if obstacle == "no-data" and track.first_items(places.size) == places {
+        blocked.add(obstacle)
+      }
+
+      continue
+    }
+
     second = (crossing.minutes_past_nine + delay) * 60 + end * 15
     is_cut_off = @current_in(@row_of(track[end]), @column_of(track[end]), second) is none
     arrivals.push(Arrival { heading, track, miss, is_cut_off })
@@ -389,8 +440,7 @@ fn Sea.servers_reply(self, crossing: Crossing) -> Text {
   reply.answer(chart_file.decode(@file()), envelope, nine_o_clock())
 }
 
-fn checked_reply(seed: Int, region: Region, cells: Cells) -> Text {
-  (sea, crossing) = random_crossing(seed, region, cells)
+fn checked_reply(sea: Sea, crossing: Crossing) -> Text {
   text = sea.servers_reply(crossing)
   expect text == sea.reply(crossing).join("\n") + "\n"
   text
@@ -398,18 +448,76 @@ fn checked_reply(seed: Int, region: Region, cells: Cells) -> Text {
 
 test "the server writes the model's reply" (seed: Int, region: Region, cells: Cells) {
   set_time_limit(120s)
-  _ = checked_reply(seed, region, cells)
+  (sea, crossing) = random_crossing(seed, region, cells)
+  _ = checked_reply(sea, crossing)
 }
 
 test "every kind of chart often has a heading, and often has none" {
   set_time_limit(120s)
   (region, cells) = (each(Region.all), each(Cells.all))
-  replies = List.filled_by(40, seed => checked_reply(seed, region, cells))
+  replies = List.filled_by(40, seed => {
+    (sea, crossing) = random_crossing(seed, region, cells)
+    checked_reply(sea, crossing)
+  })
+
   expect replies.count(text => text.starts_with("HEADING")) >= 10
   expect replies.count(text => text.starts_with("NONE")) >= 5
   all = replies.join("")
   kinds = ["ERROR", "CHECK", "blocked=", " none", " no-data\n", "helps", "no-help", "unknown"]
   expect kinds.filter(kind => not all.contains(kind)).is_empty()
+}
+
+// Rocks, excluded water and gaps are strewn over the cells around the landing, and the tolerance
+// reaches across some of them.
+fn cluttered_crossing(seed: Int, region: Region, cells: Cells) -> (Sea, Crossing) {
+  var (sea, crossing) = random_crossing(seed, region, cells)
+  var rng = random.new(seed)
+  (row, column) = (sea.row_of(crossing.landing), sea.column_of(crossing.landing))
+  (reach, within) = if cells == :fine { (3, 120) } else { (1, 1200) }
+  for near_row in row - reach..=row + reach {
+    for near_column in column - reach..=column + reach {
+      if sea.symbol_in(near_row, near_column) is none { continue }
+      symbol = ["#", "#", "x", ".", ".", "."][rng.below(6)]
+      symbols = sea.terrain[near_row]
+      sea.terrain[near_row] = symbols[..near_column] + symbol + symbols[near_column + 1..]
+      if rng.below(5) > 0 { continue }
+      for edit hour in sea.hours {
+        if edit hour is some(currents) and rng.below(2) == 0 {
+          currents[near_row][near_column] = none
+        }
+      }
+    }
+  }
+
+  crossing.within = between(edit rng, within / 2, within)
+  (sea, crossing)
+}
+
+test "the server writes the model's reply for a landing among obstacles" (
+  seed: Int,
+  region: Region,
+  cells: Cells,
+) {
+  set_time_limit(120s)
+  (sea, crossing) = cluttered_crossing(seed, region, cells)
+  _ = checked_reply(sea, crossing)
+}
+
+test "such a landing often has a heading, and often has only tracks that are barred" {
+  set_time_limit(120s)
+  cells = each(Cells.all)
+  var offered = 0, barred = 0
+  for seed in 0..60 {
+    (sea, crossing) = cluttered_crossing(seed, :anywhere, cells)
+    text = checked_reply(sea, crossing)
+    if text.starts_with("HEADING") { offered += 1 }
+    if text.strip_prefix("NONE 1 nearest=")?.cut('m').0.to_int() is some(nearest)
+        and nearest < crossing.within {
+      barred += 1
+    }
+  }
+
+  expect offered >= 10 and barred >= 5
 }
 
 // Rule 3 from the guide's side. It doesn't use the model, which might share a mistake in the rule.

@@ -1,6 +1,7 @@
 // Finds the heading for one departure. Islands and turning tides make the miss jump about from one
 // heading to the next, so it tries all of them instead of homing in on one.
 import ./chart { Chart, Obstacle }
+import ./stretch { Stretch }
 import ./track { Crossing, Trip, follow }
 
 // How near any heading came, and what was to blame for their misses.
@@ -63,6 +64,11 @@ pub spec fn is_right(chart: Chart, trip: Trip, finding: Finding) -> Bool {
 
 pub fn find_heading(chart: Chart, trip: Trip) -> Finding {
   claim is_right(chart, trip, result)
+
+  // The group can go straight on from the end of its track to the landing.
+  claim if result is :found(crossing) {
+    Stretch { from: crossing.end(), to: trip.landing }.barred_by(chart) is none
+  }
 
   var best: Crossing? = none
   var nearest = trip.millimeters_left(trip.start), obstacles = Set<Obstacle>()
