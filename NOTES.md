@@ -1,21 +1,21 @@
 # Notes
 
 ## Open questions
-SPEC.md is a short brief, so these were decided without the owner.
-
-- **Should a guide be warned about that last stretch?** There's no warning. A heading is offered
-  even if a spit or a strip of excluded water lies between its end and the landing, and the reply
-  looks like any other. The alternatives are a warning, or no heading.
+There are none.
 
 ## Rules that always hold
 1. If I hold the heading that I was offered, the charts bring me within the tolerance of my landing.
 2. That track never crosses land or excluded water, not even a corner of it between two steps.
 3. Missing current data is never taken for still water: no track goes where or when there's none,
    and I'm told `no-data` whenever it could be hiding a heading.
-4. I'm not told that there's no heading when a whole compass degree would get me there.
+4. I'm not told that there's no heading when a whole compass degree's track ends within the
+   tolerance, with a last stretch that isn't barred.
 5. The duration and the positions to check are those of the heading that I was offered.
 6. I'm only told to wait for a departure that has a heading of its own, and a better one.
 7. My answer depends on my request, the charts and the time, and not on what anyone sent before.
+8. From the end of any heading that I'm offered, the straight way to my landing meets no excluded
+   water, and no land with water beyond it.
+9. Every reply fits in 508 bytes.
 
 ## Other rules
 - The tolerance is a straight distance. The guide may state it, and it's 200 m otherwise.
@@ -34,8 +34,12 @@ SPEC.md is a short brief, so these were decided without the owner.
 - A start that's already within the tolerance of the landing is refused.
 - Once a track is within the tolerance, it goes on until it would get no nearer or is blocked. The
   duration is to that point. Durations and distances are rounded up.
-- Of the headings that arrive, the quickest is offered, counting each meter of miss as three seconds.
-  Of two that tie, it's the lower number.
+- Of the headings that arrive and aren't barred, the quickest is offered, counting each meter of miss
+  as three seconds. Of two that tie, it's the lower number.
+- A track is judged only where it ends, even if an earlier point of it has a clear way to the
+  landing. Its last stretch begins at that exact place, which `END` rounds to about a meter.
+- Missing currents have stopped a barred track if they block the step after its end, or the step
+  that it ends partway through. That's so even if the step would have brought it no nearer.
 - If several things are in one step's way, missing data is named if it's among them. Otherwise it's
   the southernmost, and then the westernmost.
 - On a long crossing, whole degrees may all miss a tight tolerance. The reply is then `NONE`, and its

@@ -101,7 +101,7 @@ fn blend(before: FlowPart, after: FlowPart, share: F64) -> F64 {
   (F64(before) + F64(after - before) * share) / 100.0
 }
 
-// What can end a track.
+// What can end a track. Land and excluded water can also bar its last stretch.
 pub table Obstacle | word: Str {
   land             | "land"
   excluded         | "excluded"

@@ -473,13 +473,19 @@ fn cluttered_crossing(seed: Int, region: Region, cells: Cells) -> (Sea, Crossing
   var (sea, crossing) = random_crossing(seed, region, cells)
   var rng = random.new(seed)
   (row, column) = (sea.row_of(crossing.landing), sea.column_of(crossing.landing))
-  (reach, within) = if cells == :fine { (3, 120) } else { (1, 1200) }
+  start = (sea.row_of(crossing.start), sea.column_of(crossing.start))
+  mix = "##x" + ".".repeat(rng.below(4))  // With no water, they surround the landing.
+  (reach, within) = if cells == :fine { (2, 100) } else { (1, 1200) }
   for near_row in row - reach..=row + reach {
     for near_column in column - reach..=column + reach {
-      if sea.symbol_in(near_row, near_column) is none { continue }
-      symbol = ["#", "#", "x", ".", ".", "."][rng.below(6)]
+      if sea.symbol_in(near_row, near_column) is none or (near_row, near_column) == start {
+        continue
+      }
+
+      choices = if (near_row, near_column) == (row, column) { "#.." } else { mix }
+      symbol = Char(choices[rng.below(choices.size)])
       symbols = sea.terrain[near_row]
-      sea.terrain[near_row] = symbols[..near_column] + symbol + symbols[near_column + 1..]
+      sea.terrain[near_row] = "{symbols[..near_column]}{symbol}{symbols[near_column + 1..]}"
       if rng.below(5) > 0 { continue }
       for edit hour in sea.hours {
         if edit hour is some(currents) and rng.below(2) == 0 {
@@ -507,7 +513,7 @@ test "such a landing often has a heading, and often has only tracks that are bar
   set_time_limit(120s)
   cells = each(Cells.all)
   var offered = 0, barred = 0
-  for seed in 0..60 {
+  for seed in 0..80 {
     (sea, crossing) = cluttered_crossing(seed, :anywhere, cells)
     text = checked_reply(sea, crossing)
     if text.starts_with("HEADING") { offered += 1 }
@@ -524,9 +530,15 @@ test "such a landing often has a heading, and often has only tracks that are bar
 test "a departure that's ruled out stays so, whatever the missing currents are" (
   seed: Int,
   region: Region,
+  is_cluttered: Bool,
 ) {
   set_time_limit(120s)
-  (sea, crossing) = random_crossing(seed, region, :coarse)
+  (sea, crossing) = if is_cluttered {
+    cluttered_crossing(seed, region, :coarse)
+  } else {
+    random_crossing(seed, region, :coarse)
+  }
+
   var rng = random.new(seed)
   known_hours = between(edit rng, 2, 5)
   partial = Sea { ..sea, hours: sea.hours.first_items(known_hours) }

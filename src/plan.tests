@@ -4,7 +4,13 @@ import ./track { Crossing }
 
 fn taking(minutes: Size, miss_meters: Size = 0, is_cut_off: Bool = false) -> Finding {
   points = List.filled(minutes * 4 + 1, Point { east: 0, north: 0 })
-  :found(Crossing { heading: 90, track: points, miss_millimeters: miss_meters * 1000, is_cut_off })
+  :found(Crossing {
+    heading: 90,
+    track: points,
+    miss_millimeters: miss_meters * 1000,
+    is_cut_off,
+    is_stopped_by_gap: is_cut_off,
+  })
 }
 
 fn stopped_by(obstacle: chart.Obstacle) -> Finding {

@@ -159,6 +159,12 @@ test "missing currents that stop a track short of a spit are named too" {
   expect lines[1..] == each_later("no-data", "unknown")
 }
 
+test "a gap that's only on a barred stretch isn't named, since no currents would help" {
+  lines = to_the_shore(["#?..."; 9], landing: "0.0045,0.0323", options: "within=400")
+  expect lines[0] == "NONE 7 nearest=276m blocked=land,off-chart within=400m {at_eight}"
+  expect lines[1..] == each_later("none", "no-help")
+}
+
 test "the longest reply fits in the 508 bytes that any network carries whole" {
   corner = geo.Position { latitude: -80, longitude: -170 }
   chart = Chart { ..open_water([]), corner }
@@ -168,6 +174,7 @@ test "the longest reply fits in the 508 bytes that any network carries whole" {
     track: List.filled(420 * 4 + 1, point),
     miss_millimeters: 2_000_000,
     is_cut_off: false,
+    is_stopped_by_gap: false,
   }
 
   made = Plan {

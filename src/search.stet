@@ -22,6 +22,10 @@ pub fn Finding.lacks_data(self) -> Bool {
 // quicker one that grazes the tolerance, and one that takes far longer to end a few meters nearer.
 pub fn cost(crossing: Crossing) -> Int { crossing.seconds() * 1000 + crossing.miss_millimeters * 3 }
 
+pub fn last_stretch(trip: Trip, crossing: Crossing) -> Stretch {
+  Stretch { from: crossing.end(), to: trip.landing }
+}
+
 // In millimeters of miss, at three seconds to the meter. A step is 15 seconds.
 pub spec fn score(crossing: Crossing) -> Int {
   crossing.track.size * 5000 + crossing.miss_millimeters
@@ -102,7 +106,14 @@ pub fn find_heading(chart: Chart, trip: Trip) -> Finding {
         }
 
         if best is some(rival) and cost(rival) <= cost(crossing) { continue }
-        best = crossing
+        barrier = last_stretch(trip, crossing).barrier(chart) else {
+          best = crossing
+          continue
+        }
+
+        nearest = min(nearest, crossing.miss_millimeters)
+        obstacles.add(barrier)
+        if crossing.is_stopped_by_gap { obstacles.add(:no_data) }
       }
       :misses(miss) => {
         nearest = min(nearest, miss.nearest_millimeters)

@@ -52,6 +52,21 @@ test "what's in the way is named" {
   expect shortfall(chart, eastward).obstacles == [obstacle, :off_chart]
 }
 
+// One row of cells that are 11 m wide. At 10 knots the first step would be 77 m, and it's blocked
+// after 56 m.
+test "a barred track is named for what bars it, and for a gap that blocks its last step" {
+  (row, expected) = each<(Str, List<Obstacle>)>(
+    (".....#..", [:land, :off_chart]),
+    (".....?#.", [:land, :no_data, :off_chart]),
+    (".....?x.", [:excluded, :no_data, :off_chart]),
+  )
+  why = shortfall(
+    chart_of([row], steady(0, 0), cell_size: 0.0001),
+    "0.00005,0 0.00005,0.0007 10 within=30",
+  )
+  expect why.obstacles == expected and why.nearest_millimeters < 30_000
+}
+
 test "a turning tide can carry a steady heading around an island" {
   rows = [".......", "...#...", "......."]
   expect crossing(chart_of(rows, [(0, 100), (0, -100), (0, -100)]), eastward).heading == 90

@@ -66,7 +66,8 @@ pub data Crossing {
   heading: Heading,
   track: List<Point>,  // the start, and then the place after each step. The last may be cut short.
   miss_millimeters: Int,
-  is_cut_off: Bool,  // The currents run out where it ends, so it might have gone on longer.
+  is_cut_off: Bool,         // The currents run out where it ends, so it might have gone on longer.
+  is_stopped_by_gap: Bool,  // It ends in or before a step that missing currents block.
 }
 
 pub fn Crossing.seconds(self) -> Int { (@track.size - 1) * step_seconds }
@@ -435,7 +436,7 @@ pub fn follow(chart: Chart, trip: Trip, heading: Heading) -> Outcome {
   paddle = paddling(chart, trip.speed, heading)
   var track: List<Point> = [trip.start]
   var left = trip.millimeters_left(trip.start)
-  var nearest = left
+  var nearest = left, is_stopped_by_gap = false
   loop {
     invariant every steps, point in track { replayed(chart, trip, heading, steps) == point }
     invariant every steps in 1..track.size {
@@ -459,6 +460,7 @@ pub fn follow(chart: Chart, trip: Trip, heading: Heading) -> Outcome {
     is_within_tolerance = trip.is_near_enough(left)
     from = track[steps_done]
     taken = step(chart, trip, paddle, from, steps_done, step_time)
+    is_stopped_by_gap = taken == :blocked(:no_data)
     if trip.may_skip_landing(from, left, taken)
         and end_midway(chart, trip, paddle, from, steps_done) is some(end) {
       prove chart.is_clear_between(from, end, trip.time_at(steps_done))
@@ -490,5 +492,5 @@ pub fn follow(chart: Chart, trip: Trip, heading: Heading) -> Outcome {
   }
 
   is_cut_off = chart.current_at(track[track.size - 1], trip.time_after(track.size - 1)) is none
-  :arrives(Crossing { heading, track, miss_millimeters: left, is_cut_off })
+  :arrives(Crossing { heading, track, miss_millimeters: left, is_cut_off, is_stopped_by_gap })
 }

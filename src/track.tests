@@ -108,6 +108,13 @@ test "checkpoints come at round times before the end, however long the crossing"
     (max_steps, [120, 240, 360, 480, 600]),
   )
   points = List.filled_by(steps + 1, east => Point { east, north: 0 })
-  found = Crossing { heading: 90, track: points, miss_millimeters: 0, is_cut_off: false }
+  found = Crossing {
+    heading: 90,
+    track: points,
+    miss_millimeters: 0,
+    is_cut_off: false,
+    is_stopped_by_gap: false,
+  }
+
   expect found.checkpoints().map(mark => mark.minutes) == expected
 }
