@@ -1,7 +1,11 @@
 # Notes
 
 ## Open questions
-There are none.
+- **Should waiting help if a later track is only unbarred because the charts end first?** It does,
+  since it has a heading where there was none. With `within=2000`, a group that's swept behind a
+  headland gets `NONE`, and `WAITING helps +30` for a track that's cut off after a minute, while the
+  landing is still in sight. The currents are the same then, and only asking again for that time
+  shows `no-data`. The alternative is `unknown` whenever the later crossing is cut off.
 
 ## Rules that always hold
 1. If I hold the heading that I was offered, the charts bring me within the tolerance of my landing.

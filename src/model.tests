@@ -568,7 +568,8 @@ test "a departure that's ruled out stays so, whatever the missing currents are" 
 }
 
 // Rule 6 from the guide's side, and also without the model. The group is slow and the departures
-// are close together, so that the charts often end on some crossing's last stretch.
+// are close together, so that the charts often end just before some crossing does. The open
+// question in NOTES.md is an exception, which these charts aren't known to reach.
 test "waiting never helps if the currents never change, wherever the charts end" (seed: Int) {
   set_time_limit(120s)
   (sea, crossing) = random_crossing(seed, :anywhere, :coarse)
