@@ -121,8 +121,8 @@ fn Chart.obstacle_in(self, cell: Cell, hour: Int) -> Obstacle? {
 }
 
 // The claims look things up by these, and share no helper with the code.
-spec fn Chart.row_at(self, point: Point) -> Int { point.north.floor_div(@cell_height.units) }
-spec fn Chart.column_at(self, point: Point) -> Int { point.east.floor_div(@cell_width.units) }
+pub spec fn Chart.row_at(self, point: Point) -> Int { point.north.floor_div(@cell_height.units) }
+pub spec fn Chart.column_at(self, point: Point) -> Int { point.east.floor_div(@cell_width.units) }
 
 // Going that far from the corner, and less than once round the world, leads to `position`.
 pub spec fn Chart.is_place_of(self, point: Point, position: Position) -> Bool {

@@ -1,5 +1,7 @@
 // The last stretch is the straight line on the chart from a track's end to the landing.
-import ./chart { Chart, Obstacle, Point }
+import ./chart { Chart, Obstacle, Point, Terrain }
+
+part proofs/stretch
 
 // Both ends are part of it.
 pub data Stretch { from: Point, to: Point }
@@ -12,15 +14,21 @@ data Axis { start: Int, direction: Int, ticks_per_unit: Int }
 fn span(from: Int, to: Int) -> Int { max((to - from).abs(), 1) }
 
 fn Stretch.last_tick(self) -> Int {
+  claim result == @tick_count()
+
   2 * span(@from.east, @to.east) * span(@from.north, @to.north)
 }
 
 fn Stretch.east(self) -> Axis {
+  claim result.runs(@from.east, @to.east, @to.north - @from.north)
+
   direction = (@to.east - @from.east).sign()
   Axis { start: @from.east, direction, ticks_per_unit: 2 * span(@from.north, @to.north) }
 }
 
 fn Stretch.north(self) -> Axis {
+  claim result.runs(@from.north, @to.north, @to.east - @from.east)
+
   direction = (@to.north - @from.north).sign()
   Axis { start: @from.north, direction, ticks_per_unit: 2 * span(@from.east, @to.east) }
 }
@@ -30,28 +38,70 @@ fn Axis.at(self, tick: Int) -> Int { @start + (@direction * tick).floor_div(@tic
 // The first later tick that's in another row or column. A cell has its lower edge, so going down
 // takes a tick more than reaching it.
 fn Axis.next_cell(self, tick: Int, cell_size: Int) -> Int {
+  proved require cell_size > 0, @ticks_per_unit > 0, -1 <= @direction <= 1
+  claim result > tick or result == Int.max_value()
+  claim every later in tick..result { @cell_on(later, cell_size) == @cell_on(tick, cell_size) }
+
   lower_edge = @at(tick).floor_div(cell_size) * cell_size
-  if @direction > 0 { return (lower_edge + cell_size - @start) * @ticks_per_unit }
-  if @direction < 0 { (@start - lower_edge) * @ticks_per_unit + 1 } else { Int.max_value() }
+  prove lower_edge == @cell_on(tick, cell_size) * cell_size
+  next = if @direction > 0 {
+    (lower_edge + cell_size - @start) * @ticks_per_unit
+  } else if @direction < 0 {
+    (@start - lower_edge) * @ticks_per_unit + 1
+  } else {
+    Int.max_value()
+  }
+
+  prove every later in tick..next { @cell_on(later, cell_size) == @cell_on(tick, cell_size) } by {
+    stays_in_cell(self, cell_size, tick, later)
+  }
+
+  next
 }
 
 fn Stretch.point_after(self, tick: Int) -> Point {
-  Point { east: @east().at(tick), north: @north().at(tick) }
+  proved require 0 <= tick <= @tick_count()
+  claim result == @point_on(tick)
+
+  (east, north) = (@east(), @north())
+  proof axes_follow_the_line(self, east, north, tick)
+  Point { east: east.at(tick), north: north.at(tick) }
 }
 
 fn Stretch.next_cell(self, chart: Chart, tick: Int) -> Int {
-  min(
-    @east().next_cell(tick, chart.cell_width.units),
-    @north().next_cell(tick, chart.cell_height.units),
+  proved require 0 <= tick <= @tick_count()
+  claim result >= tick
+  claim every later in tick..min(result, @tick_count() + 1) { @is_same_cell(chart, tick, later) }
+
+  (east, north) = (@east(), @north())
+  next = min(
+    east.next_cell(tick, chart.cell_width.units),
+    north.next_cell(tick, chart.cell_height.units),
   )
+  prove every later in tick..min(next, @tick_count() + 1) { @is_same_cell(chart, tick, later) } by {
+    axes_follow_the_line(self, east, north, tick)
+    axes_follow_the_line(self, east, north, later)
+    prove east.cell_on(later, chart.cell_width.units) == east.cell_on(tick, chart.cell_width.units)
+    prove north.cell_on(later, chart.cell_height.units)
+      == north.cell_on(tick, chart.cell_height.units)
+  }
+
+  next
 }
 
 // Land only bars the way if there's water after it, since otherwise it's a beach to land on.
 pub fn Stretch.barrier(self, chart: Chart) -> Obstacle? {
   claim result == @barred_by(chart)
 
+  proof ticks_miss_nothing(self, chart)
   var tick = 0, has_been_ashore = false, barrier: Obstacle? = none
-  while tick <= @last_tick() {
+  last_tick = @last_tick()
+  while tick <= last_tick {
+    invariant tick >= 0
+    invariant not @is_on_before(chart, :excluded, tick)
+    invariant has_been_ashore == @is_on_before(chart, :land, tick)
+    invariant barrier == if @is_afloat_again_before(chart, tick) { Obstacle.land } else { none }
+
     match chart.terrain_at(@point_after(tick)) else panic("both ends are on the chart") {
       :excluded => return :excluded
       :land => has_been_ashore = true
