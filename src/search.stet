@@ -2,7 +2,7 @@
 // heading to the next, so it tries all of them instead of homing in on one.
 import ./chart { Chart, Obstacle }
 import ./stretch { Stretch }
-import ./track { Crossing, Trip, follow }
+import ./track { Crossing, Heading, Trip, follow }
 
 // How near any heading came, and what was to blame for their misses.
 pub data Shortfall { nearest_millimeters: Int, obstacles: List<Obstacle> }
@@ -31,37 +31,86 @@ pub spec fn score(crossing: Crossing) -> Int {
   crossing.track.size * 5000 + crossing.miss_millimeters
 }
 
-// No heading below `limit` has a better crossing.
+// What bars the way from the end of a crossing to the landing.
+pub spec fn barred_by(chart: Chart, trip: Trip, crossing: Crossing) -> Obstacle? {
+  Stretch { from: try crossing.track.last(), to: trip.landing }.barred_by(chart)
+}
+
+spec fn may_be_offered(chart: Chart, trip: Trip, crossing: Crossing) -> Bool {
+  track.is_sound(chart, trip, crossing) and barred_by(chart, trip, crossing) is none
+}
+
+// No heading below `limit` has a better crossing that may be offered.
 spec fn is_best(chart: Chart, trip: Trip, crossing: Crossing, limit: Int) -> Bool {
   every rival: Crossing {
-    if rival.heading < limit and track.is_sound(chart, trip, rival) {
+    if rival.heading < limit and may_be_offered(chart, trip, rival) {
       score(crossing) <= score(rival)
     }
   }
 }
 
-// No heading arrives, `nearest` is the least distance of any, and each obstacle stops one. Missing
-// data goes unnamed only if it makes no difference.
-spec fn is_true_of_every_heading(chart: Chart, trip: Trip, shortfall: Shortfall) -> Bool {
-  nearest = shortfall.nearest_millimeters
-  (every heading in 0..360 { not track.gets_there(chart, trip, heading) })
-    and (every heading in 0..360 { track.comes_no_nearer_than(nearest, chart, trip, heading) })
-    and (any heading in 0..360 { track.comes_as_near_as(nearest, chart, trip, heading) })
-    and (every obstacle in shortfall.obstacles {
-      any heading in 0..360 { track.is_stopped_by(obstacle, chart, trip, heading) }
-    })
-    and (shortfall.obstacles.has(:no_data)
-      or every heading in 0..360 { track.is_stopped_whatever_is_missing(chart, trip, heading) })
+// No heading below `limit` has a crossing that may be offered.
+spec fn are_all_barred(chart: Chart, trip: Trip, limit: Int) -> Bool {
+  every crossing: Crossing {
+    if crossing.heading < limit { not may_be_offered(chart, trip, crossing) }
+  }
 }
 
-// The finding is the best sound crossing if any heading gets there, and otherwise it says why none
-// does.
+// The heading misses or is barred, and gets no nearer than `nearest`. What bars it is named, and
+// missing data goes unnamed only if it makes no difference.
+spec fn is_accounted_for(
+  chart: Chart,
+  trip: Trip,
+  heading: Heading,
+  nearest: Int,
+  named: [Obstacle],
+) -> Bool {
+  (not track.gets_there(chart, trip, heading)
+      and track.comes_no_nearer_than(nearest, chart, trip, heading)
+      and (named.has(:no_data) or track.is_stopped_whatever_is_missing(chart, trip, heading)))
+    or any crossing: Crossing {
+      crossing.heading == heading
+        and track.is_sound(chart, trip, crossing)
+        and crossing.miss_millimeters >= nearest
+        and (named.has(:no_data) or not crossing.is_stopped_by_gap)
+        and barred_by(chart, trip, crossing) is some(barrier)
+        and named.has(barrier)
+    }
+}
+
+spec fn is_reached(distance: Int, chart: Chart, trip: Trip) -> Bool {
+  (any heading in 0..360 { track.comes_as_near_as(distance, chart, trip, heading) })
+    or any crossing: Crossing {
+      track.is_sound(chart, trip, crossing) and crossing.miss_millimeters == distance
+    }
+}
+
+spec fn stops_or_bars(obstacle: Obstacle, chart: Chart, trip: Trip) -> Bool {
+  (any heading in 0..360 { track.is_stopped_by(obstacle, chart, trip, heading) })
+    or any crossing: Crossing {
+      track.is_sound(chart, trip, crossing) and barred_by(chart, trip, crossing) == obstacle
+    }
+}
+
+// Every heading misses or is barred, `nearest` is the least distance of any, and each obstacle
+// stops or bars one.
+spec fn is_true_of_every_heading(chart: Chart, trip: Trip, shortfall: Shortfall) -> Bool {
+  nearest = shortfall.nearest_millimeters
+  are_all_barred(chart, trip, 360)
+    and (every heading in 0..360 {
+      is_accounted_for(chart, trip, heading, nearest, shortfall.obstacles)
+    })
+    and is_reached(nearest, chart, trip)
+    and every obstacle in shortfall.obstacles { stops_or_bars(obstacle, chart, trip) }
+}
+
+// The finding is the best crossing that may be offered, or else it says why there's none.
 pub spec fn is_right(chart: Chart, trip: Trip, finding: Finding) -> Bool {
   opaque
 
   match finding {
     :found(crossing) =>
-      track.is_sound(chart, trip, crossing) and is_best(chart, trip, crossing, 360)
+      may_be_offered(chart, trip, crossing) and is_best(chart, trip, crossing, 360)
     :no_heading(shortfall) => is_true_of_every_heading(chart, trip, shortfall)
   }
 }
@@ -75,31 +124,27 @@ pub fn find_heading(chart: Chart, trip: Trip) -> Finding {
   }
 
   var best: Crossing? = none
-  var nearest = trip.millimeters_left(trip.start), obstacles = Set<Obstacle>()
+  var nearest = trip.millimeters_left(trip.start), obstacles = List<Obstacle>()
   for heading in 0..360 {
     invariant if best is some(crossing) {
-      track.is_sound(chart, trip, crossing) and is_best(chart, trip, crossing, heading)
+      may_be_offered(chart, trip, crossing) and is_best(chart, trip, crossing, heading)
     }
 
+    invariant if best is none { are_all_barred(chart, trip, heading) }
     invariant if best is none {
-      every tried in 0..heading {
-        not track.gets_there(chart, trip, tried)
-          and track.comes_no_nearer_than(nearest, chart, trip, tried)
-          and (obstacles.has(:no_data) or track.is_stopped_whatever_is_missing(chart, trip, tried))
-      }
+      every tried in 0..heading { is_accounted_for(chart, trip, tried, nearest, obstacles) }
     }
 
-    invariant any tried in 0..360 { track.comes_as_near_as(nearest, chart, trip, tried) }
-    invariant every obstacle in obstacles {
-      any tried in 0..360 { track.is_stopped_by(obstacle, chart, trip, tried) }
-    }
+    invariant is_reached(nearest, chart, trip)
+    invariant every obstacle in obstacles { stops_or_bars(obstacle, chart, trip) }
 
     match follow(chart, trip, heading) {
       :arrives(crossing) => {
-        // Any sound crossing on this heading scores the same as the one that was followed.
+        // Any sound crossing on this heading is judged the same as the one that was followed.
         prove every other: Crossing {
           if other.heading == heading and track.is_sound(chart, trip, other) {
             score(other) == score(crossing)
+              and barred_by(chart, trip, other) == barred_by(chart, trip, crossing)
           }
         } by {
           track.is_the_only_one(chart, trip, crossing, other)
@@ -112,18 +157,18 @@ pub fn find_heading(chart: Chart, trip: Trip) -> Finding {
         }
 
         nearest = min(nearest, crossing.miss_millimeters)
-        obstacles.add(barrier)
-        if crossing.is_stopped_by_gap { obstacles.add(:no_data) }
+        obstacles.push_unique(barrier)
+        if crossing.is_stopped_by_gap { obstacles.push_unique(:no_data) }
       }
       :misses(miss) => {
         nearest = min(nearest, miss.nearest_millimeters)
-        if miss.blocked_by is some(obstacle) { obstacles.add(obstacle) }
+        if miss.blocked_by is some(obstacle) { obstacles.push_unique(obstacle) }
       }
     }
   }
 
   if best is some(crossing) { return :found(crossing) }
   in_order = Obstacle.all.filter(obstacle => obstacles.has(obstacle))
-  prove in_order.has(:no_data) == obstacles.has(:no_data)
+  prove every obstacle: Obstacle { in_order.has(obstacle) == obstacles.has(obstacle) }
   :no_heading(Shortfall { nearest_millimeters: nearest, obstacles: in_order })
 }

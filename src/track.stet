@@ -139,6 +139,10 @@ fn step(
       and if length == 15s { blocks(obstacle, chart, trip, paddle, from, steps_done) }
   }
 
+  claim if length == 15s {
+    (result == :blocked(:no_data)) == blocks(:no_data, chart, trip, paddle, from, steps_done)
+  }
+
   if steps_done >= max_steps { return :blocked(:too_long) }
   time = trip.time_after(steps_done)
   current = chart.current_at(from, time) else return :blocked(:no_data)
@@ -252,8 +256,8 @@ spec fn Trip.could_skip_landing(self, from: Point, next: Point?) -> Bool {
     }
 }
 
-// `end` is the nearest place within the tolerance that a step reaches before `limit` seconds, and
-// is none if there's no such place.
+// `end` is the nearest place within the tolerance that a step reaches before `limit` seconds, or
+// the earliest of those if they tie. It's none if there's no such place.
 spec fn is_nearest_midway(
   end: Point?,
   chart: Chart,
@@ -266,6 +270,11 @@ spec fn is_nearest_midway(
   (if end is some(nearest) {
     trip.has_arrived(nearest) and any seconds in 1..limit {
       stepped(chart, trip, paddle, from, steps_done, 1s * seconds) == nearest
+        and every earlier in 1..seconds {
+          if stepped(chart, trip, paddle, from, steps_done, 1s * earlier) is some(point) {
+            trip.distance_from(point) > trip.distance_from(nearest)
+          }
+        }
     }
   })
     and every seconds in 1..limit {
@@ -371,7 +380,14 @@ spec fn Trip.is_done(self, point: Point, next: Point?) -> Bool {
     and if next is some(further) { @distance_from(further) >= @distance_from(point) } else { true }
 }
 
-// What's promised of every crossing that a guide is offered. Each heading has at most one.
+// Missing currents block the step that follows `steps_done` others in a replay of `heading`.
+spec fn meets_gap(chart: Chart, trip: Trip, heading: Heading, steps_done: Int) -> Bool {
+  replayed(chart, trip, heading, steps_done) is some(from)
+    and blocks(:no_data, chart, trip, paddling(chart, trip.speed, heading), from, steps_done)
+}
+
+// The crossing is its heading's track to the landing, whether or not its last stretch is barred.
+// Each heading has at most one.
 pub spec fn is_sound(chart: Chart, trip: Trip, crossing: Crossing) -> Bool {
   track = crossing.track
   last = track.size - 1
@@ -380,8 +396,11 @@ pub spec fn is_sound(chart: Chart, trip: Trip, crossing: Crossing) -> Bool {
       replayed(chart, trip, crossing.heading, steps) == track[steps]
     })
     and ((replayed(chart, trip, crossing.heading, last) == track[last]
-        and trip.is_done(track[last], replayed(chart, trip, crossing.heading, last + 1)))
-      or (last > 0 and ends_midway(track[last], chart, trip, crossing.heading, last - 1)))
+        and trip.is_done(track[last], replayed(chart, trip, crossing.heading, last + 1))
+        and crossing.is_stopped_by_gap == meets_gap(chart, trip, crossing.heading, last))
+      or (last > 0
+        and ends_midway(track[last], chart, trip, crossing.heading, last - 1)
+        and crossing.is_stopped_by_gap == meets_gap(chart, trip, crossing.heading, last - 1)))
     and (every steps in 0..last - 1 { not arrives_midway(chart, trip, crossing.heading, steps) })
     and crossing.miss_millimeters == trip.distance_from(track[last])
     and crossing.is_cut_off == not chart.has_currents(track[last], trip.time_at(last))
@@ -396,6 +415,7 @@ pub proof fn is_the_only_one(chart: Chart, trip: Trip, a: Crossing, b: Crossing)
   require is_sound(chart, trip, a), is_sound(chart, trip, b), a.heading == b.heading
 
   claim a.track.size == b.track.size and a.miss_millimeters == b.miss_millimeters
+  claim a.track.last() == b.track.last()
 }
 
 pub spec fn Trip.leaves_on_the_minute(self) -> Bool { @departure.micros() % 60_000_000 == 0 }
