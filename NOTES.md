@@ -19,7 +19,8 @@
 7. My answer depends on my request, the charts and the time, and not on what anyone sent before.
 8. From the end of any heading that I'm offered, the straight way to my landing meets no excluded
    water, and no land with water beyond it.
-9. Every reply fits in 508 bytes.
+9. If that way crosses water with unknown currents, the `END` line says so.
+10. Every reply fits in 508 bytes.
 
 ## Other rules
 - The tolerance is a straight distance. The guide may state it, and it's 200 m otherwise.
@@ -52,6 +53,8 @@
 - A later departure comes without its miss or positions. Ask again with its time to get them.
 - A crossing is *cut off* if the currents run out where and when it ends, so that it might have gone
   on longer. It's still offered, but a later one that's cut off never counts as saving time.
+- For a track that ends exactly on the hour, the two hours around it are that one and the next, as
+  they are for a step. So the `END` line of a crossing that's cut off always says `no-data`.
 - Later departures that help are ranked as headings are, except that one that's cut off comes last.
   Of two that tie, the earlier is named.
 - A departure may be in the past, if the charts cover it.

@@ -43,7 +43,7 @@ send the request again.
 | A line of the reply | What it says |
 |-|-|
 | `HEADING ID 114M minutes= miss= within= leave=` | Hold 114° magnetic. The track ends `miss` from the landing, and its last stretch isn't barred. |
-| `CHECK +20 POSITION`, `END +110 POSITION` | Where the group should be, that many minutes after leaving. |
+| `CHECK +20 POSITION`, `END +110 POSITION` | Where the group should be, that many minutes after leaving. `END` ends with `no-data` if the last stretch crosses water with unknown currents. |
 | `NONE ID nearest= [blocked=] within= leave=` | No track came nearer than `nearest`, which may be less than `within` if one was barred. `blocked` lists what barred tracks, and what stopped the others while they were still closing in: `land`, `excluded`, `no-data`, `off-chart` or `too-long`. It has `no-data` if that stopped any track at all. |
 | `LATER +15 111M minutes=107` | The heading for leaving 15 minutes later. In its place may be `none`, or `no-data` if missing currents could be hiding one. |
 | `WAITING helps +120` | The best of the later departures that help, counting both time and miss. Otherwise it's `no-help`, or `unknown` if one of them has `no-data` or its currents run out as it ends. |
@@ -54,6 +54,10 @@ The *last stretch* is the straight line on the chart from a track's end to the l
 included. It's *barred* by `excluded` if any of it is in excluded water, and otherwise by `land` if
 it's on land and later on water again. One that goes ashore and stays ashore is a beach landing. A
 heading whose last stretch is barred isn't offered, for any departure.
+
+Missing currents don't bar a heading. `END` says `no-data` if any water on the last stretch lacks
+them for either of the two hours around the track's end, which is the departure plus its whole
+steps. That word changes no ranking, `LATER` line or `WAITING` verdict.
 
 **Hold the heading until the `END` position, and not until its minute.** The minutes are rounded up,
 and a track keeps no margin, so a group that goes by the clock may paddle on into excluded water.

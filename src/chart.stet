@@ -213,7 +213,7 @@ pub spec fn Chart.is_in_the_way(
   }
 }
 
-spec fn Chart.has_obstacle(self, obstacle: Obstacle, point: Point, time: Moment) -> Bool {
+pub spec fn Chart.has_obstacle(self, obstacle: Obstacle, point: Point, time: Moment) -> Bool {
   match obstacle {
     :land => @terrain_under(point) == :land
     :excluded => @terrain_under(point) == :excluded

@@ -285,7 +285,13 @@ fn Sea.barrier(self, end: Place, landing: Place) -> Text? {
   if symbols.contains("#.") { "land" } else { none }
 }
 
-data Arrival { heading: Int, track: List<Place>, miss: Int, is_cut_off: Bool }
+fn Sea.has_gap_between(self, end: Place, landing: Place, second: Int) -> Bool {
+  @places_along(end, landing).any(place => {
+    @symbol_at(place) == '.' and @current_in(@row_of(place), @column_of(place), second) is none
+  })
+}
+
+data Arrival { heading: Int, track: List<Place>, miss: Int, is_cut_off: Bool, has_gap_ahead: Bool }
 
 fn Arrival.seconds(self) -> Int { (@track.size - 1) * 15 }
 fn Arrival.minutes(self) -> Int { (@seconds() + 59) / 60 }
@@ -348,7 +354,8 @@ fn Sea.depart(self, crossing: Crossing, delay: Int) -> Departure {
 
     second = (crossing.minutes_past_nine + delay) * 60 + end * 15
     is_cut_off = @current_in(@row_of(track[end]), @column_of(track[end]), second) is none
-    arrivals.push(Arrival { heading, track, miss, is_cut_off })
+    has_gap_ahead = @has_gap_between(track[end], crossing.landing, second)
+    arrivals.push(Arrival { heading, track, miss, is_cut_off, has_gap_ahead })
   }
 
   best = arrivals.sorted_by(one => (one.cost(), one.heading))
@@ -385,7 +392,8 @@ fn first_lines(first: Departure, terms: Str) -> List<Text> {
     }
   }
 
-  lines + ["END +{best.minutes()} {best.track[best.track.size - 1].text(5)}"]
+  end = "END +{best.minutes()} {best.track[best.track.size - 1].text(5)}"
+  lines + [if best.has_gap_ahead { "{end} no-data" } else { end }]
 }
 
 fn Sea.reply(self, crossing: Crossing) -> List<Text> {
@@ -512,18 +520,22 @@ test "the server writes the model's reply for a landing among obstacles" (
 test "such a landing often has a heading, and often has only tracks that are barred" {
   set_time_limit(120s)
   cells = each(Cells.all)
-  var offered = 0, barred = 0
+  var offered = 0, warned = 0, barred = 0
   for seed in 0..80 {
     (sea, crossing) = cluttered_crossing(seed, :anywhere, cells)
     text = checked_reply(sea, crossing)
     if text.starts_with("HEADING") { offered += 1 }
+    if text.lines().any(line => line.starts_with("END") and line.ends_with("no-data")) {
+      warned += 1
+    }
+
     if text.strip_prefix("NONE 1 nearest=")?.cut('m').0.to_int() is some(nearest)
         and nearest < crossing.within {
       barred += 1
     }
   }
 
-  expect offered >= 10 and barred >= 5
+  expect offered >= 10 and warned >= 2 and barred >= 5
 }
 
 // Rule 3 from the guide's side. It doesn't use the model, which might share a mistake in the rule.

@@ -1,7 +1,8 @@
 // Works out what to tell a guide.
 import ./chart { Chart }
 import ./request { Request }
-import ./search { Finding, cost, find_heading }
+import ./search { Finding, cost, find_heading, last_stretch }
+import ./stretch { Stretch }
 import ./track { Trip }
 
 pub table Refusal   | subject: Str | advice: Str {
@@ -24,7 +25,14 @@ pub data Later { delay: Int, finding: Finding }
 // It's `unknown` if no later departure helps, but missing data might be hiding one that does.
 pub type Waiting = helps(delay: Int) | no_help | unknown
 
-pub data Plan { trip: Trip, finding: Finding, later: List<Later>, waiting: Waiting }
+pub data Plan {
+  trip: Trip,
+  finding: Finding,
+  // It's only a warning, and only for the departure that was asked for.
+  stretch_lacks_currents: Bool,
+  later: List<Later>,
+  waiting: Waiting,
+}
 
 // A landing may be on land, since a track only has to end near it.
 fn place_on_chart(chart: Chart, request: Request) -> Trip fails Refusal {
@@ -155,6 +163,13 @@ pub fn make(chart: Chart, request: Request) -> Plan fails Refusal {
       and every delay in delays { result.trip.delayed(delay).leaves_on_the_minute() }
   }
 
+  claim if succeeds and result.finding is :found(crossing) {
+    steps = crossing.track.size - 1
+    stretch = Stretch { from: crossing.track[steps], to: result.trip.landing }
+    result.stretch_lacks_currents
+      == stretch.crosses_unknown_currents(chart, result.trip.time_at(steps))
+  }
+
   claim if succeeds { is_fair(result.waiting, result.finding, result.later) }
   claim if succeeds and result.waiting is :helps(delay) {
     any option in result.later {
@@ -164,11 +179,13 @@ pub fn make(chart: Chart, request: Request) -> Plan fails Refusal {
 
   trip = place_on_chart(chart, request)
   finding = find_heading(chart, trip)
+  stretch_lacks_currents = finding is :found(crossing)
+    and last_stretch(trip, crossing).lacks_currents(chart, trip.time_after(crossing.track.size - 1))
   var later = List<Later>()
   for delay in delays {
     later.push(Later { delay, finding: find_heading(chart, trip.delayed(delay)) })
   }
 
   waiting = judge_waiting(finding, later)
-  Plan { trip, finding, later, waiting }
+  Plan { trip, finding, stretch_lacks_currents, later, waiting }
 }

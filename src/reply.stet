@@ -34,7 +34,7 @@ fn first_departure_text(chart: Chart, id: Id, made: Plan) -> Text {
   match made.finding {
     :found(crossing) =>
       "HEADING {id} {crossing_text(crossing)} miss={meters(crossing.miss_millimeters)} {terms}\n"
-        + checkpoints_text(chart, crossing)
+        + checkpoints_text(chart, crossing, made.stretch_lacks_currents)
     :no_heading(shortfall) => "NONE {id} {shortfall_text(shortfall)} {terms}\n"
   }
 }
@@ -59,13 +59,14 @@ fn crossing_text(crossing: Crossing) -> Text {
   "{crossing.heading.zero_pad(3)}M minutes={crossing.minutes()}"
 }
 
-fn checkpoints_text(chart: Chart, crossing: Crossing) -> Text {
+fn checkpoints_text(chart: Chart, crossing: Crossing, stretch_lacks_currents: Bool) -> Text {
   var text = ""
   for checkpoint in crossing.checkpoints() {
     text.add("CHECK +{checkpoint.minutes} {position_text(chart, checkpoint.point)}\n")
   }
 
-  text + "END +{crossing.minutes()} {position_text(chart, crossing.end())}\n"
+  warning = if stretch_lacks_currents { " no-data" } else { "" }
+  text + "END +{crossing.minutes()} {position_text(chart, crossing.end())}{warning}\n"
 }
 
 fn position_text(chart: Chart, point: Point) -> Text {

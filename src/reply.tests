@@ -17,7 +17,7 @@ test "the positions to check follow the track's curve" {
     "CHECK +30 0.02321,0.02996",
     "CHECK +40 0.02233,0.03827",
     "CHECK +50 0.01963,0.04659",
-    "END +60 0.01514,0.05491",
+    "END +60 0.01514,0.05491 no-data",  // It's ten o'clock, and these charts end then.
   ]
 }
 
@@ -176,6 +176,41 @@ test "a later track that's cut off before it's swept behind a headland counts as
   expect lines[2] == "LATER +30 090M minutes=1" and lines.last() == "WAITING helps +30"
 }
 
+test "water with no currents on the last stretch is only a warning" {
+  lines = to_the_shore(["?####"; 9])
+  expect lines.has("END +36 0.00450,0.02982 no-data")
+  expect lines.map(line => line.replace("0.02982 no-data", "0.02982")) == to_the_shore(["#####"; 9])
+}
+
+test "a track that ends where the currents run out says so, and changes no verdict" {
+  row = ".".repeat(17) + "?".repeat(18)
+  chart = chart_of([row[..]; 9], steady(0, 0, hours: 7), cell_size: 0.001)
+  line = "0.0045,0.0005 0.0045,0.0313 3 within=2000 {at_eight}"
+  lines = reply_lines(Chart { ..chart, first_hour: nine_o_clock() - 1h }, line)
+  expect lines[0] == "HEADING 7 090M minutes=20 miss=1600m within=2000m {at_eight}"
+  expect lines.has("END +20 0.00450,0.01693 no-data")
+  expect lines.last_items(7) == each_later("090M minutes=20", "no-help")
+}
+
+test "land needs no currents, and nor does water beside the last stretch" {
+  var chart =
+    shore_with(["?####", "?####", "?####", "?####", "#####", "?####", "?####", "?####", "?####"])
+  for edit hour in chart.hours { hour[4][30] = none }
+  expect reply_lines(chart, "0.0045,0.0005 0.0045,0.0313 3 {at_eight}")
+    .has("END +36 0.00450,0.02982")
+}
+
+test "the warning goes by the hours around the track's last step, and not its rounded minute" {
+  // The track takes 35 minutes and 15 seconds, so it ends just before nine or just after. Its next
+  // step would go past the landing, which is just inside the cell that lacks an hour.
+  (minute, missing_hour, warning) =
+    each((24, 0, " no-data"), (24, 1, " no-data"), (24, 2, ""), (25, 0, ""), (25, 2, " no-data"))
+  var chart = shore_with(["....."; 9])
+  chart.hours[missing_hour][4][30] = none
+  lines = reply_lines(chart, "0.0045,0.00065 0.0045,0.03 3 leave=2027-06-05T08:{minute}:00Z")
+  expect lines.has("END +36 0.00450,0.02997{warning}")
+}
+
 test "the longest reply fits in the 508 bytes that any network carries whole" {
   corner = geo.Position { latitude: -80, longitude: -170 }
   chart = Chart { ..open_water([]), corner }
@@ -191,6 +226,7 @@ test "the longest reply fits in the 508 bytes that any network carries whole" {
   made = Plan {
     trip: track.Trip(chart, samples.request_of("-80,-170 -80,-170 3 within=2000")),
     finding: :found(crossing),
+    stretch_lacks_currents: true,
     later: [15, 30, 45, 60, 90, 120].map(delay => Later { delay, finding: :found(crossing) }),
     waiting: :helps(120),
   }

@@ -114,6 +114,24 @@ pub fn Stretch.barrier(self, chart: Chart) -> Obstacle? {
   barrier
 }
 
+// Some of its water has no currents for one of the two hours around `time`.
+pub fn Stretch.lacks_currents(self, chart: Chart, time: Moment) -> Bool {
+  claim result == @crosses_unknown_currents(chart, time)
+
+  proof ticks_miss_no_gap(self, chart, time)
+  var tick = 0
+  last_tick = @last_tick()
+  while tick <= last_tick {
+    invariant tick >= 0 and not @is_in_gap_before(chart, time, tick)
+
+    point = @point_after(tick)
+    if chart.terrain_at(point) == :water and chart.current_at(point, time) is none { return true }
+    tick = @next_cell(chart, tick)
+  }
+
+  false
+}
+
 // Any fraction of the way along a stretch, however fine.
 pub spec data Share { part: Int, whole: Int }
 
@@ -151,4 +169,12 @@ pub spec fn Stretch.barred_by(self, chart: Chart) -> Obstacle? {
 
   if @meets_excluded_water(chart) { return :excluded }
   if @has_water_beyond_land(chart) { :land } else { none }
+}
+
+pub spec fn Stretch.crosses_unknown_currents(self, chart: Chart, time: Moment) -> Bool {
+  opaque
+
+  any share: Share {
+    share.is_valid() and chart.has_obstacle(:no_data, @point_at(share), time)
+  }
 }

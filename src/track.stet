@@ -52,7 +52,7 @@ pub fn Trip.delayed(self, minutes: Int) -> Trip {
   Trip { ..self, departure: @departure + 1m * minutes }
 }
 
-fn Trip.time_after(self, steps: Int) -> Moment { @departure + step_time * steps }
+pub fn Trip.time_after(self, steps: Int) -> Moment { @departure + step_time * steps }
 
 pub fn Trip.millimeters_left(self, point: Point) -> Int {
   point.millimeters_to(@landing, @scale_at_landing)
@@ -187,7 +187,7 @@ fn end_midway(chart: Chart, trip: Trip, paddle: Velocity, from: Point, steps_don
 const last_step = 2880
 const steps_per_minute = 4
 
-spec fn Trip.time_at(self, steps: Int) -> Moment { @departure + 15s * steps }
+pub spec fn Trip.time_at(self, steps: Int) -> Moment { @departure + 15s * steps }
 
 // Where a step would be after `length` if nothing were in its way, or none if its current isn't
 // known. Here and in `distance_between`, `returns _` gives the proofs a value for inputs on which

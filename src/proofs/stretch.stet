@@ -34,6 +34,12 @@ spec fn Stretch.is_afloat_again_before(self, chart: Chart, limit: Int) -> Bool {
   }
 }
 
+spec fn Stretch.is_in_gap_before(self, chart: Chart, time: Moment, limit: Int) -> Bool {
+  any tick in 0..min(limit, @tick_count() + 1) {
+    chart.has_obstacle(:no_data, @point_on(tick), time)
+  }
+}
+
 // The axis goes from `from` to `to` while the other one travels `across`.
 spec fn Axis.runs(self, from: Int, to: Int, across: Int) -> Bool {
   @start == from
@@ -233,6 +239,25 @@ proof fn ticks_miss_nothing(stretch: Stretch, chart: Chart) {
     }
   } by {
     ticks_are_in_order(stretch, first, second)
+  }
+
+  prove every tick in 0..limit {
+    stretch.point_on(tick) == stretch.point_at(Share { part: tick, whole: stretch.tick_count() })
+  }
+}
+
+proof fn ticks_miss_no_gap(stretch: Stretch, chart: Chart, time: Moment) {
+  spec limit = stretch.tick_count() + 1
+  claim stretch.crosses_unknown_currents(chart, time)
+    == stretch.is_in_gap_before(chart, time, limit)
+
+  prove every share: Share {
+    if share.is_valid() {
+      0 <= stretch.tick_for(share) < limit
+        and stretch.point_on(stretch.tick_for(share)) == stretch.point_at(share)
+    }
+  } by {
+    has_a_tick(stretch, share)
   }
 
   prove every tick in 0..limit {
