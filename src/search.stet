@@ -32,7 +32,7 @@ pub spec fn score(crossing: Crossing) -> Int {
 }
 
 // What bars the way from the end of a crossing to the landing.
-pub spec fn barred_by(chart: Chart, trip: Trip, crossing: Crossing) -> Obstacle? {
+spec fn barred_by(chart: Chart, trip: Trip, crossing: Crossing) -> Obstacle? {
   Stretch { from: try crossing.track.last(), to: trip.landing }.barred_by(chart)
 }
 
@@ -120,7 +120,8 @@ pub fn find_heading(chart: Chart, trip: Trip) -> Finding {
 
   // The group can go straight on from the end of its track to the landing.
   claim if result is :found(crossing) {
-    Stretch { from: crossing.end(), to: trip.landing }.barred_by(chart) is none
+    crossing.track.last() is some(end)
+      and Stretch { from: end, to: trip.landing }.barred_by(chart) is none
   }
 
   var best: Crossing? = none
