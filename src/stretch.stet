@@ -43,7 +43,6 @@ fn Axis.next_cell(self, tick: Int, cell_size: Int) -> Int {
   claim every later in tick..result { @cell_on(later, cell_size) == @cell_on(tick, cell_size) }
 
   lower_edge = @at(tick).floor_div(cell_size) * cell_size
-  prove lower_edge == @cell_on(tick, cell_size) * cell_size
   next = if @direction > 0 {
     (lower_edge + cell_size - @start) * @ticks_per_unit
   } else if @direction < 0 {
@@ -81,9 +80,6 @@ fn Stretch.next_cell(self, chart: Chart, tick: Int) -> Int {
   prove every later in tick..min(next, @tick_count() + 1) { @is_same_cell(chart, tick, later) } by {
     axes_follow_the_line(self, east, north, tick)
     axes_follow_the_line(self, east, north, later)
-    prove east.cell_on(later, chart.cell_width.units) == east.cell_on(tick, chart.cell_width.units)
-    prove north.cell_on(later, chart.cell_height.units)
-      == north.cell_on(tick, chart.cell_height.units)
   }
 
   next
@@ -97,6 +93,7 @@ pub fn Stretch.barrier(self, chart: Chart) -> Obstacle? {
   var tick = 0, has_been_ashore = false, barrier: Obstacle? = none
   last_tick = @last_tick()
   while tick <= last_tick {
+    // The ticks so far have had no excluded water, and the variables say what else they've had.
     invariant tick >= 0
     invariant not @is_on_before(chart, :excluded, tick)
     invariant has_been_ashore == @is_on_before(chart, :land, tick)

@@ -65,10 +65,7 @@ proof fn floors_are_in_order(a: Int, b: Int, c: Int, d: Int) {
   claim a.floor_div(b) <= c.floor_div(d)
 
   q = a.floor_div(b)
-  floor_is_at_least(a, b, q)
   prove q * b * d <= a * d
-  prove (c - q * d) * b >= 0
-  floor_is_at_least(c, d, q)
 }
 
 proof fn floors_are_equal(a: Int, b: Int, c: Int, d: Int) {
@@ -93,26 +90,15 @@ proof fn stays_in_cell(axis: Axis, cell_size: Int, tick: Int, later: Int) {
 
   claim axis.cell_on(later, cell_size) == cell
 
-  low = cell * cell_size - axis.start
   floor_is_at_least(axis.place_on(tick), cell_size, cell)
-  floor_is_at_least(axis.place_on(tick), cell_size, cell + 1)
-  floor_is_at_least(axis.direction * tick, axis.ticks_per_unit, low)
-  floor_is_at_least(axis.direction * tick, axis.ticks_per_unit, low + cell_size)
-  floor_is_at_least(axis.direction * later, axis.ticks_per_unit, low)
-  floor_is_at_least(axis.direction * later, axis.ticks_per_unit, low + cell_size)
-  prove cell * cell_size <= axis.place_on(later) < cell * cell_size + cell_size by {
-    cases axis.direction
-  }
+  prove cell * cell_size <= axis.place_on(later) < cell * cell_size + cell_size
 
-  floor_is_at_least(axis.place_on(later), cell_size, cell)
   floor_is_at_least(axis.place_on(later), cell_size, cell + 1)
 }
 
 proof fn axis_follows_the_line(axis: Axis, from: Int, to: Int, across: Int, tick: Int, count: Int) {
   require axis.runs(from, to, across), count == 2 * length(to - from) * length(across), count > 0
   claim axis.place_on(tick) == from + ((to - from) * tick).floor_div(count)
-
-  prove to - from == axis.direction * length(to - from)
 
   floors_are_equal(axis.direction * tick, axis.ticks_per_unit, (to - from) * tick, count)
 }
@@ -148,10 +134,6 @@ spec fn doubled(n: Int, d: Int) -> Int {
 proof fn doubled_compares(n: Int, d: Int, q: Int) {
   require d > 0
   claim (doubled(n, d) >= 2 * q) == (n >= q * d)
-
-  floor_is_at_least(n, d, q)
-  floor_is_at_least(-n, d, 1 - q)
-  floor_is_at_least(-n, d, -q)
 }
 
 proof fn doubled_keeps_the_floor(n: Int, d: Int, unit: Int) {
@@ -159,14 +141,9 @@ proof fn doubled_keeps_the_floor(n: Int, d: Int, unit: Int) {
   claim doubled(n * unit, d).floor_div(2 * unit) == n.floor_div(d)
 
   q = n.floor_div(d)
-  floor_is_at_least(n, d, q)
   floor_is_at_least(n, d, q + 1)
-  prove n * unit >= q * unit * d
-  prove n * unit < (q + 1) * unit * d
   doubled_compares(n * unit, d, q * unit)
   doubled_compares(n * unit, d, (q + 1) * unit)
-  floor_is_at_least(doubled(n * unit, d), 2 * unit, q)
-  floor_is_at_least(doubled(n * unit, d), 2 * unit, q + 1)
 }
 
 proof fn axis_has_a_tick(travel: Int, unit: Int, share: Share, tick: Int, count: Int) {
@@ -178,7 +155,6 @@ proof fn axis_has_a_tick(travel: Int, unit: Int, share: Share, tick: Int, count:
   if travel > 0 {
     floors_are_equal(travel * tick, count, tick, 2 * unit)
   } else if travel < 0 {
-    prove doubled(travel * share.part * unit, share.whole) == -tick
     floors_are_equal(travel * tick, count, -tick, 2 * unit)
   }
 }
@@ -197,11 +173,7 @@ proof fn has_a_tick(stretch: Stretch, share: Share) {
   (east, north) = (stretch.to.east - stretch.from.east, stretch.to.north - stretch.from.north)
   (tick, count) = (stretch.tick_for(share), stretch.tick_count())
   half = length(east) * length(north)
-  prove tick == doubled(share.part * half, share.whole)
-  prove 0 <= share.part * half <= half * share.whole
-  doubled_compares(share.part * half, share.whole, 0)
   doubled_compares(-(share.part * half), share.whole, -half)
-  prove 0 <= tick <= count
   axis_has_a_tick(east, length(north), share, tick, count)
   axis_has_a_tick(north, length(east), share, tick, count)
 }
@@ -211,8 +183,6 @@ proof fn ticks_are_in_order(stretch: Stretch, first: Share, second: Share) {
   claim stretch.tick_for(first) <= stretch.tick_for(second)
 
   half = length(stretch.to.east - stretch.from.east) * length(stretch.to.north - stretch.from.north)
-  prove half > 0
-  prove first.part * second.whole * half <= second.part * first.whole * half
   floors_are_in_order(first.part * half, first.whole, second.part * half, second.whole)
   floors_are_in_order(-(second.part * half), second.whole, -(first.part * half), first.whole)
 }
@@ -258,9 +228,5 @@ proof fn ticks_miss_no_gap(stretch: Stretch, chart: Chart, time: Moment) {
     }
   } by {
     has_a_tick(stretch, share)
-  }
-
-  prove every tick in 0..limit {
-    stretch.point_on(tick) == stretch.point_at(Share { part: tick, whole: stretch.tick_count() })
   }
 }
