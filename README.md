@@ -86,7 +86,8 @@ both of those hours. The distance to the landing uses the length of a degree the
 
 A step may pass through the tolerance without ending in it, or be blocked after reaching it. The
 track then ends partway through that step, at the whole second that's nearest to the landing, of
-those whose way is clear. That still counts as a whole step in the duration.
+those whose way is clear, or the earlier of two that tie. That still counts as a whole step in the
+duration.
 
 ## What's proved, and what's only tested
 Proved for every chart and request, for the departure that was asked for and each later one:
@@ -96,15 +97,23 @@ Proved for every chart and request, for the departure that was asked for and eac
 - At every moment of every step, it's on water that isn't excluded, with currents for both hours.
 - A step's current is its cell's blend of those two hours, and is unknown if either is missing.
 - A step is blocked only by something that's in its way, or after twelve hours.
-- A departure has no heading only if no whole degree's replay comes within the tolerance, at the end
-  of a step or partway through one. `nearest` is then the least distance at the end of any step, and
-  each obstacle that's named stops some replay. `no-data` is left out only if every replay meets
-  land, excluded water, the edge or the time limit, with no missing data in that step's way.
-- No heading that arrives beats the one that's offered, counting a meter of miss as three seconds.
+- Its last stretch isn't barred. That's about every point of the line, however little of a cell it
+  clips.
+- A departure has no heading only if each whole degree's track is barred, or its replay never comes
+  within the tolerance, at the end of a step or partway through one. `nearest` is then the least of
+  the barred tracks' misses and the others' distances at the end of any step.
+- Each obstacle that's named then stops some replay or bars some track, and whatever bars a track is
+  named. `no-data` is left out only if missing currents stopped no barred track, and every other
+  replay meets land, excluded water, the edge or the time limit, with no missing data in that step's
+  way.
+- No heading that arrives and isn't barred beats the one that's offered, counting a meter of miss as
+  three seconds.
 - The duration is the track's. The positions to check are its points at those minutes, evenly
   spaced.
 
 Also proved:
+- The plan warns of the last stretch just when some of its water lacks currents as the track ends.
+  Writing that on the `END` line is only tested.
 - A request that has been read is refused only for a reason that's true of it. Otherwise it's
   planned with its own start, landing, speed, time and tolerance, and with all six later departures.
 - Waiting is said to help just when a later departure has a heading where there was none, or saves
@@ -122,12 +131,13 @@ a step can't pass through the tolerance if it begins more than its own length ou
 `no-help` are about the crossings that the charts show, and missing currents may hide a better one.
 
 **Only tested:** that arithmetic, reading JSON and requests, that a good chart is accepted, the
-reply's text and size, that `blocked` has every obstacle that it should, and how ties between
-headings and the spacing of positions are chosen. src/model.tests has a plain planner of its own,
-and the server has to write exactly its reply on random charts. Those include cells shorter than a
-step, the 180th meridian and latitude 85°. Simulations test the quota, guides who ask at once,
-shutdown, the exit codes and a socket that fails. The scripts in test/ try the built server on a
-large chart, with a crowd, and with a request that's slow enough to be told `BUSY`.
+reply's text and size, that `blocked` has every obstacle that stopped a track while it was closing
+in, and how ties between headings and the spacing of positions are chosen. src/model.tests has a
+plain planner of its own, and the server has to write exactly its reply on random charts. Those
+include cells shorter than a step, the 180th meridian, latitude 85° and landings among obstacles.
+Simulations test the quota, guides who ask at once, shutdown, the exit codes and a socket that
+fails. The scripts in test/ try the built server on a large chart, with a crowd, on the longest last
+stretch, and with a request that's slow enough to be told `BUSY`.
 
 **Checked at run time:** that a departure is a whole minute and a chart's first hour is whole, the
 ranges of the numbers that are read, and that a step and a distance come out finite.
@@ -135,4 +145,4 @@ ranges of the numbers that are read, and that a step and a distance come out fin
 ## The code
 In src/, main serves datagrams, request reads them and reply writes the answers. plan compares
 departures, search tries each heading, and track steps one through a chart, which chart_file reads.
-stretch walks from a track's end to the landing.
+stretch walks from a track's end to the landing, and proofs/stretch shows that it misses no cell.
