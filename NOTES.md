@@ -39,8 +39,8 @@
 - A start that's already within the tolerance of the landing is refused.
 - Once a track is within the tolerance, it goes on until it would get no nearer or is blocked. The
   duration is to that point. Durations and distances are rounded up.
-- Of the headings that arrive and aren't barred, the quickest is offered, counting each meter of miss
-  as three seconds. Of two that tie, it's the lower number.
+- Of the headings that arrive and aren't barred, the quickest is offered, counting each meter of
+  miss as three seconds. Of two that tie, it's the lower number.
 - A track is judged only where it ends, even if an earlier point of it has a clear way to the
   landing. Its last stretch begins at that exact place, which `END` rounds to about a meter.
 - Missing currents have stopped a barred track if they block the step after its end, or the step
