@@ -1,11 +1,7 @@
 # Notes
 
 ## Open questions
-- **Should waiting help if a later track is only unbarred because the charts end first?** It does,
-  since it has a heading where there was none. With `within=2000`, a group that's swept behind a
-  headland gets `NONE`, and `WAITING helps +30` for a track that's cut off after a minute, while the
-  landing is still in sight. The currents are the same then, and only asking again for that time
-  shows `no-data`. The alternative is `unknown` whenever the later crossing is cut off.
+None.
 
 ## Rules that always hold
 1. If I hold the heading that I was offered, the charts bring me within the tolerance of my landing.
@@ -21,22 +17,34 @@
    water, and no land with water beyond it.
 9. If that way crosses water with unknown currents, the `END` line says so.
 10. Every reply fits in 508 bytes.
+11. If I steer a route's headings in order, turning at each `TURN`, I make one unbroken track, with
+    no jump in place or time. It comes within the tolerance of each point in order.
+12. That whole track never crosses land, excluded water or unknown currents.
+
+On a route, rules 1, 4 and 8 hold for each leg, from where it begins to its own point. Rule 9 is
+about the last leg, since nobody paddles the other last stretches.
 
 ## Other rules
 - The tolerance is a straight distance. The guide may state it, and it's 200 m otherwise.
 - Headings are magnetic, so a chart has to give its variation.
 - No margin is kept from land or excluded water, though a chart can mark one as excluded. A track
   may end right at the edge of either.
-- "A little later" is up to two hours. A later departure *helps* if it has a heading when the one
-  that was asked for has none, even if that one has `no-data`. Otherwise it has to save ten minutes
-  of paddling, and more than three seconds for each meter that it ends farther from the landing.
+- "A little later" is up to two hours. A later departure that isn't cut off *helps* if it has a
+  heading when the one that was asked for has none, even if that one has `no-data`. Otherwise it has
+  to save ten minutes of paddling, and more than three seconds for each meter that it ends farther
+  from the landing. Routes are compared by their whole durations and their last misses.
 - A departure with no heading says `no-data` whenever any heading's track runs into missing
   currents, even while it's moving away from the landing, since the tide may turn.
 - A departure that has a heading is judged by it, even if a gap might hide a better one. So
   `WAITING no-help` can be said when a gap hides a far better later crossing.
 - A start has to be in a cell of open water, even if the group is on a beach. A landing may be on
   land, but not in excluded water or off the chart.
-- A start that's already within the tolerance of the landing is refused.
+- A turning point has to be in open water, as a start does. The start, the turning points and the
+  landing are read in that order, after the other options, and then checked on the chart in that
+  order. A fourth `via` is refused as one too many, whatever it says.
+- Without `via`, a start that's already within the tolerance of the landing is refused. With it,
+  each point has to be over twice the tolerance from the one before, by the length of a degree at
+  the later one.
 - Once a track is within the tolerance, it goes on until it would get no nearer or is blocked. The
   duration is to that point. Durations and distances are rounded up.
 - Of the headings that arrive and aren't barred, the quickest is offered, counting each meter of
@@ -49,14 +57,15 @@
   the southernmost, and then the westernmost.
 - On a long crossing, whole degrees may all miss a tight tolerance. The reply is then `NONE`, and its
   `nearest` shows how wide a tolerance would do.
-- Positions to check are 5, 10, 15, 20, 30, 60 or 120 minutes apart: the least that gives at most six.
+- Positions to check are 5, 10, 15, 20, 30, 60, 120 or 180 minutes apart: the least that gives at
+  most six `CHECK` and `TURN` lines together.
 - A later departure comes without its miss or positions. Ask again with its time to get them.
 - A crossing is *cut off* if the currents run out where and when it ends, so that it might have gone
-  on longer. It's still offered, but a later one that's cut off never counts as saving time.
+  on longer. A route is cut off if its last leg is. It's still offered, but a later one that's cut
+  off never helps, even if the departure that was asked for has no heading.
 - For a track that ends exactly on the hour, the two hours around it are that one and the next, as
   they are for a step. So the `END` line of a crossing that's cut off always says `no-data`.
-- Later departures that help are ranked as headings are, except that one that's cut off comes last.
-  Of two that tie, the earlier is named.
+- Later departures that help are ranked as headings are. Of two that tie, the earlier is named.
 - A departure may be in the past, if the charts cover it.
 - A datagram gets no reply if it's too long, isn't UTF-8, doesn't begin with `CROSS` (in any case)
   and an id, or is over its address's quota. An IPv6 /64 network counts as one address.
