@@ -116,9 +116,10 @@ Also proved:
   Writing that on the `END` line is only tested.
 - A request that has been read is refused only for a reason that's true of it. Otherwise it's
   planned with its own start, landing, speed, time and tolerance, and with all six later departures.
-- Waiting is said to help just when a later departure has a heading where there was none, or saves
-  ten minutes, is better once its miss is counted, and doesn't end as its currents run out. The best
-  is named. Otherwise it's `unknown` just when one of them has `no-data` or does end that way.
+- Waiting is said to help just when a later departure doesn't end as its currents run out, and
+  either has a heading where there was none, or saves ten minutes and is better once its miss is
+  counted. The best is named. Otherwise it's `unknown` just when one of them has `no-data` or does
+  end that way.
 - A chart that's accepted has its file's terrain and currents, each in its own cell and hour, and no
   other currents.
 - A datagram gets at most one reply, which goes to its sender, and only if the quota allowed it.

@@ -400,17 +400,17 @@ fn Sea.reply(self, crossing: Crossing) -> List<Text> {
   if @refusal(crossing) is some(refusal) { return ["ERROR 1 {refusal}"] }
   first = @depart(crossing, 0)
   var lines = first_lines(first, "within={crossing.within}m leave={crossing.leave()}")
-  var waiting: Text = "no-help", helpful = List<(Bool, Int, Int)>()
+  var waiting: Text = "no-help", helpful = List<(Int, Int)>()
   for delay in [15, 30, 45, 60, 90, 120] {
     later = @depart(crossing, delay)
     if later.best is some(best) {
       lines.push("LATER +{delay} {best.text()}")
       if best.is_cut_off { waiting = "unknown" }
       is_helpful = first.best.map(given => {
-        given.minutes() > best.minutes() + 9 and given.cost() > best.cost() and not best.is_cut_off
+        given.minutes() > best.minutes() + 9 and given.cost() > best.cost()
       })
 
-      if is_helpful != false { helpful.push((best.is_cut_off, best.cost(), delay)) }
+      if is_helpful != false and not best.is_cut_off { helpful.push((best.cost(), delay)) }
     } else if later.blocked.has("no-data") {
       lines.push("LATER +{delay} no-data")
       waiting = "unknown"
@@ -419,7 +419,7 @@ fn Sea.reply(self, crossing: Crossing) -> List<Text> {
     }
   }
 
-  if helpful.sorted().first() is some((_, _, delay)) { waiting = "helps +{delay}" }
+  if helpful.sorted().first() is some((_, delay)) { waiting = "helps +{delay}" }
   lines + ["WAITING {waiting}"]
 }
 
@@ -580,8 +580,7 @@ test "a departure that's ruled out stays so, whatever the missing currents are" 
 }
 
 // Rule 6 from the guide's side, and also without the model. The group is slow and the departures
-// are close together, so that the charts often end just before some crossing does. The open
-// question in NOTES.md is an exception, which these charts aren't known to reach.
+// are close together, so that the charts often end just before some crossing does.
 test "waiting never helps if the currents never change, wherever the charts end" (seed: Int) {
   set_time_limit(120s)
   (sea, crossing) = random_crossing(seed, :anywhere, :coarse)

@@ -59,16 +59,15 @@ fn place_on_chart(chart: Chart, request: Request) -> Trip fails Refusal {
 // don't show that it's better.
 fn is_improvement(first: Finding, later: Finding) -> Bool {
   :found(after) = later else return false
+  if after.is_cut_off { return false }
   :found(before) = first else return true
-  not after.is_cut_off
-    and before.minutes() - after.minutes() >= min_minutes_saved
-    and cost(after) < cost(before)
+  before.minutes() - after.minutes() >= min_minutes_saved and cost(after) < cost(before)
 }
 
 // The lowest is the best.
-fn rank(helpful: Later) -> (Bool, Int) {
+fn rank(helpful: Later) -> Int {
   :found(crossing) = helpful.finding else panic("a helpful departure has a heading")
-  (crossing.is_cut_off, cost(crossing))
+  cost(crossing)
 }
 
 // Picks the best of the departures that help, or the earliest of those if they tie.
@@ -98,30 +97,26 @@ spec fn is_fair(waiting: Waiting, first: Finding, later: [Later]) -> Bool {
 
 spec fn helps(first: Finding, later: Finding) -> Bool {
   later is :found(after)
+    and not after.is_cut_off
     and if first is :found(before) {
-      not after.is_cut_off
-        and after.minutes() + 10 <= before.minutes()
-        and search.score(after) < search.score(before)
+      after.minutes() + 10 <= before.minutes() and search.score(after) < search.score(before)
     }
 }
 
 spec fn is_first_best(first: Finding, later: [Later], best: Int) -> Bool {
   0 <= best < later.size and later[best].finding is :found(chosen) and every at, option in later {
     if option.finding is :found(rival) and helps(first, option.finding) {
-      if chosen.is_cut_off != rival.is_cut_off {
-        rival.is_cut_off
-      } else {
-        search.score(chosen) < search.score(rival)
-          or (search.score(chosen) == search.score(rival) and best <= at)
-      }
+      search.score(chosen) < search.score(rival)
+        or (search.score(chosen) == search.score(rival) and best <= at)
     }
   }
 }
 
-// Nobody waits to find that there's no heading then, that it's no quicker, or that it's a crossing
-// which would have been passed over for the one that they gave up.
+// Nobody waits to find that there's no heading then, that the charts end before it does, that it's
+// no quicker, or that it would have been passed over for the crossing that they gave up.
 spec fn is_worth_the_wait(first: Finding, later: Finding) -> Bool {
   later is :found(after)
+    and not after.is_cut_off
     and if first is :found(before) {
       after.track.size < before.track.size and search.score(after) < search.score(before)
     }

@@ -42,7 +42,7 @@ test "the time that's saved has to outweigh any extra miss" {
 test "a departure isn't picked for ending farther out, or for being cut off" {
   expect judge(stopped_by(:land), [taking(40, miss_meters: 900), taking(50)]) == :helps(30)
   expect judge(stopped_by(:land), [taking(40, is_cut_off: true), taking(50)]) == :helps(30)
-  expect judge(stopped_by(:land), [taking(40, is_cut_off: true)]) == :helps(15)
+  expect judge(stopped_by(:land), [taking(40, is_cut_off: true)]) == :unknown
 }
 
 test "missing data leaves the question open, unless another departure settles it" {

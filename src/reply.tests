@@ -165,15 +165,14 @@ test "a gap that's only on a barred stretch isn't named, since no currents would
   expect lines[1..] == each_later("none", "no-help")
 }
 
-// This is the open question in NOTES.md.
-test "a later track that's cut off before it's swept behind a headland counts as a heading" {
+test "a later track that's cut off before it's swept behind a headland doesn't help" {
   headland = ".".repeat(10) + "#".repeat(20)
   inlet = ".".repeat(30)
   rows = List.filled_by(23, row => if row == 20 { inlet[..] } else { headland[..] })
   chart = chart_of(rows, steady(100, 100, hours: 2), cell_size: 0.001)
   lines = reply_lines(chart, "0.0021,0.0005 0.0025,0.0187 1 within=2000 leave=2027-06-05T09:29:00Z")
   expect lines[0].starts_with("NONE 7 nearest=1057m blocked=land ")
-  expect lines[2] == "LATER +30 090M minutes=1" and lines.last() == "WAITING helps +30"
+  expect lines[2] == "LATER +30 090M minutes=1" and lines.last() == "WAITING unknown"
 }
 
 test "water with no currents on the last stretch is only a warning" {
