@@ -145,5 +145,6 @@ ranges of the numbers that are read, and that a step and a distance come out fin
 
 ## The code
 In src/, main serves datagrams, request reads them and reply writes the answers. plan compares
-departures, search tries each heading, and track steps one through a chart, which chart_file reads.
-stretch walks from a track's end to the landing, and proofs/stretch shows that it misses no cell.
+departures, route joins the legs of one, search tries each heading for a leg, and track steps one
+through a chart, which chart_file reads. stretch walks from a track's end to the landing, and
+proofs/stretch shows that it misses no cell.

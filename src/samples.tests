@@ -47,3 +47,12 @@ pub fn request_of(line: Str) -> Request {
 
 // Due east along the middle row of `open_water`: 5,566 m, which takes 60.1 minutes in still water.
 pub const eastward = "0.015,0.005 0.015,0.055 3"
+
+// Nine rows of cells that are 111 m each way, with a cape in the middle of the five southern ones.
+// `flows` begins at eight o'clock.
+pub fn cape(flows: [Flow?] = steady(0, 0, hours: 15)) -> Chart {
+  water = ".".repeat(35)
+  shore = ".".repeat(15) + "#####" + ".".repeat(15)
+  rows = List.filled_by(9, row => if row < 4 { water[..] } else { shore[..] })
+  Chart { ..chart_of(rows, flows, cell_size: 0.001), first_hour: nine_o_clock() - 1h }
+}

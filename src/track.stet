@@ -15,14 +15,17 @@ const meters_per_second_in_a_knot = 1852.0 / 3600.0
 // In whole degrees from magnetic north, since nobody can hold a kayak to less than one.
 pub type Heading = Int where 0 <= it < 360
 
-// A request, placed on a chart.
+pub type StepCount = Int where 0 <= it <= max_steps
+
+// A request, placed on a chart, or one leg of it.
 pub data Trip {
   start: Point,
   landing: Point,
   scale_at_landing: Scale,
   speed: Speed,
-  departure: Moment,
+  departure: Moment,  // A leg has its whole route's.
   tolerance: ToleranceMeters,
+  steps_before: StepCount = 0,  // Those of the earlier legs, which count toward the twelve hours.
 }
 
 pub fn Trip.new(chart: Chart, request: Request) -> Trip {
@@ -44,6 +47,7 @@ pub spec fn Trip.is_as_asked(self, chart: Chart, request: Request) -> Bool {
     and chart.is_place_of(@landing, request.landing)
     and identical(@scale_at_landing, chart.scale_at(@landing))
     and (@speed, @departure, @tolerance) == (request.speed, request.departure, request.tolerance)
+    and @steps_before == 0
 }
 
 pub fn Trip.delayed(self, minutes: Int) -> Trip {
@@ -52,7 +56,13 @@ pub fn Trip.delayed(self, minutes: Int) -> Trip {
   Trip { ..self, departure: @departure + 1m * minutes }
 }
 
-pub fn Trip.time_after(self, steps: Int) -> Moment { @departure + step_time * steps }
+pub fn Trip.leg(self, chart: Chart, start: Point, to: Point, steps_before: StepCount) -> Trip {
+  Trip { ..self, start, landing: to, scale_at_landing: chart.scale_at(to), steps_before }
+}
+
+pub fn Trip.time_after(self, steps: Int) -> Moment {
+  @departure + step_time * (@steps_before + steps)
+}
 
 pub fn Trip.millimeters_left(self, point: Point) -> Int {
   point.millimeters_to(@landing, @scale_at_landing)
@@ -143,7 +153,7 @@ fn step(
     (result == :blocked(:no_data)) == blocks(:no_data, chart, trip, paddle, from, steps_done)
   }
 
-  if steps_done >= max_steps { return :blocked(:too_long) }
+  if trip.steps_before + steps_done >= max_steps { return :blocked(:too_long) }
   time = trip.time_after(steps_done)
   current = chart.current_at(from, time) else return :blocked(:no_data)
   over_ground = Velocity { east: paddle.east + current.east, north: paddle.north + current.north }
@@ -187,7 +197,7 @@ fn end_midway(chart: Chart, trip: Trip, paddle: Velocity, from: Point, steps_don
 const last_step = 2880
 const steps_per_minute = 4
 
-pub spec fn Trip.time_at(self, steps: Int) -> Moment { @departure + 15s * steps }
+pub spec fn Trip.time_at(self, steps: Int) -> Moment { @departure + 15s * (@steps_before + steps) }
 
 // Where a step would be after `length` if nothing were in its way, or none if its current isn't
 // known. Here and in `distance_between`, `returns _` gives the proofs a value for inputs on which
@@ -213,7 +223,7 @@ spec fn stepped(
 ) -> Point? {
   opaque
 
-  if steps_done >= last_step { return none }
+  if trip.steps_before + steps_done >= last_step { return none }
   time = trip.time_at(steps_done)
   to = try aim(chart, paddle, from, time, length)
   if chart.is_clear_between(from, to, time) { to } else { none }
@@ -231,7 +241,7 @@ spec fn blocks(
 ) -> Bool {
   opaque
 
-  if steps_done >= last_step { return obstacle == :too_long }
+  if trip.steps_before + steps_done >= last_step { return obstacle == :too_long }
   time = trip.time_at(steps_done)
   to = aim(chart, paddle, from, time, 15s) else return obstacle == :no_data
   chart.is_in_the_way(obstacle, from, to, time)
