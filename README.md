@@ -32,13 +32,15 @@ The reply is below. That chart is made up, so don't paddle by it.
 A request is one datagram of up to 512 bytes, and its reply is one of up to 508. If no reply comes,
 send the request again.
 
-    CROSS ID START LANDING KNOTS [leave=TIME] [within=METERS]
+    CROSS ID START LANDING KNOTS [leave=TIME] [within=METERS] [via=POINT]...
 
 - `ID` is up to 16 letters, digits and hyphens, and the reply repeats it.
 - `START` and `LANDING` are `latitude,longitude`, with up to nine decimal places.
 - `KNOTS` is the slowest paddler's speed through the water, from 0.1 to 10, with up to two places.
 - `leave` is an RFC 3339 time, or else now. It's rounded up to a whole minute.
 - `within` is the tolerance, from 25 to 2000, or else 200.
+- `via` is a turning point in open water, written as `START` is. Up to three make a route, which is
+  described below.
 
 | A line of the reply | What it says |
 |-|-|
@@ -64,6 +66,42 @@ and a track keeps no margin, so a group that goes by the clock may paddle on int
 
 One address is answered 120 times a minute, and 20 times in a burst. Raise both with `--per-minute`
 if many messengers share a gateway.
+
+### A route with turning points
+The turning points are passed in the order that they're given, and the landing may be the start.
+Each point has to be more than twice the tolerance from the one before. A reply looks like this:
+
+    LEGS 1 minutes=42 miss=11m within=200m leave=2027-06-05T08:00:00Z
+    STEER 074M
+    CHECK +10 0.00481,0.00850
+    CHECK +20 0.00712,0.01649
+    TURN +22 0.00741,0.01749 107M
+    CHECK +30 0.00526,0.02445
+    CHECK +40 0.00281,0.03241
+    END +42 0.00251,0.03340
+    LATER +15 minutes=42
+    ...
+    WAITING no-help
+
+| A line of the reply | What it says |
+|-|-|
+| `LEGS ID minutes= miss= within= leave=` | Every leg has a heading. These are the whole duration, and the last leg's miss. |
+| `STEER 074M` | The first leg's heading. |
+| `TURN +22 POSITION 107M` | Where a leg ends, and the next one's heading. All minutes count from the departure. Only `END` can say `no-data`, since nobody paddles the other last stretches. |
+| `NONE ID leg=2 nearest= [blocked=] within= leave=` | That's the first leg with no heading, and `nearest` and `blocked` are its own. No leg's heading is given. |
+| `LATER +15 minutes=42` | The whole route, planned afresh. Or it's `none` or `no-data`, by its first leg with no heading. |
+
+`WAITING` compares whole routes, by their whole durations and last misses.
+
+**Turn at the position, and not by the clock.** A `TURN`'s minutes are rounded up too.
+
+Each leg is planned like a crossing to its point. It begins at the exact place where the track
+before it ends, at the departure plus all the whole steps so far, and a partial step counts as
+whole. The twelve hours are for the whole route.
+
+Each leg takes its own best heading, and is never changed to suit a later one. So `NONE` means that
+no heading gets that leg there *from where it begins*, which is rule 4 in NOTES.md. There may still
+be a way to the landing, and **moving a turning point may help.**
 
 ## The chart
 It's one JSON file, which is read at startup. examples/strait.json is a whole one.

@@ -1,18 +1,15 @@
 // Works out what to tell a guide.
-import ./chart { Chart }
+import ./chart { Chart, Point }
 import ./request { Request }
-import ./search { Finding, cost, find_heading, last_stretch }
+import ./route { Route, find_route }
+import ./search { Finding, cost, last_stretch }
 import ./stretch { Stretch }
 import ./track { Trip }
 
-pub table Refusal   | subject: Str | advice: Str {
-  start_off_chart   | "start"      | "off the chart"
-  start_on_land     | "start"      | "on land, so give a point on the water"
-  start_excluded    | "start"      | "in excluded water"
-  landing_off_chart | "landing"    | "off the chart"
-  landing_excluded  | "landing"    | "in excluded water"
-  already_there     | "within"     | "the start is already that near the landing"
-}
+// The turning points are numbered from 1.
+pub type Place = start | via(number: Int) | landing
+
+pub type Refusal = off_chart(Place) | on_land(Place) | excluded(Place) | already_there | too_close
 
 // The later departures that are compared, in minutes after the one that was asked for.
 const delays: List<Int> = [15, 30, 45, 60, 90, 120]
@@ -20,39 +17,51 @@ const delays: List<Int> = [15, 30, 45, 60, 90, 120]
 // Less than this isn't worth waiting for, and could be just the effect of rounding a heading.
 const min_minutes_saved = 10
 
-pub data Later { delay: Int, finding: Finding }
+pub data Later { delay: Int, route: Route }
 
 // It's `unknown` if no later departure helps, but missing data might be hiding one that does.
 pub type Waiting = helps(delay: Int) | no_help | unknown
 
 pub data Plan {
   trip: Trip,
-  finding: Finding,
+  turning_points: List<Point>,
+  route: Route,
   // It's only a warning, and only for the departure that was asked for.
   stretch_lacks_currents: Bool,
   later: List<Later>,
   waiting: Waiting,
 }
 
-// A landing may be on land, since a track only has to end near it.
-fn place_on_chart(chart: Chart, request: Request) -> Trip fails Refusal {
-  match chart.terrain_at(chart.point_of(request.start)) {
-    none => fail :start_off_chart
-    some(:land) => fail :start_on_land
-    some(:excluded) => fail :start_excluded
+fn check_terrain(chart: Chart, place: Place, point: Point) fails Refusal {
+  match chart.terrain_at(point) {
+    none => fail :off_chart(place)
+    some(:excluded) => fail :excluded(place)
+    // A landing may be on land, since a track only has to end near it.
+    some(:land) => if place != :landing { fail :on_land(place) }
     some(:water) => {}
   }
+}
 
-  match chart.terrain_at(chart.point_of(request.landing)) {
-    none => fail :landing_off_chart
-    some(:excluded) => fail :landing_excluded
-    some(:water | :land) => {}
+// Otherwise a leg could begin within the tolerance of its own point.
+fn are_far_enough_apart(chart: Chart, trip: Trip, before: Point, point: Point) -> Bool {
+  before.millimeters_to(point, chart.scale_at(point)) > 2 * trip.tolerance * 1000
+}
+
+fn check_places(chart: Chart, trip: Trip, turning_points: [Point]) fails Refusal {
+  check_terrain(chart, :start, trip.start)
+  for at, point in turning_points { check_terrain(chart, :via(at + 1), point) }
+  check_terrain(chart, :landing, trip.landing)
+
+  if turning_points.is_empty() {
+    // Otherwise every heading would count as arriving, even one that's swept away.
+    if trip.is_near_enough(trip.millimeters_left(trip.start)) { fail :already_there }
+    return
   }
 
-  // Otherwise every heading would count as arriving, even one that's swept away.
-  trip = Trip(chart, request)
-  if trip.is_near_enough(trip.millimeters_left(trip.start)) { fail :already_there }
-  trip
+  points = [trip.start] + turning_points + [trip.landing]
+  for at in 1..points.size {
+    if not are_far_enough_apart(chart, trip, points[at - 1], points[at]) { fail :too_close }
+  }
 }
 
 // A crossing may be shorter only because it ends farther from the landing, so its minutes alone
@@ -66,7 +75,7 @@ fn is_improvement(first: Finding, later: Finding) -> Bool {
 
 // The lowest is the best.
 fn rank(helpful: Later) -> Int {
-  :found(crossing) = helpful.finding else panic("a helpful departure has a heading")
+  :found(crossing) = helpful.route.finding else panic("a helpful departure has a heading")
   cost(crossing)
 }
 
@@ -74,20 +83,22 @@ fn rank(helpful: Later) -> Int {
 fn judge_waiting(first: Finding, later: [Later]) -> Waiting {
   claim is_fair(result, first, later)
 
-  helpful = later.filter(option => is_improvement(first, option.finding))
+  helpful = later.filter(option => is_improvement(first, option.route.finding))
   if helpful.min_by(rank) is some(best) { return :helps(best.delay) }
-  if later.any(option => option.finding.lacks_data()) { :unknown } else { :no_help }
+  if later.any(option => option.route.finding.lacks_data()) { :unknown } else { :no_help }
 }
 
 // The rule in NOTES.md. `later` is in order of departure.
 spec fn is_fair(waiting: Waiting, first: Finding, later: [Later]) -> Bool {
   match waiting {
     :helps(delay) => any at, option in later {
-      option.delay == delay and helps(first, option.finding) and is_first_best(first, later, at)
+      option.delay == delay
+        and helps(first, option.route.finding)
+        and is_first_best(first, later, at)
     }
-    :no_help | :unknown => (every option in later { not helps(first, option.finding) })
+    :no_help | :unknown => (every option in later { not helps(first, option.route.finding) })
       and (waiting == :unknown) == any option in later {
-        match option.finding {
+        match option.route.finding {
           :found(crossing) => crossing.is_cut_off
           :no_heading(shortfall) => shortfall.obstacles.has(:no_data)
         }
@@ -104,12 +115,14 @@ spec fn helps(first: Finding, later: Finding) -> Bool {
 }
 
 spec fn is_first_best(first: Finding, later: [Later], best: Int) -> Bool {
-  0 <= best < later.size and later[best].finding is :found(chosen) and every at, option in later {
-    if option.finding is :found(rival) and helps(first, option.finding) {
-      search.score(chosen) < search.score(rival)
-        or (search.score(chosen) == search.score(rival) and best <= at)
+  0 <= best < later.size
+    and later[best].route.finding is :found(chosen)
+    and every at, option in later {
+      if option.route.finding is :found(rival) and helps(first, option.route.finding) {
+        search.score(chosen) < search.score(rival)
+          or (search.score(chosen) == search.score(rival) and best <= at)
+      }
     }
-  }
 }
 
 // Nobody waits to find that there's no heading then, that the charts end before it does, that it's
@@ -122,34 +135,67 @@ spec fn is_worth_the_wait(first: Finding, later: Finding) -> Bool {
     }
 }
 
-spec fn is_deserved(refusal: Refusal, chart: Chart, trip: Trip) -> Bool {
+spec fn point_for(place: Place, trip: Trip, turning_points: [Point]) -> Point? {
+  match place {
+    :start => trip.start
+    :via(number) => if 1 <= number <= turning_points.size {
+      turning_points[number - 1]
+    } else {
+      none
+    }
+    :landing => trip.landing
+  }
+}
+
+spec fn is_deserved(refusal: Refusal, chart: Chart, trip: Trip, turning_points: [Point]) -> Bool {
+  points = [trip.start] + turning_points + [trip.landing]
   match refusal {
-    :start_off_chart => chart.terrain_under(trip.start) is none
-    :start_on_land => chart.terrain_under(trip.start) == :land
-    :start_excluded => chart.terrain_under(trip.start) == :excluded
-    :landing_off_chart => chart.terrain_under(trip.landing) is none
-    :landing_excluded => chart.terrain_under(trip.landing) == :excluded
-    :already_there => trip.has_arrived(trip.start)
+    :off_chart(place) =>
+      point_for(place, trip, turning_points) is some(point) and chart.terrain_under(point) is none
+    :on_land(place) => place != :landing
+      and point_for(place, trip, turning_points) is some(point)
+      and chart.terrain_under(point) == :land
+    :excluded(place) => point_for(place, trip, turning_points) is some(point)
+      and chart.terrain_under(point) == :excluded
+    :already_there => turning_points.size == 0 and trip.has_arrived(trip.start)
+    :too_close => turning_points.size > 0 and any at in 1..points.size {
+      track.distance_to(chart, points[at - 1], points[at]) <= trip.tolerance * 2000
+    }
   }
 }
 
 pub fn make(chart: Chart, request: Request) -> Plan fails Refusal {
   // A request is refused for a reason that's true of it, and is planned if there's none.
-  claim if fails refusal { is_deserved(refusal, chart, Trip(chart, request)) }
+  claim if fails refusal {
+    points = request.turning_points.map(position => chart.point_of(position))
+    is_deserved(refusal, chart, Trip(chart, request), points)
+  }
+
   claim if succeeds {
-    every refusal: Refusal { not is_deserved(refusal, chart, result.trip) }
+    every refusal: Refusal {
+      not is_deserved(refusal, chart, result.trip, result.turning_points)
+    }
   }
 
   claim if succeeds { result.trip.is_as_asked(chart, request) }
+  claim if succeeds {
+    result.turning_points.size == request.turning_points.size
+      and every at, point in result.turning_points {
+        chart.is_place_of(point, request.turning_points[at])
+      }
+  }
 
   claim if succeeds {
     result.later.map(option => option.delay) == [15, 30, 45, 60, 90, 120]
   }
 
-  claim if succeeds { search.is_right(chart, result.trip, result.finding) }
+  claim if succeeds {
+    route.is_right(chart, result.trip, result.turning_points, result.route)
+  }
+
   claim if succeeds {
     every option in result.later {
-      search.is_right(chart, result.trip.delayed(option.delay), option.finding)
+      route.is_right(chart, result.trip.delayed(option.delay), result.turning_points, option.route)
     }
   }
 
@@ -158,29 +204,31 @@ pub fn make(chart: Chart, request: Request) -> Plan fails Refusal {
       and every delay in delays { result.trip.delayed(delay).leaves_on_the_minute() }
   }
 
-  claim if succeeds and result.finding is :found(crossing) {
+  claim if succeeds and result.route.finding is :found(crossing) {
     steps = crossing.track.size - 1
     stretch = Stretch { from: crossing.track[steps], to: result.trip.landing }
     result.stretch_lacks_currents
       == stretch.crosses_unknown_currents(chart, result.trip.time_at(steps))
   }
 
-  claim if succeeds { is_fair(result.waiting, result.finding, result.later) }
+  claim if succeeds { is_fair(result.waiting, result.route.finding, result.later) }
   claim if succeeds and result.waiting is :helps(delay) {
     any option in result.later {
-      option.delay == delay and is_worth_the_wait(result.finding, option.finding)
+      option.delay == delay and is_worth_the_wait(result.route.finding, option.route.finding)
     }
   }
 
-  trip = place_on_chart(chart, request)
-  finding = find_heading(chart, trip)
-  stretch_lacks_currents = finding is :found(crossing)
+  trip = Trip(chart, request)
+  turning_points = request.turning_points.map(position => chart.point_of(position))
+  check_places(chart, trip, turning_points)
+  first = find_route(chart, trip, turning_points)
+  stretch_lacks_currents = first.finding is :found(crossing)
     and last_stretch(trip, crossing).lacks_currents(chart, trip.time_after(crossing.track.size - 1))
   var later = List<Later>()
   for delay in delays {
-    later.push(Later { delay, finding: find_heading(chart, trip.delayed(delay)) })
+    later.push(Later { delay, route: find_route(chart, trip.delayed(delay), turning_points) })
   }
 
-  waiting = judge_waiting(finding, later)
-  Plan { trip, finding, stretch_lacks_currents, later, waiting }
+  waiting = judge_waiting(first.finding, later)
+  Plan { trip, turning_points, route: first, stretch_lacks_currents, later, waiting }
 }

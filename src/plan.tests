@@ -20,7 +20,7 @@ fn stopped_by(obstacle: chart.Obstacle) -> Finding {
 fn judge(first: Finding, later: [Finding]) -> Waiting {
   judge_waiting(first, List.filled_by(later.size, i => Later {
     delay: delays[i],
-    finding: later[i],
+    route: Route { legs: [], finding: later[i] },
   }))
 }
 

@@ -2,10 +2,11 @@
 import time
 import ./chart { Chart, Point }
 import ./geo { Degrees }
-import ./plan { Later, Plan, Waiting }
+import ./plan { Later, Place, Plan, Refusal, Waiting }
 import ./request { Envelope, Id }
+import ./route { Turn }
 import ./search { Shortfall }
-import ./track { Crossing }
+import ./track { Crossing, Heading }
 
 type ShownDegrees = Decimal(5)  // The last place is about a meter.
 
@@ -15,7 +16,7 @@ pub fn answer(chart: Chart, envelope: Envelope, now: Moment) -> Text {
   }
 
   made = plan.make(chart, asked) catch refusal {
-    return "ERROR {envelope.id} {refusal.subject}: {refusal.advice}\n"
+    return "ERROR {envelope.id} {refusal_text(refusal)}\n"
   }
 
   plan_text(chart, envelope.id, made)
@@ -23,26 +24,60 @@ pub fn answer(chart: Chart, envelope: Envelope, now: Moment) -> Text {
 
 pub fn busy(id: Id) -> Text { "BUSY {id}\n" }
 
-fn plan_text(chart: Chart, id: Id, made: Plan) -> Text {
-  first_departure_text(chart, id, made)
-    + made.later.map(later_text).join("")
-    + waiting_text(made.waiting)
-}
-
-fn first_departure_text(chart: Chart, id: Id, made: Plan) -> Text {
-  terms = "within={made.trip.tolerance}m leave={time.Timestamp.of(made.trip.departure)}"
-  match made.finding {
-    :found(crossing) =>
-      "HEADING {id} {crossing_text(crossing)} miss={meters(crossing.miss_millimeters)} {terms}\n"
-        + checkpoints_text(chart, crossing, made.stretch_lacks_currents)
-    :no_heading(shortfall) => "NONE {id} {shortfall_text(shortfall)} {terms}\n"
+fn refusal_text(refusal: Refusal) -> Text {
+  match refusal {
+    :off_chart(place) => "{place_text(place)}: off the chart"
+    :on_land(place) => "{place_text(place)}: on land, so give a point on the water"
+    :excluded(place) => "{place_text(place)}: in excluded water"
+    :already_there => "within: the start is already that near the landing"
+    :too_close => "within: points in a row must be over twice that far apart"
   }
 }
 
-fn later_text(later: Later) -> Text {
-  match later.finding {
+fn place_text(place: Place) -> Text {
+  match place {
+    :start => "start"
+    :via(number) => "via{number}"
+    :landing => "landing"
+  }
+}
+
+fn plan_text(chart: Chart, id: Id, made: Plan) -> Text {
+  has_turns = not made.turning_points.is_empty()
+  first_departure_text(chart, id, made, has_turns)
+    + made.later.map(later => later_text(later, has_turns)).join("")
+    + waiting_text(made.waiting)
+}
+
+fn first_departure_text(chart: Chart, id: Id, made: Plan, has_turns: Bool) -> Text {
+  terms = "within={made.trip.tolerance}m leave={time.Timestamp.of(made.trip.departure)}"
+  match made.route.finding {
+    :found(crossing) => {
+      miss = "miss={meters(crossing.miss_millimeters)}"
+      opening = if has_turns {
+        "LEGS {id} minutes={crossing.minutes()} {miss} {terms}\n"
+          + "STEER {heading_text(crossing.heading)}\n"
+      } else {
+        "HEADING {id} {crossing_text(crossing)} {miss} {terms}\n"
+      }
+
+      opening
+        + marks_text(chart, crossing, made.route.turns())
+        + end_text(chart, crossing, made.stretch_lacks_currents)
+    }
+    :no_heading(shortfall) => {
+      leg = if has_turns { " leg={made.route.legs.size + 1}" } else { "" }
+      "NONE {id}{leg} {shortfall_text(shortfall)} {terms}\n"
+    }
+  }
+}
+
+fn later_text(later: Later, has_turns: Bool) -> Text {
+  match later.route.finding {
+    // A route's first heading alone would mislead.
+    :found(crossing) if has_turns => "LATER +{later.delay} minutes={crossing.minutes()}\n"
     :found(crossing) => "LATER +{later.delay} {crossing_text(crossing)}\n"
-    :no_heading(_) if later.finding.lacks_data() => "LATER +{later.delay} no-data\n"
+    :no_heading(_) if later.route.finding.lacks_data() => "LATER +{later.delay} no-data\n"
     :no_heading(_) => "LATER +{later.delay} none\n"
   }
 }
@@ -55,18 +90,31 @@ fn waiting_text(waiting: Waiting) -> Text {
   }
 }
 
+fn heading_text(heading: Heading) -> Text { "{heading.zero_pad(3)}M" }
+
 fn crossing_text(crossing: Crossing) -> Text {
-  "{crossing.heading.zero_pad(3)}M minutes={crossing.minutes()}"
+  "{heading_text(crossing.heading)} minutes={crossing.minutes()}"
 }
 
-fn checkpoints_text(chart: Chart, crossing: Crossing, stretch_lacks_currents: Bool) -> Text {
-  var text = ""
-  for checkpoint in crossing.checkpoints() {
-    text.add("CHECK +{checkpoint.minutes} {position_text(chart, checkpoint.point)}\n")
+// The turns and the checkpoints, in order of time. The sort is stable, so a turn is first in a tie.
+fn marks_text(chart: Chart, crossing: Crossing, turns: [Turn]) -> Text {
+  var lines = List<(Int, Text)>()
+  for turn in turns {
+    place = position_text(chart, turn.point)
+    lines.push((turn.minutes, "TURN +{turn.minutes} {place} {heading_text(turn.heading)}\n"))
   }
 
+  for check in crossing.checkpoints(turns.size) {
+    lines.push((check.minutes, "CHECK +{check.minutes} {position_text(chart, check.point)}\n"))
+  }
+
+  lines.sort_by(((minutes, _)) => minutes)
+  lines.map(((_, text)) => text).join("")
+}
+
+fn end_text(chart: Chart, crossing: Crossing, stretch_lacks_currents: Bool) -> Text {
   warning = if stretch_lacks_currents { " no-data" } else { "" }
-  text + "END +{crossing.minutes()} {position_text(chart, crossing.end())}{warning}\n"
+  "END +{crossing.minutes()} {position_text(chart, crossing.end())}{warning}\n"
 }
 
 fn position_text(chart: Chart, point: Point) -> Text {

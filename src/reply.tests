@@ -1,4 +1,4 @@
-import ./samples { chart_of, eastward, nine_o_clock, open_water, steady }
+import ./samples { cape, chart_of, eastward, nine_o_clock, open_water, steady }
 
 fn reply_lines(chart: Chart, line: Str) -> List<Text> {
   envelope = request.open("CROSS 7 {line}") else panic("that's a request")
@@ -222,14 +222,58 @@ test "the longest reply fits in the 508 bytes that any network carries whole" {
     is_stopped_by_gap: false,
   }
 
+  trip = track.Trip(chart, samples.request_of("-80,-170 -80,-170 3 within=2000"))
+  found = route.Route { legs: [route.Leg { trip, crossing }], finding: :found(crossing) }
   made = Plan {
-    trip: track.Trip(chart, samples.request_of("-80,-170 -80,-170 3 within=2000")),
-    finding: :found(crossing),
+    trip,
+    turning_points: [],
+    route: found,
     stretch_lacks_currents: true,
-    later: [15, 30, 45, 60, 90, 120].map(delay => Later { delay, finding: :found(crossing) }),
+    later: [15, 30, 45, 60, 90, 120].map(delay => Later { delay, route: found }),
     waiting: :helps(120),
   }
 
   text = plan_text(chart, "0123456789abcdef", made)
   expect text.count("CHECK") == 6 and text.size <= 508
+}
+
+const past_the_cape = "0.0025,0.0005 0.0025,0.0335"
+const off_the_cape = "via=0.0075,0.0175"
+const round_the_cape = "{past_the_cape} 3 {at_eight} {off_the_cape}"
+
+const still_water_legs: List<Text> = [
+  "LEGS 7 minutes=42 miss=11m within=200m {at_eight}",
+  "STEER 074M",
+  "CHECK +10 0.00481,0.00850",
+  "CHECK +20 0.00712,0.01649",
+  "TURN +22 0.00741,0.01749 107M",
+  "CHECK +30 0.00526,0.02445",
+  "CHECK +40 0.00281,0.03241",
+  "END +42 0.00251,0.03340",
+]
+
+test "a turning point leads round a cape that no one heading clears" {
+  expect reply_lines(cape(), "{past_the_cape} 3 {at_eight}")[0]
+    .starts_with("NONE 7 nearest=638m blocked=land,off-chart ")
+  expect reply_lines(cape(), round_the_cape)
+    == still_water_legs + each_later("minutes=42", "no-help")
+}
+
+test "a route's first leg with no heading is named, and no leg's heading is given" {
+  var chart = cape()
+  for edit row in chart.terrain { row[25] = :excluded }
+  expect reply_lines(chart, round_the_cape)
+    == ["NONE 7 leg=2 nearest=948m blocked=land,excluded,off-chart within=200m {at_eight}"]
+      + each_later("none", "no-help")
+}
+
+test "a turning point that can't be used is refused" {
+  (more, error) = each(
+    ("via=north", "via2: want latitude,longitude in degrees"),
+    ("via=0.0025,0.0175", "via2: on land, so give a point on the water"),
+    ("via=0.0075,0.0205", "within: points in a row must be over twice that far apart"),
+    ("via=0.0075,0.0175 via=0.0075,0.0175 via=0.0075,0.0175", "via4: want at most three"),
+    ("via", "syntax: CROSS id start landing knots [leave=time] [within=meters] [via=point]..."),
+  )
+  expect reply_lines(cape(), "{round_the_cape} {more}") == ["ERROR 7 {error}"]
 }

@@ -1,6 +1,6 @@
 // Reads the one request that there is:
 //
-//     CROSS ID START LANDING KNOTS [leave=TIME] [within=METERS]
+//     CROSS ID START LANDING KNOTS [leave=TIME] [within=METERS] [via=POINT]...
 import time
 import ./geo { Degrees, Latitude, Longitude, Position }
 
@@ -19,10 +19,16 @@ pub type ToleranceMeters = Int where 25 <= it <= 2000
 pub type Departure = Moment
   where it.micros() % 1m.micros() == 0 and time.min_millis <= it.ms() <= time.max_millis
 
+pub const max_turning_points = 3
+
+// In the order that they're passed.
+pub type TurningPoints = List<Position> where it.size <= max_turning_points
+
 const default_tolerance: ToleranceMeters = 200
 
 pub data Request {
   start: Position,
+  turning_points: TurningPoints,
   landing: Position,
   speed: Speed,
   departure: Departure,
@@ -30,8 +36,12 @@ pub data Request {
 }
 
 pub table Mistake | advice: Str {
-  syntax          | "CROSS id start landing knots [leave=time] [within=meters]"
+  syntax          | "CROSS id start landing knots [leave=time] [within=meters] [via=point]..."
   start           | "want latitude,longitude in degrees"
+  via1            | "want latitude,longitude in degrees"
+  via2            | "want latitude,longitude in degrees"
+  via3            | "want latitude,longitude in degrees"
+  via4            | "want at most three"
   landing         | "want latitude,longitude in degrees"
   knots           | "want 0.1 to 10"
   leave           | "want a time like 2027-06-05T09:00:00Z"
@@ -53,24 +63,38 @@ pub fn open(datagram: [u8]) -> Envelope? {
 // Reads the words that follow the id.
 pub fn parse(words: [Text], now: Moment) -> Request fails Mistake {
   [start, landing, knots, ..] = words else fail :syntax
-  var departure: Departure? = none, tolerance: ToleranceMeters? = none
+  var departure: Departure? = none, tolerance: ToleranceMeters? = none, vias = List<Text>()
   for option in words[3..] {
     match option.cut('=') {
       ("leave", some(text)) if departure is none =>
         departure = parse_departure(text) else fail :leave
       ("within", some(text)) if tolerance is none =>
         tolerance = parse_tolerance(text) else fail :within
+      ("via", some(text)) => vias.push(text)
       else => fail :syntax
     }
   }
 
   Request {
     start: parse_position(start) else fail :start,
+    turning_points: parse_turning_points(vias),
     landing: parse_position(landing) else fail :landing,
     speed: parse_speed(knots) else fail :knots,
     departure: departure else now.round_up(1m),
     tolerance: tolerance else default_tolerance,
   }
+}
+
+const unreadable_via: [Mistake; max_turning_points] = [:via1, :via2, :via3]
+
+fn parse_turning_points(texts: [Text]) -> TurningPoints fails Mistake {
+  var points = List<Position>()
+  for at, text in texts {
+    if at >= max_turning_points { fail :via4 }
+    points.push(parse_position(text) else fail unreadable_via[at])
+  }
+
+  points
 }
 
 fn parse_position(text: Str) -> Position? {

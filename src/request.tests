@@ -8,6 +8,7 @@ fn read_request(line: Str) -> Request {
 test "a start, a landing and a speed are enough" {
   expect read_request("48.5,-123.25 48.55,-123 2.75\r\n") == Request {
     start: Position { latitude: 48.5, longitude: -123.25 },
+    turning_points: [],
     landing: Position { latitude: 48.55, longitude: -123 },
     speed: 2.75,
     departure: at("2027-06-05T09:01:00Z"),
@@ -27,6 +28,20 @@ test "a mistake is named" {
     "{each("0", "0,", "90.1,0", "0,-180.1", "0,0,0", "nan,0")} 1,1 3"
   ) fails :start
   expect read_request("0,0 1N,1W 3") fails :landing
+}
+
+test "a turning point's mistake is named with its number" {
+  (start, bad) = ("0,0 1,1 3", "via={each("", "north", "0", "90.1,0")}")
+  expect read_request("{start} {bad} {bad}") fails :via1
+  expect read_request("{start} via=2,2 within=50 {bad}") fails :via2
+  expect read_request("{start} via=2,2 via=2,2 {bad} via=2,2") fails :via3
+  expect read_request("{start} via=2,2 via=2,2 via=2,2 {each("via=2,2", bad)}") fails :via4
+  expect read_request("{start} via") fails :syntax
+}
+
+test "the start, the turning points and the landing are read in order" {
+  expect read_request("here there 3 via=north") fails :start
+  expect read_request("0,0 there 3 via=north") fails :via1
 }
 
 test "a number or a time that's out of range is refused" {
@@ -54,6 +69,10 @@ test "a request reads back as it was written" (request: Request, is_reversed: Bo
     "within={request.tolerance}",
   ]
   if is_reversed { options.reverse() }
+  for at, point in request.turning_points {
+    options.insert(2 * at, "via={point.latitude},{point.longitude}")
+  }
+
   start = "{request.start.latitude},{request.start.longitude}"
   landing = "{request.landing.latitude},{request.landing.longitude}"
   expect read_request("{start} {landing} {request.speed} {options.join(" ")}") == request

@@ -64,6 +64,9 @@ pub fn Trip.time_after(self, steps: Int) -> Moment {
   @departure + step_time * (@steps_before + steps)
 }
 
+// Rounded up.
+pub fn Trip.minutes_before(self) -> Int { (@steps_before * step_seconds).ceil_div(60) }
+
 pub fn Trip.millimeters_left(self, point: Point) -> Int {
   point.millimeters_to(@landing, @scale_at_landing)
 }
@@ -91,12 +94,18 @@ pub fn Crossing.minutes(self) -> Int {
 
 pub data Checkpoint { minutes: Int, point: Point }
 
-const max_checkpoints = 6
+// For the checkpoints and the turns together.
+const max_marks = 6
+
+// In minutes.
+const checkpoint_gaps = [5, 10, 15, 20, 30, 60, 120, 180]
+
+pub type TurnCount = Int where 0 <= it <= request.max_turning_points
 
 // Where the group should be at a few round times before the end. They're points of the track, and
 // so they follow its curve, which can be far from the straight line to the landing.
-pub fn Crossing.checkpoints(self) -> List<Checkpoint> {
-  claim result.size <= max_checkpoints
+pub fn Crossing.checkpoints(self, turns: TurnCount = 0) -> List<Checkpoint> {
+  claim result.size + turns <= max_marks
   claim every mark in result {
     0 < mark.minutes < @minutes() and @track.get(mark.minutes * steps_per_minute) == mark.point
   }
@@ -109,7 +118,7 @@ pub fn Crossing.checkpoints(self) -> List<Checkpoint> {
   }
 
   last_minute = max(@minutes() - 1, 0)
-  interval = [5, 10, 15, 20, 30, 60, 120].first_where(gap => last_minute / gap <= max_checkpoints)
+  interval = checkpoint_gaps.first_where(gap => last_minute / gap + turns <= max_marks)
     else panic("a track lasts twelve hours at most")
   List.filled_by(last_minute / interval, index => {
     minutes = (index + 1) * interval
@@ -373,6 +382,15 @@ pub spec fn is_stopped_whatever_is_missing(chart: Chart, trip: Trip, heading: He
 spec fn Trip.distance_between(self, from: Point, to: Point) -> Int {
   if from.millimeters_to(to, @scale_at_landing) returns _ {
     from.millimeters_to(to, @scale_at_landing)
+  } else {
+    Int.max_value()
+  }
+}
+
+// By the length of a degree at `to`.
+pub spec fn distance_to(chart: Chart, from: Point, to: Point) -> Int {
+  if from.millimeters_to(to, chart.scale_at(to)) returns _ {
+    from.millimeters_to(to, chart.scale_at(to))
   } else {
     Int.max_value()
   }
