@@ -210,31 +210,39 @@ test "the warning goes by the hours around the track's last step, and not its ro
   expect lines.has("END +36 0.00450,0.02997{warning}")
 }
 
-test "the longest reply fits in the 508 bytes that any network carries whole" {
+// Every number in it has as many digits as it can.
+fn longest_reply(turns: track.TurnCount, minutes: Size) -> Text {
   corner = geo.Position { latitude: -80, longitude: -170 }
   chart = Chart { ..open_water([]), corner }
   point = Point { east: 0, north: 0 }
   crossing = Crossing {
     heading: 0,
-    track: List.filled(420 * 4 + 1, point),
+    track: List.filled(minutes * 4 + 1, point),
     miss_millimeters: 2_000_000,
     is_cut_off: false,
     is_stopped_by_gap: false,
   }
 
   trip = track.Trip(chart, samples.request_of("-80,-170 -80,-170 3 within=2000"))
-  found = route.Route { legs: [route.Leg { trip, crossing }], finding: :found(crossing) }
+  leg = route.Leg { trip: trip.leg(chart, point, point, steps_before: minutes * 4), crossing }
+  found = route.Route { legs: List.filled(turns + 1, leg), finding: :found(crossing) }
   made = Plan {
     trip,
-    turning_points: [],
+    turning_points: List.filled(turns, point),
     route: found,
     stretch_lacks_currents: true,
     later: [15, 30, 45, 60, 90, 120].map(delay => Later { delay, route: found }),
     waiting: :helps(120),
   }
 
-  text = plan_text(chart, "0123456789abcdef", made)
-  expect text.count("CHECK") == 6 and text.size <= 508
+  plan_text(chart, "0123456789abcdef", made)
+}
+
+test "the longest reply fits in the 508 bytes that any network carries whole" {
+  expect longest_reply(turns: 0, minutes: 420).count("CHECK") == 6
+  expect longest_reply(turns: 3, minutes: 720).count("CHECK") == 3
+  turns = each(0..=request.max_turning_points)
+  for minutes in 1..=720 { expect longest_reply(turns, minutes).size <= 508 }
 }
 
 const past_the_cape = "0.0025,0.0005 0.0025,0.0335"
@@ -276,4 +284,128 @@ test "a turning point that can't be used is refused" {
     ("via", "syntax: CROSS id start landing knots [leave=time] [within=meters] [via=point]..."),
   )
   expect reply_lines(cape(), "{round_the_cape} {more}") == ["ERROR 7 {error}"]
+}
+
+test "the start, the turning points and the landing are checked in order, and then their spacing" {
+  var chart = cape()
+  chart.terrain[8][0] = :excluded
+  (land, excluded, off, water) = ("0.0025,0.0175", "0.0085,0.0005", "1,1", "0.0075,0.0175")
+  (line, error) = each(
+    ("{land} {off} 3 via={off}", "start: on land, so give a point on the water"),
+    ("{water} {off} 3 via={excluded} via={off}", "via1: in excluded water"),
+    ("{water} {excluded} 3 via={water} via={water} via={off}", "via3: off the chart"),
+    ("{water} {excluded} 3 via={water}", "landing: in excluded water"),
+  )
+  expect reply_lines(chart, line) == ["ERROR 7 {error}"]
+}
+
+test "each point has to be over twice the tolerance from the one before" {
+  // On this chart, 400 m is 0.0035933 degrees of longitude.
+  (gap, answer) = each(("3593", "ERROR 7 within: points in a row "), ("3594", "LEGS 7 "))
+  (west, near, east) = ("0.0075,0.01", "0.0075,0.01{gap}", "0.0075,0.03")
+  line = each(
+    "{west} {east} 3 via={near}",
+    "{east} {east} 3 via={west} via={near}",
+    "{east} {near} 3 via={west}",
+  )
+  expect reply_lines(cape(), line)[0].starts_with(answer)
+}
+
+// Near the pole, these two are 4,004 m apart by a degree at the first, and 3,994 m at the second.
+const southern = "84.91,0.02"
+const northern = "84.935,0.3095"
+
+fn polar_water() -> Chart {
+  row = ".".repeat(50)
+  Chart {
+    ..chart_of([row[..]; 10], steady(0, 0)),
+    corner: geo.Position { latitude: 84.9, longitude: 0 },
+  }
+}
+
+test "the spacing goes by the length of a degree at the later point" {
+  (far, options) = ("84.99,0.1", "3 within=2000")
+  expect reply_lines(polar_water(), "{northern} {far} {options} via={southern}")[0]
+    .starts_with("LEGS 7 ")
+  expect reply_lines(polar_water(), "{southern} {far} {options} via={northern}")[0]
+    .starts_with("ERROR 7 within: ")
+}
+
+test "each later departure plans the whole route afresh" {
+  chart = cape([(-80, 30), (-40, -30)] + steady(40, 0, hours: 13))
+  expect reply_lines(chart, round_the_cape) == [
+    "LEGS 7 minutes=65 miss=8m within=200m {at_eight}",
+    "STEER 085M",
+    "CHECK +15 0.00544,0.00686",
+    "CHECK +30 0.00715,0.01403",
+    "TURN +37 0.00753,0.01752 095M",
+    "CHECK +45 0.00644,0.02200",
+    "CHECK +60 0.00353,0.03079",
+    "END +65 0.00255,0.03346",
+    "LATER +15 minutes=60",
+    "LATER +30 minutes=55",
+    "LATER +45 minutes=51",
+    "LATER +60 minutes=45",
+    "LATER +90 minutes=37",
+    "LATER +120 minutes=34",
+    "WAITING helps +120",
+  ]
+}
+
+test "a route may go out and back, and its turns leave room for fewer checks" {
+  vias = "{off_the_cape} via=0.0025,0.0335 {off_the_cape}"
+  legs: List<Text> = [
+    "LEGS 7 minutes=83 miss=0m within=200m {at_eight}",
+    "STEER 074M",
+    "TURN +22 0.00741,0.01749 107M",
+    "CHECK +30 0.00526,0.02445",
+    "TURN +42 0.00251,0.03340 287M",
+    "CHECK +60 0.00710,0.01849",
+    "TURN +62 0.00741,0.01749 254M",
+    "END +83 0.00250,0.00050",
+  ]
+  expect reply_lines(cape(), "0.0025,0.0005 0.0025,0.0005 3 {at_eight} {vias}")
+    == legs + each_later("minutes=83", "no-help")
+}
+
+test "a route that runs past the last chart says no-data, by the leg that does" {
+  chart = cape(steady(0, 0, hours: 2))
+  expect reply_lines(chart, round_the_cape)
+    == still_water_legs + ["LATER +15 minutes=42"] + each_later("no-data", "unknown")[1..]
+  expect reply_lines(chart, round_the_cape.replace("08:00", "08:30"))[0]
+    .starts_with("NONE 7 leg=2 nearest=1053m blocked=land,no-data,off-chart ")
+}
+
+test "a route is too long if its legs take over twelve hours together" {
+  lines = reply_lines(cape(), "{past_the_cape} 0.15 {at_eight} {off_the_cape}")
+  expect lines[0].starts_with("NONE 7 leg=2 nearest=498m blocked=land,off-chart,too-long ")
+  expect lines[1..] == each_later("none", "no-help")
+}
+
+test "a turn comes before a check at the same minute" {
+  // The first leg takes 19 minutes and 45 seconds, or else exactly 20 minutes.
+  east = each("0.02143", "0.02164")
+  lines = reply_lines(open_water(steady(0, 0)), "{eastward} via=0.015,{east}")
+  expect lines[3..5] == ["TURN +20 0.01500,{east} 090M", "CHECK +20 0.01500,0.02164"]
+}
+
+test "a turning point's last stretch can be barred" {
+  lines = to_the_shore(["#...."; 9], landing: "0.0045,0.0005", options: "via=0.0045,0.0313")
+  expect lines[0] == "NONE 7 leg=1 nearest=165m blocked=land,off-chart within=200m {at_eight}"
+}
+
+test "only a route's end is warned of unknown currents on its last stretch" {
+  (tails, shore, west) = (["?...."; 9], "0.0045,0.0313", "0.0045,0.0005")
+  back = to_the_shore(tails, landing: west, options: "via={shore}")
+  expect back.has("TURN +36 0.00450,0.02982 270M") and not back.join("").contains("no-data")
+  out = to_the_shore(tails, landing: shore, options: "via=0.0045,0.0155")
+  expect out.has("END +36 0.00450,0.02982 no-data")
+}
+
+test "a later route that's cut off doesn't help, though the first has no heading" {
+  // The charts begin at nine, and end at ten as the route that leaves then nears its landing.
+  line = "0.015,0.005 0.015,0.056 3 leave=2027-06-05T08:45:00Z via=0.015,0.03"
+  lines = reply_lines(open_water(steady(0, 0, hours: 2)), line)
+  expect lines[0].starts_with("NONE 7 leg=1 ") and lines[1] == "LATER +15 minutes=60"
+  expect lines.last() == "WAITING unknown"
 }

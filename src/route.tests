@@ -55,3 +55,11 @@ test "a route is cut off if its last leg is" {
   expect found.legs.map(leg => leg.crossing.is_cut_off) == [false, true]
   expect found.finding is :found(whole) and whole.is_cut_off
 }
+
+// Points are spaced to prevent this, but near a pole the lengths of a degree at two of them can
+// differ by enough to allow it.
+test "a leg that begins within its tolerance may take no steps" {
+  found = route(open_water(steady(0, 0)), eastward, [place(150, 550)])
+  expect found.legs.map(leg => leg.crossing.minutes()) == [60, 0]
+  expect found.finding is :found(whole) and whole.track == found.legs[0].crossing.track
+}

@@ -104,7 +104,7 @@ pub type TurnCount = Int where 0 <= it <= request.max_turning_points
 
 // Where the group should be at a few round times before the end. They're points of the track, and
 // so they follow its curve, which can be far from the straight line to the landing.
-pub fn Crossing.checkpoints(self, turns: TurnCount = 0) -> List<Checkpoint> {
+pub fn Crossing.checkpoints(self, turns: TurnCount) -> List<Checkpoint> {
   claim result.size + turns <= max_marks
   claim every mark in result {
     0 < mark.minutes < @minutes() and @track.get(mark.minutes * steps_per_minute) == mark.point

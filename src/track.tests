@@ -100,12 +100,17 @@ test "what stops a track that has passed the landing isn't to blame" {
 }
 
 test "checkpoints come at round times before the end, however long the crossing" {
-  (steps, expected) = each<(Int, List<Int>)>(
-    (20, []),
-    (21, [5]),
-    (140, [5, 10, 15, 20, 25, 30]),
-    (141, [10, 20, 30]),
-    (max_steps, [120, 240, 360, 480, 600]),
+  (steps, turns, expected) = each<(Int, TurnCount, List<Int>)>(
+    (20, 0, []),
+    (21, 0, [5]),
+    (140, 0, [5, 10, 15, 20, 25, 30]),
+    (141, 0, [10, 20, 30]),
+    (max_steps, 0, [120, 240, 360, 480, 600]),
+    (120, 1, [5, 10, 15, 20, 25]),
+    (121, 1, [10, 20, 30]),
+    (max_steps, 1, [120, 240, 360, 480, 600]),
+    (max_steps, 2, [180, 360, 540]),
+    (max_steps, 3, [180, 360, 540]),
   )
   points = List.filled_by(steps + 1, east => Point { east, north: 0 })
   found = Crossing {
@@ -116,5 +121,5 @@ test "checkpoints come at round times before the end, however long the crossing"
     is_stopped_by_gap: false,
   }
 
-  expect found.checkpoints().map(mark => mark.minutes) == expected
+  expect found.checkpoints(turns).map(mark => mark.minutes) == expected
 }
