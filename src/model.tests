@@ -23,7 +23,22 @@ data Sea {
   hours: List<List<List<(Int, Int)?>>?>,
 }
 
-data Crossing { start: Place, landing: Place, knots: F64, within: Int, minutes_past_nine: Int }
+data Crossing {
+  start: Place,
+  landing: Place,
+  knots: F64,
+  within: Int,
+  minutes_past_nine: Int,
+  via: List<Place> = [],
+  seconds_used: Int = 0,  // by the earlier legs, if this is one leg of a route
+}
+
+// When a step begins, in seconds past nine.
+fn Crossing.second_of(self, delay: Int, steps: Int) -> Int {
+  (@minutes_past_nine + delay) * 60 + @seconds_used + steps * 15
+}
+
+fn Crossing.steps_left(self) -> Int { (12 * 3600 - @seconds_used) / 15 }
 
 fn between(edit rng: random.Rng, low: Int, high: Int) -> Int { low + rng.below(high - low + 1) }
 
@@ -209,9 +224,9 @@ fn Sea.moved(self, from: Place, paddling: (F64, F64), second: Int, seconds: Int)
 fn Sea.replay(self, crossing: Crossing, heading: Int, delay: Int) -> (List<Place>, Text) {
   paddling = @paddling(crossing, heading)
   var places: List<Place> = [crossing.start]
-  for elapsed in 0..12 * 3600 by 15 {
+  for steps in 0..crossing.steps_left() {
     from = places[places.size - 1]
-    second = (crossing.minutes_past_nine + delay) * 60 + elapsed
+    second = crossing.second_of(delay, steps)
     to = @moved(from, paddling, second, 15) else return (places, "no-data")
     if @obstacle_between(from, to, second) is some(obstacle) { return (places, obstacle) }
     places.push(to)
@@ -296,7 +311,6 @@ data Arrival { heading: Int, track: List<Place>, miss: Int, is_cut_off: Bool, ha
 fn Arrival.seconds(self) -> Int { (@track.size - 1) * 15 }
 fn Arrival.minutes(self) -> Int { (@seconds() + 59) / 60 }
 fn Arrival.cost(self) -> Int { @seconds() * 1000 + @miss * 3 }
-fn Arrival.text(self) -> Text { "{@heading.zero_pad(3)}M minutes={@minutes()}" }
 
 // The part of a replay that leads to the landing, if it gets there.
 fn Sea.track_to_landing(
@@ -310,9 +324,9 @@ fn Sea.track_to_landing(
   tolerance = crossing.within * 1000
   longest_step = whole(((crossing.knots * 0.52 + 2.0) * 15e3).ceil())  // Currents are under 2 m/s.
   first_within = left.find_where(distance => distance <= tolerance)
-  for steps in 0..(first_within.map(at => at - 1) else min(places.size, 12 * 60 * 4)) {
+  for steps in 0..(first_within.map(at => at - 1) else min(places.size, crossing.steps_left())) {
     if left[steps] > tolerance + longest_step { continue }
-    second = (crossing.minutes_past_nine + delay) * 60 + steps * 15
+    second = crossing.second_of(delay, steps)
     inside = @inside_step(crossing, heading, places[steps], second)
     distances = crossing.millimeters_left(inside)
     nearest = distances.find_min_by(distance => distance) else continue
@@ -324,7 +338,9 @@ fn Sea.track_to_landing(
   places[..end + 1]
 }
 
-data Departure { delay: Int, best: Arrival?, nearest: Int, blocked: Set<Text> }
+// A route's `best` is its whole track, and `legs` has the part of that up to the end of each leg,
+// with that leg's heading.
+data Departure { best: Arrival?, nearest: Int, blocked: Set<Text>, legs: List<Arrival> = [] }
 
 fn Sea.depart(self, crossing: Crossing, delay: Int) -> Departure {
   var arrivals = List<Arrival>(), nearest = Int.max_value(), blocked = Set<Text>()
@@ -352,59 +368,106 @@ fn Sea.depart(self, crossing: Crossing, delay: Int) -> Departure {
       continue
     }
 
-    second = (crossing.minutes_past_nine + delay) * 60 + end * 15
+    second = crossing.second_of(delay, end)
     is_cut_off = @current_in(@row_of(track[end]), @column_of(track[end]), second) is none
     has_gap_ahead = @has_gap_between(track[end], crossing.landing, second)
     arrivals.push(Arrival { heading, track, miss, is_cut_off, has_gap_ahead })
   }
 
   best = arrivals.sorted_by(one => (one.cost(), one.heading))
-  Departure { delay, best: best.first(), nearest, blocked }
+  Departure { best: best.first(), nearest, blocked }
+}
+
+fn Sea.depart_by_legs(self, crossing: Crossing, delay: Int) -> Departure {
+  var leg = crossing, behind = List<Place>(), legs = List<Arrival>()
+  for point in crossing.via + [crossing.landing] {
+    leg.landing = point
+    departure = @depart(leg, delay)
+    best = departure.best else return Departure { ..departure, legs }
+    behind += best.track
+    legs.push(Arrival { ..best, track: behind })
+    leg.start = behind.pop() else panic("a track has its start")
+    leg.seconds_used += best.seconds()
+  }
+
+  Departure { best: legs.last(), nearest: 0, blocked: Set(), legs }
 }
 
 fn Sea.refusal(self, crossing: Crossing) -> Text? {
-  start = @symbol_in(@row_of(crossing.start), @column_of(crossing.start))
-  landing = @symbol_in(@row_of(crossing.landing), @column_of(crossing.landing))
-  if start is none { return "start: off the chart" }
-  if start == '#' { return "start: on land, so give a point on the water" }
-  if start == 'x' { return "start: in excluded water" }
-  if landing is none { return "landing: off the chart" }
-  if landing == 'x' { return "landing: in excluded water" }
-  if crossing.millimeters_left([crossing.start])[0] > crossing.within * 1000 { return none }
-  "within: the start is already that near the landing"
+  points = [crossing.start] + crossing.via + [crossing.landing]
+  for at, point in points {
+    name = if at == 0 { "start" } else if at == points.size - 1 { "landing" } else { "via{at}" }
+    symbol = @symbol_in(@row_of(point), @column_of(point))
+    if symbol is none { return "{name}: off the chart" }
+    if symbol == 'x' { return "{name}: in excluded water" }
+    if symbol == '#' and name != "landing" {
+      return "{name}: on land, so give a point on the water"
+    }
+  }
+
+  gaps = List.filled_by(points.size - 1, at => {
+    Crossing { ..crossing, landing: points[at + 1] }.millimeters_left([points[at]])[0]
+  })
+
+  if crossing.via.is_empty() {
+    if gaps[0] <= crossing.within * 1000 {
+      return "within: the start is already that near the landing"
+    }
+  } else if gaps.any(gap => gap <= crossing.within * 2000) {
+    return "within: points in a row must be over twice that far apart"
+  }
+
+  none
 }
 
-fn first_lines(first: Departure, terms: Str) -> List<Text> {
+fn Arrival.steer(self) -> Text { "{@heading.zero_pad(3)}M" }
+fn Arrival.end(self) -> Text { "+{@minutes()} {@track[@track.size - 1].text(5)}" }
+
+fn first_lines(first: Departure, is_route: Bool, terms: Str) -> List<Text> {
   best = first.best else {
     words = ["land", "excluded", "no-data", "off-chart", "too-long"].filter(
       word => first.blocked.has(word)
     )
     blocked = if words.is_empty() { "" } else { " blocked={words.join(",")}" }
-    return ["NONE 1 nearest={(first.nearest + 999) / 1000}m{blocked} {terms}"]
+    leg = if is_route { "leg={first.legs.size + 1} " } else { "" }
+    return ["NONE 1 {leg}nearest={(first.nearest + 999) / 1000}m{blocked} {terms}"]
   }
 
-  var lines: List<Text> = ["HEADING 1 {best.text()} miss={(best.miss + 999) / 1000}m {terms}"]
-  gap = [5, 10, 15, 20, 30, 60, 120].first_where(gap => 7 * gap >= best.minutes())
+  summary = "minutes={best.minutes()} miss={(best.miss + 999) / 1000}m {terms}"
+  var lines: List<Text> = if is_route {
+    ["LEGS 1 {summary}", "STEER {first.legs[0].steer()}"]
+  } else {
+    ["HEADING 1 {best.steer()} {summary}"]
+  }
+
+  turns = first.legs.size - 1
+  gap = [5, 10, 15, 20, 30, 60, 120, 180].first_where(gap => (7 - turns) * gap >= best.minutes())
     else panic("that's over twelve hours")
-  for minute in 1..best.minutes() {
-    if minute % gap == 0 {
+  for minute in 0..=best.minutes() {
+    for turn in 0..turns {
+      (ended, next) = (first.legs[turn], first.legs[turn + 1])
+      if ended.minutes() == minute { lines.push("TURN {ended.end()} {next.steer()}") }
+    }
+
+    if 0 < minute < best.minutes() and minute % gap == 0 {
       lines.push("CHECK +{minute} {best.track[minute * 4].text(5)}")
     }
   }
 
-  end = "END +{best.minutes()} {best.track[best.track.size - 1].text(5)}"
-  lines + [if best.has_gap_ahead { "{end} no-data" } else { end }]
+  lines + ["END {best.end()}{if best.has_gap_ahead { " no-data" } else { "" }}"]
 }
 
 fn Sea.reply(self, crossing: Crossing) -> List<Text> {
   if @refusal(crossing) is some(refusal) { return ["ERROR 1 {refusal}"] }
-  first = @depart(crossing, 0)
-  var lines = first_lines(first, "within={crossing.within}m leave={crossing.leave()}")
+  first = @depart_by_legs(crossing, 0)
+  is_route = crossing.via.size > 0
+  var lines = first_lines(first, is_route, "within={crossing.within}m leave={crossing.leave()}")
   var waiting: Text = "no-help", helpful = List<(Int, Int)>()
   for delay in [15, 30, 45, 60, 90, 120] {
-    later = @depart(crossing, delay)
+    later = @depart_by_legs(crossing, delay)
     if later.best is some(best) {
-      lines.push("LATER +{delay} {best.text()}")
+      heading = if is_route { "" } else { "{best.steer()} " }
+      lines.push("LATER +{delay} {heading}minutes={best.minutes()}")
       if best.is_cut_off { waiting = "unknown" }
       is_helpful = first.best.map(given => {
         given.minutes() > best.minutes() + 9 and given.cost() > best.cost()
@@ -444,6 +507,7 @@ fn random_crossing(seed: Int, region: Region, cells: Cells) -> (Sea, Crossing) {
 fn Sea.servers_reply(self, crossing: Crossing) -> Text {
   line = "CROSS 1 {crossing.start.text()} {crossing.landing.text()} {crossing.knots} "
     + "within={crossing.within} leave={crossing.leave()}"
+    + crossing.via.map(point => " via={point.text()}").join("")
   envelope = request.open(line) else panic("that's a request")
   reply.answer(chart_file.decode(@file()), envelope, nine_o_clock())
 }
@@ -536,6 +600,55 @@ test "such a landing often has a heading, and often has only tracks that are bar
   }
 
   expect offered >= 10 and warned >= 2 and barred >= 5
+}
+
+// One to three turning points are put in. Most routes get a tolerance that their spacing allows.
+fn random_route(seed: Int, region: Region, cells: Cells, is_cluttered: Bool) -> (Sea, Crossing) {
+  var (sea, crossing) = if is_cluttered {
+    cluttered_crossing(seed, region, cells)
+  } else {
+    random_crossing(seed, region, cells)
+  }
+
+  var rng = random.new(seed ^ 0x5eed)
+  crossing.via = List.filled_by(between(edit rng, 1, 3), _ => sea.random_place(edit rng))
+
+  // The obstacles around the landing are then around a turning point.
+  if rng.below(3) == 0 { swap(edit crossing.via[0], edit crossing.landing) }
+  if rng.below(5) == 0 { crossing.landing = crossing.start }
+  if rng.below(8) > 0 {
+    while crossing.within > 25 and sea.refusal(crossing)?.starts_with("within") == true {
+      crossing.within -= 1
+    }
+  }
+
+  (sea, crossing)
+}
+
+test "the server writes the model's reply for a route" (
+  seed: Int,
+  region: Region,
+  cells: Cells,
+  is_cluttered: Bool,
+) {
+  set_time_limit(120s)
+  (sea, crossing) = random_route(seed, region, cells, is_cluttered)
+  _ = checked_reply(sea, crossing)
+}
+
+test "such routes often have headings, and are stopped on every leg" {
+  set_time_limit(120s)
+  cells = each(Cells.all)
+  replies = List.filled_by(100, seed => {
+    (sea, crossing) = random_route(seed, Region.all[seed % 4], cells, is_cluttered: seed % 5 == 0)
+    checked_reply(sea, crossing)
+  })
+
+  expect replies.count(text => text.starts_with("LEGS")) >= 10
+  expect replies.any(text => text.count("TURN") == 3)
+  all = replies.join("")
+  kinds = ["leg=1", "leg=2", "leg=3", "leg=4", "1 via", "in a row", "helps", "no-help", "unknown"]
+  expect kinds.filter(kind => not all.contains(kind)).is_empty()
 }
 
 // Rule 3 from the guide's side. It doesn't use the model, which might share a mistake in the rule.
