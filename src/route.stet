@@ -45,27 +45,30 @@ spec fn is_joined(track: [Point], legs: [Leg]) -> Bool {
     }
 }
 
-// Each leg has the best crossing from where the one before it ends. Either they reach the landing,
-// or the finding says why the next leg has none.
+// Each leg has the best crossing from where the one before it ends.
+spec fn are_chained(chart: Chart, trip: Trip, points: [Point], legs: [Leg]) -> Bool {
+  every at, leg in legs {
+    is_next(leg.trip, chart, trip, points, legs, at)
+      and search.is_right(chart, leg.trip, :found(leg.crossing))
+  }
+}
+
+// Either the legs reach the landing, or the finding says why the next one has no heading.
 pub spec fn is_right(chart: Chart, trip: Trip, turning_points: [Point], route: Route) -> Bool {
   opaque
 
   (points, legs) = (turning_points + [trip.landing], route.legs)
-  (every at, leg in legs {
-    is_next(leg.trip, chart, trip, points, legs, at)
-      and search.is_right(chart, leg.trip, :found(leg.crossing))
-  })
-    and match route.finding {
-      :found(whole) => legs.size == points.size
-        and is_joined(whole.track, legs)
-        and whole.heading == legs[0].crossing.heading
-        and whole.miss_millimeters == legs[legs.size - 1].crossing.miss_millimeters
-        and whole.is_cut_off == legs[legs.size - 1].crossing.is_cut_off
-      :no_heading(_) => any next: Trip {
-        is_next(next, chart, trip, points, legs, legs.size)
-          and search.is_right(chart, next, route.finding)
-      }
+  are_chained(chart, trip, points, legs) and match route.finding {
+    :found(whole) => legs.size == points.size
+      and is_joined(whole.track, legs)
+      and whole.heading == legs[0].crossing.heading
+      and whole.miss_millimeters == legs[legs.size - 1].crossing.miss_millimeters
+      and whole.is_cut_off == legs[legs.size - 1].crossing.is_cut_off
+    :no_heading(_) => any next: Trip {
+      is_next(next, chart, trip, points, legs, legs.size)
+        and search.is_right(chart, next, route.finding)
     }
+  }
 }
 
 // Each leg takes its own best heading, and is never changed to suit a later one.
@@ -74,7 +77,13 @@ pub fn find_route(chart: Chart, trip: Trip, turning_points: [Point]) -> Route {
   claim is_right(chart, trip, turning_points, result)
 
   var legs = List<Leg>(), track: List<Point> = [trip.start]
-  for point in turning_points + [trip.landing] {
+  points = turning_points + [trip.landing]
+  for at, point in points {
+    invariant legs.size == at and are_chained(chart, trip, points, legs)
+    invariant is_joined(track, legs)
+    invariant track.last()
+      == if legs.last() is some(last) { last.crossing.track.last() } else { trip.start }
+
     steps_before = track.size - 1
     leg = trip.leg(chart, track[steps_before], point, steps_before)
     match find_heading(chart, leg) {

@@ -117,6 +117,7 @@ pub spec fn is_right(chart: Chart, trip: Trip, finding: Finding) -> Bool {
 
 pub fn find_heading(chart: Chart, trip: Trip) -> Finding {
   claim is_right(chart, trip, result)
+  claim if result is :found(crossing) { track.is_sound(chart, trip, crossing) }
 
   // The group can go straight on from the end of its track to the landing.
   claim if result is :found(crossing) {
