@@ -200,6 +200,14 @@ pub fn make(chart: Chart, request: Request) -> Plan fails Refusal {
   }
 
   claim if succeeds {
+    route.can_be_paddled(chart, result.trip, result.turning_points, result.route)
+      and every option in result.later {
+        trip = result.trip.delayed(option.delay)
+        route.can_be_paddled(chart, trip, result.turning_points, option.route)
+      }
+  }
+
+  claim if succeeds {
     result.trip.leaves_on_the_minute()
       and every delay in delays { result.trip.delayed(delay).leaves_on_the_minute() }
   }

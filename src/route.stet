@@ -1,7 +1,7 @@
 // Plans one departure leg by leg. A crossing with no turning points is a route with one leg.
 import ./chart { Chart, Point }
 import ./search { Finding, find_heading }
-import ./track { Crossing, Heading, Trip }
+import ./track { Crossing, Heading, Trip, is_part_of }
 
 pub data Leg { trip: Trip, crossing: Crossing }
 
@@ -71,16 +71,82 @@ pub spec fn is_right(chart: Chart, trip: Trip, turning_points: [Point], route: R
   }
 }
 
+// Counted from the departure, a leg begins when the one before it ends.
+spec fn first_step(legs: [Leg], at: Int) -> Int {
+  if 0 < at <= legs.size { legs[at - 1].last_step() } else { 0 }
+}
+
+// The leg's heading leads along that part of the whole track, to within the tolerance of `point`.
+spec fn is_steered(
+  chart: Chart,
+  trip: Trip,
+  whole: [Point],
+  heading: Heading,
+  first: Int,
+  last: Int,
+  point: Point,
+) -> Bool {
+  0 <= first <= last < whole.size
+    and track.distance_to(chart, whole[last], point) <= trip.tolerance * 1000
+    and every step in first..last {
+      track.leads_to(chart, trip, heading, whole[step], whole[step + 1], step, step + 1 == last)
+    }
+}
+
+spec fn is_one_track(
+  chart: Chart,
+  trip: Trip,
+  points: [Point],
+  legs: [Leg],
+  whole: [Point],
+) -> Bool {
+  whole.first() == trip.start
+    and whole.size - 1 == first_step(legs, legs.size) <= 12 * 60 * 4
+    and legs.size <= points.size
+    and (every at, leg in legs {
+      is_steered(
+        chart,
+        trip,
+        whole,
+        leg.crossing.heading,
+        first_step(legs, at),
+        leg.last_step(),
+        points[at],
+      )
+    })
+    and every step in 1..whole.size {
+      chart.is_clear_between(whole[step - 1], whole[step], trip.time_at(step - 1))
+    }
+}
+
+// Rules 11 and 12 in NOTES.md, from the group's side: by one clock that starts at the departure,
+// and with nothing about how the legs were chosen.
+pub spec fn can_be_paddled(
+  chart: Chart,
+  trip: Trip,
+  turning_points: [Point],
+  route: Route,
+) -> Bool {
+  opaque
+
+  if route.finding is :found(whole) {
+    route.legs.size == turning_points.size + 1
+      and is_one_track(chart, trip, turning_points + [trip.landing], route.legs, whole.track)
+  }
+}
+
 // Each leg takes its own best heading, and is never changed to suit a later one.
 pub fn find_route(chart: Chart, trip: Trip, turning_points: [Point]) -> Route {
   require trip.steps_before == 0
   claim is_right(chart, trip, turning_points, result)
+  claim can_be_paddled(chart, trip, turning_points, result)
 
   var legs = List<Leg>(), track: List<Point> = [trip.start]
   points = turning_points + [trip.landing]
   for at, point in points {
     invariant legs.size == at and are_chained(chart, trip, points, legs)
     invariant is_joined(track, legs)
+    invariant is_one_track(chart, trip, points, legs, track)
     invariant track.last()
       == if legs.last() is some(last) { last.crossing.track.last() } else { trip.start }
 
@@ -88,6 +154,7 @@ pub fn find_route(chart: Chart, trip: Trip, turning_points: [Point]) -> Route {
     leg = trip.leg(chart, track[steps_before], point, steps_before)
     match find_heading(chart, leg) {
       :found(crossing) => {
+        proof is_part_of(chart, trip, leg, crossing)
         track.extend(crossing.track[1..])
         legs.push(Leg { trip: leg, crossing })
       }
@@ -103,9 +170,35 @@ pub fn find_route(chart: Chart, trip: Trip, turning_points: [Point]) -> Route {
 pub data Turn { minutes: Int, point: Point, heading: Heading }
 
 pub fn Route.turns(self) -> List<Turn> {
+  claim result.size == @legs.size - 1
+  claim every at, turn in result {
+    next = @legs[at + 1]
+    (turn.point, turn.heading) == (next.trip.start, next.crossing.heading)
+      and (turn.minutes - 1) * 4 < next.trip.steps_before <= turn.minutes * 4
+  }
+
   @legs[1..].map(leg => Turn {
     minutes: leg.trip.minutes_before(),
     point: leg.trip.start,
     heading: leg.crossing.heading,
   })
+}
+
+// No moment of a whole route is spent on land, in excluded water or without currents.
+pub proof fn is_never_in_trouble(
+  chart: Chart,
+  trip: Trip,
+  turning_points: [Point],
+  route: Route,
+  whole: Crossing,
+  steps: Int,
+  point: Point,
+  time: Moment,
+) {
+  require trip.leaves_on_the_minute(), can_be_paddled(chart, trip, turning_points, route)
+  require route.finding == :found(whole), 1 <= steps < whole.track.size
+  require point.is_between(whole.track[steps - 1], whole.track[steps])
+  require trip.time_at(steps - 1) <= time < trip.time_at(steps)
+
+  claim chart.terrain_under(point) == :water and chart.has_currents(point, time)
 }

@@ -446,6 +446,59 @@ pub proof fn is_the_only_one(chart: Chart, trip: Trip, a: Crossing, b: Crossing)
   claim a.track.last() == b.track.last()
 }
 
+// Holding `heading` leads from `from` to `to` in the step that follows `steps_done` others, or in
+// some whole seconds of it if it `may_be_partial`.
+pub spec fn leads_to(
+  chart: Chart,
+  trip: Trip,
+  heading: Heading,
+  from: Point,
+  to: Point,
+  steps_done: Int,
+  may_be_partial: Bool,
+) -> Bool {
+  opaque
+
+  paddle = paddling(chart, trip.speed, heading)
+  stepped(chart, trip, paddle, from, steps_done, 15s) == to
+    or (may_be_partial and any seconds in 1..15 {
+      stepped(chart, trip, paddle, from, steps_done, 1s * seconds) == to
+    })
+}
+
+// A leg's steps are also steps of its whole trip, which counts them from the departure.
+pub proof fn is_part_of(chart: Chart, trip: Trip, leg: Trip, crossing: Crossing) {
+  require is_sound(chart, leg, crossing), trip.steps_before == 0
+  require leg.speed == trip.speed, leg.departure == trip.departure
+
+  claim crossing.track.first() == leg.start
+  claim leg.steps_before + crossing.track.size - 1 <= last_step
+  claim every steps in 1..crossing.track.size {
+    (from, to) = (crossing.track[steps - 1], crossing.track[steps])
+    is_last = steps == crossing.track.size - 1
+    leads_to(chart, trip, crossing.heading, from, to, leg.steps_before + steps - 1, is_last)
+  }
+
+  last = crossing.track.size - 1
+  if last > 0 {
+    (from, paddle) = (crossing.track[last - 1], paddling(chart, trip.speed, crossing.heading))
+    prove every seconds in 1..15 {
+      stepped(chart, leg, paddle, from, last - 1, 1s * seconds)
+        == stepped(chart, trip, paddle, from, leg.steps_before + last - 1, 1s * seconds)
+    }
+
+    prove leads_to(
+      chart,
+      trip,
+      crossing.heading,
+      from,
+      crossing.track[last],
+      leg.steps_before + last - 1,
+      true,
+    )
+  }
+}
+
 pub spec fn Trip.leaves_on_the_minute(self) -> Bool { @departure.micros() % 60_000_000 == 0 }
 
 // A step is only checked against the hour that it begins in. This says that no moment of it is
