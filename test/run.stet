@@ -9,6 +9,11 @@ const hour_count = 24
 // Nothing stops a group that's this slow, so every heading of every departure runs for twelve
 // hours.
 const slowest = "48.5,-122.5 48.9,-122.5 0.1 leave=2027-06-05T00:00:00Z"
+
+// The same goes for nearly every heading on each of these four short legs.
+const slowest_route = "48.5,-122.5 48.504,-122.5 0.5 within=25 leave=2027-06-05T00:00:00Z"
+  + " via=48.501,-122.5 via=48.502,-122.5 via=48.503,-122.5"
+
 const ordinary = "48.5,-122.5 48.55,-122.5 3 leave=2027-06-05T00:00:00Z"
 
 fn large_chart() -> Text {
@@ -26,6 +31,7 @@ fn try_requests(port: net.Port) {
   // It's due north, less 7 degrees for the current and 15 for the variation.
   expect_start(ask(port, "CROSS 1 {ordinary}"), "HEADING 1 338M minutes=61")
   expect_start(ask(port, "CROSS 2 {slowest}"), "NONE 2 ")
+  expect_start(ask(port, "CROSS 3 {slowest_route}"), "LEGS 3 ")
 
   // On a slow machine some of a crowd may be told that it's busy, but nobody gets another's answer.
   replies = tasks.map_index(20, id => ask(port, "CROSS {id} {ordinary}"))
