@@ -1,7 +1,12 @@
 # Notes
 
 ## Open questions
-None.
+- **Should a route say `no-data` for a gap on a leg that has a heading?** It does, if a later leg has
+  none. The ticket on turning points gives `blocked` and the `LATER` word to the leg with no heading
+  alone, but that breaks rule 3. One missing cell can push leg 1 onto a worse heading, from whose
+  end leg 2 only meets land, though the whole route exists once that cell is known. So `no-data` is
+  added when a gap may have changed an earlier leg, even if the route would fail anyway. The
+  alternative is to have rule 3 hold only for each leg from where it begins, as rule 4 does.
 
 ## Rules that always hold
 1. If I hold the heading that I was offered, the charts bring me within the tolerance of my landing.
@@ -35,6 +40,9 @@ about the last leg, since nobody paddles the other last stretches.
   from the landing. Routes are compared by their whole durations and their last misses.
 - A departure with no heading says `no-data` whenever any heading's track runs into missing
   currents, even while it's moving away from the landing, since the tide may turn.
+- A route with no heading also says `no-data` if, on an earlier leg, any heading runs into missing
+  currents no later than that leg's duration plus three seconds for each meter of its miss. Nothing
+  after that could change the leg.
 - A departure that has a heading is judged by it, even if a gap might hide a better one. So
   `WAITING no-help` can be said when a gap hides a far better later crossing.
 - A start has to be in a cell of open water, even if the group is on a beach. A landing may be on

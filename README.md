@@ -99,6 +99,9 @@ Each leg is planned like a crossing to its point. It begins at the exact place w
 before it ends, at the departure plus all the whole steps so far, and a partial step counts as
 whole. The twelve hours are for the whole route.
 
+A route with no heading also says `no-data`, in `blocked` or on its `LATER` line, if missing currents
+may have changed an earlier leg, and so where the next one begins.
+
 Each leg takes its own best heading, and is never changed to suit a later one. So `NONE` means that
 no heading gets that leg there *from where it begins*, which is rule 4 in NOTES.md. There may still
 be a way to the landing, and **moving a turning point may help.**

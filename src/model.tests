@@ -379,11 +379,20 @@ fn Sea.depart(self, crossing: Crossing, delay: Int) -> Departure {
 }
 
 fn Sea.depart_by_legs(self, crossing: Crossing, delay: Int) -> Departure {
-  var leg = crossing, behind = List<Place>(), legs = List<Arrival>()
+  var leg = crossing, behind = List<Place>(), legs = List<Arrival>(), doubts = Set<Text>()
   for point in crossing.via + [crossing.landing] {
     leg.landing = point
     departure = @depart(leg, delay)
-    best = departure.best else return Departure { ..departure, legs }
+    best = departure.best
+      else return Departure { ..departure, legs, blocked: departure.blocked.union(doubts) }
+
+    for heading in 0..360 {
+      (places, obstacle) = @replay(leg, heading, delay)
+      if obstacle == "no-data" and (places.size - 1) * 15_000 <= best.cost() {
+        doubts.add(obstacle)
+      }
+    }
+
     behind += best.track
     legs.push(Arrival { ..best, track: behind })
     leg.start = behind.pop() else panic("a track has its start")
@@ -656,9 +665,12 @@ test "a departure that's ruled out stays so, whatever the missing currents are" 
   seed: Int,
   region: Region,
   is_cluttered: Bool,
+  is_route: Bool,
 ) {
   set_time_limit(120s)
-  (sea, crossing) = if is_cluttered {
+  (sea, crossing) = if is_route {
+    random_route(seed, region, :coarse, is_cluttered)
+  } else if is_cluttered {
     cluttered_crossing(seed, region, :coarse)
   } else {
     random_crossing(seed, region, :coarse)

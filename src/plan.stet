@@ -85,7 +85,7 @@ fn judge_waiting(first: Finding, later: [Later]) -> Waiting {
 
   helpful = later.filter(option => is_improvement(first, option.route.finding))
   if helpful.min_by(rank) is some(best) { return :helps(best.delay) }
-  if later.any(option => option.route.finding.lacks_data()) { :unknown } else { :no_help }
+  if later.any(option => option.route.lacks_data()) { :unknown } else { :no_help }
 }
 
 // The rule in NOTES.md. `later` is in order of departure.
@@ -98,7 +98,7 @@ spec fn is_fair(waiting: Waiting, first: Finding, later: [Later]) -> Bool {
     }
     :no_help | :unknown => (every option in later { not helps(first, option.route.finding) })
       and (waiting == :unknown) == any option in later {
-        match option.route.finding {
+        option.route.is_in_doubt or match option.route.finding {
           :found(crossing) => crossing.is_cut_off
           :no_heading(shortfall) => shortfall.obstacles.has(:no_data)
         }

@@ -1,6 +1,6 @@
 // Turns a request into the text of its reply.
 import time
-import ./chart { Chart, Point }
+import ./chart { Chart, Obstacle, Point }
 import ./geo { Degrees }
 import ./plan { Later, Place, Plan, Refusal, Waiting }
 import ./request { Envelope, Id }
@@ -67,7 +67,7 @@ fn first_departure_text(chart: Chart, id: Id, made: Plan, has_turns: Bool) -> Te
     }
     :no_heading(shortfall) => {
       leg = if has_turns { " leg={made.route.legs.size + 1}" } else { "" }
-      "NONE {id}{leg} {shortfall_text(shortfall)} {terms}\n"
+      "NONE {id}{leg} {shortfall_text(shortfall, made.route.is_in_doubt)} {terms}\n"
     }
   }
 }
@@ -77,7 +77,7 @@ fn later_text(later: Later, has_turns: Bool) -> Text {
     // A route's first heading alone would mislead.
     :found(crossing) if has_turns => "LATER +{later.delay} minutes={crossing.minutes()}\n"
     :found(crossing) => "LATER +{later.delay} {crossing_text(crossing)}\n"
-    :no_heading(_) if later.route.finding.lacks_data() => "LATER +{later.delay} no-data\n"
+    :no_heading(_) if later.route.lacks_data() => "LATER +{later.delay} no-data\n"
     :no_heading(_) => "LATER +{later.delay} none\n"
   }
 }
@@ -126,10 +126,14 @@ fn rounded(degrees: Degrees) -> ShownDegrees {
   ShownDegrees.from_decimal(degrees, :half_even) else panic("dropping places can't overflow")
 }
 
-fn shortfall_text(shortfall: Shortfall) -> Text {
+fn shortfall_text(shortfall: Shortfall, is_in_doubt: Bool) -> Text {
   nearest = "nearest={meters(shortfall.nearest_millimeters)}"
-  if shortfall.obstacles.is_empty() { return nearest }
-  "{nearest} blocked={shortfall.obstacles.map(obstacle => obstacle.word).join(",")}"
+  named = Obstacle.all.filter(obstacle => {
+    shortfall.obstacles.has(obstacle) or (obstacle == :no_data and is_in_doubt)
+  })
+
+  if named.is_empty() { return nearest }
+  "{nearest} blocked={named.map(obstacle => obstacle.word).join(",")}"
 }
 
 fn meters(millimeters: Int) -> Text { "{millimeters.ceil_div(1000)}m" }

@@ -409,3 +409,28 @@ test "a later route that's cut off doesn't help, though the first has no heading
   expect lines[0].starts_with("NONE 7 leg=1 ") and lines[1] == "LATER +15 minutes=60"
   expect lines.last() == "WAITING unknown"
 }
+
+// This is the open question in NOTES.md.
+test "a gap that may have changed the first leg is named when the second has no heading" {
+  // The tide runs east too fast to go back, into a channel that has to be entered straight.
+  (bank, middle) = (".".repeat(17) + "#".repeat(18), ".".repeat(35))
+  rows = List.filled_by(9, row => if row == 4 { middle[..] } else { bank[..] })
+  var chart = chart_of(rows, steady(200, 0), cell_size: 0.001)
+  line = "0.0045,0.0005 0.0045,0.0335 3 via=0.0045,0.0155"
+  expect reply_lines(chart, line)[0].starts_with("LEGS 7 ")
+
+  for edit hour in chart.hours { hour[4][8] = none }
+  lines = reply_lines(chart, line)
+  expect lines[0].starts_with("NONE 7 leg=2 ") and lines[0].contains(" blocked=land,no-data ")
+  expect lines[1..] == each_later("no-data", "unknown")
+}
+
+test "a gap that's reached too late to change the first leg isn't named for the second" {
+  // The first leg takes six minutes, and the gap is eight away. The cape hides it from the second.
+  var chart = cape()
+  for edit row in chart.terrain { row[25] = :excluded }
+  for edit hour in chart.hours { hour[0][13] = none }
+  lines = reply_lines(chart, "0.0075,0.0125 0.0025,0.0335 3 {at_eight} {off_the_cape}")
+  expect lines[0].starts_with("NONE 7 leg=2 ") and not lines[0].contains("no-data")
+  expect lines[1..] == each_later("none", "no-help")
+}

@@ -1,6 +1,6 @@
 // Plans one departure leg by leg. A crossing with no turning points is a route with one leg.
 import ./chart { Chart, Point }
-import ./search { Finding, find_heading }
+import ./search { Finding, find_heading, gap_may_change }
 import ./track { Crossing, Heading, Trip, is_part_of }
 
 pub data Leg { trip: Trip, crossing: Crossing }
@@ -10,7 +10,11 @@ pub data Route {
   // Why that one has none. Otherwise it's the legs joined into one crossing, which has the first
   // one's heading and ends as the last one does.
   finding: Finding,
+  // A leg has no heading, but missing currents may have decided where or when it begins.
+  is_in_doubt: Bool = false,
 }
+
+pub fn Route.lacks_data(self) -> Bool { @finding.lacks_data() or @is_in_doubt }
 
 // `leg` is the part of `trip` that follows the first `count` of `legs`, and leads to its point.
 spec fn is_next(
@@ -60,6 +64,7 @@ pub spec fn is_right(chart: Chart, trip: Trip, turning_points: [Point], route: R
   (points, legs) = (turning_points + [trip.landing], route.legs)
   are_chained(chart, trip, points, legs) and match route.finding {
     :found(whole) => legs.size == points.size
+      and not route.is_in_doubt
       and is_joined(whole.track, legs)
       and whole.heading == legs[0].crossing.heading
       and whole.miss_millimeters == legs[legs.size - 1].crossing.miss_millimeters
@@ -67,6 +72,8 @@ pub spec fn is_right(chart: Chart, trip: Trip, turning_points: [Point], route: R
     :no_heading(_) => any next: Trip {
       is_next(next, chart, trip, points, legs, legs.size)
         and search.is_right(chart, next, route.finding)
+        and route.is_in_doubt
+          == any leg in legs { search.is_in_doubt(chart, leg.trip, leg.crossing) }
     }
   }
 }
@@ -158,7 +165,10 @@ pub fn find_route(chart: Chart, trip: Trip, turning_points: [Point]) -> Route {
         track.extend(crossing.track[1..])
         legs.push(Leg { trip: leg, crossing })
       }
-      :no_heading(shortfall) => return Route { legs, finding: :no_heading(shortfall) }
+      :no_heading(shortfall) => {
+        is_in_doubt = legs.any(earlier => gap_may_change(chart, earlier.trip, earlier.crossing))
+        return Route { legs, finding: :no_heading(shortfall), is_in_doubt }
+      }
     }
   }
 

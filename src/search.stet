@@ -174,3 +174,26 @@ pub fn find_heading(chart: Chart, trip: Trip) -> Finding {
   prove every obstacle: Obstacle { in_order.has(obstacle) == obstacles.has(obstacle) }
   :no_heading(Shortfall { nearest_millimeters: nearest, obstacles: in_order })
 }
+
+// Some heading meets missing currents while its time is still no more than this crossing's score.
+pub spec fn is_in_doubt(chart: Chart, trip: Trip, crossing: Crossing) -> Bool {
+  opaque
+
+  any heading in 0..360 {
+    any steps in 0..=12 * 60 * 4 {
+      (steps + 1) * 5000 <= score(crossing) and track.meets_gap(chart, trip, heading, steps)
+    }
+  }
+}
+
+// With the missing currents, the best crossing might end somewhere else. A track that has already
+// taken longer than this one's cost can't beat it, whatever comes after.
+pub fn gap_may_change(chart: Chart, trip: Trip, best: Crossing) -> Bool {
+  claim result == is_in_doubt(chart, trip, best)
+
+  for heading in 0..360 {
+    if track.runs_into_gap(chart, trip, heading, Duration.from_ms(cost(best))) { return true }
+  }
+
+  false
+}

@@ -409,7 +409,7 @@ spec fn Trip.is_done(self, point: Point, next: Point?) -> Bool {
 }
 
 // Missing currents block the step that follows `steps_done` others in a replay of `heading`.
-spec fn meets_gap(chart: Chart, trip: Trip, heading: Heading, steps_done: Int) -> Bool {
+pub spec fn meets_gap(chart: Chart, trip: Trip, heading: Heading, steps_done: Int) -> Bool {
   replayed(chart, trip, heading, steps_done) is some(from)
     and blocks(:no_data, chart, trip, paddling(chart, trip.speed, heading), from, steps_done)
 }
@@ -594,4 +594,33 @@ pub fn follow(chart: Chart, trip: Trip, heading: Heading) -> Outcome {
 
   is_cut_off = chart.current_at(track[track.size - 1], trip.time_after(track.size - 1)) is none
   :arrives(Crossing { heading, track, miss_millimeters: left, is_cut_off, is_stopped_by_gap })
+}
+
+// Missing currents stop a replay of `heading` before it has gone on for longer than `time`.
+pub fn runs_into_gap(chart: Chart, trip: Trip, heading: Heading, time: Duration) -> Bool {
+  claim result == any steps in 0..=last_step {
+    15s * steps <= time and meets_gap(chart, trip, heading, steps)
+  }
+
+  paddle = paddling(chart, trip.speed, heading)
+  var from = trip.start, steps_done = 0
+  while step_time * steps_done <= time {
+    invariant 0 <= steps_done <= last_step and replayed(chart, trip, heading, steps_done) == from
+    invariant every steps in 0..steps_done { not meets_gap(chart, trip, heading, steps) }
+
+    match step(chart, trip, paddle, from, steps_done, step_time) {
+      :to(next) => from = next
+      :blocked(obstacle) => {
+        prove every later in steps_done + 1..=last_step {
+          replayed(chart, trip, heading, later) is none
+        }
+
+        return obstacle == :no_data
+      }
+    }
+
+    steps_done += 1
+  }
+
+  false
 }
