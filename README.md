@@ -131,13 +131,14 @@ those whose way is clear, or the earlier of two that tie. That still counts as a
 duration.
 
 ## What's proved, and what's only tested
-Proved for every chart and request, for the departure that was asked for and each later one:
+Proved for every chart and request, for the departure that was asked for and each later one. On a
+route, these are about each leg, from where and when it begins to its own point:
 - The track of an offered heading is that heading's replay. It ends within the tolerance, at the
   first point there that the next step wouldn't improve on, or else partway through a step as above.
   The miss is that point's distance.
 - At every moment of every step, it's on water that isn't excluded, with currents for both hours.
 - A step's current is its cell's blend of those two hours, and is unknown if either is missing.
-- A step is blocked only by something that's in its way, or after twelve hours.
+- A step is blocked only by something that's in its way, or twelve hours after the departure.
 - Its last stretch isn't barred. That's about every point of the line, however little of a cell it
   clips.
 - A departure has no heading only if each whole degree's track is barred, or its replay never comes
@@ -149,14 +150,28 @@ Proved for every chart and request, for the departure that was asked for and eac
   way.
 - No heading that arrives and isn't barred beats the one that's offered, counting a meter of miss as
   three seconds.
-- The duration is the track's. The positions to check are its points at those minutes, evenly
-  spaced.
+
+Proved of a whole route, for each of those departures:
+- Each leg begins at the place and the step where the one before it ends. The route has headings
+  only if every leg does, and otherwise it stops at the first leg that has none.
+- Steering the headings in order makes one unbroken track from the start, of twelve hours at most.
+  Each step begins where the last one ended, 15 seconds after that one began, and only a leg's last
+  step can be partial. Each leg ends within the tolerance of its point.
+- At every moment, that track is on water that isn't excluded, with currents for both hours.
+- The route's miss is its last leg's, and it's cut off just when that leg is.
+- A route with no heading is marked for `no-data` on account of an earlier leg just when some
+  heading there meets missing currents early enough, as NOTES.md puts it. That a later gap can't
+  change the leg is only tested.
+- A turn has the next leg's start and heading, and its time rounded up to a minute.
+- The duration is the whole track's. The positions to check are its points at those minutes, evenly
+  spaced, and with the turns there are at most six. That's all true without turning points too.
 
 Also proved:
 - The plan warns of the last stretch just when some of its water lacks currents as the track ends.
   Writing that on the `END` line is only tested.
 - A request that has been read is refused only for a reason that's true of it. Otherwise it's
-  planned with its own start, landing, speed, time and tolerance, and with all six later departures.
+  planned with its own start, turning points, landing, speed, time and tolerance, and with all six
+  later departures. Which of several reasons is given is only tested.
 - Waiting is said to help just when a later departure doesn't end as its currents run out, and
   either has a heading where there was none, or saves ten minutes and is better once its miss is
   counted. The best is named. Otherwise it's `unknown` just when one of them has `no-data` or does
@@ -173,16 +188,18 @@ a step can't pass through the tolerance if it begins more than its own length ou
 `no-help` are about the crossings that the charts show, and missing currents may hide a better one.
 
 **Only tested:** that arithmetic, reading JSON and requests, that a good chart is accepted, the
-reply's text and size, that `blocked` has every obstacle that stopped a track while it was closing
-in, and how ties between headings and the spacing of positions are chosen. src/model.tests has a
-plain planner of its own, and the server has to write exactly its reply on random charts. Those
-include cells shorter than a step, the 180th meridian, latitude 85° and landings among obstacles.
-Simulations test the quota, guides who ask at once, shutdown, the exit codes and a socket that
-fails. The scripts in test/ try the built server on a large chart, with a crowd, on the longest last
-stretch, and with a request that's slow enough to be told `BUSY`.
+reply's text, its size and the order of its lines, that `blocked` has every obstacle that stopped a
+track while it was closing in, and how ties between headings and the spacing of positions are
+chosen. src/model.tests has a plain planner of its own, and the server has to write exactly its
+reply on random charts. Those include cells shorter than a step, the 180th meridian, latitude 85°,
+landings among obstacles and routes. Simulations test the quota, guides who ask at once, shutdown,
+the exit codes and a socket that fails. The scripts in test/ try the built server on a large chart,
+with a crowd, on the slowest kind of route, on the longest last stretch, and with a request that's
+slow enough to be told `BUSY`.
 
 **Checked at run time:** that a departure is a whole minute and a chart's first hour is whole, the
-ranges of the numbers that are read, and that a step and a distance come out finite.
+ranges of the numbers that are read, that there are at most three turning points, and that a step and
+a distance come out finite.
 
 ## The code
 In src/, main serves datagrams, request reads them and reply writes the answers. plan compares
