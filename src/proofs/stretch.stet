@@ -92,8 +92,6 @@ proof fn stays_in_cell(axis: Axis, cell_size: Int, tick: Int, later: Int) {
 
   floor_is_at_least(axis.place_on(tick), cell_size, cell)
   prove cell * cell_size <= axis.place_on(later) < cell * cell_size + cell_size
-
-  floor_is_at_least(axis.place_on(later), cell_size, cell + 1)
 }
 
 proof fn axis_follows_the_line(axis: Axis, from: Int, to: Int, across: Int, tick: Int, count: Int) {
