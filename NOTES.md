@@ -1,12 +1,13 @@
 # Notes
 
 ## Open questions
-- **Should a route say `no-data` for a gap on a leg that has a heading?** It does, if a later leg has
-  none. The ticket on turning points gives `blocked` and the `LATER` word to the leg with no heading
-  alone, but that breaks rule 3. One missing cell can push leg 1 onto a worse heading, from whose
-  end leg 2 only meets land, though the whole route exists once that cell is known. So `no-data` is
-  added when a gap may have changed an earlier leg, even if the route would fail anyway. The
-  alternative is to have rule 3 hold only for each leg from where it begins, as rule 4 does.
+- **Should a route say `no-data` for a gap on a leg that has a heading?** It does, if a later leg
+  has none. The ticket on turning points gives `blocked` and the `LATER` word to the leg with no
+  heading alone, but that breaks rule 3. One missing cell can push leg 1 onto a worse heading, from
+  whose end leg 2 only meets land, though the whole route exists once that cell is known. So
+  `no-data` is added when a gap may have changed an earlier leg, even if the route would fail
+  anyway. The alternative is to have rule 3 hold only for each leg from where it begins, as rule 4
+  does.
 
 ## Rules that always hold
 1. If I hold the heading that I was offered, the charts bring me within the tolerance of my landing.
@@ -63,8 +64,8 @@ about the last leg, since nobody paddles the other last stretches.
   that it ends partway through. That's so even if the step would have brought it no nearer.
 - If several things are in one step's way, missing data is named if it's among them. Otherwise it's
   the southernmost, and then the westernmost.
-- On a long crossing, whole degrees may all miss a tight tolerance. The reply is then `NONE`, and its
-  `nearest` shows how wide a tolerance would do.
+- On a long crossing, whole degrees may all miss a tight tolerance. The reply is then `NONE`, and
+  its `nearest` shows how wide a tolerance would do.
 - Positions to check are 5, 10, 15, 20, 30, 60, 120 or 180 minutes apart: the least that gives at
   most six `CHECK` and `TURN` lines together.
 - A later departure comes without its miss or positions. Ask again with its time to get them.

@@ -99,8 +99,8 @@ Each leg is planned like a crossing to its point. It begins at the exact place w
 before it ends, at the departure plus all the whole steps so far, and a partial step counts as
 whole. The twelve hours are for the whole route.
 
-A route with no heading also says `no-data`, in `blocked` or on its `LATER` line, if missing currents
-may have changed an earlier leg, and so where the next one begins.
+A route with no heading also says `no-data`, in `blocked` or on its `LATER` line, if missing
+currents may have changed an earlier leg, and so where the next one begins.
 
 Each leg takes its own best heading, and is never changed to suit a later one. So `NONE` means that
 no heading gets that leg there *from where it begins*, which is rule 4 in NOTES.md. There may still
@@ -198,8 +198,8 @@ with a crowd, on the slowest kind of route, on the longest last stretch, and wit
 slow enough to be told `BUSY`.
 
 **Checked at run time:** that a departure is a whole minute and a chart's first hour is whole, the
-ranges of the numbers that are read, that there are at most three turning points, and that a step and
-a distance come out finite.
+ranges of the numbers that are read, that there are at most three turning points, and that a step
+and a distance come out finite.
 
 ## The code
 In src/, main serves datagrams, request reads them and reply writes the answers. plan compares
