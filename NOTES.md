@@ -1,13 +1,12 @@
 # Notes
 
 ## Open questions
-- **Should a route say `no-data` for a gap on a leg that has a heading?** It does, if a later leg
-  has none. The ticket on turning points gives `blocked` and the `LATER` word to the leg with no
-  heading alone, but that breaks rule 3. One missing cell can push leg 1 onto a worse heading, from
-  whose end leg 2 only meets land, though the whole route exists once that cell is known. So
-  `no-data` is added when a gap may have changed an earlier leg, even if the route would fail
-  anyway. The alternative is to have rule 3 hold only for each leg from where it begins, as rule 4
-  does.
+- **Does a resting group drift?** It does here. The ticket on rests doesn't say, and all of its
+  cases rest in still water. But a group that stops paddling in open water goes where the current
+  takes it, so a heading that's planned from the `TURN` position would break rules 1, 11 and 12, and
+  a rest without currents would break rule 3. So the next leg begins where the drift ends, and a
+  route has no heading if the drift is blocked. The alternative is that the group holds its place,
+  as at an anchor or in kelp, which the charts don't show.
 
 ## Rules that always hold
 1. If I hold the heading that I was offered, the charts bring me within the tolerance of my landing.
@@ -23,12 +22,15 @@
    water, and no land with water beyond it.
 9. If that way crosses water with unknown currents, the `END` line says so.
 10. Every reply fits in 508 bytes.
-11. If I steer a route's headings in order, turning at each `TURN`, I make one unbroken track, with
-    no jump in place or time. It comes within the tolerance of each point in order.
-12. That whole track never crosses land, excluded water or unknown currents.
+11. If I steer a route's headings in order, resting as I asked and then turning at each `TURN`, I
+    make one unbroken track, with no jump in place or time. It comes within the tolerance of each
+    point in order.
+12. That whole track, rests included, never crosses land, excluded water or unknown currents.
+13. Every time in my reply counts all the resting that comes before it.
 
 On a route, rules 1, 4 and 8 hold for each leg, from where it begins to its own point. Rule 9 is
-about the last leg, since nobody paddles the other last stretches.
+about the last leg, since nobody paddles the other last stretches. A leg begins when the rest before
+it is over, so rule 4 says nothing of one whose rest is blocked.
 
 ## Other rules
 - The tolerance is a straight distance. The guide may state it, and it's 200 m otherwise.
@@ -38,7 +40,8 @@ about the last leg, since nobody paddles the other last stretches.
 - "A little later" is up to two hours. A later departure that isn't cut off *helps* if it has a
   heading when the one that was asked for has none, even if that one has `no-data`. Otherwise it has
   to save ten minutes of paddling, and more than three seconds for each meter that it ends farther
-  from the landing. Routes are compared by their whole durations and their last misses.
+  from the landing. Routes are compared by their whole durations, with the same rests, and their
+  last misses.
 - A departure with no heading says `no-data` whenever any heading's track runs into missing
   currents, even while it's moving away from the landing, since the tide may turn.
 - A route with no heading also says `no-data` if, on an earlier leg, any heading runs into missing
@@ -51,6 +54,14 @@ about the last leg, since nobody paddles the other last stretches.
 - A turning point has to be in open water, as a start does. The start, the turning points and the
   landing are read in that order, after the other options, and then checked on the chart in that
   order. A fourth `via` is refused as one too many, whatever it says.
+- `rest` is a whole number of minutes from 0 to 60, and is read in its place among the options. A
+  good one without a `via` is refused after every other mistake in reading the request, and before
+  the checks on the chart.
+- A rest that's blocked, even by the twelve hours, leaves the leg after it with no heading.
+  `blocked` names what stopped the drift, and `nearest` is from its last place to that leg's point.
+  Neither the rest nor the leg before it is changed to avoid that.
+- Drifting past a point doesn't count as reaching it. But if a rest ends within the tolerance of the
+  next point, that leg may take no time, and its heading then isn't steered at all.
 - Without `via`, a start that's already within the tolerance of the landing is refused. With it,
   each point has to be over twice the tolerance from the one before, by the length of a degree at
   the later one.

@@ -410,7 +410,6 @@ test "a later route that's cut off doesn't help, though the first has no heading
   expect lines.last() == "WAITING unknown"
 }
 
-// This is the open question in NOTES.md.
 test "a gap that may have changed the first leg is named when the second has no heading" {
   // The tide runs east too fast to go back, into a channel that has to be entered straight.
   (bank, middle) = (".".repeat(17) + "#".repeat(18), ".".repeat(35))
