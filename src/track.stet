@@ -624,3 +624,21 @@ pub fn runs_into_gap(chart: Chart, trip: Trip, heading: Heading, time: Duration)
 
   false
 }
+
+const no_paddling = Velocity { east: 0.0, north: 0.0 }
+
+// `places` has where the group is after each step, for as far as it gets.
+pub data Drift { places: List<Point>, blocked_by: Obstacle? }
+
+// A group that stops paddling goes with the current. It stops at `from`, after `steps_done` steps.
+pub fn drift(chart: Chart, trip: Trip, from: Point, steps_done: Int, minutes: Int) -> Drift {
+  var places = List<Point>()
+  for steps in 0..minutes * 60 / step_seconds {
+    match step(chart, trip, no_paddling, places.last() else from, steps_done + steps, step_time) {
+      :to(next) => places.push(next)
+      :blocked(obstacle) => return Drift { places, blocked_by: obstacle }
+    }
+  }
+
+  Drift { places, blocked_by: none }
+}
