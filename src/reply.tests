@@ -224,7 +224,7 @@ fn longest_reply(turns: track.TurnCount, minutes: Size) -> Text {
   }
 
   trip = track.Trip(chart, samples.request_of("-80,-170 -80,-170 3 within=2000"))
-  leg = route.Leg { trip: trip.leg(chart, point, point, steps_before: minutes * 4), crossing }
+  leg = route.Leg { trip, crossing }  // So each turn is as late as the end.
   found = route.Route { legs: List.filled(turns + 1, leg), finding: :found(crossing) }
   made = Plan {
     trip,

@@ -14,6 +14,7 @@ pub type Id = Text where 1 <= it.size <= 16
 pub type Knots = Decimal(2)
 pub type Speed = Knots where 0.1 <= it <= 10
 pub type ToleranceMeters = Int where 25 <= it <= 2000
+pub type RestMinutes = Int where 0 <= it <= 60
 
 // A whole minute. A reply repeats it in UTC, so it has to have a four-digit year there.
 pub type Departure = Moment

@@ -1,14 +1,14 @@
 // Plans one departure leg by leg. A crossing with no turning points is a route with one leg.
-import ./chart { Chart, Point }
-import ./search { Finding, find_heading, gap_may_change }
-import ./track { Crossing, Heading, Trip, is_part_of }
+import ./chart { Chart, Obstacle, Point }
+import ./search { Finding, Shortfall, find_heading, gap_may_change }
+import ./track { Crossing, Heading, Trip, drift, is_part_of }
 
 pub data Leg { trip: Trip, crossing: Crossing }
 
 pub data Route {
   legs: List<Leg>,  // in order, up to the first that has no heading
-  // Why that one has none. Otherwise it's the legs joined into one crossing, which has the first
-  // one's heading and ends as the last one does.
+  // Why that one has none. Otherwise it's the legs and the rests joined into one crossing, which
+  // has the first leg's heading and ends as the last one does.
   finding: Finding,
   // A leg has no heading, but missing currents may have decided where or when it begins.
   is_in_doubt: Bool = false,
@@ -142,6 +142,14 @@ pub spec fn can_be_paddled(
   }
 }
 
+// The rest before the leg was blocked, with the group at the leg's start.
+fn never_begun(leg: Trip, obstacle: Obstacle) -> Finding {
+  :no_heading(Shortfall {
+    nearest_millimeters: leg.millimeters_left(leg.start),
+    obstacles: [obstacle],
+  })
+}
+
 // Each leg takes its own best heading, and is never changed to suit a later one.
 pub fn find_route(chart: Chart, trip: Trip, turning_points: [Point]) -> Route {
   require trip.steps_before == 0
@@ -157,9 +165,18 @@ pub fn find_route(chart: Chart, trip: Trip, turning_points: [Point]) -> Route {
     invariant track.last()
       == if legs.last() is some(last) { last.crossing.track.last() } else { trip.start }
 
+    rest =
+      drift(chart, trip, track[track.size - 1], track.size - 1, if at > 0 { trip.rest } else { 0 })
+    track.extend(rest.places)
     steps_before = track.size - 1
     leg = trip.leg(chart, track[steps_before], point, steps_before)
-    match find_heading(chart, leg) {
+    finding = if rest.blocked_by is some(obstacle) {
+      never_begun(leg, obstacle)
+    } else {
+      find_heading(chart, leg)
+    }
+
+    match finding {
       :found(crossing) => {
         proof is_part_of(chart, trip, leg, crossing)
         track.extend(crossing.track[1..])
@@ -176,21 +193,26 @@ pub fn find_route(chart: Chart, trip: Trip, turning_points: [Point]) -> Route {
   Route { legs, finding: :found(whole) }
 }
 
-// Where a leg ends, and the next one's heading. The minutes are from the departure.
+// Where a leg ends and the rest begins, and the next leg's heading. The minutes are from the
+// departure.
 pub data Turn { minutes: Int, point: Point, heading: Heading }
 
 pub fn Route.turns(self) -> List<Turn> {
   claim result.size == @legs.size - 1
   claim every at, turn in result {
-    next = @legs[at + 1]
-    (turn.point, turn.heading) == (next.trip.start, next.crossing.heading)
-      and (turn.minutes - 1) * 4 < next.trip.steps_before <= turn.minutes * 4
+    (ended, next) = (@legs[at], @legs[at + 1])
+    ended.crossing.track.last() == turn.point
+      and turn.heading == next.crossing.heading
+      and (turn.minutes - 1) * 4 < ended.last_step() <= turn.minutes * 4
   }
 
-  @legs[1..].map(leg => Turn {
-    minutes: leg.trip.minutes_before(),
-    point: leg.trip.start,
-    heading: leg.crossing.heading,
+  List.filled_by(@legs.size - 1, at => {
+    ended = @legs[at]
+    Turn {
+      minutes: ended.trip.minutes_after(ended.crossing.track.size - 1),
+      point: ended.crossing.end(),
+      heading: @legs[at + 1].crossing.heading,
+    }
   })
 }
 

@@ -1,10 +1,11 @@
-import ./samples { cape, eastward, open_water, request_of, steady }
+import ./samples { cape, chart_of, eastward, open_water, request_of, steady }
+import ./request
 
 // In ten-thousandths of a degree.
 fn place(north: Int, east: Int) -> Point { Point { east: east * 100_000, north: north * 100_000 } }
 
-fn route(chart: Chart, line: Str, turning_points: [Point]) -> Route {
-  find_route(chart, Trip(chart, request_of(line)), turning_points)
+fn route(chart: Chart, line: Str, turning_points: [Point], rest: request.RestMinutes = 0) -> Route {
+  find_route(chart, Trip { ..Trip(chart, request_of(line)), rest }, turning_points)
 }
 
 fn round_the_cape(chart: Chart, knots: Str) -> Route {
@@ -62,4 +63,49 @@ test "a leg that begins within its tolerance may take no steps" {
   found = route(open_water(steady(0, 0)), eastward, [place(150, 550)])
   expect found.legs.map(leg => leg.crossing.minutes()) == [60, 0]
   expect found.finding is :found(whole) and whole.track == found.legs[0].crossing.track
+}
+
+test "a rest comes after each leg but the last, and a turn is where and when it begins" {
+  (chart, points) = (open_water(steady(0, 0)), [place(150, 200), place(150, 400)])
+  (brisk, rested) = (route(chart, eastward, points), route(chart, eastward, points, rest: 7))
+  expect brisk.turns().map(turn => turn.minutes) == [18, 42]
+  expect rested.turns().map(turn => turn.minutes) == [18, 49]
+  expect rested.turns().map(turn => turn.point) == brisk.turns().map(turn => turn.point)
+  expect brisk.finding is :found(whole) and whole.minutes() == 60
+  expect rested.finding is :found(whole) and whole.minutes() == 74
+}
+
+test "the leg after a rest begins where the current has taken the group" {
+  // Half a meter a second for half an hour is 900 m, or 0.00814 degrees.
+  found = route(open_water(steady(0, 50)), eastward, [place(150, 300)], rest: 30)
+  [first, second] = found.legs[..] else panic("there are two legs")
+  :found(whole) = found.finding else panic("both have headings")
+  turn = first.crossing.end()
+  expect found.turns()[0].point == turn
+  expect second.trip.start.east == turn.east
+  expect (second.trip.start.north - turn.north - 8_140_000).abs() < 10_000
+  expect second.trip.time_after(0) == first.trip.time_after(first.crossing.track.size - 1) + 30m
+  expect whole.track.last_items(second.crossing.track.size) == second.crossing.track
+}
+
+test "a rest that's blocked leaves the next leg no heading" {
+  // The northern row is 553 m from the turning point, which takes over 18 minutes.
+  (row, obstacle) =
+    each(("#######", Obstacle.land), ("xxxxxxx", Obstacle.excluded), ("???????", Obstacle.no_data))
+  chart = chart_of([row, ".......", "......."], steady(0, 50))
+  expect route(chart, eastward, [place(150, 300)], rest: 15).finding is :found(_)
+  found = route(chart, eastward, [place(150, 300)], rest: 20)
+  expect found.legs.size == 1
+  expect found.finding is :no_heading(shortfall) and shortfall.obstacles == [obstacle]
+}
+
+test "a rest that would end after the twelve hours is too long" {
+  found = route(
+    open_water(steady(0, 0, hours: 15)),
+    "0.015,0.005 0.025,0.055 0.26",
+    [place(150, 550)],
+    rest: 30,
+  )
+  expect found.legs.map(leg => leg.crossing.minutes()) == [694]
+  expect found.finding is :no_heading(shortfall) and shortfall.obstacles == [:too_long]
 }

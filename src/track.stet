@@ -1,7 +1,7 @@
 // Steps one steady heading through the charts.
 import ./chart { Chart, Obstacle, Point }
 import ./geo { Scale, Velocity }
-import ./request { Request, Speed, ToleranceMeters }
+import ./request { Request, RestMinutes, Speed, ToleranceMeters }
 
 // A departure is on a whole minute, so no step straddles an hour.
 const step_seconds = 15
@@ -25,7 +25,9 @@ pub data Trip {
   speed: Speed,
   departure: Moment,  // A leg has its whole route's.
   tolerance: ToleranceMeters,
-  steps_before: StepCount = 0,  // Those of the earlier legs, which count toward the twelve hours.
+  rest: RestMinutes = 0,  // at each turning point
+  // Those of the earlier legs and rests, which count toward the twelve hours.
+  steps_before: StepCount = 0,
 }
 
 pub fn Trip.new(chart: Chart, request: Request) -> Trip {
@@ -64,8 +66,10 @@ pub fn Trip.time_after(self, steps: Int) -> Moment {
   @departure + step_time * (@steps_before + steps)
 }
 
-// Rounded up.
-pub fn Trip.minutes_before(self) -> Int { (@steps_before * step_seconds).ceil_div(60) }
+// From the departure, and rounded up.
+pub fn Trip.minutes_after(self, steps: Int) -> Int {
+  ((@steps_before + steps) * step_seconds).ceil_div(60)
+}
 
 pub fn Trip.millimeters_left(self, point: Point) -> Int {
   point.millimeters_to(@landing, @scale_at_landing)
@@ -631,7 +635,13 @@ const no_paddling = Velocity { east: 0.0, north: 0.0 }
 pub data Drift { places: List<Point>, blocked_by: Obstacle? }
 
 // A group that stops paddling goes with the current. It stops at `from`, after `steps_done` steps.
-pub fn drift(chart: Chart, trip: Trip, from: Point, steps_done: Int, minutes: Int) -> Drift {
+pub fn drift(
+  chart: Chart,
+  trip: Trip,
+  from: Point,
+  steps_done: Int,
+  minutes: RestMinutes,
+) -> Drift {
   var places = List<Point>()
   for steps in 0..minutes * 60 / step_seconds {
     match step(chart, trip, no_paddling, places.last() else from, steps_done + steps, step_time) {

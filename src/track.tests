@@ -124,7 +124,7 @@ test "checkpoints come at round times before the end, however long the crossing"
   expect found.checkpoints(turns).map(mark => mark.minutes) == expected
 }
 
-fn drift_from_start(chart: Chart, steps_done: Int, minutes: Int) -> Drift {
+fn drift_from_start(chart: Chart, steps_done: Int, minutes: RestMinutes) -> Drift {
   trip = Trip(chart, request_of(eastward))
   drift(chart, trip, trip.start, steps_done, minutes)
 }
