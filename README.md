@@ -32,7 +32,7 @@ The reply is below. That chart is made up, so don't paddle by it.
 A request is one datagram of up to 512 bytes, and its reply is one of up to 508. If no reply comes,
 send the request again.
 
-    CROSS ID START LANDING KNOTS [leave=TIME] [within=METERS] [via=POINT]...
+    CROSS ID START LANDING KNOTS [leave=TIME] [within=METERS] [via=POINT]... [rest=MINUTES]
 
 - `ID` is up to 16 letters, digits and hyphens, and the reply repeats it.
 - `START` and `LANDING` are `latitude,longitude`, with up to nine decimal places.
@@ -41,6 +41,8 @@ send the request again.
 - `within` is the tolerance, from 25 to 2000, or else 200.
 - `via` is a turning point in open water, written as `START` is. Up to three make a route, which is
   described below.
+- `rest` is how long the group rests at each turning point, from 0 to 60 whole minutes, or else 0.
+  It's refused without a `via`.
 
 | A line of the reply | What it says |
 |-|-|
@@ -87,7 +89,7 @@ Each point has to be more than twice the tolerance from the one before. A reply 
 |-|-|
 | `LEGS ID minutes= miss= within= leave=` | Every leg has a heading. These are the whole duration, and the last leg's miss. |
 | `STEER 074M` | The first leg's heading. |
-| `TURN +22 POSITION 107M` | Where a leg ends, and the next one's heading. All minutes count from the departure. Only `END` can say `no-data`, since nobody paddles the other last stretches. |
+| `TURN +22 POSITION 107M` | Where and when a leg ends, and the next one's heading. A `TURN`'s minute is when its rest begins, and its heading is the one to steer after the rest. All minutes count from the departure. Only `END` can say `no-data`, since nobody paddles the other last stretches. |
 | `NONE ID leg=2 nearest= [blocked=] within= leave=` | That's the first leg with no heading, and `nearest` and `blocked` are its own. No leg's heading is given. |
 | `LATER +15 minutes=42` | The whole route, planned afresh. Or it's `none` or `no-data`, by its first leg with no heading. |
 
@@ -96,8 +98,8 @@ Each point has to be more than twice the tolerance from the one before. A reply 
 **Turn at the position, and not by the clock.** A `TURN`'s minutes are rounded up too.
 
 Each leg is planned like a crossing to its point. It begins at the exact place where the track
-before it ends, at the departure plus all the whole steps so far, and a partial step counts as
-whole. The twelve hours are for the whole route.
+before it ends, after any rest, at the departure plus all the whole steps so far, and a partial step
+counts as whole. The twelve hours are for the whole route.
 
 A route with no heading also says `no-data`, in `blocked` or on its `LATER` line, if missing
 currents may have changed an earlier leg, and so where the next one begins.
@@ -105,6 +107,19 @@ currents may have changed an earlier leg, and so where the next one begins.
 Each leg takes its own best heading, and is never changed to suit a later one. So `NONE` means that
 no heading gets that leg there *from where it begins*, which is rule 4 in NOTES.md. There may still
 be a way to the landing, and **moving a turning point may help.**
+
+### Rests
+With `rest`, the group stops paddling for that long when each leg but the last ends. Rests count in
+every duration, in the minutes of `CHECK`, `TURN` and `END`, and toward the twelve hours. Each later
+departure has the same rests.
+
+**A resting group drifts with the current, and the next heading allows for that.** So begin the rest
+at the `TURN` position, rest for just that long, and don't paddle to hold your place or get back to
+it. A `CHECK` may fall during a rest, and is then where the group should have drifted to.
+
+A drift is replayed as a heading is, with no paddling, and is blocked by the same things. The leg
+after it then has no heading: `blocked` names what stopped the drift, and `nearest` is how far that
+leaves the group from that leg's point. **A shorter rest may help.**
 
 ## The chart
 It's one JSON file, which is read at startup. examples/strait.json is a whole one.

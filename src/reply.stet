@@ -12,7 +12,7 @@ type ShownDegrees = Decimal(5)  // The last place is about a meter.
 
 pub fn answer(chart: Chart, envelope: Envelope, now: Moment) -> Text {
   asked = request.parse(envelope.words, now) catch mistake {
-    return "ERROR {envelope.id} {mistake.name}: {mistake.advice}\n"
+    return "ERROR {envelope.id} {mistake.field()}: {mistake.advice}\n"
   }
 
   made = plan.make(chart, asked) catch refusal {

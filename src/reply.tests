@@ -249,6 +249,9 @@ const past_the_cape = "0.0025,0.0005 0.0025,0.0335"
 const off_the_cape = "via=0.0075,0.0175"
 const round_the_cape = "{past_the_cape} 3 {at_eight} {off_the_cape}"
 
+const syntax_advice =
+  "syntax: CROSS id start landing knots [leave=time] [within=meters] [via=point]... [rest=minutes]"
+
 const still_water_legs: List<Text> = [
   "LEGS 7 minutes=42 miss=11m within=200m {at_eight}",
   "STEER 074M",
@@ -281,7 +284,7 @@ test "a turning point that can't be used is refused" {
     ("via=0.0025,0.0175", "via2: on land, so give a point on the water"),
     ("via=0.0075,0.0205", "within: points in a row must be over twice that far apart"),
     ("via=0.0075,0.0175 via=0.0075,0.0175 via=0.0075,0.0175", "via4: want at most three"),
-    ("via", "syntax: CROSS id start landing knots [leave=time] [within=meters] [via=point]..."),
+    ("via", syntax_advice),
   )
   expect reply_lines(cape(), "{round_the_cape} {more}") == ["ERROR 7 {error}"]
 }
@@ -432,4 +435,93 @@ test "a gap that's reached too late to change the first leg isn't named for the 
   lines = reply_lines(chart, "0.0075,0.0125 0.0025,0.0335 3 {at_eight} {off_the_cape}")
   expect lines[0].starts_with("NONE 7 leg=2 ") and not lines[0].contains("no-data")
   expect lines[1..] == each_later("none", "no-help")
+}
+
+test "a rest counts in every time after it, and a check may fall during it" {
+  legs: List<Text> = [
+    "LEGS 7 minutes=52 miss=11m within=200m {at_eight}",
+    "STEER 074M",
+    "CHECK +10 0.00481,0.00850",
+    "CHECK +20 0.00712,0.01649",
+    "TURN +22 0.00741,0.01749 107M",
+    "CHECK +30 0.00741,0.01749",
+    "CHECK +40 0.00526,0.02445",
+    "CHECK +50 0.00281,0.03241",
+    "END +52 0.00251,0.03340",
+  ]
+  expect reply_lines(cape(), "{round_the_cape} rest=10")
+    == legs + each_later("minutes=52", "no-help")
+}
+
+test "a rest of no minutes changes nothing" {
+  expect reply_lines(cape(), "{round_the_cape} rest=0")
+    == still_water_legs + each_later("minutes=42", "no-help")
+}
+
+test "a turn's minute counts the earlier rests, and not its own" {
+  vias = "{off_the_cape} via=0.0025,0.0335 {off_the_cape}"
+  legs: List<Text> = [
+    "LEGS 7 minutes=128 miss=0m within=200m {at_eight}",
+    "STEER 074M",
+    "TURN +22 0.00741,0.01749 107M",
+    "TURN +57 0.00251,0.03340 287M",
+    "CHECK +60 0.00251,0.03340",
+    "TURN +92 0.00741,0.01749 254M",
+    "CHECK +120 0.00423,0.00650",
+    "END +128 0.00250,0.00050",
+  ]
+  expect reply_lines(cape(), "0.0025,0.0005 0.0025,0.0005 3 {at_eight} rest=15 {vias}")
+    == legs + each_later("minutes=128", "no-help")
+}
+
+test "the heading after a rest is for the tide that's running then" {
+  flows: List<chart.Flow?> = [(-80, 30), (-40, -30)] + steady(40, 0, hours: 13)
+  var tidal = cape()
+  for at, flow in flows {
+    for edit row in tidal.hours[at] {
+      for column in 22..=34 { row[column] = flow }
+    }
+  }
+
+  brisk = reply_lines(tidal, round_the_cape)
+  expect brisk[0].starts_with("LEGS 7 minutes=49 ") and brisk.last() == "WAITING helps +120"
+  expect brisk.has("TURN +22 0.00741,0.01749 100M")
+  expect reply_lines(tidal, "{round_the_cape} rest=30") == [
+    "LEGS 7 minutes=75 miss=11m within=200m {at_eight}",
+    "STEER 074M",
+    "CHECK +15 0.00596,0.01249",
+    "TURN +22 0.00741,0.01749 097M",
+    "CHECK +30 0.00741,0.01749",
+    "CHECK +45 0.00741,0.01749",
+    "CHECK +60 0.00601,0.02400",
+    "END +75 0.00245,0.03358",
+    "LATER +15 minutes=73",
+    "LATER +30 minutes=71",
+    "LATER +45 minutes=70",
+    "LATER +60 minutes=69",
+    "LATER +90 minutes=69",
+    "LATER +120 minutes=69",
+    "WAITING no-help",
+  ]
+}
+
+test "rests count toward the twelve hours" {
+  line = "{past_the_cape} 0.18 {at_eight} {off_the_cape} within=25"
+  expect reply_lines(cape(), line)[0].starts_with("LEGS 7 minutes=690 miss=1m ")
+  lines = reply_lines(cape(), "{line} rest=60")
+  expect lines[0].starts_with("NONE 7 leg=2 nearest=165m blocked=land,off-chart,too-long ")
+  expect lines[1..] == each_later("none", "no-help")
+}
+
+test "a rest that can't be used is refused" {
+  minutes = each("61", "-1", "7.5", "")
+  expect reply_lines(cape(), "{round_the_cape} rest={minutes}")
+    == ["ERROR 7 rest: want 0 to 60 minutes"]
+  expect reply_lines(cape(), "{round_the_cape} rest=5 rest=5") == ["ERROR 7 {syntax_advice}"]
+}
+
+test "a rest without a via is refused before the chart is looked at" {
+  places = each(past_the_cape, "1,1 2,2")
+  expect reply_lines(cape(), "{places} 3 {at_eight} rest={each(10, 0)}")
+    == ["ERROR 7 rest: give a via to rest at"]
 }

@@ -1,6 +1,6 @@
 // Reads the one request that there is:
 //
-//     CROSS ID START LANDING KNOTS [leave=TIME] [within=METERS] [via=POINT]...
+//     CROSS ID START LANDING KNOTS [leave=TIME] [within=METERS] [via=POINT]... [rest=MINUTES]
 import time
 import ./geo { Degrees, Latitude, Longitude, Position }
 
@@ -34,10 +34,14 @@ pub data Request {
   speed: Speed,
   departure: Departure,
   tolerance: ToleranceMeters,
+  rest: RestMinutes,  // at each turning point
 }
 
+const usage =
+  "CROSS id start landing knots [leave=time] [within=meters] [via=point]... [rest=minutes]"
+
 pub table Mistake | advice: Str {
-  syntax          | "CROSS id start landing knots [leave=time] [within=meters] [via=point]..."
+  syntax          | usage
   start           | "want latitude,longitude in degrees"
   via1            | "want latitude,longitude in degrees"
   via2            | "want latitude,longitude in degrees"
@@ -47,6 +51,13 @@ pub table Mistake | advice: Str {
   knots           | "want 0.1 to 10"
   leave           | "want a time like 2027-06-05T09:00:00Z"
   within          | "want 25 to 2000 meters"
+  rest            | "want 0 to 60 minutes"
+  nowhere_to_rest | "give a via to rest at"
+}
+
+// The part of the request that has the mistake.
+pub fn Mistake.field(self) -> Str {
+  if self == :nowhere_to_rest { "rest" } else { @name }
 }
 
 pub data Envelope { id: Id, words: List<Text> }
@@ -65,6 +76,7 @@ pub fn open(datagram: [u8]) -> Envelope? {
 pub fn parse(words: [Text], now: Moment) -> Request fails Mistake {
   [start, landing, knots, ..] = words else fail :syntax
   var departure: Departure? = none, tolerance: ToleranceMeters? = none, vias = List<Text>()
+  var rest: RestMinutes? = none
   for option in words[3..] {
     match option.cut('=') {
       ("leave", some(text)) if departure is none =>
@@ -72,18 +84,23 @@ pub fn parse(words: [Text], now: Moment) -> Request fails Mistake {
       ("within", some(text)) if tolerance is none =>
         tolerance = parse_tolerance(text) else fail :within
       ("via", some(text)) => vias.push(text)
+      ("rest", some(text)) if rest is none => rest = parse_rest(text) else fail :rest
       else => fail :syntax
     }
   }
 
-  Request {
+  request = Request {
     start: parse_position(start) else fail :start,
     turning_points: parse_turning_points(vias),
     landing: parse_position(landing) else fail :landing,
     speed: parse_speed(knots) else fail :knots,
     departure: departure else now.round_up(1m),
     tolerance: tolerance else default_tolerance,
+    rest: rest else 0,
   }
+
+  if rest is not none and vias.is_empty() { fail :nowhere_to_rest }
+  request
 }
 
 const unreadable_via: [Mistake; max_turning_points] = [:via1, :via2, :via3]
@@ -111,3 +128,5 @@ fn parse_speed(text: Str) -> Speed? { Speed.of(try Knots.read(text)) }
 fn parse_departure(text: Str) -> Departure? { Departure.of((try time.parse(text)).round_up(1m)) }
 
 fn parse_tolerance(text: Str) -> ToleranceMeters? { ToleranceMeters.of(try text.to_int()) }
+
+fn parse_rest(text: Str) -> RestMinutes? { RestMinutes.of(try text.to_int()) }

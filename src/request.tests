@@ -13,6 +13,7 @@ test "a start, a landing and a speed are enough" {
     speed: 2.75,
     departure: at("2027-06-05T09:01:00Z"),
     tolerance: 200,
+    rest: 0,
   }
 }
 
@@ -44,6 +45,27 @@ test "the start, the turning points and the landing are read in order" {
   expect read_request("0,0 there 3 via=north") fails :via1
 }
 
+test "a rest is a whole number of minutes, up to an hour, and is given once" {
+  minutes = each(0, 1, 60)
+  expect read_request("0,0 1,1 3 rest={minutes} via=2,2").rest == minutes
+  expect read_request(
+    "0,0 1,1 3 via=2,2 rest={each("61", "-1", "7.5", "5.0", "5m", "")}"
+  ) fails :rest
+  expect read_request("0,0 1,1 3 via=2,2 rest={minutes} rest={minutes}") fails :syntax
+  expect read_request("0,0 1,1 3 via=2,2 rest") fails :syntax
+}
+
+test "a rest without a via is the last mistake to be named" {
+  expect read_request("0,0 1,1 3 rest={each(0, 10)}") fails :nowhere_to_rest
+  expect read_request("0,0 1,1 3 rest=61") fails :rest
+  expect read_request("0,0 1,1 3 rest=5 rest=5") fails :syntax
+  expect read_request("0,0 1,1 3 rest=5 leave=noon") fails :leave
+  expect read_request("0,0 1,1 3 rest=5 within=1") fails :within
+  expect read_request("here 1,1 3 rest=5") fails :start
+  expect read_request("0,0 there 3 rest=5") fails :landing
+  expect read_request("0,0 1,1 fast rest=5") fails :knots
+}
+
 test "a number or a time that's out of range is refused" {
   expect read_request("0,0 1,1 {each("0", "0.09", "10.01", "-3", "inf")}") fails :knots
   expect read_request("0,0 1,1 3 within={each("", "24", "2001")}") fails :within
@@ -68,6 +90,7 @@ test "a request reads back as it was written" (request: Request, is_reversed: Bo
     "leave={time.Timestamp.of(request.departure)}",
     "within={request.tolerance}",
   ]
+  if request.rest > 0 { options.push("rest={request.rest}") }
   if is_reversed { options.reverse() }
   for at, point in request.turning_points {
     options.insert(2 * at, "via={point.latitude},{point.longitude}")
@@ -75,7 +98,12 @@ test "a request reads back as it was written" (request: Request, is_reversed: Bo
 
   start = "{request.start.latitude},{request.start.longitude}"
   landing = "{request.landing.latitude},{request.landing.longitude}"
-  expect read_request("{start} {landing} {request.speed} {options.join(" ")}") == request
+  line = "{start} {landing} {request.speed} {options.join(" ")}"
+  if request.rest > 0 and request.turning_points.is_empty() {
+    expect read_request(line) fails :nowhere_to_rest
+  } else {
+    expect read_request(line) == request
+  }
 }
 
 test "the ends of each range are allowed" {

@@ -25,7 +25,7 @@ pub data Trip {
   speed: Speed,
   departure: Moment,  // A leg has its whole route's.
   tolerance: ToleranceMeters,
-  rest: RestMinutes = 0,  // at each turning point
+  rest: RestMinutes,  // at each turning point
   // Those of the earlier legs and rests, which count toward the twelve hours.
   steps_before: StepCount = 0,
 }
@@ -41,6 +41,7 @@ pub fn Trip.new(chart: Chart, request: Request) -> Trip {
     speed: request.speed,
     departure: request.departure,
     tolerance: request.tolerance,
+    rest: request.rest,
   }
 }
 
@@ -49,6 +50,7 @@ pub spec fn Trip.is_as_asked(self, chart: Chart, request: Request) -> Bool {
     and chart.is_place_of(@landing, request.landing)
     and identical(@scale_at_landing, chart.scale_at(@landing))
     and (@speed, @departure, @tolerance) == (request.speed, request.departure, request.tolerance)
+    and @rest == request.rest
     and @steps_before == 0
 }
 
