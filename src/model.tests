@@ -30,7 +30,8 @@ data Crossing {
   within: Int,
   minutes_past_nine: Int,
   via: List<Place> = [],
-  seconds_used: Int = 0,  // by the earlier legs, if this is one leg of a route
+  rest: Int? = none,
+  seconds_used: Int = 0,  // by the earlier legs and rests, if this is one leg of a route
 }
 
 // When a step begins, in seconds past nine.
@@ -382,6 +383,19 @@ fn Sea.depart_by_legs(self, crossing: Crossing, delay: Int) -> Departure {
   var leg = crossing, behind = List<Place>(), legs = List<Arrival>(), doubts = Set<Text>()
   for point in crossing.via + [crossing.landing] {
     leg.landing = point
+    if legs.size > 0 and crossing.rest is some(minutes) {
+      // A drift is what any heading would do at no speed.
+      (places, obstacle) = @replay(Crossing { ..leg, knots: 0.0 }, 0, delay)
+      if places.size <= minutes * 4 {
+        nearest = leg.millimeters_left(places.last_items(1))[0]
+        return Departure { best: none, nearest, legs, blocked: doubts.union(Set.of([obstacle])) }
+      }
+
+      behind += places[..minutes * 4]
+      leg.start = places[minutes * 4]
+      leg.seconds_used += minutes * 60
+    }
+
     departure = @depart(leg, delay)
     best = departure.best
       else return Departure { ..departure, legs, blocked: departure.blocked.union(doubts) }
@@ -517,6 +531,7 @@ fn Sea.servers_reply(self, crossing: Crossing) -> Text {
   line = "CROSS 1 {crossing.start.text()} {crossing.landing.text()} {crossing.knots} "
     + "within={crossing.within} leave={crossing.leave()}"
     + crossing.via.map(point => " via={point.text()}").join("")
+    + (crossing.rest.map(minutes => " rest={minutes}") else "")
   envelope = request.open(line) else panic("that's a request")
   reply.answer(chart_file.decode(@file()), envelope, nine_o_clock())
 }
@@ -660,15 +675,54 @@ test "such routes often have headings, and are stopped on every leg" {
   expect kinds.filter(kind => not all.contains(kind)).is_empty()
 }
 
+// These charts are small, so most rests are short enough to stay on them.
+fn random_rest(seed: Int) -> Int {
+  var rng = random.new(seed ^ 0x7ea)
+  longest = [2, 2, 10, 60][rng.below(4)]
+  between(edit rng, 1, longest)
+}
+
+test "the server writes the model's reply for a route with rests" (
+  seed: Int,
+  region: Region,
+  cells: Cells,
+  is_cluttered: Bool,
+) {
+  set_time_limit(120s)
+  (sea, crossing) = random_route(seed, region, cells, is_cluttered)
+  _ = checked_reply(sea, Crossing { ..crossing, rest: random_rest(seed) })
+}
+
+test "such rests often leave headings, and are blocked by each thing on a chart" {
+  set_time_limit(120s)
+  replies = List.filled_by(200, seed => {
+    (sea, crossing) = random_route(seed, Region.all[seed % 4], :coarse, is_cluttered: seed % 5 == 0)
+    checked_reply(sea, Crossing { ..crossing, rest: random_rest(seed) })
+  })
+
+  expect replies.count(text => text.starts_with("LEGS")) >= 10
+  expect replies.any(text => text.count("TURN") == 3)
+  after_a_rest = replies.filter(text => not text.contains("leg=1")).join("")
+  kinds = ["=land ", "=excluded ", "=no-data ", "=off-chart ", "helps", "no-help", "unknown"]
+  expect kinds.filter(kind => not after_a_rest.contains(kind)).is_empty()
+}
+
+test "a rest of no minutes changes no route's reply" (seed: Int, region: Region, cells: Cells) {
+  set_time_limit(120s)
+  (sea, crossing) = random_route(seed, region, cells, is_cluttered: false)
+  expect sea.servers_reply(Crossing { ..crossing, rest: 0 }) == sea.servers_reply(crossing)
+}
+
 // Rule 3 from the guide's side. It doesn't use the model, which might share a mistake in the rule.
 test "a departure that's ruled out stays so, whatever the missing currents are" (
   seed: Int,
   region: Region,
   is_cluttered: Bool,
   is_route: Bool,
+  has_rests: Bool,
 ) {
   set_time_limit(120s)
-  (sea, crossing) = if is_route {
+  var (sea, crossing) = if is_route {
     random_route(seed, region, :coarse, is_cluttered)
   } else if is_cluttered {
     cluttered_crossing(seed, region, :coarse)
@@ -676,6 +730,7 @@ test "a departure that's ruled out stays so, whatever the missing currents are" 
     random_crossing(seed, region, :coarse)
   }
 
+  if is_route and has_rests { crossing.rest = random_rest(seed) }
   var rng = random.new(seed)
   known_hours = between(edit rng, 2, 5)
   partial = Sea { ..sea, hours: sea.hours.first_items(known_hours) }

@@ -525,3 +525,44 @@ test "a rest without a via is refused before the chart is looked at" {
   expect reply_lines(cape(), "{places} 3 {at_eight} rest={each(10, 0)}")
     == ["ERROR 7 rest: give a via to rest at"]
 }
+
+// This is the open question in NOTES.md.
+test "a resting group drifts, and its checks and its next heading allow for that" {
+  (chart, line) = (open_water(steady(0, 50)), "{eastward} via=0.015,0.03")
+  expect reply_lines(chart, line)[4] == "TURN +32 0.01496,0.02997 109M"
+  expect reply_lines(chart, "{line} rest=20")[4..9] == [
+    "TURN +32 0.01496,0.02997 120M",
+    "CHECK +45 0.01855,0.02997",  // 13¼ minutes at half a meter a second is 0.00359 degrees.
+    "CHECK +60 0.01917,0.03592",
+    "CHECK +75 0.01696,0.04672",
+    "END +87 0.01526,0.05501",
+  ]
+}
+
+test "a rest that would drift into trouble leaves no heading, and says what's in the way" {
+  (row, word, later, verdict) = each(
+    ("#######", "land", "none", "no-help"),
+    ("xxxxxxx", "excluded", "none", "no-help"),
+    ("???????", "no-data", "no-data", "unknown"),
+  )
+
+  // The drift is stopped 550 m north of the landing, and 2,786 m west of it.
+  chart = chart_of([row, ".......", "......."], steady(0, 50))
+  lines = reply_lines(chart, "{eastward} via=0.015,0.03 rest=20")
+  expect lines[0].starts_with("NONE 7 leg=2 nearest=2840m blocked={word} ")
+  expect lines[1..] == each_later(later, verdict)
+}
+
+test "a rest that outlasts the charts isn't taken to be in still water" {
+  lines = reply_lines(cape(steady(0, 0, hours: 2)), "{round_the_cape} rest=40")
+  expect lines[0].starts_with("NONE 7 leg=2 nearest=1863m blocked=no-data ")
+  expect lines[1..] == each_later("no-data", "unknown")
+}
+
+test "drifting past a point doesn't reach it, but a rest may end there" {
+  // At a meter a second, the group drifts to the landing in 18 and a half minutes.
+  (chart, line) = (open_water(steady(100, 0)), "0.015,0.005 0.015,0.03 0.5 via=0.015,0.02")
+  lines = reply_lines(chart, "{line} rest=19")
+  expect lines.has("TURN +23 0.01500,0.02008 000M") and lines.has("END +42 0.01500,0.03032")
+  expect reply_lines(chart, "{line} rest=30")[0].starts_with("NONE 7 leg=2 nearest=696m within=")
+}
