@@ -208,6 +208,11 @@ pub fn make(chart: Chart, request: Request) -> Plan fails Refusal {
   }
 
   claim if succeeds {
+    route.counts_every_rest(request.rest, result.route.legs)
+      and every option in result.later { route.counts_every_rest(request.rest, option.route.legs) }
+  }
+
+  claim if succeeds {
     result.trip.leaves_on_the_minute()
       and every delay in delays { result.trip.delayed(delay).leaves_on_the_minute() }
   }

@@ -16,7 +16,8 @@ pub data Route {
 
 pub fn Route.lacks_data(self) -> Bool { @finding.lacks_data() or @is_in_doubt }
 
-// `leg` is the part of `trip` that follows the first `count` of `legs`, and leads to its point.
+// `leg` is the part of `trip` that follows the first `count` of `legs`, and leads to its point. It
+// starts where the group has drifted to by then.
 spec fn is_next(
   leg: Trip,
   chart: Chart,
@@ -33,28 +34,47 @@ spec fn is_next(
     and if count == 0 {
       leg.start == trip.start and leg.steps_before == 0
     } else {
-      legs[count - 1].crossing.track.last() == leg.start
-        and leg.steps_before == legs[count - 1].last_step()
+      stopped = legs[count - 1].last_step()
+      legs[count - 1].crossing.track.last() is some(end)
+        and leg.steps_before >= stopped
+        and track.drifted(chart, trip, end, stopped, leg.steps_before - stopped) == leg.start
     }
 }
 
 // Counted from the departure.
 spec fn Leg.last_step(self) -> Int { @trip.steps_before + @crossing.track.size - 1 }
 
-// The track is made of the legs' tracks, and of nothing else.
-spec fn is_joined(track: [Point], legs: [Leg]) -> Bool {
-  track.size - 1 == (if legs.last() is some(last) { last.last_step() } else { 0 })
-    and every leg in legs {
-      every steps, point in leg.crossing.track { track.get(leg.trip.steps_before + steps) == point }
-    }
+// When the first `count` of the legs are over.
+spec fn end_step(legs: [Leg], count: Int) -> Int {
+  if 0 < count <= legs.size { legs[count - 1].last_step() } else { 0 }
 }
 
-// Each leg has the best crossing from where the one before it ends.
+// A leg begins a whole rest after the one before it ends.
+spec fn first_step(trip: Trip, legs: [Leg], at: Int) -> Int {
+  end_step(legs, at) + if at > 0 { trip.rest * 4 } else { 0 }
+}
+
+// The track has each leg's track at that leg's time, and ends with the last.
+spec fn is_joined(track: [Point], legs: [Leg]) -> Bool {
+  track.size - 1 == end_step(legs, legs.size) and every leg in legs {
+    every steps, point in leg.crossing.track { track.get(leg.trip.steps_before + steps) == point }
+  }
+}
+
+// Each leg has the best crossing from where the rest before it ends.
 spec fn are_chained(chart: Chart, trip: Trip, points: [Point], legs: [Leg]) -> Bool {
   every at, leg in legs {
     is_next(leg.trip, chart, trip, points, legs, at)
+      and leg.trip.steps_before == first_step(trip, legs, at)
       and search.is_right(chart, leg.trip, :found(leg.crossing))
   }
+}
+
+// The shortfall names just what stops a drift at the start of `next`, and says how far is left.
+spec fn is_blocked_rest(chart: Chart, trip: Trip, next: Trip, shortfall: Shortfall) -> Bool {
+  shortfall.obstacles.size == 1
+    and track.stops_drift(shortfall.obstacles[0], chart, trip, next.start, next.steps_before)
+    and shortfall.nearest_millimeters == next.distance_from(next.start)
 }
 
 // Either the legs reach the landing, or the finding says why the next one has no heading.
@@ -69,18 +89,15 @@ pub spec fn is_right(chart: Chart, trip: Trip, turning_points: [Point], route: R
       and whole.heading == legs[0].crossing.heading
       and whole.miss_millimeters == legs[legs.size - 1].crossing.miss_millimeters
       and whole.is_cut_off == legs[legs.size - 1].crossing.is_cut_off
-    :no_heading(_) => any next: Trip {
+    :no_heading(shortfall) => any next: Trip {
+      rested = first_step(trip, legs, legs.size)
       is_next(next, chart, trip, points, legs, legs.size)
-        and search.is_right(chart, next, route.finding)
+        and ((next.steps_before == rested and search.is_right(chart, next, route.finding))
+          or (next.steps_before < rested and is_blocked_rest(chart, trip, next, shortfall)))
         and route.is_in_doubt
           == any leg in legs { search.is_in_doubt(chart, leg.trip, leg.crossing) }
     }
   }
-}
-
-// Counted from the departure, a leg begins when the one before it ends.
-spec fn first_step(legs: [Leg], at: Int) -> Int {
-  if 0 < at <= legs.size { legs[at - 1].last_step() } else { 0 }
 }
 
 // The leg's heading leads along that part of the whole track, to within the tolerance of `point`.
@@ -100,6 +117,13 @@ spec fn is_steered(
     }
 }
 
+// The current alone leads along that part of the whole track.
+spec fn is_rest(chart: Chart, trip: Trip, whole: [Point], first: Int, last: Int) -> Bool {
+  0 <= first <= last < whole.size and every step in first..last {
+    track.drifts_to(chart, trip, whole[step], whole[step + 1], step)
+  }
+}
+
 spec fn is_one_track(
   chart: Chart,
   trip: Trip,
@@ -108,7 +132,7 @@ spec fn is_one_track(
   whole: [Point],
 ) -> Bool {
   whole.first() == trip.start
-    and whole.size - 1 == first_step(legs, legs.size) <= 12 * 60 * 4
+    and whole.size - 1 == end_step(legs, legs.size) <= 12 * 60 * 4
     and legs.size <= points.size
     and (every at, leg in legs {
       is_steered(
@@ -116,10 +140,13 @@ spec fn is_one_track(
         trip,
         whole,
         leg.crossing.heading,
-        first_step(legs, at),
+        first_step(trip, legs, at),
         leg.last_step(),
         points[at],
       )
+    })
+    and (every at in 1..legs.size {
+      is_rest(chart, trip, whole, end_step(legs, at), first_step(trip, legs, at))
     })
     and every step in 1..whole.size {
       chart.is_clear_between(whole[step - 1], whole[step], trip.time_at(step - 1))
@@ -142,6 +169,14 @@ pub spec fn can_be_paddled(
   }
 }
 
+// Rule 13. By the end of each leg, the clock shows all of the paddling so far, and a rest for each
+// turn before it.
+pub spec fn counts_every_rest(rest: Int, legs: [Leg]) -> Bool {
+  every at, leg in legs {
+    leg.last_step() == legs[..at + 1].sum(each => each.crossing.track.size - 1) + at * rest * 4
+  }
+}
+
 // The rest before the leg was blocked, with the group at the leg's start.
 fn never_begun(leg: Trip, obstacle: Obstacle) -> Finding {
   :no_heading(Shortfall {
@@ -155,18 +190,19 @@ pub fn find_route(chart: Chart, trip: Trip, turning_points: [Point]) -> Route {
   require trip.steps_before == 0
   claim is_right(chart, trip, turning_points, result)
   claim can_be_paddled(chart, trip, turning_points, result)
+  claim counts_every_rest(trip.rest, result.legs)
 
   var legs = List<Leg>(), track: List<Point> = [trip.start]
   points = turning_points + [trip.landing]
   for at, point in points {
     invariant legs.size == at and are_chained(chart, trip, points, legs)
-    invariant is_joined(track, legs)
+    invariant is_joined(track, legs) and counts_every_rest(trip.rest, legs)
     invariant is_one_track(chart, trip, points, legs, track)
     invariant track.last()
       == if legs.last() is some(last) { last.crossing.track.last() } else { trip.start }
 
-    rest =
-      drift(chart, trip, track[track.size - 1], track.size - 1, if at > 0 { trip.rest } else { 0 })
+    minutes = if at > 0 { trip.rest } else { 0 }
+    rest = drift(chart, trip, track[track.size - 1], track.size - 1, minutes)
     track.extend(rest.places)
     steps_before = track.size - 1
     leg = trip.leg(chart, track[steps_before], point, steps_before)
