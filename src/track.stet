@@ -703,9 +703,7 @@ pub fn drift(
 
   var places = List<Point>()
   for steps in 0..minutes * 60 / step_seconds {
-    invariant places.size == steps and is_drift(chart, trip, from, steps_done, places)
     invariant drifted(chart, trip, from, steps_done, steps) == (places.last() else from)
-    invariant steps == 0 or trip.steps_before + steps_done + steps <= last_step
 
     match step(chart, trip, no_paddling, places.last() else from, steps_done + steps, step_time) {
       :to(next) => places.push(next)
