@@ -33,6 +33,9 @@ fn try_requests(port: net.Port) {
   expect_start(ask(port, "CROSS 2 {slowest}"), "NONE 2 ")
   expect_start(ask(port, "CROSS 3 {slowest_route}"), "LEGS 3 ")
 
+  // Each of the longest rests drifts 720 m, and getting back takes over three hours.
+  expect_start(ask(port, "CROSS 4 {slowest_route} rest=60"), "NONE 4 leg=4 ")
+
   // On a slow machine some of a crowd may be told that it's busy, but nobody gets another's answer.
   replies = tasks.map_index(20, id => ask(port, "CROSS {id} {ordinary}"))
   for id, reply in replies {
