@@ -105,8 +105,9 @@ A route with no heading also says `no-data`, in `blocked` or on its `LATER` line
 currents may have changed an earlier leg, and so where the next one begins.
 
 Each leg takes its own best heading, and is never changed to suit a later one. So `NONE` means that
-no heading gets that leg there *from where it begins*, which is rule 4 in NOTES.md. There may still
-be a way to the landing, and **moving a turning point may help.**
+no heading gets that leg there *from where it begins*, which is rule 4 in NOTES.md, or that the rest
+before it is blocked. There may still be a way to the landing, and **moving a turning point may
+help.**
 
 ### Rests
 With `rest`, the group stops paddling for that long when each leg but the last ends. Rests count in
@@ -167,17 +168,23 @@ route, these are about each leg, from where and when it begins to its own point:
   three seconds.
 
 Proved of a whole route, for each of those departures:
-- Each leg begins at the place and the step where the one before it ends. The route has headings
-  only if every leg does, and otherwise it stops at the first leg that has none.
-- Steering the headings in order makes one unbroken track from the start, of twelve hours at most.
-  Each step begins where the last one ended, 15 seconds after that one began, and only a leg's last
-  step can be partial. Each leg ends within the tolerance of its point.
+- Each leg begins one whole rest after the one before it ends, at the place that the group has
+  drifted to. The route has headings only if every leg does, and otherwise it stops at the first leg
+  that has none.
+- A rest is only given up if something is in its drift's way, or at the twelve hours. Just that is
+  named, and `nearest` is the distance from there to the next point.
+- Steering the headings in order, and drifting through each rest, makes one unbroken track from the
+  start, of twelve hours at most. Each step begins where the last one ended, 15 seconds after that
+  one began, and only a leg's last step can be partial. Each leg ends within the tolerance of its
+  point.
+- The time at the end of each leg is all of the paddling so far, plus a rest for each earlier turn.
 - At every moment, that track is on water that isn't excluded, with currents for both hours.
 - The route's miss is its last leg's, and it's cut off just when that leg is.
 - A route with no heading is marked for `no-data` on account of an earlier leg just when some
   heading there meets missing currents early enough, as NOTES.md puts it. That a later gap can't
   change the leg is only tested.
-- A turn has the next leg's start and heading, and its time rounded up to a minute.
+- A turn has the place where a leg ends, that time rounded up to a minute, and the next leg's
+  heading.
 - The duration is the whole track's. The positions to check are its points at those minutes, evenly
   spaced, and with the turns there are at most six. That's all true without turning points too.
 
@@ -185,8 +192,8 @@ Also proved:
 - The plan warns of the last stretch just when some of its water lacks currents as the track ends.
   Writing that on the `END` line is only tested.
 - A request that has been read is refused only for a reason that's true of it. Otherwise it's
-  planned with its own start, turning points, landing, speed, time and tolerance, and with all six
-  later departures. Which of several reasons is given is only tested.
+  planned with its own start, turning points, landing, speed, time, tolerance and rest, and with all
+  six later departures. Which of several reasons is given is only tested.
 - Waiting is said to help just when a later departure doesn't end as its currents run out, and
   either has a heading where there was none, or saves ten minutes and is better once its miss is
   counted. The best is named. Otherwise it's `unknown` just when one of them has `no-data` or does
@@ -207,10 +214,11 @@ reply's text, its size and the order of its lines, that `blocked` has every obst
 track while it was closing in, and how ties between headings and the spacing of positions are
 chosen. src/model.tests has a plain planner of its own, and the server has to write exactly its
 reply on random charts. Those include cells shorter than a step, the 180th meridian, latitude 85°,
-landings among obstacles and routes. Simulations test the quota, guides who ask at once, shutdown,
-the exit codes and a socket that fails. The scripts in test/ try the built server on a large chart,
-with a crowd, on the slowest kind of route, on the longest last stretch, and with a request that's
-slow enough to be told `BUSY`.
+landings among obstacles, routes and rests. That `rest=0` changes no route's reply is tested on
+random charts too. Simulations test the quota, guides who ask at once, shutdown, the exit codes and
+a socket that fails. The scripts in test/ try the built server on a large chart, with a crowd, on
+the slowest kind of route with and without rests, on the longest last stretch, and with a request
+that's slow enough to be told `BUSY`.
 
 **Checked at run time:** that a departure is a whole minute and a chart's first hour is whole, the
 ranges of the numbers that are read, that there are at most three turning points, and that a step
@@ -218,6 +226,6 @@ and a distance come out finite.
 
 ## The code
 In src/, main serves datagrams, request reads them and reply writes the answers. plan compares
-departures, route joins the legs of one, search tries each heading for a leg, and track steps one
-through a chart, which chart_file reads. stretch walks from a track's end to the landing, and
-proofs/stretch shows that it misses no cell.
+departures, route joins the legs and rests of one, search tries each heading for a leg, and track
+steps a heading or a drift through a chart, which chart_file reads. stretch walks from a track's end
+to the landing, and proofs/stretch shows that it misses no cell.
