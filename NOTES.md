@@ -54,12 +54,9 @@ it is over, so rule 4 says nothing of one whose rest is blocked.
 - A turning point has to be in open water, as a start does. The start, the turning points and the
   landing are read in that order, after the other options, and then checked on the chart in that
   order. A fourth `via` is refused as one too many, whatever it says.
-- `rest` is a whole number of minutes from 0 to 60, and is read in its place among the options. A
-  good one without a `via` is refused after every other mistake in reading the request, and before
-  the checks on the chart.
-- A rest that's blocked, even by the twelve hours, leaves the leg after it with no heading.
-  `blocked` names what stopped the drift, and `nearest` is from its last place to that leg's point.
-  Neither the rest nor the leg before it is changed to avoid that.
+- A bad `rest` is named in its place among the options. A good one without a `via` is refused after
+  every other mistake in reading the request, and before the checks on the chart.
+- A rest is never shortened, nor the leg before it changed, to keep its drift from being blocked.
 - Drifting past a point doesn't count as reaching it. But if a rest ends within the tolerance of the
   next point, that leg may take no time, and its heading then isn't steered at all.
 - Without `via`, a start that's already within the tolerance of the landing is refused. With it,
