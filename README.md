@@ -154,16 +154,16 @@ route, these are about each leg, from where and when it begins to its own point:
   The miss is that point's distance.
 - At every moment of every step, it's on water that isn't excluded, with currents for both hours.
 - A step's current is its cell's blend of those two hours, and is unknown if either is missing.
-- A step is blocked only by something that's in its way, or twelve hours after the departure.
-- Its last stretch isn't barred. That's about every point of the line, however little of a cell it
-  clips.
+- A step is blocked only by something that's in its way, or twelve hours after the departure. Its
+  way is the whole rectangle that it spans, so passing close to land can block it.
+- An offered heading's last stretch isn't barred. That's about every point of the line, however
+  little of a cell it clips.
 - A departure has no heading only if each whole degree's track is barred, or its replay never comes
-  within the tolerance, at the end of a step or partway through one. `nearest` is then the least of
-  the barred tracks' misses and the others' distances at the end of any step.
-- Each obstacle that's named then stops some replay or bars some track, and whatever bars a track is
-  named. `no-data` is left out only if missing currents stopped no barred track, and every other
-  replay meets land, excluded water, the edge or the time limit, with no missing data in that step's
-  way.
+  within the tolerance at a whole second.
+- Some replay then comes as near as `nearest`. No barred track ends nearer, and no other track is
+  nearer at the end of any step.
+- Each obstacle in `blocked` stops some replay or bars some track, and whatever bars a track is
+  there. So is `no-data`, if missing currents stop any track.
 - No heading that arrives and isn't barred beats the one that's offered, counting a meter of miss as
   three seconds.
 
@@ -174,40 +174,46 @@ Proved of a whole route, for each of those departures:
 - A rest is only given up if something is in its drift's way, or at the twelve hours. Just that is
   named, and `nearest` is the distance from there to the next point.
 - Steering the headings in order, and drifting through each rest, makes one unbroken track from the
-  start, of twelve hours at most. Each step begins where the last one ended, 15 seconds after that
-  one began, and only a leg's last step can be partial. Each leg ends within the tolerance of its
-  point.
+  start, of twelve hours at most. Only a leg's last step can be partial, and the group is taken to
+  stay put for the rest of those 15 seconds.
+- Each leg ends within the tolerance of its point. If a rest has already drifted that near, the leg
+  may have no steps, and **nothing is proved of steering its heading.**
 - The time at the end of each leg is all of the paddling so far, plus a rest for each earlier turn.
 - At every moment, that track is on water that isn't excluded, with currents for both hours.
-- The route's miss is its last leg's, and it's cut off just when that leg is.
-- A route with no heading is marked for `no-data` on account of an earlier leg just when some
-  heading there meets missing currents early enough, as NOTES.md puts it. That a later gap can't
-  change the leg is only tested.
+- The route's miss is its last leg's, and it's cut off (see below) just when that leg is.
+- A route with no heading gets `no-data` from an earlier leg just when some heading there meets
+  missing currents within that leg's duration, plus three seconds for each meter of its miss. That a
+  later gap can't change the leg is only tested.
 - A turn has the place where a leg ends, that time rounded up to a minute, and the next leg's
   heading.
 - The duration is the whole track's. The positions to check are its points at those minutes, evenly
   spaced, and with the turns there are at most six. That's all true without turning points too.
 
 Also proved:
-- The plan warns of the last stretch just when some of its water lacks currents as the track ends.
-  Writing that on the `END` line is only tested.
+- For the departure that was asked for, the plan warns of the last stretch just when some of its
+  water lacks currents as the track ends. Writing that on the `END` line is only tested.
 - A request that has been read is refused only for a reason that's true of it. Otherwise it's
   planned with its own start, turning points, landing, speed, time, tolerance and rest, and with all
   six later departures. Which of several reasons is given is only tested.
-- Waiting is said to help just when a later departure doesn't end as its currents run out, and
-  either has a heading where there was none, or saves ten minutes and is better once its miss is
-  counted. The best is named. Otherwise it's `unknown` just when one of them has `no-data` or does
-  end that way.
+- Waiting is said to help just when a later departure isn't cut off, and either has a heading where
+  there was none, or saves ten minutes and is better once its miss is counted. The best is named.
+  Otherwise it's `unknown` just when one of them has `no-data` or is cut off.
+- A crossing is *cut off* just when the cell that it ends in lacks currents at that time. One that's
+  stopped by missing currents in the next cell isn't, so **it may be said to help only because it
+  stops short** (see REVIEWS.md). Before you wait, ask again for the later time, and look at its
+  `miss` and its `END` line.
 - A chart that's accepted has its file's terrain and currents, each in its own cell and hour, and no
   other currents.
 - A datagram gets at most one reply, which goes to its sender, and only if the quota allowed it.
-  That is `BUSY`, or else it's worked out from nothing but the datagram, the chart and the time.
+  The reply is `BUSY`, or else it's worked out from nothing but the datagram, the chart and the
+  time. How the quota is counted for each address is only tested.
 
 **Where the proofs stop.** They're about the plan's values and not the reply's text, and about calls
-that return, so they don't rule out a panic or say that a reply is sent. They take as written the
-float arithmetic of the paddling, of how far a step moves and of a distance. They also take it that
-a step can't pass through the tolerance if it begins more than its own length outside it. "Best" and
-`no-help` are about the crossings that the charts show, and missing currents may hide a better one.
+that return, so they don't rule out a panic or say that a reply is sent. They take on trust the
+arithmetic that turns knots, a magnetic heading and the chart's variation into motion, and that
+converts between degrees and meters. They also take it that a step can't pass through the tolerance
+if it begins more than its own length outside it. "Best" and `no-help` are about the crossings that
+the charts show, and missing currents may hide a better one.
 
 **Only tested:** that arithmetic, reading JSON and requests, that a good chart is accepted, the
 reply's text, its size and the order of its lines, that `blocked` has every obstacle that stopped a
