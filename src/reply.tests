@@ -566,3 +566,61 @@ test "drifting past a point doesn't reach it, but a rest may end there" {
   expect lines.has("TURN +23 0.01500,0.02008 000M") and lines.has("END +42 0.01500,0.03032")
   expect reply_lines(chart, "{line} rest=30")[0].starts_with("NONE 7 leg=2 nearest=696m within=")
 }
+
+const open_row = "..................................."
+
+// Cells that are 111 m each way, with the same current for each hour from 08:00 to 22:00.
+fn all_day(rows: [Str], east: chart.FlowPart = 0, north: chart.FlowPart = 0) -> Chart {
+  chart = chart_of(rows, steady(east, north, hours: 15), cell_size: 0.001)
+  Chart { ..chart, first_hour: nine_o_clock() - 1h }
+}
+
+// Changes the current in some whole columns, from one hour of the day until before another.
+fn Chart.set_flow(edit self, flow: chart.Flow?, columns: (Int, Int), from: Int, until: Int = 23) {
+  for hour in from..until {
+    for edit row in @hours[hour - 8] {
+      for column in columns.0..=columns.1 { row[column] = flow }
+    }
+  }
+}
+
+test "a later track that's stopped by a passing gap before a headland doesn't help" {
+  headland = ".".repeat(10) + "#".repeat(20)
+  rows = List.filled_by(23, row => if row == 20 { open_row[..30] } else { headland[..] })
+  var chart = all_day(rows, east: 100, north: 100)
+  chart.set_flow(none, columns: (2, 29), from: 10)
+  lines = reply_lines(chart, "0.0021,0.0005 0.0025,0.0187 1 within=2000 {at_eight}")
+  expect lines[0].starts_with("NONE 7 nearest=1057m blocked=land ")
+  expect lines.has("LATER +60 131M minutes=2")
+  expect lines.last() == "WAITING unknown"
+}
+
+test "a crossing isn't quicker because a passing gap stops it short" {
+  var chart = all_day([open_row; 9], east: -80)
+  chart.set_flow(none, columns: (32, 34), from: 15)
+  lines = reply_lines(chart, "0.0045,0.0005 0.0045,0.0337 2 {at_eight}")
+  expect lines[0].starts_with("HEADING 7 090M minutes=269 miss=2m ")
+  expect lines.last_items(2) == ["LATER +120 090M minutes=256", "WAITING unknown"]
+}
+
+test "a gap by the shore only cuts a crossing off if it has currents at some hour" {
+  (known_from, verdict) = each((23, "helps +120"), (22, "unknown"))
+  row = ".".repeat(31) + "####"
+  var chart = all_day([row[..]; 9], east: 40)
+  chart.set_flow((-80, 0), columns: (0, 34), from: 8, until: 9)
+  chart.set_flow((-40, 0), columns: (0, 34), from: 9, until: 10)
+  chart.set_flow(none, columns: (30, 30), from: 8, until: known_from)
+  lines = reply_lines(chart, "0.0045,0.0005 0.0045,0.0313 3 {at_eight}")
+  expect lines[0].starts_with("HEADING 7 090M minutes=59 miss=155m ")
+  expect lines.last() == "WAITING {verdict}"
+}
+
+const out_and_back = "0.0045,0.0005 0.0045,0.0005 3 via=0.0045,0.0335 within=1000 {at_eight}"
+
+test "a route isn't quicker because a passing gap turns it short" {
+  var chart = all_day([open_row; 9])
+  chart.set_flow(none, columns: (25, 34), from: 11)
+  lines = reply_lines(chart, out_and_back)
+  expect lines[0].starts_with("LEGS 7 minutes=80 miss=0m ")
+  expect lines.last_items(2) == ["LATER +120 minutes=59", "WAITING unknown"]
+}
