@@ -223,6 +223,15 @@ pub spec fn Chart.has_obstacle(self, obstacle: Obstacle, point: Point, time: Mom
   }
 }
 
+// Some water in that rectangle lacks currents at `time`, but has them at some hour of the chart.
+pub spec fn Chart.is_passing_gap_in_the_way(self, a: Point, b: Point, time: Moment) -> Bool {
+  any point: Point {
+    point.is_between(a, b)
+      and @has_obstacle(:no_data, point, time)
+      and any hour in 0..@hours.size { @has_flow(hour, @row_at(point), @column_at(point)) }
+  }
+}
+
 // Looks in every cell of the rectangle that has `a` and `b` as its corners, so that a step can't
 // jump over a reef, cut a corner, or slip between two cells that only touch diagonally. Missing
 // data is named before any other obstacle.

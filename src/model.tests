@@ -203,6 +203,20 @@ fn Sea.obstacle_between(self, a: Place, b: Place, second: Int) -> Text? {
   words.first()
 }
 
+// Some water between them lacks currents then, but has them at some hour.
+fn Sea.has_passing_gap(self, a: Place, b: Place, second: Int) -> Bool {
+  rows = (@row_of(a), @row_of(b))
+  columns = (@column_of(a), @column_of(b))
+  for row in min(rows.0, rows.1)..=max(rows.0, rows.1) {
+    for column in min(columns.0, columns.1)..=max(columns.0, columns.1) {
+      if @symbol_in(row, column) != '.' or @current_in(row, column, second) is not none { continue }
+      if @hours.any(hour => hour is some(flows) and flows[row][column] is not none) { return true }
+    }
+  }
+
+  false
+}
+
 // In meters a second, east and north.
 fn Sea.paddling(self, crossing: Crossing, heading: Int) -> (F64, F64) {
   angle = (F64(heading) + @variation) * pi / 180.0
@@ -349,6 +363,10 @@ fn Sea.depart(self, crossing: Crossing, delay: Int) -> Departure {
     (places, obstacle) = @replay(crossing, heading, delay)
     left = crossing.millimeters_left(places)
     least = left.min() else panic("a track has its start")
+
+    // The step that's blocked.
+    (from, stopped_at) = (places[places.size - 1], crossing.second_of(delay, places.size - 1))
+    to = @moved(from, @paddling(crossing, heading), stopped_at, 15) else from
     track = @track_to_landing(crossing, heading, delay, places) else {
       nearest = min(nearest, least)
       if left.last() == least or obstacle == "no-data" { blocked.add(obstacle) }
@@ -357,20 +375,19 @@ fn Sea.depart(self, crossing: Crossing, delay: Int) -> Departure {
 
     end = track.size - 1
     miss = crossing.millimeters_left([track[end]])[0]
+
+    // The track has all of the replay just when it ends in the step that was blocked.
+    is_stopped_by_gap = obstacle == "no-data" and track.first_items(places.size) == places
     if @barrier(track[end], crossing.landing) is some(barrier) {
       nearest = min(nearest, miss)
       blocked.add(barrier)
-
-      // The track has all of the replay just when it ends in the step that was blocked.
-      if obstacle == "no-data" and track.first_items(places.size) == places {
-        blocked.add(obstacle)
-      }
-
+      if is_stopped_by_gap { blocked.add(obstacle) }
       continue
     }
 
     second = crossing.second_of(delay, end)
     is_cut_off = @current_in(@row_of(track[end]), @column_of(track[end]), second) is none
+      or (is_stopped_by_gap and @has_passing_gap(from, to, stopped_at))
     has_gap_ahead = @has_gap_between(track[end], crossing.landing, second)
     arrivals.push(Arrival { heading, track, miss, is_cut_off, has_gap_ahead })
   }
@@ -491,12 +508,13 @@ fn Sea.reply(self, crossing: Crossing) -> List<Text> {
     if later.best is some(best) {
       heading = if is_route { "" } else { "{best.steer()} " }
       lines.push("LATER +{delay} {heading}minutes={best.minutes()}")
-      if best.is_cut_off { waiting = "unknown" }
+      is_cut_off = later.legs.any(leg => leg.is_cut_off)
+      if is_cut_off { waiting = "unknown" }
       is_helpful = first.best.map(given => {
         given.minutes() > best.minutes() + 9 and given.cost() > best.cost()
       })
 
-      if is_helpful != false and not best.is_cut_off { helpful.push((best.cost(), delay)) }
+      if is_helpful != false and not is_cut_off { helpful.push((best.cost(), delay)) }
     } else if later.blocked.has("no-data") {
       lines.push("LATER +{delay} no-data")
       waiting = "unknown"
@@ -711,6 +729,41 @@ test "a rest of no minutes changes no route's reply" (seed: Int, region: Region,
   set_time_limit(120s)
   (sea, crossing) = random_route(seed, region, cells, is_cluttered: false)
   expect sea.servers_reply(Crossing { ..crossing, rest: 0 }) == sea.servers_reply(crossing)
+}
+
+// The cell of each point but the start lacks currents from some hour on, which may be the first.
+// The chart has no other gaps.
+fn route_among_gaps(seed: Int, region: Region, cells: Cells) -> (Sea, Crossing) {
+  var (sea, crossing) = random_route(seed, region, cells, is_cluttered: false)
+  var rng = random.new(seed ^ 0x9a9)
+  crossing.via.truncate(rng.below(2))
+  sea.hours = List.filled_by<List<List<(Int, Int)?>>?>(16, _ => {
+    random_currents(edit rng, sea.terrain.size, has_gaps: false)
+  })
+
+  for point in crossing.via + [crossing.landing] {
+    (row, column) = (sea.row_of(point), sea.column_of(point))
+    if sea.symbol_in(row, column) is none { continue }
+    first_hour = rng.below(4)
+    for edit hour in sea.hours[first_hour..] {
+      if edit hour is some(currents) { currents[row][column] = none }
+    }
+  }
+
+  (sea, crossing)
+}
+
+test "the server writes the model's reply among gaps that pass and gaps that don't" {
+  set_time_limit(120s)
+  cells = each(Cells.all)
+  replies = List.filled_by(60, seed => {
+    (sea, crossing) = route_among_gaps(seed, Region.all[seed % 4], cells)
+    checked_reply(sea, crossing)
+  })
+
+  all = replies.join("")
+  kinds = ["HEADING", "LEGS", "helps", "no-help", "unknown"]
+  expect kinds.filter(kind => not all.contains(kind)).is_empty()
 }
 
 // Rule 3 from the guide's side. It doesn't use the model, which might share a mistake in the rule.

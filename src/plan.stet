@@ -125,11 +125,11 @@ spec fn is_first_best(first: Finding, later: [Later], best: Int) -> Bool {
     }
 }
 
-// Nobody waits to find that there's no heading then, that the charts end before it does, that it's
-// no quicker, or that it would have been passed over for the crossing that they gave up.
-spec fn is_worth_the_wait(first: Finding, later: Finding) -> Bool {
-  later is :found(after)
-    and not after.is_cut_off
+// Nobody waits to find that there's no heading then, that missing currents stop any leg of it, that
+// it's no quicker, or that it would have been passed over for the crossing that they gave up.
+spec fn is_worth_the_wait(chart: Chart, first: Finding, later: Route) -> Bool {
+  later.finding is :found(after)
+    and (every leg in later.legs { not track.runs_out_of_currents(chart, leg.trip, leg.crossing) })
     and if first is :found(before) {
       after.track.size < before.track.size and search.score(after) < search.score(before)
     }
@@ -227,7 +227,7 @@ pub fn make(chart: Chart, request: Request) -> Plan fails Refusal {
   claim if succeeds { is_fair(result.waiting, result.route.finding, result.later) }
   claim if succeeds and result.waiting is :helps(delay) {
     any option in result.later {
-      option.delay == delay and is_worth_the_wait(result.route.finding, option.route.finding)
+      option.delay == delay and is_worth_the_wait(chart, result.route.finding, option.route)
     }
   }
 

@@ -420,6 +420,21 @@ pub spec fn meets_gap(chart: Chart, trip: Trip, heading: Heading, steps_done: In
     and blocks(:no_data, chart, trip, paddling(chart, trip.speed, heading), from, steps_done)
 }
 
+// The currents run out where the crossing ends, or a passing gap blocks the step after its end, or
+// the step that it ends partway through.
+pub spec fn runs_out_of_currents(chart: Chart, trip: Trip, crossing: Crossing) -> Bool {
+  opaque
+
+  end = crossing.track.last() else return false
+  last = crossing.track.size - 1
+  steps = if replayed(chart, trip, crossing.heading, last) == end { last } else { last - 1 }
+  (paddle, time) = (paddling(chart, trip.speed, crossing.heading), trip.time_at(steps))
+  not chart.has_currents(end, trip.time_at(last))
+    or (trip.steps_before + steps < last_step
+      and replayed(chart, trip, crossing.heading, steps) is some(from)
+      and chart.is_passing_gap_in_the_way(from, aim(chart, paddle, from, time, 15s) else from, time))
+}
+
 // The crossing is its heading's track to the landing, whether or not its last stretch is barred.
 // Each heading has at most one.
 pub spec fn is_sound(chart: Chart, trip: Trip, crossing: Crossing) -> Bool {
