@@ -16,7 +16,8 @@
 4. I'm not told that there's no heading when a whole compass degree's track ends within the
    tolerance, with a last stretch that isn't barred.
 5. The duration and the positions to check are those of the heading that I was offered.
-6. I'm only told to wait for a departure that has a heading of its own, and a better one.
+6. I'm only told to wait for a departure that has a heading of its own, and a better one. It's never
+   one that a passing gap stops on any leg.
 7. My answer depends on my request, the charts and the time, and not on what anyone sent before.
 8. From the end of any heading that I'm offered, the straight way to my landing meets no excluded
    water, and no land with water beyond it.
@@ -77,11 +78,12 @@ it is over, so rule 4 says nothing of one whose rest is blocked.
 - Positions to check are 5, 10, 15, 20, 30, 60, 120 or 180 minutes apart: the least that gives at
   most six `CHECK` and `TURN` lines together.
 - A later departure comes without its miss or positions. Ask again with its time to get them.
-- A crossing is *cut off* if the currents run out where and when it ends, so that it might have gone
-  on longer. A route is cut off if its last leg is. It's still offered, but a later one that's cut
-  off never helps, even if the departure that was asked for has no heading.
+- A departure that's cut off is still offered, and its `END` line needn't say `no-data`. A later one
+  never helps, even if the departure that was asked for has no heading.
+- A passing gap cuts a leg off from anywhere in the step's rectangle, whatever else is in the way.
+  One hour with currents is enough to make a gap a passing one.
 - For a track that ends exactly on the hour, the two hours around it are that one and the next, as
-  they are for a step. So the `END` line of a crossing that's cut off always says `no-data`.
+  they are for a step.
 - Later departures that help are ranked as headings are. Of two that tie, the earlier is named.
 - A departure may be in the past, if the charts cover it.
 - A datagram gets no reply if it's too long, isn't UTF-8, doesn't begin with `CROSS` (in any case)

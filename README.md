@@ -50,7 +50,7 @@ send the request again.
 | `CHECK +20 POSITION`, `END +110 POSITION` | Where the group should be, that many minutes after leaving. `END` ends with `no-data` if the last stretch crosses water with unknown currents. |
 | `NONE ID nearest= [blocked=] within= leave=` | No track came nearer than `nearest`, which may be less than `within` if one was barred. `blocked` lists what barred tracks, and what stopped the others while they were still closing in: `land`, `excluded`, `no-data`, `off-chart` or `too-long`. It has `no-data` if that stopped any track at all. |
 | `LATER +15 111M minutes=107` | The heading for leaving 15 minutes later. In its place may be `none`, or `no-data` if missing currents could be hiding one. |
-| `WAITING helps +120` | The best of the later departures that help, counting both time and miss. Otherwise it's `no-help`, or `unknown` if one of them has `no-data` or its currents run out as it ends. |
+| `WAITING helps +120` | The best of the later departures that help, counting both time and miss. Otherwise it's `no-help`, or `unknown` if one of them has `no-data` or is cut off. |
 | `ERROR ID FIELD: ADVICE` | The request can't be planned as it is. |
 | `BUSY ID` | It couldn't be planned within ten seconds. |
 
@@ -62,6 +62,13 @@ heading whose last stretch is barred isn't offered, for any departure.
 Missing currents don't bar a heading. `END` says `no-data` if any water on the last stretch lacks
 them for either of the two hours around the track's end, which is the departure plus its whole
 steps. That word changes no ranking, `LATER` line or `WAITING` verdict.
+
+A crossing is *cut off* if its currents run out where and when it ends. It's also cut off if a
+passing gap blocks the step after its end, or the step that it ends partway through, even if that
+step would bring it no nearer. A *passing gap* is water that lacks currents for that step, but has
+them at some hour of the chart. A later departure that's cut off never helps. Water with no currents
+at any hour, as is common near a shore, cuts nothing off, so **a crossing that stops there can still
+help.**
 
 **Hold the heading until the `END` position, and not until its minute.** The minutes are rounded up,
 and a track keeps no margin, so a group that goes by the clock may paddle on into excluded water.
@@ -93,7 +100,8 @@ Each point has to be more than twice the tolerance from the one before. A reply 
 | `NONE ID leg=2 nearest= [blocked=] within= leave=` | That's the first leg with no heading, and `nearest` and `blocked` are its own. No leg's heading is given. |
 | `LATER +15 minutes=42` | The whole route, planned afresh. Or it's `none` or `no-data`, by its first leg with no heading. |
 
-`WAITING` compares whole routes, by their whole durations and last misses.
+`WAITING` compares whole routes, by their whole durations and last misses. A route is cut off if any
+of its legs is.
 
 **Turn at the position, and not by the clock.** A `TURN`'s minutes are rounded up too.
 
@@ -180,7 +188,7 @@ Proved of a whole route, for each of those departures:
   may have no steps, and **nothing is proved of steering its heading.**
 - The time at the end of each leg is all of the paddling so far, plus a rest for each earlier turn.
 - At every moment, that track is on water that isn't excluded, with currents for both hours.
-- The route's miss is its last leg's, and it's cut off (see below) just when that leg is.
+- The route's miss is its last leg's.
 - A route with no heading gets `no-data` from an earlier leg just when some heading there meets
   missing currents within that leg's duration, plus three seconds for each meter of its miss. That a
   later gap can't change the leg is only tested.
@@ -198,10 +206,8 @@ Also proved:
 - Waiting is said to help just when a later departure isn't cut off, and either has a heading where
   there was none, or saves ten minutes and is better once its miss is counted. The best is named.
   Otherwise it's `unknown` just when one of them has `no-data` or is cut off.
-- A crossing is *cut off* just when the cell that it ends in lacks currents at that time. One that's
-  stopped by missing currents in the next cell isn't, so **it may be said to help only because it
-  stops short** (see REVIEWS.md). Before you wait, ask again for the later time, and look at its
-  `miss` and its `END` line.
+- A later departure with headings is cut off just when one of its legs is, by the chart and that
+  leg's replay, as described above. So no wait is advised for one that a passing gap stops.
 - A chart that's accepted has its file's terrain and currents, each in its own cell and hour, and no
   other currents.
 - A datagram gets at most one reply, which goes to its sender, and only if the quota allowed it.

@@ -288,6 +288,61 @@ spec fn Chart.is_passed(self, row: Int, column: Int, hour: Int, found: Obstacle?
         and @terrain[row][column] == :water))
 }
 
+// A passing gap is water that lacks currents at `time`, but has them at some hour. This looks
+// through the whole chart, so it's too slow to ask for every heading.
+pub fn Chart.has_passing_gap_between(self, a: Point, b: Point, time: Moment) -> Bool {
+  claim result == @is_passing_gap_in_the_way(a, b, time)
+
+  low = @cell_of(Point { east: min(a.east, b.east), north: min(a.north, b.north) })
+  high = @cell_of(Point { east: max(a.east, b.east), north: max(a.north, b.north) })
+  hour = @hour_of(time)
+  for other_hour, grid in @hours {
+    // No gap in the rectangle has currents at any of the hours so far.
+    invariant every done in 0..other_hour {
+      every row in low.row..high.row + 1 {
+        every column in low.column..high.column + 1 { not @fills_gap(done, row, column, hour) }
+      }
+    }
+
+    if grid.is_empty() { continue }
+    for row in low.row..high.row + 1 {
+      invariant every done in low.row..row {
+        every column in low.column..high.column + 1 {
+          not @fills_gap(other_hour, done, column, hour)
+        }
+      }
+
+      for column in low.column..high.column + 1 {
+        invariant every done in low.column..column { not @fills_gap(other_hour, row, done, hour) }
+
+        cell = Cell { column, row }
+        if @obstacle_in(cell, hour) == :no_data and @flow_in(cell, other_hour) is not none {
+          // This point is in both the cell and the rectangle.
+          spec inside = Point {
+            east: max(min(a.east, b.east), column * @cell_width.units),
+            north: max(min(a.north, b.north), row * @cell_height.units),
+          }
+
+          prove @row_at(inside) == row and @column_at(inside) == column
+          prove inside.is_between(a, b) and @has_obstacle(:no_data, inside, time)
+          return true
+        }
+      }
+    }
+  }
+
+  false
+}
+
+// The cell is water that has currents at `other_hour`, but not on both sides of `hour`.
+spec fn Chart.fills_gap(self, other_hour: Int, row: Int, column: Int, hour: Int) -> Bool {
+  0 <= row < @terrain.size
+    and 0 <= column < @terrain[row].size
+    and @terrain[row][column] == :water
+    and not @is_charted_cell(row, column, hour)
+    and @has_flow(other_hour, row, column)
+}
+
 // How many meters a degree spans at a point that's on the chart.
 pub fn Chart.scale_at(self, point: Point) -> Scale {
   geo.scale_at(F64(@corner.latitude) + F64(point.north) / units_per_degree)

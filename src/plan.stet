@@ -66,9 +66,9 @@ fn check_places(chart: Chart, trip: Trip, turning_points: [Point]) fails Refusal
 
 // A crossing may be shorter only because it ends farther from the landing, so its minutes alone
 // don't show that it's better.
-fn is_improvement(first: Finding, later: Finding) -> Bool {
-  :found(after) = later else return false
-  if after.is_cut_off { return false }
+fn is_improvement(first: Finding, later: Route) -> Bool {
+  :found(after) = later.finding else return false
+  if later.is_cut_off() { return false }
   :found(before) = first else return true
   before.minutes() - after.minutes() >= min_minutes_saved and cost(after) < cost(before)
 }
@@ -83,7 +83,7 @@ fn rank(helpful: Later) -> Int {
 fn judge_waiting(first: Finding, later: [Later]) -> Waiting {
   claim is_fair(result, first, later)
 
-  helpful = later.filter(option => is_improvement(first, option.route.finding))
+  helpful = later.filter(option => is_improvement(first, option.route))
   if helpful.min_by(rank) is some(best) { return :helps(best.delay) }
   if later.any(option => option.route.lacks_data()) { :unknown } else { :no_help }
 }
@@ -92,23 +92,21 @@ fn judge_waiting(first: Finding, later: [Later]) -> Waiting {
 spec fn is_fair(waiting: Waiting, first: Finding, later: [Later]) -> Bool {
   match waiting {
     :helps(delay) => any at, option in later {
-      option.delay == delay
-        and helps(first, option.route.finding)
-        and is_first_best(first, later, at)
+      option.delay == delay and helps(first, option.route) and is_first_best(first, later, at)
     }
-    :no_help | :unknown => (every option in later { not helps(first, option.route.finding) })
+    :no_help | :unknown => (every option in later { not helps(first, option.route) })
       and (waiting == :unknown) == any option in later {
-        option.route.is_in_doubt or match option.route.finding {
-          :found(crossing) => crossing.is_cut_off
-          :no_heading(shortfall) => shortfall.obstacles.has(:no_data)
+        match option.route.finding {
+          :found(_) => any leg in option.route.legs { leg.is_cut_off }
+          :no_heading(shortfall) => option.route.is_in_doubt or shortfall.obstacles.has(:no_data)
         }
       }
   }
 }
 
-spec fn helps(first: Finding, later: Finding) -> Bool {
-  later is :found(after)
-    and not after.is_cut_off
+spec fn helps(first: Finding, later: Route) -> Bool {
+  later.finding is :found(after)
+    and (every leg in later.legs { not leg.is_cut_off })
     and if first is :found(before) {
       after.minutes() + 10 <= before.minutes() and search.score(after) < search.score(before)
     }
@@ -118,7 +116,7 @@ spec fn is_first_best(first: Finding, later: [Later], best: Int) -> Bool {
   0 <= best < later.size
     and later[best].route.finding is :found(chosen)
     and every at, option in later {
-      if option.route.finding is :found(rival) and helps(first, option.route.finding) {
+      if option.route.finding is :found(rival) and helps(first, option.route) {
         search.score(chosen) < search.score(rival)
           or (search.score(chosen) == search.score(rival) and best <= at)
       }
@@ -129,7 +127,9 @@ spec fn is_first_best(first: Finding, later: [Later], best: Int) -> Bool {
 // it's no quicker, or that it would have been passed over for the crossing that they gave up.
 spec fn is_worth_the_wait(chart: Chart, first: Finding, later: Route) -> Bool {
   later.finding is :found(after)
-    and (every leg in later.legs { not track.runs_out_of_currents(chart, leg.trip, leg.crossing) })
+    and (every leg in later.legs {
+      not track.runs_out_of_currents(chart, leg.trip, leg.crossing)
+    })
     and if first is :found(before) {
       after.track.size < before.track.size and search.score(after) < search.score(before)
     }
@@ -222,6 +222,10 @@ pub fn make(chart: Chart, request: Request) -> Plan fails Refusal {
     stretch = Stretch { from: crossing.track[steps], to: result.trip.landing }
     result.stretch_lacks_currents
       == stretch.crosses_unknown_currents(chart, result.trip.time_at(steps))
+  }
+
+  claim if succeeds {
+    every option in result.later { route.knows_cut_offs(chart, option.route.legs) }
   }
 
   claim if succeeds { is_fair(result.waiting, result.route.finding, result.later) }

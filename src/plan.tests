@@ -1,27 +1,29 @@
-import ./chart { Point }
+import ./route { Leg }
+import ./samples { eastward, open_water, request_of }
 import ./search { Shortfall }
 import ./track { Crossing }
 
-fn taking(minutes: Size, miss_meters: Size = 0, is_cut_off: Bool = false) -> Finding {
-  points = List.filled(minutes * 4 + 1, Point { east: 0, north: 0 })
-  :found(Crossing {
+fn taking(minutes: Size, miss_meters: Size = 0, is_cut_off: Bool = false) -> Route {
+  crossing = Crossing {
     heading: 90,
-    track: points,
+    track: List.filled(minutes * 4 + 1, Point { east: 0, north: 0 }),
     miss_millimeters: miss_meters * 1000,
-    is_cut_off,
+    has_partial_step: false,
     is_stopped_by_gap: is_cut_off,
-  })
+  }
+
+  trip = Trip(open_water([]), request_of(eastward))
+  Route { legs: [Leg { trip, crossing, is_cut_off }], finding: :found(crossing) }
 }
 
-fn stopped_by(obstacle: chart.Obstacle) -> Finding {
-  :no_heading(Shortfall { nearest_millimeters: 900_000, obstacles: [obstacle] })
+fn stopped_by(obstacle: chart.Obstacle) -> Route {
+  shortfall = Shortfall { nearest_millimeters: 900_000, obstacles: [obstacle] }
+  Route { legs: [], finding: :no_heading(shortfall) }
 }
 
-fn judge(first: Finding, later: [Finding]) -> Waiting {
-  judge_waiting(first, List.filled_by(later.size, i => Later {
-    delay: delays[i],
-    route: Route { legs: [], finding: later[i] },
-  }))
+fn judge(first: Route, later: [Route]) -> Waiting {
+  options = List.filled_by(later.size, i => Later { delay: delays[i], route: later[i] })
+  judge_waiting(first.finding, options)
 }
 
 test "waiting has to save ten minutes" {

@@ -219,12 +219,12 @@ fn longest_reply(turns: track.TurnCount, minutes: Size) -> Text {
     heading: 0,
     track: List.filled(minutes * 4 + 1, point),
     miss_millimeters: 2_000_000,
-    is_cut_off: false,
+    has_partial_step: false,
     is_stopped_by_gap: false,
   }
 
   trip = track.Trip(chart, samples.request_of("-80,-170 -80,-170 3 within=2000"))
-  leg = route.Leg { trip, crossing }  // So each turn is as late as the end.
+  leg = route.Leg { trip, crossing, is_cut_off: false }  // So each turn is as late as the end.
   found = route.Route { legs: List.filled(turns + 1, leg), finding: :found(crossing) }
   made = Plan {
     trip,

@@ -1,9 +1,9 @@
 // Plans one departure leg by leg. A crossing with no turning points is a route with one leg.
 import ./chart { Chart, Obstacle, Point }
 import ./search { Finding, Shortfall, find_heading, gap_may_change }
-import ./track { Crossing, Heading, Trip, drift, is_part_of }
+import ./track { Crossing, Heading, Trip, drift, is_cut_off, is_part_of }
 
-pub data Leg { trip: Trip, crossing: Crossing }
+pub data Leg { trip: Trip, crossing: Crossing, is_cut_off: Bool }
 
 pub data Route {
   legs: List<Leg>,  // in order, up to the first that has no heading
@@ -14,7 +14,15 @@ pub data Route {
   is_in_doubt: Bool = false,
 }
 
-pub fn Route.lacks_data(self) -> Bool { @finding.lacks_data() or @is_in_doubt }
+pub fn Route.is_cut_off(self) -> Bool { @legs.any(leg => leg.is_cut_off) }
+
+// Missing currents might be hiding a heading, or the end of a leg.
+pub fn Route.lacks_data(self) -> Bool {
+  match @finding {
+    :found(_) => @is_cut_off()
+    :no_heading(shortfall) => shortfall.obstacles.has(:no_data) or @is_in_doubt
+  }
+}
 
 // `leg` is the part of `trip` that follows the first `count` of `legs`, and leads to its point. It
 // starts where the group has drifted to by then.
@@ -70,6 +78,12 @@ spec fn are_chained(chart: Chart, trip: Trip, points: [Point], legs: [Leg]) -> B
   }
 }
 
+pub spec fn knows_cut_offs(chart: Chart, legs: [Leg]) -> Bool {
+  every leg in legs {
+    leg.is_cut_off == track.runs_out_of_currents(chart, leg.trip, leg.crossing)
+  }
+}
+
 // The shortfall names just what stops a drift at the start of `next`, and says how far is left.
 spec fn is_blocked_rest(chart: Chart, trip: Trip, next: Trip, shortfall: Shortfall) -> Bool {
   shortfall.obstacles.size == 1
@@ -88,7 +102,6 @@ pub spec fn is_right(chart: Chart, trip: Trip, turning_points: [Point], route: R
       and is_joined(whole.track, legs)
       and whole.heading == legs[0].crossing.heading
       and whole.miss_millimeters == legs[legs.size - 1].crossing.miss_millimeters
-      and whole.is_cut_off == legs[legs.size - 1].crossing.is_cut_off
     :no_heading(shortfall) => any next: Trip {
       rested = first_step(trip, legs, legs.size)
       is_next(next, chart, trip, points, legs, legs.size)
@@ -191,13 +204,14 @@ pub fn find_route(chart: Chart, trip: Trip, turning_points: [Point]) -> Route {
   claim is_right(chart, trip, turning_points, result)
   claim can_be_paddled(chart, trip, turning_points, result)
   claim counts_every_rest(trip.rest, result.legs)
+  claim knows_cut_offs(chart, result.legs)
 
   var legs = List<Leg>(), track: List<Point> = [trip.start]
   points = turning_points + [trip.landing]
   for at, point in points {
     invariant legs.size == at and are_chained(chart, trip, points, legs)
     invariant is_joined(track, legs) and counts_every_rest(trip.rest, legs)
-    invariant is_one_track(chart, trip, points, legs, track)
+    invariant is_one_track(chart, trip, points, legs, track) and knows_cut_offs(chart, legs)
     invariant track.last()
       == if legs.last() is some(last) { last.crossing.track.last() } else { trip.start }
 
@@ -216,7 +230,7 @@ pub fn find_route(chart: Chart, trip: Trip, turning_points: [Point]) -> Route {
       :found(crossing) => {
         proof is_part_of(chart, trip, leg, crossing)
         track.extend(crossing.track[1..])
-        legs.push(Leg { trip: leg, crossing })
+        legs.push(Leg { trip: leg, crossing, is_cut_off: is_cut_off(chart, leg, crossing) })
       }
       :no_heading(shortfall) => {
         is_in_doubt = legs.any(earlier => gap_may_change(chart, earlier.trip, earlier.crossing))

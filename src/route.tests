@@ -53,8 +53,8 @@ test "a leg that takes all twelve hours leaves the next one no steps" {
 test "a route is cut off if its last leg is" {
   chart = open_water(steady(0, 0, hours: 2))
   found = route(chart, "0.015,0.005 0.015,0.056 3", [place(150, 300)])
-  expect found.legs.map(leg => leg.crossing.is_cut_off) == [false, true]
-  expect found.finding is :found(whole) and whole.is_cut_off
+  expect found.legs.map(leg => leg.is_cut_off) == [false, true]
+  expect found.finding is :found(_) and found.is_cut_off()
 }
 
 // Points are spaced to prevent this, but near a pole the lengths of a degree at two of them can

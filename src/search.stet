@@ -9,14 +9,6 @@ pub data Shortfall { nearest_millimeters: Int, obstacles: List<Obstacle> }
 
 pub type Finding = found(Crossing) | no_heading(Shortfall)
 
-// Missing currents might be hiding a heading, or the end of the crossing that was found.
-pub fn Finding.lacks_data(self) -> Bool {
-  match self {
-    :found(crossing) => crossing.is_cut_off
-    :no_heading(shortfall) => shortfall.obstacles.has(:no_data)
-  }
-}
-
 // In milliseconds. Each meter of miss counts as three seconds, which is longer than paddling it
 // takes unless the tide nearly stops the group. So a heading that's aimed at the landing beats a
 // quicker one that grazes the tolerance, and one that takes far longer to end a few meters nearer.

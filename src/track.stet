@@ -85,7 +85,7 @@ pub data Crossing {
   heading: Heading,
   track: List<Point>,  // the start, and then the place after each step. The last may be cut short.
   miss_millimeters: Int,
-  is_cut_off: Bool,         // The currents run out where it ends, so it might have gone on longer.
+  has_partial_step: Bool,   // It ends partway through its last step.
   is_stopped_by_gap: Bool,  // It ends in or before a step that missing currents block.
 }
 
@@ -149,6 +149,19 @@ fn paddling(chart: Chart, speed: Speed, heading: Heading) -> Velocity {
   Velocity { east: meters_per_second * angle.sin(), north: meters_per_second * angle.cos() }
 }
 
+// Where a step would be after `length` with nothing in its way, if its current is known.
+fn destination(
+  chart: Chart,
+  paddle: Velocity,
+  from: Point,
+  time: Moment,
+  length: Duration,
+) -> Point? {
+  current = try chart.current_at(from, time)
+  over_ground = Velocity { east: paddle.east + current.east, north: paddle.north + current.north }
+  chart.moved(from, over_ground, length)
+}
+
 // The first `length` of the step that follows `steps_done` others, and begins at `from`.
 fn step(
   chart: Chart,
@@ -170,9 +183,7 @@ fn step(
 
   if trip.steps_before + steps_done >= max_steps { return :blocked(:too_long) }
   time = trip.time_after(steps_done)
-  current = chart.current_at(from, time) else return :blocked(:no_data)
-  over_ground = Velocity { east: paddle.east + current.east, north: paddle.north + current.north }
-  to = chart.moved(from, over_ground, length)
+  to = destination(chart, paddle, from, time, length) else return :blocked(:no_data)
   if chart.obstacle_between(from, to, time) is some(obstacle) {
     :blocked(obstacle)
   } else {
@@ -432,7 +443,11 @@ pub spec fn runs_out_of_currents(chart: Chart, trip: Trip, crossing: Crossing) -
   not chart.has_currents(end, trip.time_at(last))
     or (trip.steps_before + steps < last_step
       and replayed(chart, trip, crossing.heading, steps) is some(from)
-      and chart.is_passing_gap_in_the_way(from, aim(chart, paddle, from, time, 15s) else from, time))
+      and chart.is_passing_gap_in_the_way(
+        from,
+        aim(chart, paddle, from, time, 15s) else from,
+        time,
+      ))
 }
 
 // The crossing is its heading's track to the landing, whether or not its last stretch is barred.
@@ -452,7 +467,7 @@ pub spec fn is_sound(chart: Chart, trip: Trip, crossing: Crossing) -> Bool {
         and crossing.is_stopped_by_gap == meets_gap(chart, trip, crossing.heading, last - 1)))
     and (every steps in 0..last - 1 { not arrives_midway(chart, trip, crossing.heading, steps) })
     and crossing.miss_millimeters == trip.distance_from(track[last])
-    and crossing.is_cut_off == not chart.has_currents(track[last], trip.time_at(last))
+    and crossing.has_partial_step == (replayed(chart, trip, crossing.heading, last) != track[last])
     and (every steps in 1..track.size { not trip.is_done(track[steps - 1], track[steps]) })
     and every steps in 1..track.size {
       chart.is_clear_between(track[steps - 1], track[steps], trip.time_at(steps - 1))
@@ -558,7 +573,7 @@ pub fn follow(chart: Chart, trip: Trip, heading: Heading) -> Outcome {
   paddle = paddling(chart, trip.speed, heading)
   var track: List<Point> = [trip.start]
   var left = trip.millimeters_left(trip.start)
-  var nearest = left, is_stopped_by_gap = false
+  var nearest = left, has_partial_step = false, is_stopped_by_gap = false
   loop {
     invariant every steps, point in track { replayed(chart, trip, heading, steps) == point }
     invariant every steps in 1..track.size {
@@ -588,6 +603,7 @@ pub fn follow(chart: Chart, trip: Trip, heading: Heading) -> Outcome {
       prove chart.is_clear_between(from, end, trip.time_at(steps_done))
       track.push(end)
       left = trip.millimeters_left(end)
+      has_partial_step = true
       break
     }
 
@@ -613,8 +629,23 @@ pub fn follow(chart: Chart, trip: Trip, heading: Heading) -> Outcome {
     }
   }
 
-  is_cut_off = chart.current_at(track[track.size - 1], trip.time_after(track.size - 1)) is none
-  :arrives(Crossing { heading, track, miss_millimeters: left, is_cut_off, is_stopped_by_gap })
+  :arrives(Crossing { heading, track, miss_millimeters: left, has_partial_step, is_stopped_by_gap })
+}
+
+// Missing currents may have ended the crossing sooner than they would at another time.
+pub fn is_cut_off(chart: Chart, trip: Trip, crossing: Crossing) -> Bool {
+  proved require is_sound(chart, trip, crossing)
+  claim result == runs_out_of_currents(chart, trip, crossing)
+
+  last = crossing.track.size - 1
+  if chart.current_at(crossing.end(), trip.time_after(last)) is none { return true }
+  if not crossing.is_stopped_by_gap { return false }
+
+  steps_done = if crossing.has_partial_step { last - 1 } else { last }
+  (from, time) = (crossing.track[steps_done], trip.time_after(steps_done))
+  to = destination(chart, paddling(chart, trip.speed, crossing.heading), from, time, step_time)
+    else panic("a track only ends in or after a step whose current is known")
+  chart.has_passing_gap_between(from, to, time)
 }
 
 // Missing currents stop a replay of `heading` before it has gone on for longer than `time`.
