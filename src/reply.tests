@@ -624,3 +624,11 @@ test "a route isn't quicker because a passing gap turns it short" {
   expect lines[0].starts_with("LEGS 7 minutes=80 miss=0m ")
   expect lines.last_items(2) == ["LATER +120 minutes=59", "WAITING unknown"]
 }
+
+test "a route isn't better because a foul tide turns it short" {
+  var chart = all_day([open_row; 9])
+  chart.set_flow((-200, 0), columns: (25, 34), from: 10)
+  lines = reply_lines(chart, out_and_back)
+  expect lines[0].starts_with("LEGS 7 minutes=80 miss=0m ") and lines.has("LATER +90 minutes=59")
+  expect lines.last() == "WAITING no-help"
+}
