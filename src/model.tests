@@ -357,6 +357,10 @@ fn Sea.track_to_landing(
 // with that leg's heading.
 data Departure { best: Arrival?, nearest: Int, blocked: Set<Text>, legs: List<Arrival> = [] }
 
+fn Departure.cost(self) -> Int {
+  (@best?.seconds() else panic("it has no heading")) * 1000 + @legs.sum(leg => leg.miss * 3)
+}
+
 fn Sea.depart(self, crossing: Crossing, delay: Int) -> Departure {
   var arrivals = List<Arrival>(), nearest = Int.max_value(), blocked = Set<Text>()
   for heading in 0..360 {
@@ -511,10 +515,10 @@ fn Sea.reply(self, crossing: Crossing) -> List<Text> {
       is_cut_off = later.legs.any(leg => leg.is_cut_off)
       if is_cut_off { waiting = "unknown" }
       is_helpful = first.best.map(given => {
-        given.minutes() > best.minutes() + 9 and given.cost() > best.cost()
+        given.minutes() > best.minutes() + 9 and first.cost() > later.cost()
       })
 
-      if is_helpful != false and not is_cut_off { helpful.push((best.cost(), delay)) }
+      if is_helpful != false and not is_cut_off { helpful.push((later.cost(), delay)) }
     } else if later.blocked.has("no-data") {
       lines.push("LATER +{delay} no-data")
       waiting = "unknown"

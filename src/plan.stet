@@ -1,10 +1,10 @@
 // Works out what to tell a guide.
 import ./chart { Chart, Point }
 import ./request { Request }
-import ./route { Route, find_route }
+import ./route { Leg, Route, find_route }
 import ./search { Finding, cost, last_stretch }
 import ./stretch { Stretch }
-import ./track { Trip }
+import ./track { Crossing, Trip }
 
 // The turning points are numbered from 1.
 pub type Place = start | via(number: Int) | landing
@@ -123,15 +123,18 @@ spec fn is_first_best(first: Finding, later: [Later], best: Int) -> Bool {
     }
 }
 
+// In millimeters of miss, at three seconds to the meter. A step is 15 seconds.
+spec fn score(whole: Crossing, legs: [Leg]) -> Int {
+  whole.track.size * 5000 + legs.sum(leg => leg.crossing.miss_millimeters)
+}
+
 // Nobody waits to find that there's no heading then, that missing currents stop any leg of it, that
-// it's no quicker, or that it would have been passed over for the crossing that they gave up.
-spec fn is_worth_the_wait(chart: Chart, first: Finding, later: Route) -> Bool {
+// it's no quicker, or that it's no better once every leg's miss is counted.
+spec fn is_worth_the_wait(chart: Chart, first: Route, later: Route) -> Bool {
   later.finding is :found(after)
-    and (every leg in later.legs {
-      not track.runs_out_of_currents(chart, leg.trip, leg.crossing)
-    })
-    and if first is :found(before) {
-      after.track.size < before.track.size and search.score(after) < search.score(before)
+    and (every leg in later.legs { not track.runs_out_of_currents(chart, leg.trip, leg.crossing) })
+    and if first.finding is :found(before) {
+      after.track.size < before.track.size and score(after, later.legs) < score(before, first.legs)
     }
 }
 
@@ -231,7 +234,7 @@ pub fn make(chart: Chart, request: Request) -> Plan fails Refusal {
   claim if succeeds { is_fair(result.waiting, result.route.finding, result.later) }
   claim if succeeds and result.waiting is :helps(delay) {
     any option in result.later {
-      option.delay == delay and is_worth_the_wait(chart, result.route.finding, option.route)
+      option.delay == delay and is_worth_the_wait(chart, result.route, option.route)
     }
   }
 

@@ -1,7 +1,5 @@
-import ./route { Leg }
 import ./samples { eastward, open_water, request_of }
 import ./search { Shortfall }
-import ./track { Crossing }
 
 fn taking(minutes: Size, miss_meters: Size = 0, is_cut_off: Bool = false) -> Route {
   crossing = Crossing {
