@@ -16,8 +16,8 @@
 4. I'm not told that there's no heading when a whole compass degree's track ends within the
    tolerance, with a last stretch that isn't barred.
 5. The duration and the positions to check are those of the heading that I was offered.
-6. I'm only told to wait for a departure that has a heading of its own, and a better one. It's never
-   one that a passing gap stops on any leg.
+6. I'm only told to wait for a departure that has a heading of its own, and is better than mine once
+   every leg's miss is counted. It's never one that a passing gap stops on any leg.
 7. My answer depends on my request, the charts and the time, and not on what anyone sent before.
 8. From the end of any heading that I'm offered, the straight way to my landing meets no excluded
    water, and no land with water beyond it.
@@ -41,8 +41,8 @@ it is over, so rule 4 says nothing of one whose rest is blocked.
 - "A little later" is up to two hours. A later departure that isn't cut off *helps* if it has a
   heading when the one that was asked for has none, even if that one has `no-data`. Otherwise it has
   to save ten minutes of paddling, and more than three seconds for each meter that it ends farther
-  from the landing. Routes are compared by their whole durations, with the same rests, and their
-  last misses.
+  from the landing. Routes are compared by their whole durations, with the same rests, and the
+  unrounded misses of all their legs, added up.
 - A departure with no heading says `no-data` whenever any heading's track runs into missing
   currents, even while it's moving away from the landing, since the tide may turn.
 - A route with no heading also says `no-data` if, on an earlier leg, any heading runs into missing
@@ -84,7 +84,8 @@ it is over, so rule 4 says nothing of one whose rest is blocked.
   One hour with currents is enough to make a gap a passing one.
 - For a track that ends exactly on the hour, the two hours around it are that one and the next, as
   they are for a step.
-- Later departures that help are ranked as headings are. Of two that tie, the earlier is named.
+- Later departures that help are ranked by duration, plus three seconds for each meter of every
+  leg's miss. Of two that tie, the earlier is named.
 - A departure may be in the past, if the charts cover it.
 - A datagram gets no reply if it's too long, isn't UTF-8, doesn't begin with `CROSS` (in any case)
   and an id, or is over its address's quota. An IPv6 /64 network counts as one address.

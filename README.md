@@ -100,8 +100,8 @@ Each point has to be more than twice the tolerance from the one before. A reply 
 | `NONE ID leg=2 nearest= [blocked=] within= leave=` | That's the first leg with no heading, and `nearest` and `blocked` are its own. No leg's heading is given. |
 | `LATER +15 minutes=42` | The whole route, planned afresh. Or it's `none` or `no-data`, by its first leg with no heading. |
 
-`WAITING` compares whole routes, by their whole durations and last misses. A route is cut off if any
-of its legs is.
+`WAITING` compares whole routes, by their whole durations and the misses of all their legs, added up,
+at three seconds a meter. A route is cut off if any of its legs is.
 
 **Turn at the position, and not by the clock.** A `TURN`'s minutes are rounded up too.
 
@@ -204,8 +204,8 @@ Also proved:
   planned with its own start, turning points, landing, speed, time, tolerance and rest, and with all
   six later departures. Which of several reasons is given is only tested.
 - Waiting is said to help just when a later departure isn't cut off, and either has a heading where
-  there was none, or saves ten minutes and is better once its miss is counted. The best is named.
-  Otherwise it's `unknown` just when one of them has `no-data` or is cut off.
+  there was none, or saves ten minutes and is better once every leg's miss is counted. The best is
+  named. Otherwise it's `unknown` just when one of them has `no-data` or is cut off.
 - A later departure with headings is cut off just when one of its legs is, by the chart and that
   leg's replay, as described above. So no wait is advised for one that a passing gap stops.
 - A chart that's accepted has its file's terrain and currents, each in its own cell and hour, and no

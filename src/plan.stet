@@ -2,7 +2,7 @@
 import ./chart { Chart, Point }
 import ./request { Request }
 import ./route { Leg, Route, find_route }
-import ./search { Finding, cost, last_stretch }
+import ./search { last_stretch, weigh }
 import ./stretch { Stretch }
 import ./track { Crossing, Trip }
 
@@ -64,32 +64,32 @@ fn check_places(chart: Chart, trip: Trip, turning_points: [Point]) fails Refusal
   }
 }
 
-// A crossing may be shorter only because it ends farther from the landing, so its minutes alone
-// don't show that it's better.
-fn is_improvement(first: Finding, later: Route) -> Bool {
-  :found(after) = later.finding else return false
-  if later.is_cut_off() { return false }
-  :found(before) = first else return true
-  before.minutes() - after.minutes() >= min_minutes_saved and cost(after) < cost(before)
+// The lowest is the best. Every leg's miss counts, or a route would gain by turning short.
+fn cost(route: Route) -> Int {
+  :found(whole) = route.finding else panic("only departures with headings are compared")
+  weigh(whole.seconds(), route.legs.sum(leg => leg.crossing.miss_millimeters))
 }
 
-// The lowest is the best.
-fn rank(helpful: Later) -> Int {
-  :found(crossing) = helpful.route.finding else panic("a helpful departure has a heading")
-  cost(crossing)
+// A crossing may be shorter only because it ends farther from the landing, so its minutes alone
+// don't show that it's better.
+fn is_improvement(first: Route, later: Route) -> Bool {
+  :found(after) = later.finding else return false
+  if later.is_cut_off() { return false }
+  :found(before) = first.finding else return true
+  before.minutes() - after.minutes() >= min_minutes_saved and cost(later) < cost(first)
 }
 
 // Picks the best of the departures that help, or the earliest of those if they tie.
-fn judge_waiting(first: Finding, later: [Later]) -> Waiting {
+fn judge_waiting(first: Route, later: [Later]) -> Waiting {
   claim is_fair(result, first, later)
 
   helpful = later.filter(option => is_improvement(first, option.route))
-  if helpful.min_by(rank) is some(best) { return :helps(best.delay) }
+  if helpful.min_by(option => cost(option.route)) is some(best) { return :helps(best.delay) }
   if later.any(option => option.route.lacks_data()) { :unknown } else { :no_help }
 }
 
 // The rule in NOTES.md. `later` is in order of departure.
-spec fn is_fair(waiting: Waiting, first: Finding, later: [Later]) -> Bool {
+spec fn is_fair(waiting: Waiting, first: Route, later: [Later]) -> Bool {
   match waiting {
     :helps(delay) => any at, option in later {
       option.delay == delay and helps(first, option.route) and is_first_best(first, later, at)
@@ -104,21 +104,22 @@ spec fn is_fair(waiting: Waiting, first: Finding, later: [Later]) -> Bool {
   }
 }
 
-spec fn helps(first: Finding, later: Route) -> Bool {
+spec fn helps(first: Route, later: Route) -> Bool {
   later.finding is :found(after)
     and (every leg in later.legs { not leg.is_cut_off })
-    and if first is :found(before) {
-      after.minutes() + 10 <= before.minutes() and search.score(after) < search.score(before)
+    and if first.finding is :found(before) {
+      after.minutes() + 10 <= before.minutes()
+        and score(after, later.legs) < score(before, first.legs)
     }
 }
 
-spec fn is_first_best(first: Finding, later: [Later], best: Int) -> Bool {
+spec fn is_first_best(first: Route, later: [Later], best: Int) -> Bool {
   0 <= best < later.size
     and later[best].route.finding is :found(chosen)
     and every at, option in later {
       if option.route.finding is :found(rival) and helps(first, option.route) {
-        search.score(chosen) < search.score(rival)
-          or (search.score(chosen) == search.score(rival) and best <= at)
+        (least, other) = (score(chosen, later[best].route.legs), score(rival, option.route.legs))
+        least < other or (least == other and best <= at)
       }
     }
 }
@@ -132,7 +133,9 @@ spec fn score(whole: Crossing, legs: [Leg]) -> Int {
 // it's no quicker, or that it's no better once every leg's miss is counted.
 spec fn is_worth_the_wait(chart: Chart, first: Route, later: Route) -> Bool {
   later.finding is :found(after)
-    and (every leg in later.legs { not track.runs_out_of_currents(chart, leg.trip, leg.crossing) })
+    and (every leg in later.legs {
+      not track.runs_out_of_currents(chart, leg.trip, leg.crossing)
+    })
     and if first.finding is :found(before) {
       after.track.size < before.track.size and score(after, later.legs) < score(before, first.legs)
     }
@@ -231,7 +234,7 @@ pub fn make(chart: Chart, request: Request) -> Plan fails Refusal {
     every option in result.later { route.knows_cut_offs(chart, option.route.legs) }
   }
 
-  claim if succeeds { is_fair(result.waiting, result.route.finding, result.later) }
+  claim if succeeds { is_fair(result.waiting, result.route, result.later) }
   claim if succeeds and result.waiting is :helps(delay) {
     any option in result.later {
       option.delay == delay and is_worth_the_wait(chart, result.route, option.route)
@@ -249,6 +252,6 @@ pub fn make(chart: Chart, request: Request) -> Plan fails Refusal {
     later.push(Later { delay, route: find_route(chart, trip.delayed(delay), turning_points) })
   }
 
-  waiting = judge_waiting(first.finding, later)
+  waiting = judge_waiting(first, later)
   Plan { trip, turning_points, route: first, stretch_lacks_currents, later, waiting }
 }

@@ -21,7 +21,7 @@ fn stopped_by(obstacle: chart.Obstacle) -> Route {
 
 fn judge(first: Route, later: [Route]) -> Waiting {
   options = List.filled_by(later.size, i => Later { delay: delays[i], route: later[i] })
-  judge_waiting(first.finding, options)
+  judge_waiting(first, options)
 }
 
 test "waiting has to save ten minutes" {
@@ -49,4 +49,30 @@ test "missing data leaves the question open, unless another departure settles it
   expect judge(taking(60), [stopped_by(:land)]) == :no_help
   expect judge(taking(60), [stopped_by(:no_data)]) == :unknown
   expect judge(taking(60), [stopped_by(:no_data), taking(40)]) == :helps(30)
+}
+
+// A route with a leg for each miss.
+fn missing_by(millimeters: [Size], minutes: Size) -> Route {
+  last = taking(minutes).legs[0]
+  legs = millimeters.map(miss_millimeters => {
+    Leg { ..last, crossing: Crossing { ..last.crossing, miss_millimeters } }
+  })
+
+  Route { legs, finding: :found(legs[legs.size - 1].crossing) }
+}
+
+test "routes are compared by the unrounded misses of all their legs" {
+  first = missing_by([0, 0, 0], minutes: 60)
+  expect judge(first, [missing_by([100_000, 99_999, 1], minutes: 50)]) == :no_help
+  expect judge(first, [missing_by([100_000, 99_998, 1], minutes: 50)]) == :helps(15)
+
+  // The first departure's own misses count too, but don't stand in for the ten minutes.
+  short = missing_by([900_000, 0], minutes: 60)
+  expect judge(short, [missing_by([0, 900_000], minutes: 50)]) == :helps(15)
+  expect judge(short, [missing_by([0, 0], minutes: 51)]) == :no_help
+}
+
+test "a route isn't picked for turning short" {
+  later = [missing_by([900_000, 0], minutes: 40), missing_by([0, 0], minutes: 50)]
+  expect judge(stopped_by(:land), later) == :helps(30)
 }

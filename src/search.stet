@@ -12,16 +12,16 @@ pub type Finding = found(Crossing) | no_heading(Shortfall)
 // In milliseconds. Each meter of miss counts as three seconds, which is longer than paddling it
 // takes unless the tide nearly stops the group. So a heading that's aimed at the landing beats a
 // quicker one that grazes the tolerance, and one that takes far longer to end a few meters nearer.
-pub fn cost(crossing: Crossing) -> Int { crossing.seconds() * 1000 + crossing.miss_millimeters * 3 }
+pub fn weigh(seconds: Int, miss_millimeters: Int) -> Int { seconds * 1000 + miss_millimeters * 3 }
+
+fn cost(crossing: Crossing) -> Int { weigh(crossing.seconds(), crossing.miss_millimeters) }
 
 pub fn last_stretch(trip: Trip, crossing: Crossing) -> Stretch {
   Stretch { from: crossing.end(), to: trip.landing }
 }
 
 // In millimeters of miss, at three seconds to the meter. A step is 15 seconds.
-pub spec fn score(crossing: Crossing) -> Int {
-  crossing.track.size * 5000 + crossing.miss_millimeters
-}
+spec fn score(crossing: Crossing) -> Int { crossing.track.size * 5000 + crossing.miss_millimeters }
 
 // What bars the way from the end of a crossing to the landing.
 spec fn barred_by(chart: Chart, trip: Trip, crossing: Crossing) -> Obstacle? {
