@@ -563,7 +563,7 @@ test "drifting past a point doesn't reach it, but a rest may end there" {
   // At a meter a second, the group drifts to the landing in 18 and a half minutes.
   (chart, line) = (open_water(steady(100, 0)), "0.015,0.005 0.015,0.03 0.5 via=0.015,0.02")
   lines = reply_lines(chart, "{line} rest=19")
-  expect lines.has("TURN +23 0.01500,0.02008 000M") and lines.has("END +42 0.01500,0.03032")
+  expect lines.has("TURN +23 0.01500,0.02008 none") and lines.has("END +42 0.01500,0.03032")
   expect reply_lines(chart, "{line} rest=30")[0].starts_with("NONE 7 leg=2 nearest=696m within=")
 }
 
@@ -631,4 +631,19 @@ test "a route isn't better because a foul tide turns it short" {
   lines = reply_lines(chart, out_and_back)
   expect lines[0].starts_with("LEGS 7 minutes=80 miss=0m ") and lines.has("LATER +90 minutes=59")
   expect lines.last() == "WAITING no-help"
+}
+
+test "a turn shows no heading if its rest drifts to the landing" {
+  beside = ".".repeat(18) + "x".repeat(17)
+  rows = List.filled_by(9, row => if row == 3 { beside[..] } else { open_row[..] })
+  line = "0.0049,0.0005 0.0049,0.0205 2 via=0.0049,0.0105 rest=25 {at_eight}"
+  lines = reply_lines(all_day(rows, east: 80), line)
+  expect lines.has("TURN +11 0.00490,0.01060 none") and lines.has("END +36 0.00490,0.02138")
+}
+
+test "a turn shows no heading if its rest drifts to the next one, which has its own rest" {
+  line = "0.0049,0.0005 0.0049,0.0345 2 via=0.0049,0.0055 via=0.0049,0.0155 rest=25 {at_eight}"
+  lines = reply_lines(all_day([open_row; 9], east: 80), line)
+  expect lines.filter(text => text.starts_with("TURN") or text.starts_with("END"))
+    == ["TURN +5 0.00490,0.00543 none", "TURN +30 0.00490,0.01621 090M", "END +63 0.00490,0.03438"]
 }
