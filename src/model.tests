@@ -321,7 +321,13 @@ fn Sea.has_gap_between(self, end: Place, landing: Place, second: Int) -> Bool {
   })
 }
 
-data Arrival { heading: Int, track: List<Place>, miss: Int, is_cut_off: Bool, has_gap_ahead: Bool }
+data Arrival {
+  heading: Int?,  // There's none to steer if it takes no step.
+  track: List<Place>,
+  miss: Int,
+  is_cut_off: Bool,
+  has_gap_ahead: Bool,
+}
 
 fn Arrival.seconds(self) -> Int { (@track.size - 1) * 15 }
 fn Arrival.minutes(self) -> Int { (@seconds() + 59) / 60 }
@@ -393,10 +399,12 @@ fn Sea.depart(self, crossing: Crossing, delay: Int) -> Departure {
     is_cut_off = @current_in(@row_of(track[end]), @column_of(track[end]), second) is none
       or (is_stopped_by_gap and @has_passing_gap(from, to, stopped_at))
     has_gap_ahead = @has_gap_between(track[end], crossing.landing, second)
-    arrivals.push(Arrival { heading, track, miss, is_cut_off, has_gap_ahead })
+    steered: Int? = if end > 0 { heading } else { none }
+    arrivals.push(Arrival { heading: steered, track, miss, is_cut_off, has_gap_ahead })
   }
 
-  best = arrivals.sorted_by(one => (one.cost(), one.heading))
+  // The sort is stable, so the lower number wins a tie.
+  best = arrivals.sorted_by(one => one.cost())
   Departure { best: best.first(), nearest, blocked }
 }
 
@@ -464,7 +472,10 @@ fn Sea.refusal(self, crossing: Crossing) -> Text? {
   none
 }
 
-fn Arrival.steer(self) -> Text { "{@heading.zero_pad(3)}M" }
+fn Arrival.steer(self) -> Text {
+  @heading.map(degrees => "{degrees.zero_pad(3)}M") else "none"
+}
+
 fn Arrival.end(self) -> Text { "+{@minutes()} {@track[@track.size - 1].text(5)}" }
 
 fn first_lines(first: Departure, is_route: Bool, terms: Str) -> List<Text> {
@@ -727,6 +738,37 @@ test "such rests often leave headings, and are blocked by each thing on a chart"
   after_a_rest = replies.filter(text => not text.contains("leg=1")).join("")
   kinds = ["=land ", "=excluded ", "=no-data ", "=off-chart ", "helps", "no-help", "unknown"]
   expect kinds.filter(kind => not after_a_rest.contains(kind)).is_empty()
+}
+
+// The point after the first turn is put about where the rest there drifts to.
+fn drifting_route(seed: Int, region: Region) -> (Sea, Crossing) {
+  var (sea, crossing) = random_route(seed, region, :coarse, is_cluttered: false)
+  var rng = random.new(seed ^ 0xd21f7)
+  minutes = between(edit rng, 10, 20)
+  crossing.rest = minutes
+  crossing.within = between(edit rng, 25, 150)
+  if sea.refusal(crossing) is not none { return (sea, crossing) }
+
+  first = sea.depart(Crossing { ..crossing, landing: crossing.via[0] }, 0).best
+    else return (sea, crossing)
+  start = first.track[first.track.size - 1]
+  resting = Crossing { ..crossing, start, knots: 0.0, seconds_used: first.seconds() }
+  end = sea.replay(resting, 0, 0).0.get(minutes * 4) else return (sea, crossing)
+  point = Place { ..end, latitude: end.latitude + between(edit rng, -200_000, 200_000) }
+  if crossing.via.size > 1 { crossing.via[1] = point } else { crossing.landing = point }
+  (sea, crossing)
+}
+
+test "the server writes the model's reply for a rest that drifts to the next point" {
+  set_time_limit(120s)
+  replies = List.filled_by(100, seed => {
+    (sea, crossing) = drifting_route(seed, Region.all[seed % 4])
+    checked_reply(sea, crossing)
+  })
+
+  turns = replies.join("").lines().filter(line => line.starts_with("TURN")).map(line => Text(line))
+  expect turns.count(line => line.ends_with(" none")) >= 3
+  expect turns.count(line => line.ends_with("M")) >= 3
 }
 
 test "a rest of no minutes changes no route's reply" (seed: Int, region: Region, cells: Cells) {

@@ -141,6 +141,10 @@ spec fn is_worth_the_wait(chart: Chart, first: Route, later: Route) -> Bool {
     }
 }
 
+spec fn sets_out(route: Route) -> Bool {
+  if route.legs.size > 0 { route.legs[0].crossing.track.size > 1 }
+}
+
 spec fn point_for(place: Place, trip: Trip, turning_points: [Point]) -> Point? {
   match place {
     :start => trip.start
@@ -232,6 +236,11 @@ pub fn make(chart: Chart, request: Request) -> Plan fails Refusal {
 
   claim if succeeds {
     every option in result.later { route.knows_cut_offs(chart, option.route.legs) }
+  }
+
+  // The heading that a departure opens with is one to steer.
+  claim if succeeds {
+    sets_out(result.route) and every option in result.later { sets_out(option.route) }
   }
 
   claim if succeeds { is_fair(result.waiting, result.route, result.later) }

@@ -252,7 +252,7 @@ pub fn Route.turns(self) -> List<Turn> {
   claim every at, turn in result {
     (ended, next) = (@legs[at], @legs[at + 1])
     ended.crossing.track.last() == turn.point
-      and turn.heading == next.crossing.heading
+      and turn.heading == (if next.crossing.track.size > 1 { next.crossing.heading } else { none })
       and (turn.minutes - 1) * 4 < ended.last_step() <= turn.minutes * 4
   }
 
