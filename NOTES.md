@@ -28,6 +28,7 @@
     point in order.
 12. That whole track, rests included, never crosses land, excluded water or unknown currents.
 13. Every time in my reply counts all the resting that comes before it.
+14. Every heading that I'm shown is one to steer, for at least part of a step.
 
 On a route, rules 1, 4 and 8 hold for each leg, from where it begins to its own point. Rule 9 is
 about the last leg, since nobody paddles the other last stretches. A leg begins when the rest before
@@ -59,7 +60,7 @@ it is over, so rule 4 says nothing of one whose rest is blocked.
   every other mistake in reading the request, and before the checks on the chart.
 - A rest is never shortened, nor the leg before it changed, to keep its drift from being blocked.
 - Drifting past a point doesn't count as reaching it. But if a rest ends within the tolerance of the
-  next point, that leg may take no time, and its heading then isn't steered at all.
+  next point, that leg may have no steps. Its miss still counts, and so does any rest after it.
 - Without `via`, a start that's already within the tolerance of the landing is refused. With it,
   each point has to be over twice the tolerance from the one before, by the length of a degree at
   the later one.

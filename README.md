@@ -96,7 +96,7 @@ Each point has to be more than twice the tolerance from the one before. A reply 
 |-|-|
 | `LEGS ID minutes= miss= within= leave=` | Every leg has a heading. These are the whole duration, and the last leg's miss. |
 | `STEER 074M` | The first leg's heading. |
-| `TURN +22 POSITION 107M` | Where and when a leg ends, and the next one's heading. A `TURN`'s minute is when its rest begins, and its heading is the one to steer after the rest. All minutes count from the departure. Only `END` can say `no-data`, since nobody paddles the other last stretches. |
+| `TURN +22 POSITION 107M` | Where and when a leg ends, and the next one's heading. A `TURN`'s minute is when its rest begins, and its heading is the one to steer after the rest. **If it shows `none` in the heading's place, don't paddle that leg,** since the rest leaves the group near enough to its point. All minutes count from the departure. Only `END` can say `no-data`, since nobody paddles the other last stretches. |
 | `NONE ID leg=2 nearest= [blocked=] within= leave=` | That's the first leg with no heading, and `nearest` and `blocked` are its own. No leg's heading is given. |
 | `LATER +15 minutes=42` | The whole route, planned afresh. Or it's `none` or `no-data`, by its first leg with no heading. |
 
@@ -185,7 +185,8 @@ Proved of a whole route, for each of those departures:
   start, of twelve hours at most. Only a leg's last step can be partial, and the group is taken to
   stay put for the rest of those 15 seconds.
 - Each leg ends within the tolerance of its point. If a rest has already drifted that near, the leg
-  may have no steps, and **nothing is proved of steering its heading.**
+  may have no steps. The first leg always has one, so the heading that a departure opens with is
+  steered.
 - The time at the end of each leg is all of the paddling so far, plus a rest for each earlier turn.
 - At every moment, that track is on water that isn't excluded, with currents for both hours.
 - The route's miss is its last leg's.
@@ -193,7 +194,7 @@ Proved of a whole route, for each of those departures:
   missing currents within that leg's duration, plus three seconds for each meter of its miss. That a
   later gap can't change the leg is only tested.
 - A turn has the place where a leg ends, that time rounded up to a minute, and the next leg's
-  heading.
+  heading, or none just when that leg has no steps.
 - The duration is the whole track's. The positions to check are its points at those minutes, evenly
   spaced, and with the turns there are at most six. That's all true without turning points too.
 

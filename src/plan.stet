@@ -141,10 +141,6 @@ spec fn is_worth_the_wait(chart: Chart, first: Route, later: Route) -> Bool {
     }
 }
 
-spec fn sets_out(route: Route) -> Bool {
-  if route.legs.size > 0 { route.legs[0].crossing.track.size > 1 }
-}
-
 spec fn point_for(place: Place, trip: Trip, turning_points: [Point]) -> Point? {
   match place {
     :start => trip.start
@@ -240,7 +236,8 @@ pub fn make(chart: Chart, request: Request) -> Plan fails Refusal {
 
   // The heading that a departure opens with is one to steer.
   claim if succeeds {
-    sets_out(result.route) and every option in result.later { sets_out(option.route) }
+    route.sets_out(result.route.legs)
+      and every option in result.later { route.sets_out(option.route.legs) }
   }
 
   claim if succeeds { is_fair(result.waiting, result.route, result.later) }
@@ -253,6 +250,7 @@ pub fn make(chart: Chart, request: Request) -> Plan fails Refusal {
   trip = Trip(chart, request)
   turning_points = request.turning_points.map(position => chart.point_of(position))
   check_places(chart, trip, turning_points)
+  prove route.starts_outside_tolerance(chart, trip, turning_points)
   first = find_route(chart, trip, turning_points)
   stretch_lacks_currents = first.finding is :found(crossing)
     and last_stretch(trip, crossing).lacks_currents(chart, trip.time_after(crossing.track.size - 1))

@@ -101,7 +101,8 @@ fn marks_text(chart: Chart, crossing: Crossing, turns: [Turn]) -> Text {
   var lines = List<(Int, Text)>()
   for turn in turns {
     place = position_text(chart, turn.point)
-    lines.push((turn.minutes, "TURN +{turn.minutes} {place} {heading_text(turn.heading)}\n"))
+    heading = turn.heading.map(heading_text) else "none"
+    lines.push((turn.minutes, "TURN +{turn.minutes} {place} {heading}\n"))
   }
 
   for check in crossing.checkpoints(turns.size) {

@@ -190,6 +190,16 @@ pub spec fn counts_every_rest(rest: Int, legs: [Leg]) -> Bool {
   }
 }
 
+pub spec fn starts_outside_tolerance(chart: Chart, trip: Trip, turning_points: [Point]) -> Bool {
+  first_point = turning_points.first() else trip.landing
+  track.distance_to(chart, trip.start, first_point) > trip.tolerance * 1000
+}
+
+// The first leg has a step.
+pub spec fn sets_out(legs: [Leg]) -> Bool {
+  if legs.size > 0 { legs[0].crossing.track.size > 1 }
+}
+
 // The rest before the leg was blocked, with the group at the leg's start.
 fn never_begun(leg: Trip, obstacle: Obstacle) -> Finding {
   :no_heading(Shortfall {
@@ -205,6 +215,7 @@ pub fn find_route(chart: Chart, trip: Trip, turning_points: [Point]) -> Route {
   claim can_be_paddled(chart, trip, turning_points, result)
   claim counts_every_rest(trip.rest, result.legs)
   claim knows_cut_offs(chart, result.legs)
+  claim if starts_outside_tolerance(chart, trip, turning_points) { sets_out(result.legs) }
 
   var legs = List<Leg>(), track: List<Point> = [trip.start]
   points = turning_points + [trip.landing]
@@ -212,6 +223,7 @@ pub fn find_route(chart: Chart, trip: Trip, turning_points: [Point]) -> Route {
     invariant legs.size == at and are_chained(chart, trip, points, legs)
     invariant is_joined(track, legs) and counts_every_rest(trip.rest, legs)
     invariant is_one_track(chart, trip, points, legs, track) and knows_cut_offs(chart, legs)
+    invariant if starts_outside_tolerance(chart, trip, turning_points) { sets_out(legs) }
     invariant track.last()
       == if legs.last() is some(last) { last.crossing.track.last() } else { trip.start }
 
@@ -243,9 +255,9 @@ pub fn find_route(chart: Chart, trip: Trip, turning_points: [Point]) -> Route {
   Route { legs, finding: :found(whole) }
 }
 
-// Where a leg ends and the rest begins, and the next leg's heading. The minutes are from the
-// departure.
-pub data Turn { minutes: Int, point: Point, heading: Heading }
+// Where a leg ends and the rest begins, and the next leg's heading, or none if that leg has no
+// steps. The minutes are from the departure.
+pub data Turn { minutes: Int, point: Point, heading: Heading? }
 
 pub fn Route.turns(self) -> List<Turn> {
   claim result.size == @legs.size - 1
@@ -257,11 +269,11 @@ pub fn Route.turns(self) -> List<Turn> {
   }
 
   List.filled_by(@legs.size - 1, at => {
-    ended = @legs[at]
+    (ended, next) = (@legs[at], @legs[at + 1].crossing)
     Turn {
       minutes: ended.trip.minutes_after(ended.crossing.track.size - 1),
       point: ended.crossing.end(),
-      heading: @legs[at + 1].crossing.heading,
+      heading: if next.seconds() > 0 { next.heading } else { none },
     }
   })
 }
