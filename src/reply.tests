@@ -647,3 +647,30 @@ test "a turn shows no heading if its rest drifts to the next one, which has its 
   expect lines.filter(text => text.starts_with("TURN") or text.starts_with("END"))
     == ["TURN +5 0.00490,0.00543 none", "TURN +30 0.00490,0.01621 090M", "END +63 0.00490,0.03438"]
 }
+
+test "what stops a track that's closing in is named, though a foul tide had set it back" {
+  islet = ".".repeat(15) + "x" + ".".repeat(19)
+  var chart = all_day(List.filled_by(9, row => if row is 6..=7 { islet[..] } else { open_row[..] }))
+  chart.set_flow((-200, 0), columns: (0, 34), from: 8, until: 9)
+  chart.set_flow((-100, -50), columns: (0, 34), from: 9, until: 10)
+  expect reply_lines(chart, "0.0075,0.0205 0.0045,0.0335 2 {at_eight}")[0]
+    == "NONE 7 nearest=212m blocked=excluded,off-chart within=200m {at_eight}"
+}
+
+test "the twelve hours are named if a track is closing in again by then" {
+  var chart = Chart { ..all_day([open_row; 9]), cell_width: 0.01, cell_height: 0.01 }
+  chart.set_flow((-150, 0), columns: (0, 34), from: 8, until: 15)
+  expect reply_lines(chart, "0.045,0.305 0.045,0.335 1.5 {at_eight}")[0]
+    == "NONE 7 nearest=3340m blocked=off-chart,too-long within=200m {at_eight}"
+}
+
+test "a beach that blocks the first step is named if it's ahead, and not if it's behind" {
+  (west, north, start, shortfall) = each(
+    ("##.", 200, "0.00205", "nearest=2944m blocked=off-chart"),
+    ("..#", 0, "0.00195", "nearest=3507m blocked=land"),
+  )
+  row = west + ".".repeat(32)
+  chart = all_day([row[..]; 9], east: 0, north: chart.FlowPart(north))
+  expect reply_lines(chart, "0.0045,{start} 0.0045,0.0335 3 {at_eight}")[0]
+    == "NONE 7 {shortfall} within=200m {at_eight}"
+}
