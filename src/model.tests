@@ -379,7 +379,10 @@ fn Sea.depart(self, crossing: Crossing, delay: Int) -> Departure {
     to = @moved(from, @paddling(crossing, heading), stopped_at, 15) else from
     track = @track_to_landing(crossing, heading, delay, places) else {
       nearest = min(nearest, least)
-      if left.last() == least or obstacle == "no-data" { blocked.add(obstacle) }
+      ends = crossing.millimeters_left([from, to])
+      judged = if obstacle == "too-long" { left.last_items(2) } else { ends[..] }
+      is_closing_in = judged.size == 1 or judged[1] < judged[0]
+      if is_closing_in or obstacle == "no-data" { blocked.add(obstacle) }
       continue
     }
 

@@ -48,8 +48,8 @@ spec fn are_all_barred(chart: Chart, trip: Trip, limit: Int) -> Bool {
   }
 }
 
-// The heading misses or is barred, and gets no nearer than `nearest`. What bars it is named, and
-// missing data goes unnamed only if it makes no difference.
+// The heading misses or is barred, and gets no nearer than `nearest`. What bars it is named, as is
+// what stops it while it's closing in, and missing data goes unnamed only if it makes no difference.
 spec fn is_accounted_for(
   chart: Chart,
   trip: Trip,
@@ -59,6 +59,9 @@ spec fn is_accounted_for(
 ) -> Bool {
   (not track.gets_there(chart, trip, heading)
       and track.comes_no_nearer_than(nearest, chart, trip, heading)
+      and (if track.is_stopped_closing_in(chart, trip, heading) {
+        any obstacle in named { track.is_stopped_by(obstacle, chart, trip, heading) }
+      })
       and (named.has(:no_data) or track.is_stopped_whatever_is_missing(chart, trip, heading)))
     or any crossing: Crossing {
       crossing.heading == heading
@@ -77,8 +80,14 @@ spec fn is_reached(distance: Int, chart: Chart, trip: Trip) -> Bool {
     }
 }
 
+// Only missing data is to blame for stopping a track that had arrived, or wasn't closing in.
 spec fn stops_or_bars(obstacle: Obstacle, chart: Chart, trip: Trip) -> Bool {
-  (any heading in 0..360 { track.is_stopped_by(obstacle, chart, trip, heading) })
+  (any heading in 0..360 {
+    track.is_stopped_by(obstacle, chart, trip, heading)
+      and if obstacle != :no_data {
+        not track.gets_there(chart, trip, heading) and track.is_stopped_closing_in(chart, trip, heading)
+      }
+  })
     or any crossing: Crossing {
       track.is_sound(chart, trip, crossing) and barred_by(chart, trip, crossing) == obstacle
     }

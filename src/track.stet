@@ -387,6 +387,27 @@ pub spec fn is_stopped_by(obstacle: Obstacle, chart: Chart, trip: Trip, heading:
   }
 }
 
+// The step that stops a replay of `heading` would have ended nearer to the landing than it began.
+// At the twelve hours that's asked of the last step that was taken, and is so if there's none.
+pub spec fn is_stopped_closing_in(chart: Chart, trip: Trip, heading: Heading) -> Bool {
+  opaque
+
+  paddle = paddling(chart, trip.speed, heading)
+  any steps in 0..=last_step {
+    replayed(chart, trip, heading, steps) is some(from)
+      and replayed(chart, trip, heading, steps + 1) is none
+      and if trip.steps_before + steps < last_step {
+        aim(chart, paddle, from, trip.time_at(steps), 15s) is some(to)
+          and trip.distance_from(to) < trip.distance_from(from)
+      } else if steps > 0 {
+        replayed(chart, trip, heading, steps - 1) is some(before)
+          and trip.distance_from(from) < trip.distance_from(before)
+      } else {
+        true
+      }
+  }
+}
+
 // It runs on known currents into something that more data wouldn't take away.
 pub spec fn is_stopped_whatever_is_missing(chart: Chart, trip: Trip, heading: Heading) -> Bool {
   opaque
@@ -568,6 +589,10 @@ pub fn follow(chart: Chart, trip: Trip, heading: Heading) -> Outcome {
       and comes_no_nearer_than(miss.nearest_millimeters, chart, trip, heading)
       and (if miss.blocked_by is some(obstacle) { is_stopped_by(obstacle, chart, trip, heading) })
       and (miss.blocked_by == :no_data or is_stopped_whatever_is_missing(chart, trip, heading))
+  }
+
+  claim if result is :misses(miss) and miss.blocked_by != :no_data {
+    (miss.blocked_by is not none) == is_stopped_closing_in(chart, trip, heading)
   }
 
   paddle = paddling(chart, trip.speed, heading)
