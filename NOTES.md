@@ -29,6 +29,8 @@
 12. That whole track, rests included, never crosses land, excluded water or unknown currents.
 13. Every time in my reply counts all the resting that comes before it.
 14. Every heading that I'm shown is one to steer, for at least part of a step.
+15. `blocked` names whatever stopped a track that was closing in, and nothing else but what barred a
+    track or blocked a rest, and `no-data`.
 
 On a route, rules 1, 4 and 8 hold for each leg, from where it begins to its own point. Rule 9 is
 about the last leg, since nobody paddles the other last stretches. A leg begins when the rest before

@@ -48,11 +48,15 @@ send the request again.
 |-|-|
 | `HEADING ID 114M minutes= miss= within= leave=` | Hold 114° magnetic. The track ends `miss` from the landing, and its last stretch isn't barred. |
 | `CHECK +20 POSITION`, `END +110 POSITION` | Where the group should be, that many minutes after leaving. `END` ends with `no-data` if the last stretch crosses water with unknown currents. |
-| `NONE ID nearest= [blocked=] within= leave=` | No track came nearer than `nearest`, which may be less than `within` if one was barred. `blocked` lists what barred tracks, and what stopped the others while they were still closing in: `land`, `excluded`, `no-data`, `off-chart` or `too-long`. It has `no-data` if that stopped any track at all. |
+| `NONE ID nearest= [blocked=] within= leave=` | No track came nearer than `nearest`, which may be less than `within` if one was barred. `blocked` lists what barred tracks, and what stopped the others while they were closing in: `land`, `excluded`, `no-data`, `off-chart` or `too-long`. It has `no-data` if that stopped any track at all. |
 | `LATER +15 111M minutes=107` | The heading for leaving 15 minutes later. In its place may be `none`, or `no-data` if missing currents could be hiding one. |
 | `WAITING helps +120` | The best of the later departures that help, counting both time and miss. Otherwise it's `no-help`, or `unknown` if one of them has `no-data` or is cut off. |
 | `ERROR ID FIELD: ADVICE` | The request can't be planned as it is. |
 | `BUSY ID` | It couldn't be planned within ten seconds. |
+
+A blocked track is *closing in* if the blocked step, taken whole, would have ended nearer to its
+point than it began. At the twelve hours it's judged by the last step taken, and a track with none
+is closing in. How near it came earlier doesn't matter.
 
 The *last stretch* is the straight line on the chart from a track's end to the landing, both
 included. It's *barred* by `excluded` if any of it is in excluded water, and otherwise by `land` if
@@ -170,8 +174,9 @@ route, these are about each leg, from where and when it begins to its own point:
   within the tolerance at a whole second.
 - Some replay then comes as near as `nearest`. No barred track ends nearer, and no other track is
   nearer at the end of any step.
-- Each obstacle in `blocked` stops some replay or bars some track, and whatever bars a track is
-  there. So is `no-data`, if missing currents stop any track.
+- Each obstacle in `blocked` bars some track, or stops one that never arrives and is closing in, or
+  is `no-data` and stops some replay. Whatever bars a track is there, and so is something in the way
+  of each track that's stopped while closing in. So is `no-data`, if missing currents stop any track.
 - No heading that arrives and isn't barred beats the one that's offered, counting a meter of miss as
   three seconds.
 
@@ -223,8 +228,8 @@ if it begins more than its own length outside it. "Best" and `no-help` are about
 the charts show, and missing currents may hide a better one.
 
 **Only tested:** that arithmetic, reading JSON and requests, that a good chart is accepted, the
-reply's text, its size and the order of its lines, that `blocked` has every obstacle that stopped a
-track while it was closing in, and how ties between headings and the spacing of positions are
+reply's text, its size and the order of its lines, which obstacle is named if several are in one
+step's way, and how ties between headings and the spacing of positions are
 chosen. src/model.tests has a plain planner of its own, and the server has to write exactly its
 reply on random charts. Those include cells shorter than a step, the 180th meridian, latitude 85°,
 landings among obstacles, routes and rests. That `rest=0` changes no route's reply is tested on

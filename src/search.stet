@@ -49,7 +49,8 @@ spec fn are_all_barred(chart: Chart, trip: Trip, limit: Int) -> Bool {
 }
 
 // The heading misses or is barred, and gets no nearer than `nearest`. What bars it is named, as is
-// what stops it while it's closing in, and missing data goes unnamed only if it makes no difference.
+// what stops it while it's closing in, and missing data goes unnamed only if it makes no
+// difference.
 spec fn is_accounted_for(
   chart: Chart,
   trip: Trip,
@@ -85,7 +86,8 @@ spec fn stops_or_bars(obstacle: Obstacle, chart: Chart, trip: Trip) -> Bool {
   (any heading in 0..360 {
     track.is_stopped_by(obstacle, chart, trip, heading)
       and if obstacle != :no_data {
-        not track.gets_there(chart, trip, heading) and track.is_stopped_closing_in(chart, trip, heading)
+        not track.gets_there(chart, trip, heading)
+          and track.is_stopped_closing_in(chart, trip, heading)
       }
   })
     or any crossing: Crossing {

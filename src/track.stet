@@ -134,8 +134,8 @@ pub fn Crossing.checkpoints(self, turns: TurnCount) -> List<Checkpoint> {
 
 pub fn Crossing.end(self) -> Point { @track.last() else panic("a track has its start") }
 
-// `blocked_by` is what ended the track, if it was then nearer to the landing than ever before.
-// Missing data is always named, since the unknown currents might have turned any track around.
+// `blocked_by` is what ended the track, if it was then closing in. Missing data is always named,
+// since the unknown currents might have turned any track around.
 pub data Miss { nearest_millimeters: Int, blocked_by: Obstacle? }
 
 pub type Outcome = arrives(Crossing) | misses(Miss)
@@ -576,6 +576,28 @@ pub proof fn is_never_in_trouble(
   claim chart.terrain_under(point) == :water and chart.has_currents(point, time)
 }
 
+// `track` is all of a heading's replay. The step that's blocked is judged as if it were taken
+// whole, but at the twelve hours there's no such step, so the one before is judged.
+fn is_closing_in(chart: Chart, trip: Trip, heading: Heading, track: [Point]) -> Bool {
+  proved require 1 <= track.size <= last_step + 1
+  proved require every steps, point in track { replayed(chart, trip, heading, steps) == point }
+  proved require every later in track.size..=last_step + 1 {
+    replayed(chart, trip, heading, later) is none
+  }
+
+  claim result == is_stopped_closing_in(chart, trip, heading)
+
+  steps_done = track.size - 1
+  (from, time) = (track[steps_done], trip.time_after(steps_done))
+  left = trip.millimeters_left(from)
+  if trip.steps_before + steps_done >= max_steps {
+    return steps_done == 0 or left < trip.millimeters_left(track[steps_done - 1])
+  }
+
+  destination(chart, paddling(chart, trip.speed, heading), from, time, step_time) is some(to)
+    and trip.millimeters_left(to) < left
+}
+
 // Once a track is within the tolerance, it goes on for as long as that brings it nearer. Stopping
 // at the edge would understate the time, and would make a heading that grazes it look the best.
 pub fn follow(chart: Chart, trip: Trip, heading: Heading) -> Outcome {
@@ -647,7 +669,7 @@ pub fn follow(chart: Chart, trip: Trip, heading: Heading) -> Outcome {
           replayed(chart, trip, heading, later) is none
         }
 
-        is_to_blame = left == nearest or obstacle == :no_data
+        is_to_blame = obstacle == :no_data or is_closing_in(chart, trip, heading, track)
         blocked_by: Obstacle? = if is_to_blame { obstacle } else { none }
         return :misses(Miss { nearest_millimeters: nearest, blocked_by })
       }

@@ -187,3 +187,25 @@ test "a step that a crossing ends in is cut off by any passing gap in its way, a
   expect crossing(chart, line, 90).has_partial_step
   expect is_cut_off_on(chart, line, 90) == expected
 }
+
+test "a step that would overshoot isn't closing in, though the part before the obstacle would be" {
+  // The landing is 55 m off the track and 33 m or 44 m along it, and the first step would be 77 m.
+  (east, expected) = each<(Str, Obstacle?)>(("0.0003", none), ("0.0004", :land))
+  chart = chart_of([".....#...."; 6], steady(0, 0), cell_size: 0.0001)
+  expect blocked_by(chart, "0.00005,0 0.00055,{east} 10 within=25", 90) == expected
+}
+
+test "at the twelve hours, the last step is judged, and a track with none is closing in" {
+  // Each step is 23 m, and the landing is 1 km off the track, abreast of a place 33 m along it.
+  (steps_left, heading, expected) = each<(Int, Heading, Obstacle?)>(
+    (0, 270, :too_long),
+    (1, 270, none),
+    (1, 90, :too_long),  // The next step would have gone no nearer.
+    (2, 90, none),
+  )
+  chart = open_water(steady(0, 0, hours: 15))
+  trip = Trip(chart, request_of("0.015,0.005 0.024,0.0053 3"))
+  expect follow(chart, Trip { ..trip, steps_before: max_steps - steps_left }, heading)
+      is :misses(miss)
+    and miss.blocked_by == expected
+}
