@@ -79,11 +79,19 @@ fn pond_with(current: Str) -> Text {
 }
 
 test "the server doesn't start with a filler for a current, and says where it is" {
-  (current, part) = each(("[999, 0]", 0), ("[-999, -999]", 0), ("[0, 901]", 1))
+  (current, part) = each(
+    ("[999, 0]", 0),
+    ("[-999, -999]", 0),
+    ("[0, 901]", 1),
+    ("[99999, 0]", 0),
+    ("[32768, 0]", 0),
+    ("[9999999999999999999999, 0]", 0),
+    ("[0, -99999]", 1),
+  )
   scenarios.run(main, autostart: false, files: [("chart.json", pond_with(current))], () => {
     run = scenarios.run_command(options.join(" "))
     expect run.exit_code == 2
-    expect run.stderr.contains("\"hours[1].currents[0][0][{part}]\": must be -900 to 900")
+    expect run.stderr.ends_with("\"hours[1].currents[0][0][{part}]\": must be -900 to 900\n")
   })
 }
 
