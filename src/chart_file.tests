@@ -74,6 +74,21 @@ test "a chart is accepted just when no part of a current is over 900 cm/s, where
   }
 }
 
+type Digit = Int where 0 <= it <= 9
+
+test "a current of any length that's beyond the limit is told that limit" (digits: List<Digit>) {
+  number = each("901", "-901", "1000") + digits.map(digit => "{digit}").join("")
+  (changed, part) = each(("[N, -6]", 0), ("[5, N]", 1))
+  expect decode(sample.replace("[5, -6]", changed.replace("N", number))) fails json.Error(error)
+    and "{error}" == "\"hours[0].currents[1][1][{part}]\": must be -900 to 900"
+}
+
+test "a current that isn't a whole number in plain digits is told what's wrong with it" {
+  (number, advice) = each(("1.5", "must be a whole number"), ("1e5", "can't have an exponent"))
+  expect decode(sample.replace("[1, 2]", "[{number}, 2]")) fails json.Error { reason, .. }
+    and "{reason}" == advice
+}
+
 test "a first hour that isn't whole is refused" {
   time = each("T09:30:00", "T09:00:00.001")
   expect decode(sample.replace("T09:00:00", time)) fails Flaw.not_on_the_hour(_)
