@@ -5,7 +5,8 @@ pub type Terrain = water | land | excluded
 
 // In centimeters a second. The limit is low enough to catch a filler such as 999 or -999 that
 // stands for missing data.
-pub type FlowPart = i16 where -900 <= it <= 900
+pub const max_flow = 900
+pub type FlowPart = i16 where -max_flow <= it <= max_flow
 
 // How fast the water moves east, and north.
 pub type Flow = (FlowPart, FlowPart)

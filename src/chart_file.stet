@@ -1,6 +1,6 @@
 // Reads the operator's chart from JSON. Anything doubtful is refused, and not guessed at.
 import json { Json }
-import ./chart { CellSize, Chart, Flow, Grid, Terrain, Variation, WholeHour }
+import ./chart { CellSize, Chart, Flow, Grid, Terrain, Variation, WholeHour, max_flow }
 import ./geo { Latitude, Longitude, Position }
 
 // Nearer the poles a compass is of little use, and a degree of longitude shrinks to nothing.
@@ -55,7 +55,16 @@ table terrain_of(symbol: u8) -> Terrain? {
   else => none
 }
 
-pub fn decode(text: [u8]) -> Chart { to_chart(json.decode_strict<File>(text)) }
+pub fn decode(text: [u8]) -> Chart {
+  to_chart(json.decode_strict<File>(text) catch error { fail with_real_limit(error) })
+}
+
+// A current is the only i16 in a file, and json names that type's limits for one that doesn't fit
+// in it. An Int would be no cure, since a number can be too big for that too.
+fn with_real_limit(take error: json.Error) -> json.Error {
+  if error.reason.unquoted() != "must be -32768 to 32767" { return error }
+  json.Error { ..error, reason: "must be {-max_flow} to {max_flow}" }
+}
 
 spec fn is_row_of(cells: [Terrain], symbols: [u8]) -> Bool {
   cells.size == symbols.size and every column, cell in cells {
