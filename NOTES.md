@@ -1,12 +1,7 @@
 # Notes
 
 ## Open questions
-- **Does a resting group drift?** It does here. The ticket on rests doesn't say, and all of its
-  cases rest in still water. But a group that stops paddling in open water goes where the current
-  takes it, so a heading that's planned from the `TURN` position would break rules 1, 11 and 12, and
-  a rest without currents would break rule 3. So the next leg begins where the drift ends, and a
-  route has no heading if the drift is blocked. The alternative is that the group holds its place,
-  as at an anchor or in kelp, which the charts don't show.
+None.
 
 ## Rules that always hold
 1. If I hold the heading that I was offered, the charts bring me within the tolerance of my landing.
@@ -61,6 +56,7 @@ it is over, so rule 4 says nothing of one whose rest is blocked.
 - A bad `rest` is named in its place among the options. A good one without a `via` is refused after
   every other mistake in reading the request, and before the checks on the chart.
 - A rest is never shortened, nor the leg before it changed, to keep its drift from being blocked.
+  That's so even if it drifts onto the landing's own beach.
 - Drifting past a point doesn't count as reaching it. But if a rest ends within the tolerance of the
   next point, that leg may have no steps. Its miss still counts, and so does any rest after it.
 - Without `via`, a start that's already within the tolerance of the landing is refused. With it,

@@ -526,7 +526,6 @@ test "a rest without a via is refused before the chart is looked at" {
     == ["ERROR 7 rest: give a via to rest at"]
 }
 
-// This is the open question in NOTES.md.
 test "a resting group drifts, and its checks and its next heading allow for that" {
   (chart, line) = (open_water(steady(0, 50)), "{eastward} via=0.015,0.03")
   expect reply_lines(chart, line)[4] == "TURN +32 0.01496,0.02997 109M"
@@ -673,4 +672,11 @@ test "a beach that blocks the first step is named if it's ahead, and not if it's
   chart = all_day([row[..]; 9], east: 0, north: chart.FlowPart(north))
   expect reply_lines(chart, "0.0045,{start} 0.0045,0.0335 3 {at_eight}")[0]
     == "NONE 7 {shortfall} within=200m {at_eight}"
+}
+
+test "a rest that drifts onto the landing's own beach is blocked like any other" {
+  row = ".".repeat(30) + "#####"
+  line = "0.0045,0.0005 0.0045,0.03 3 via=0.0045,0.0235 rest=25 {at_eight}"
+  expect reply_lines(all_day([row[..]; 9], east: 50), line)[0]
+    .starts_with("NONE 7 leg=2 nearest=5m blocked=land ")
 }
