@@ -1,7 +1,10 @@
 # Notes
 
 ## Open questions
-None.
+- **Which step comes after a leg with no steps?** The ticket on passing gaps doesn't say. Here it's
+  that of the heading that won the tie, though the reply shows `none`: the lowest that would get no
+  nearer. So a passing gap that way cuts the leg off, and one in another direction doesn't. The
+  leg's miss counts either way. The alternative is that a passing gap on any heading cuts it off.
 
 ## Rules that always hold
 1. If I hold the heading that I was offered, the charts bring me within the tolerance of my landing.
@@ -78,7 +81,9 @@ it is over, so rule 4 says nothing of one whose rest is blocked.
   most six `CHECK` and `TURN` lines together.
 - A later departure comes without its miss or positions. Ask again with its time to get them.
 - A departure that's cut off is still offered, and its `END` line needn't say `no-data`. A later one
-  never helps, even if the departure that was asked for has no heading.
+  that's cut off never helps, even if the departure that was asked for has no heading.
+- Only a departure with headings is cut off. One with none makes the verdict `unknown` by its
+  `no-data`, which it has if a gap stopped an earlier leg.
 - A passing gap cuts a leg off from anywhere in the step's rectangle, whatever else is in the way.
   One hour with currents is enough to make a gap a passing one.
 - For a track that ends exactly on the hour, the two hours around it are that one and the next, as

@@ -100,12 +100,12 @@ Each point has to be more than twice the tolerance from the one before. A reply 
 |-|-|
 | `LEGS ID minutes= miss= within= leave=` | Every leg has a heading. These are the whole duration, and the last leg's miss. |
 | `STEER 074M` | The first leg's heading. |
-| `TURN +22 POSITION 107M` | Where and when a leg ends, and the next one's heading. A `TURN`'s minute is when its rest begins, and its heading is the one to steer after the rest. **If it shows `none` in the heading's place, don't paddle that leg,** since the rest leaves the group near enough to its point. All minutes count from the departure. Only `END` can say `no-data`, since nobody paddles the other last stretches. |
+| `TURN +22 POSITION 107M` | Where and when a leg ends, and the next one's heading. A `TURN`'s minute is when its rest begins, and its heading is the one to steer after the rest. **If it shows `none` in the heading's place, don't paddle that leg,** since the group is then already near enough to its point. All minutes count from the departure. Only `END` can say `no-data`, since nobody paddles the other last stretches. |
 | `NONE ID leg=2 nearest= [blocked=] within= leave=` | That's the first leg with no heading, and `nearest` and `blocked` are its own. No leg's heading is given. |
 | `LATER +15 minutes=42` | The whole route, planned afresh. Or it's `none` or `no-data`, by its first leg with no heading. |
 
-`WAITING` compares whole routes, by their whole durations and the misses of all their legs, added up,
-at three seconds a meter. A route is cut off if any of its legs is.
+`WAITING` compares whole routes, by their whole durations and the misses of all their legs, added
+up, at three seconds a meter. A route with headings is cut off if any of its legs is.
 
 **Turn at the position, and not by the clock.** A `TURN`'s minutes are rounded up too.
 
@@ -176,7 +176,8 @@ route, these are about each leg, from where and when it begins to its own point:
   nearer at the end of any step.
 - Each obstacle in `blocked` bars some track, or stops one that never arrives and is closing in, or
   is `no-data` and stops some replay. Whatever bars a track is there, and so is something in the way
-  of each track that's stopped while closing in. So is `no-data`, if missing currents stop any track.
+  of each track that's stopped while closing in. So is `no-data`, if missing currents stop any
+  track.
 - No heading that arrives and isn't barred beats the one that's offered, counting a meter of miss as
   three seconds.
 
@@ -227,16 +228,17 @@ converts between degrees and meters. They also take it that a step can't pass th
 if it begins more than its own length outside it. "Best" and `no-help` are about the crossings that
 the charts show, and missing currents may hide a better one.
 
-**Only tested:** that arithmetic, reading JSON and requests, that a good chart is accepted, the
-reply's text, its size and the order of its lines, which obstacle is named if several are in one
-step's way, and how ties between headings and the spacing of positions are
+**Only tested:** that arithmetic, reading JSON and requests, that a good chart is accepted, what a
+bad one is told, the reply's text, its size and the order of its lines, which obstacle is named if
+several are in one step's way, and how ties between headings and the spacing of positions are
 chosen. src/model.tests has a plain planner of its own, and the server has to write exactly its
 reply on random charts. Those include cells shorter than a step, the 180th meridian, latitude 85°,
-landings among obstacles, routes and rests. That `rest=0` changes no route's reply is tested on
-random charts too. Simulations test the quota, guides who ask at once, shutdown, the exit codes and
-a socket that fails. The scripts in test/ try the built server on a large chart, with a crowd, on
-the slowest kind of route with and without rests, on the longest last stretch, and with a request
-that's slow enough to be told `BUSY`.
+landings among obstacles, gaps that pass and gaps that don't, routes, and rests that may drift to
+the next point. That `rest=0` changes no route's reply is tested on random charts too. Simulations
+test the quota, guides who ask at once, shutdown, the exit codes and a socket that fails. The
+scripts in test/ try the built server on a large chart, with a crowd, on the slowest kind of route
+with and without rests, on the longest last stretch, and with a request that's slow enough to be
+told `BUSY`.
 
 **Checked at run time:** that a departure is a whole minute and a chart's first hour is whole, the
 ranges of the numbers that are read, that there are at most three turning points, and that a step

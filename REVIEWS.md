@@ -1,4 +1,6 @@
 # Reviews
+Each says how things stood then. The ticket on false waits has since mended both bugs below, the
+route that turns short and the `TURN` that nobody should steer, and has settled that a rest drifts.
 
 ## 2027-01-09, after the ticket on rests
 One bug was found. Unless it's changed, a chart here has `south` 0, `west` 0, `variation` 0, cells
