@@ -1,11 +1,5 @@
 # Notes
 
-## Open questions
-- **Which step comes after a leg with no steps?** The ticket on passing gaps doesn't say. Here it's
-  that of the heading that won the tie, though the reply shows `none`: the lowest that would get no
-  nearer. So a passing gap that way cuts the leg off, and one in another direction doesn't. The
-  leg's miss counts either way. The alternative is that a passing gap on any heading cuts it off.
-
 ## Rules that always hold
 1. If I hold the heading that I was offered, the charts bring me within the tolerance of my landing.
 2. That track never crosses land or excluded water, not even a corner of it between two steps.
@@ -84,6 +78,8 @@ it is over, so rule 4 says nothing of one whose rest is blocked.
   that's cut off never helps, even if the departure that was asked for has no heading.
 - Only a departure with headings is cut off. One with none makes the verdict `unknown` by its
   `no-data`, which it has if a gap stopped an earlier leg.
+- A leg with no steps is judged by the heading that won its tie, so only a passing gap in that
+  direction cuts it off.
 - A passing gap cuts a leg off from anywhere in the step's rectangle, whatever else is in the way.
   One hour with currents is enough to make a gap a passing one.
 - For a track that ends exactly on the hour, the two hours around it are that one and the next, as
@@ -94,7 +90,7 @@ it is over, so rule 4 says nothing of one whose rest is blocked.
 - A datagram gets no reply if it's too long, isn't UTF-8, doesn't begin with `CROSS` (in any case)
   and an id, or is over its address's quota. An IPv6 /64 network counts as one address.
 - The default quota is 120 requests a minute for each address, though on a large chart that lets
-  one address keep a core busy.
+  one address keep several cores busy.
 - The quota's counts are all that the server remembers, and they only decide whether it replies.
   Nobody signs in, so someone who forges a guide's address can use up that guide's quota.
 - A chart's cells are 0.0001° to 1° on a side, and each has its south and west edges. A chart stays
