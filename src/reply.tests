@@ -1,4 +1,7 @@
-import ./samples { cape, chart_of, eastward, nine_o_clock, open_water, steady }
+import ./samples {
+  all_day, cape, chart_of, eastward, from_eight, nine_o_clock, nine_rows, open_row, open_water,
+  set_flow, steady,
+}
 
 fn reply_lines(chart: Chart, line: Str) -> List<Text> {
   envelope = request.open("CROSS 7 {line}") else panic("that's a request")
@@ -111,12 +114,10 @@ test "charts that end during a foul tide don't rule out a heading" {
   expect lines_in_full.last() == "WAITING helps +120"
 }
 
-// Nine rows of cells that are 111 m each way. Each has 30 of water and then a tail, and the water
-// is still from eight o'clock until two.
+// Each row has 30 cells of water and then a tail, and the water is still until two o'clock.
 fn shore_with(tails: [Str]) -> Chart {
   rows = tails.map(tail => ".".repeat(30) + tail)
-  chart = chart_of(rows.map(row => row[..]), steady(0, 0, hours: 7), cell_size: 0.001)
-  Chart { ..chart, first_hour: nine_o_clock() - 1h }
+  from_eight(rows.map(row => row[..]), steady(0, 0, hours: 7))
 }
 
 const at_eight = "leave=2027-06-05T08:00:00Z"
@@ -183,9 +184,8 @@ test "water with no currents on the last stretch is only a warning" {
 
 test "a track that ends where the currents run out says so, and changes no verdict" {
   row = ".".repeat(17) + "?".repeat(18)
-  chart = chart_of([row[..]; 9], steady(0, 0, hours: 7), cell_size: 0.001)
-  line = "0.0045,0.0005 0.0045,0.0313 3 within=2000 {at_eight}"
-  lines = reply_lines(Chart { ..chart, first_hour: nine_o_clock() - 1h }, line)
+  chart = from_eight([row[..]; 9], steady(0, 0, hours: 7))
+  lines = reply_lines(chart, "0.0045,0.0005 0.0045,0.0313 3 within=2000 {at_eight}")
   expect lines[0] == "HEADING 7 090M minutes=20 miss=1600m within=2000m {at_eight}"
   expect lines.has("END +20 0.00450,0.01693 no-data")
   expect lines.last_items(7) == each_later("090M minutes=20", "no-help")
@@ -194,7 +194,7 @@ test "a track that ends where the currents run out says so, and changes no verdi
 test "land needs no currents, and nor does water beside the last stretch" {
   var chart =
     shore_with(["?####", "?####", "?####", "?####", "#####", "?####", "?####", "?####", "?####"])
-  for edit hour in chart.hours { hour[4][30] = none }
+  set_flow(edit chart, none, rows: (4, 4), columns: (30, 30))
   expect reply_lines(chart, "0.0045,0.0005 0.0045,0.0313 3 {at_eight}")
     .has("END +36 0.00450,0.02982")
 }
@@ -203,9 +203,9 @@ test "the warning goes by the hours around the track's last step, and not its ro
   // The track takes 35 minutes and 15 seconds, so it ends just before nine or just after. Its next
   // step would go past the landing, which is just inside the cell that lacks an hour.
   (minute, missing_hour, warning) =
-    each((24, 0, " no-data"), (24, 1, " no-data"), (24, 2, ""), (25, 0, ""), (25, 2, " no-data"))
+    each((24, 8, " no-data"), (24, 9, " no-data"), (24, 10, ""), (25, 8, ""), (25, 10, " no-data"))
   var chart = shore_with(["....."; 9])
-  chart.hours[missing_hour][4][30] = none
+  set_flow(edit chart, none, rows: (4, 4), columns: (30, 30), hours: (missing_hour, missing_hour))
   lines = reply_lines(chart, "0.0045,0.00065 0.0045,0.03 3 leave=2027-06-05T08:{minute}:00Z")
   expect lines.has("END +36 0.00450,0.02997{warning}")
 }
@@ -421,7 +421,7 @@ test "a gap that may have changed the first leg is named when the second has no 
   line = "0.0045,0.0005 0.0045,0.0335 3 via=0.0045,0.0155"
   expect reply_lines(chart, line)[0].starts_with("LEGS 7 ")
 
-  for edit hour in chart.hours { hour[4][8] = none }
+  set_flow(edit chart, none, rows: (4, 4), columns: (8, 8))
   lines = reply_lines(chart, line)
   expect lines[0].starts_with("NONE 7 leg=2 ") and lines[0].contains(" blocked=land,no-data ")
   expect lines[1..] == each_later("no-data", "unknown")
@@ -431,7 +431,7 @@ test "a gap that's reached too late to change the first leg isn't named for the 
   // The first leg takes six minutes, and the gap is eight away. The cape hides it from the second.
   var chart = cape()
   for edit row in chart.terrain { row[25] = :excluded }
-  for edit hour in chart.hours { hour[0][13] = none }
+  set_flow(edit chart, none, rows: (8, 8), columns: (13, 13))
   lines = reply_lines(chart, "0.0075,0.0125 0.0025,0.0335 3 {at_eight} {off_the_cape}")
   expect lines[0].starts_with("NONE 7 leg=2 ") and not lines[0].contains("no-data")
   expect lines[1..] == each_later("none", "no-help")
@@ -475,14 +475,8 @@ test "a turn's minute counts the earlier rests, and not its own" {
 }
 
 test "the heading after a rest is for the tide that's running then" {
-  flows: List<chart.Flow?> = [(-80, 30), (-40, -30)] + steady(40, 0, hours: 13)
-  var tidal = cape()
-  for at, flow in flows {
-    for edit row in tidal.hours[at] {
-      for column in 22..=34 { row[column] = flow }
-    }
-  }
-
+  var tidal = cape([(-80, 30), (-40, -30)] + steady(40, 0, hours: 13))
+  set_flow(edit tidal, (0, 0), columns: (0, 21))
   brisk = reply_lines(tidal, round_the_cape)
   expect brisk[0].starts_with("LEGS 7 minutes=49 ") and brisk.last() == "WAITING helps +120"
   expect brisk.has("TURN +22 0.00741,0.01749 100M")
@@ -566,28 +560,11 @@ test "drifting past a point doesn't reach it, but a rest may end there" {
   expect reply_lines(chart, "{line} rest=30")[0].starts_with("NONE 7 leg=2 nearest=696m within=")
 }
 
-const open_row = "..................................."
-
-// Cells that are 111 m each way, with the same current for each hour from 08:00 to 22:00.
-fn all_day(rows: [Str], east: chart.FlowPart = 0, north: chart.FlowPart = 0) -> Chart {
-  chart = chart_of(rows, steady(east, north, hours: 15), cell_size: 0.001)
-  Chart { ..chart, first_hour: nine_o_clock() - 1h }
-}
-
-// Changes the current in some whole columns, from one hour of the day until before another.
-fn Chart.set_flow(edit self, flow: chart.Flow?, columns: (Int, Int), from: Int, until: Int = 23) {
-  for hour in from..until {
-    for edit row in @hours[hour - 8] {
-      for column in columns.0..=columns.1 { row[column] = flow }
-    }
-  }
-}
-
 test "a later track that's stopped by a passing gap before a headland doesn't help" {
   headland = ".".repeat(10) + "#".repeat(20)
   rows = List.filled_by(23, row => if row == 20 { open_row[..30] } else { headland[..] })
-  var chart = all_day(rows, east: 100, north: 100)
-  chart.set_flow(none, columns: (2, 29), from: 10)
+  var chart = from_eight(rows, all_day(100, 100))
+  set_flow(edit chart, none, columns: (2, 29), hours: (10, 22))
   lines = reply_lines(chart, "0.0021,0.0005 0.0025,0.0187 1 within=2000 {at_eight}")
   expect lines[0].starts_with("NONE 7 nearest=1057m blocked=land ")
   expect lines.has("LATER +60 131M minutes=2")
@@ -595,20 +572,18 @@ test "a later track that's stopped by a passing gap before a headland doesn't he
 }
 
 test "a crossing isn't quicker because a passing gap stops it short" {
-  var chart = all_day([open_row; 9], east: -80)
-  chart.set_flow(none, columns: (32, 34), from: 15)
+  var chart = from_eight([open_row; 9], all_day(-80, 0))
+  set_flow(edit chart, none, columns: (32, 34), hours: (15, 22))
   lines = reply_lines(chart, "0.0045,0.0005 0.0045,0.0337 2 {at_eight}")
   expect lines[0].starts_with("HEADING 7 090M minutes=269 miss=2m ")
   expect lines.last_items(2) == ["LATER +120 090M minutes=256", "WAITING unknown"]
 }
 
 test "a gap by the shore only cuts a crossing off if it has currents at some hour" {
-  (known_from, verdict) = each((23, "helps +120"), (22, "unknown"))
+  (last_missing_hour, verdict) = each((22, "helps +120"), (21, "unknown"))
   row = ".".repeat(31) + "####"
-  var chart = all_day([row[..]; 9], east: 40)
-  chart.set_flow((-80, 0), columns: (0, 34), from: 8, until: 9)
-  chart.set_flow((-40, 0), columns: (0, 34), from: 9, until: 10)
-  chart.set_flow(none, columns: (30, 30), from: 8, until: known_from)
+  var chart = from_eight([row[..]; 9], [(-80, 0), (-40, 0)] + steady(40, 0, hours: 13))
+  set_flow(edit chart, none, columns: (30, 30), hours: (8, last_missing_hour))
   lines = reply_lines(chart, "0.0045,0.0005 0.0045,0.0313 3 {at_eight}")
   expect lines[0].starts_with("HEADING 7 090M minutes=59 miss=155m ")
   expect lines.last() == "WAITING {verdict}"
@@ -617,16 +592,16 @@ test "a gap by the shore only cuts a crossing off if it has currents at some hou
 const out_and_back = "0.0045,0.0005 0.0045,0.0005 3 via=0.0045,0.0335 within=1000 {at_eight}"
 
 test "a route isn't quicker because a passing gap turns it short" {
-  var chart = all_day([open_row; 9])
-  chart.set_flow(none, columns: (25, 34), from: 11)
+  var chart = from_eight([open_row; 9])
+  set_flow(edit chart, none, columns: (25, 34), hours: (11, 22))
   lines = reply_lines(chart, out_and_back)
   expect lines[0].starts_with("LEGS 7 minutes=80 miss=0m ")
   expect lines.last_items(2) == ["LATER +120 minutes=59", "WAITING unknown"]
 }
 
 test "a route isn't better because a foul tide turns it short" {
-  var chart = all_day([open_row; 9])
-  chart.set_flow((-200, 0), columns: (25, 34), from: 10)
+  var chart = from_eight([open_row; 9])
+  set_flow(edit chart, (-200, 0), columns: (25, 34), hours: (10, 22))
   lines = reply_lines(chart, out_and_back)
   expect lines[0].starts_with("LEGS 7 minutes=80 miss=0m ") and lines.has("LATER +90 minutes=59")
   expect lines.last() == "WAITING no-help"
@@ -634,31 +609,30 @@ test "a route isn't better because a foul tide turns it short" {
 
 test "a turn shows no heading if its rest drifts to the landing" {
   beside = ".".repeat(18) + "x".repeat(17)
-  rows = List.filled_by(9, row => if row == 3 { beside[..] } else { open_row[..] })
   line = "0.0049,0.0005 0.0049,0.0205 2 via=0.0049,0.0105 rest=25 {at_eight}"
-  lines = reply_lines(all_day(rows, east: 80), line)
+  lines = reply_lines(from_eight(nine_rows(beside, changed: (3, 3)), all_day(80, 0)), line)
   expect lines.has("TURN +11 0.00490,0.01060 none") and lines.has("END +36 0.00490,0.02138")
 }
 
 test "a turn shows no heading if its rest drifts to the next one, which has its own rest" {
   line = "0.0049,0.0005 0.0049,0.0345 2 via=0.0049,0.0055 via=0.0049,0.0155 rest=25 {at_eight}"
-  lines = reply_lines(all_day([open_row; 9], east: 80), line)
+  lines = reply_lines(from_eight([open_row; 9], all_day(80, 0)), line)
   expect lines.filter(text => text.starts_with("TURN") or text.starts_with("END"))
     == ["TURN +5 0.00490,0.00543 none", "TURN +30 0.00490,0.01621 090M", "END +63 0.00490,0.03438"]
 }
 
 test "what stops a track that's closing in is named, though a foul tide had set it back" {
   islet = ".".repeat(15) + "x" + ".".repeat(19)
-  var chart = all_day(List.filled_by(9, row => if row is 6..=7 { islet[..] } else { open_row[..] }))
-  chart.set_flow((-200, 0), columns: (0, 34), from: 8, until: 9)
-  chart.set_flow((-100, -50), columns: (0, 34), from: 9, until: 10)
+  var chart = from_eight(nine_rows(islet, changed: (6, 7)))
+  set_flow(edit chart, (-200, 0), hours: (8, 8))
+  set_flow(edit chart, (-100, -50), hours: (9, 9))
   expect reply_lines(chart, "0.0075,0.0205 0.0045,0.0335 2 {at_eight}")[0]
     == "NONE 7 nearest=212m blocked=excluded,off-chart within=200m {at_eight}"
 }
 
 test "the twelve hours are named if a track is closing in again by then" {
-  var chart = Chart { ..all_day([open_row; 9]), cell_width: 0.01, cell_height: 0.01 }
-  chart.set_flow((-150, 0), columns: (0, 34), from: 8, until: 15)
+  var chart = Chart { ..from_eight([open_row; 9]), cell_width: 0.01, cell_height: 0.01 }
+  set_flow(edit chart, (-150, 0), hours: (8, 14))
   expect reply_lines(chart, "0.045,0.305 0.045,0.335 1.5 {at_eight}")[0]
     == "NONE 7 nearest=3340m blocked=off-chart,too-long within=200m {at_eight}"
 }
@@ -669,7 +643,7 @@ test "a beach that blocks the first step is named if it's ahead, and not if it's
     ("..#", 0, "0.00195", "nearest=3507m blocked=land"),
   )
   row = west + ".".repeat(32)
-  chart = all_day([row[..]; 9], east: 0, north: chart.FlowPart(north))
+  chart = from_eight([row[..]; 9], all_day(0, chart.FlowPart(north)))
   expect reply_lines(chart, "0.0045,{start} 0.0045,0.0335 3 {at_eight}")[0]
     == "NONE 7 {shortfall} within=200m {at_eight}"
 }
@@ -677,6 +651,6 @@ test "a beach that blocks the first step is named if it's ahead, and not if it's
 test "a rest that drifts onto the landing's own beach is blocked like any other" {
   row = ".".repeat(30) + "#####"
   line = "0.0045,0.0005 0.0045,0.03 3 via=0.0045,0.0235 rest=25 {at_eight}"
-  expect reply_lines(all_day([row[..]; 9], east: 50), line)[0]
+  expect reply_lines(from_eight([row[..]; 9], all_day(50, 0)), line)[0]
     .starts_with("NONE 7 leg=2 nearest=5m blocked=land ")
 }

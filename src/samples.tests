@@ -48,11 +48,51 @@ pub fn request_of(line: Str) -> Request {
 // Due east along the middle row of `open_water`: 5,566 m, which takes 60.1 minutes in still water.
 pub const eastward = "0.015,0.005 0.015,0.055 3"
 
-// Nine rows of cells that are 111 m each way, with a cape in the middle of the five southern ones.
-// `flows` begins at eight o'clock.
-pub fn cape(flows: [Flow?] = steady(0, 0, hours: 15)) -> Chart {
-  water = ".".repeat(35)
-  shore = ".".repeat(15) + "#####" + ".".repeat(15)
-  rows = List.filled_by(9, row => if row < 4 { water[..] } else { shore[..] })
+// Cells that are 111 m each way, with `flows` for each hour from eight o'clock.
+pub fn from_eight(rows: [Str], flows: [Flow?] = all_day(0, 0)) -> Chart {
   Chart { ..chart_of(rows, flows, cell_size: 0.001), first_hour: nine_o_clock() - 1h }
+}
+
+// From 08:00 to 22:00 on such a chart.
+pub fn all_day(east: chart.FlowPart, north: chart.FlowPart) -> List<Flow?> {
+  steady(east, north, hours: 15)
+}
+
+pub const open_row = "..................................."
+
+// Nine rows of open water, except that those in `changed` are `row`. They count from the north.
+pub fn nine_rows(row: Str, changed: Span) -> List<Str> {
+  List.filled_by(9, at => if changed.0 <= at <= changed.1 { row } else { open_row[..] })
+}
+
+// There's a cape in the middle of the five southern rows.
+pub fn cape(flows: [Flow?] = all_day(0, 0)) -> Chart {
+  shore = ".".repeat(15) + "#####" + ".".repeat(15)
+  from_eight(nine_rows(shore, changed: (4, 8)), flows)
+}
+
+// The first and the last.
+pub type Span = (Int, Int)
+
+// Changes the current in some of a chart's cells and hours, which are all of them unless they're
+// given. Rows count from the north, and hours are those of the day.
+pub fn set_flow(
+  edit sample: Chart,
+  flow: Flow?,
+  rows: Span? = none,
+  columns: Span? = none,
+  hours: Span? = none,
+) {
+  (height, width) = (sample.terrain.size, sample.terrain[0].size)
+  first_hour = 9 + (sample.first_hour - nine_o_clock()) / 1h
+  (north, south) = rows else (0, height - 1)
+  (west, east) = columns else (0, width - 1)
+  (earliest, latest) = hours else (first_hour, first_hour + sample.hours.size - 1)
+  for hour in earliest..=latest {
+    for row in north..=south {
+      for column in west..=east {
+        sample.hours[hour - first_hour][height - 1 - row][column] = flow
+      }
+    }
+  }
 }

@@ -1,4 +1,4 @@
-import ./samples { chart_of, eastward, open_water, request_of, steady }
+import ./samples { chart_of, eastward, open_water, request_of, set_flow, steady }
 
 fn outcome(chart: Chart, line: Str, heading: Heading) -> Outcome {
   follow(chart, Trip(chart, request_of(line)), heading)
@@ -174,7 +174,8 @@ test "a passing gap cuts a crossing off, even if the step that it blocks would g
   line = "0.0005,0.0004 0.0005,0.00295 3"
   expect crossing(chart, line, 90).miss_millimeters / 1000 == 6
   expect not is_cut_off_on(chart, line, 90)
-  chart.hours[each(0, 1, 4)][0][3] = (0, 0)
+  hour = each(9, 10, 13)
+  set_flow(edit chart, (0, 0), columns: (3, 3), hours: (hour, hour))
   expect is_cut_off_on(chart, line, 90)
 }
 
@@ -182,7 +183,7 @@ test "a step that a crossing ends in is cut off by any passing gap in its way, a
   // The first step would be 77 m, so it would end in the seventh cell. It's blocked after 56 m.
   (column, expected) = each((5, true), (6, true), (7, false))
   var chart = chart_of([".....??????"], steady(0, 0), cell_size: 0.0001)
-  chart.hours[4][0][column] = (0, 0)
+  set_flow(edit chart, (0, 0), columns: (column, column), hours: (13, 13))
   line = "0.00005,0 0.00005,0.0006 10 within=25"
   expect crossing(chart, line, 90).has_partial_step
   expect is_cut_off_on(chart, line, 90) == expected
