@@ -1,11 +1,10 @@
-import ./samples {
-  all_day, cape, chart_of, eastward, from_eight, nine_o_clock, nine_rows, open_row, open_water,
-  set_flow, steady,
+// The form of a reply, and its size. The tests in replies/ go through what it says, by topic.
+import ./replies/asking {
+  at_eight, each_later, off_the_cape, out_and_back, past_the_cape, reply_lines, round_the_cape,
+  still_water_legs, syntax_advice,
 }
-
-fn reply_lines(chart: Chart, line: Str) -> List<Text> {
-  envelope = request.open("CROSS 7 {line}") else panic("that's a request")
-  answer(chart, envelope, nine_o_clock()).lines().map(text => Text(text))
+import ./samples {
+  all_day, cape, chart_of, eastward, from_eight, nine_rows, open_row, open_water, set_flow, steady,
 }
 
 test "a heading comes with its duration, its miss and the terms that it was found on" {
@@ -31,44 +30,9 @@ test "longitudes change sign at the 180th meridian" {
     == ["CHECK +30 0.01500,179.99996", "CHECK +40 0.01500,-179.99173"]
 }
 
-test "with no heading, the reply says how near one came and what was in the way" {
-  chart = chart_of(["...?...", "...#...", "...x..."], steady(0, 0))
-  expect reply_lines(chart, eastward)[0]
-    == "NONE 7 nearest=2788m blocked=land,excluded,no-data,off-chart within=200m "
-      + "leave=2027-06-05T09:00:00Z"
-}
-
-test "a group that's swept backward is told that no heading gets any nearer" {
-  expect reply_lines(open_water(steady(-200, 0)), eastward)[0]
-    == "NONE 7 nearest=5566m within=200m leave=2027-06-05T09:00:00Z"
-}
-
 test "a start that's already within the tolerance is refused" {
   expect reply_lines(open_water(steady(0, 0)), "0.015,0.005 0.015,0.006 3")
     == ["ERROR 7 within: the start is already that near the landing"]
-}
-
-test "waiting helps when a cross current is slackening" {
-  chart = open_water([(0, 140), (0, 100), (0, 0), (0, 0), (0, 0)])
-
-  // At +60 the current averages 47 cm/s over the crossing, which takes a ferry angle of 18 degrees.
-  expect reply_lines(chart, eastward).last_items(4) == [
-    "LATER +60 108M minutes=64",
-    "LATER +90 095M minutes=61",
-    "LATER +120 090M minutes=60",
-    "WAITING helps +120",
-  ]
-}
-
-test "waiting helps when there's no heading until the tide eases" {
-  lines = reply_lines(open_water([(0, 400), (0, 400), (0, 0), (0, 0), (0, 0)]), eastward)
-  expect lines[0].starts_with("NONE 7") and lines[1] == "LATER +15 none"
-  expect lines.last_items(2) == ["LATER +120 090M minutes=60", "WAITING helps +120"]
-}
-
-test "waiting is no help in a steady current" {
-  expect reply_lines(open_water(steady(0, 77)), eastward).last_items(2)
-    == ["LATER +120 120M minutes=70", "WAITING no-help"]
 }
 
 test "a departure that runs past the last chart isn't taken to have still water" {
@@ -89,17 +53,6 @@ test "a crossing isn't quicker because the charts end before it does" {
   expect lines.last() == "WAITING unknown"
 }
 
-test "waiting is no help if the tide then sweeps the group past its landing" {
-  chart = open_water(steady(0, 0, hours: 2) + steady(100, 200, hours: 14))
-  lines = reply_lines(chart, "{eastward} within=2000")
-  expect lines[0].starts_with("HEADING 7 090M minutes=60 miss=10m ")
-  expect lines.last() == "WAITING no-help"
-
-  // This one is shorter, but only because it ends two kilometers out.
-  expect reply_lines(chart, "{eastward} within=2000 leave=2027-06-05T11:00:00Z")[0]
-    .starts_with("HEADING 7 151M minutes=43 miss=1995m ")
-}
-
 test "charts that end during a foul tide don't rule out a heading" {
   row = ".".repeat(30)
   line = "0.005,0.245 0.005,0.295 3"
@@ -114,58 +67,6 @@ test "charts that end during a foul tide don't rule out a heading" {
   expect lines_in_full.last() == "WAITING helps +120"
 }
 
-// Each row has 30 cells of water and then a tail, and the water is still until two o'clock.
-fn shore_with(tails: [Str]) -> Chart {
-  rows = tails.map(tail => ".".repeat(30) + tail)
-  from_eight(rows.map(row => row[..]), steady(0, 0, hours: 7))
-}
-
-const at_eight = "leave=2027-06-05T08:00:00Z"
-
-// Due east along the middle row, to the second cell of its tail unless another landing is given.
-fn to_the_shore(tails: [Str], landing: Str = "0.0045,0.0313", options: Str = "") -> List<Text> {
-  reply_lines(shore_with(tails), "0.0045,0.0005 {landing} 3 {at_eight} {options}")
-}
-
-fn each_later(finding: Str, verdict: Str) -> List<Text> {
-  [15, 30, 45, 60, 90, 120].map(delay => "LATER +{delay} {finding}") + ["WAITING {verdict}"]
-}
-
-test "there's no heading to a landing that's behind a spit or excluded water" {
-  (tail, word) = each(("#....", "land"), ("x....", "excluded"), ("x####", "excluded"))
-  lines = to_the_shore([tail; 9])
-  expect lines[0] == "NONE 7 nearest=165m blocked={word},off-chart within=200m {at_eight}"
-  expect lines[1..] == each_later("none", "no-help")
-}
-
-test "a landing may be up a beach, and have excluded water beside the way to it" {
-  var tails: [Str; 9] = ["#####"; 9]
-  tails[3] = each("#####", "x####")
-  lines = to_the_shore(tails)
-  expect lines[0] == "HEADING 7 090M minutes=36 miss=165m within=200m {at_eight}"
-  expect lines.has("END +36 0.00450,0.02982")
-}
-
-test "a heading that clears an islet is offered, and not a better one that ends behind it" {
-  tails = [".....", ".....", ".....", "#....", "#....", "#....", ".....", ".....", "....."]
-  lines = to_the_shore(tails, landing: "0.0046,0.0311")
-  expect lines[0] == "HEADING 7 087M minutes=37 miss=168m within=200m {at_eight}"
-  expect lines.has("END +37 0.00611,0.03103")
-  expect lines.last_items(7) == each_later("087M minutes=37", "no-help")
-}
-
-test "missing currents that stop a track short of a spit are named too" {
-  lines = to_the_shore(["?#..."; 9], landing: "0.0045,0.0323", options: "within=400")
-  expect lines[0] == "NONE 7 nearest=276m blocked=land,no-data,off-chart within=400m {at_eight}"
-  expect lines[1..] == each_later("no-data", "unknown")
-}
-
-test "a gap that's only on a barred stretch isn't named, since no currents would help" {
-  lines = to_the_shore(["#?..."; 9], landing: "0.0045,0.0323", options: "within=400")
-  expect lines[0] == "NONE 7 nearest=276m blocked=land,off-chart within=400m {at_eight}"
-  expect lines[1..] == each_later("none", "no-help")
-}
-
 test "a later track that's cut off before it's swept behind a headland doesn't help" {
   headland = ".".repeat(10) + "#".repeat(20)
   inlet = ".".repeat(30)
@@ -176,12 +77,6 @@ test "a later track that's cut off before it's swept behind a headland doesn't h
   expect lines[2] == "LATER +30 090M minutes=1" and lines.last() == "WAITING unknown"
 }
 
-test "water with no currents on the last stretch is only a warning" {
-  lines = to_the_shore(["?####"; 9])
-  expect lines.has("END +36 0.00450,0.02982 no-data")
-  expect lines.map(line => line.replace("0.02982 no-data", "0.02982")) == to_the_shore(["#####"; 9])
-}
-
 test "a track that ends where the currents run out says so, and changes no verdict" {
   row = ".".repeat(17) + "?".repeat(18)
   chart = from_eight([row[..]; 9], steady(0, 0, hours: 7))
@@ -189,25 +84,6 @@ test "a track that ends where the currents run out says so, and changes no verdi
   expect lines[0] == "HEADING 7 090M minutes=20 miss=1600m within=2000m {at_eight}"
   expect lines.has("END +20 0.00450,0.01693 no-data")
   expect lines.last_items(7) == each_later("090M minutes=20", "no-help")
-}
-
-test "land needs no currents, and nor does water beside the last stretch" {
-  var chart =
-    shore_with(["?####", "?####", "?####", "?####", "#####", "?####", "?####", "?####", "?####"])
-  set_flow(edit chart, none, rows: (4, 4), columns: (30, 30))
-  expect reply_lines(chart, "0.0045,0.0005 0.0045,0.0313 3 {at_eight}")
-    .has("END +36 0.00450,0.02982")
-}
-
-test "the warning goes by the hours around the track's last step, and not its rounded minute" {
-  // The track takes 35 minutes and 15 seconds, so it ends just before nine or just after. Its next
-  // step would go past the landing, which is just inside the cell that lacks an hour.
-  (minute, missing_hour, warning) =
-    each((24, 8, " no-data"), (24, 9, " no-data"), (24, 10, ""), (25, 8, ""), (25, 10, " no-data"))
-  var chart = shore_with(["....."; 9])
-  set_flow(edit chart, none, rows: (4, 4), columns: (30, 30), hours: (missing_hour, missing_hour))
-  lines = reply_lines(chart, "0.0045,0.00065 0.0045,0.03 3 leave=2027-06-05T08:{minute}:00Z")
-  expect lines.has("END +36 0.00450,0.02997{warning}")
 }
 
 // Every number in it has as many digits as it can.
@@ -244,24 +120,6 @@ test "the longest reply fits in the 508 bytes that any network carries whole" {
   turns = each(0..=request.max_turning_points)
   for minutes in 1..=720 { expect longest_reply(turns, minutes).size <= 508 }
 }
-
-const past_the_cape = "0.0025,0.0005 0.0025,0.0335"
-const off_the_cape = "via=0.0075,0.0175"
-const round_the_cape = "{past_the_cape} 3 {at_eight} {off_the_cape}"
-
-const syntax_advice =
-  "syntax: CROSS id start landing knots [leave=time] [within=meters] [via=point]... [rest=minutes]"
-
-const still_water_legs: List<Text> = [
-  "LEGS 7 minutes=42 miss=11m within=200m {at_eight}",
-  "STEER 074M",
-  "CHECK +10 0.00481,0.00850",
-  "CHECK +20 0.00712,0.01649",
-  "TURN +22 0.00741,0.01749 107M",
-  "CHECK +30 0.00526,0.02445",
-  "CHECK +40 0.00281,0.03241",
-  "END +42 0.00251,0.03340",
-]
 
 test "a turning point leads round a cape that no one heading clears" {
   expect reply_lines(cape(), "{past_the_cape} 3 {at_eight}")[0]
@@ -334,27 +192,6 @@ test "the spacing goes by the length of a degree at the later point" {
     .starts_with("ERROR 7 within: ")
 }
 
-test "each later departure plans the whole route afresh" {
-  chart = cape([(-80, 30), (-40, -30)] + steady(40, 0, hours: 13))
-  expect reply_lines(chart, round_the_cape) == [
-    "LEGS 7 minutes=65 miss=8m within=200m {at_eight}",
-    "STEER 085M",
-    "CHECK +15 0.00544,0.00686",
-    "CHECK +30 0.00715,0.01403",
-    "TURN +37 0.00753,0.01752 095M",
-    "CHECK +45 0.00644,0.02200",
-    "CHECK +60 0.00353,0.03079",
-    "END +65 0.00255,0.03346",
-    "LATER +15 minutes=60",
-    "LATER +30 minutes=55",
-    "LATER +45 minutes=51",
-    "LATER +60 minutes=45",
-    "LATER +90 minutes=37",
-    "LATER +120 minutes=34",
-    "WAITING helps +120",
-  ]
-}
-
 test "a route may go out and back, and its turns leave room for fewer checks" {
   vias = "{off_the_cape} via=0.0025,0.0335 {off_the_cape}"
   legs: List<Text> = [
@@ -390,19 +227,6 @@ test "a turn comes before a check at the same minute" {
   east = each("0.02143", "0.02164")
   lines = reply_lines(open_water(steady(0, 0)), "{eastward} via=0.015,{east}")
   expect lines[3..5] == ["TURN +20 0.01500,{east} 090M", "CHECK +20 0.01500,0.02164"]
-}
-
-test "a turning point's last stretch can be barred" {
-  lines = to_the_shore(["#...."; 9], landing: "0.0045,0.0005", options: "via=0.0045,0.0313")
-  expect lines[0] == "NONE 7 leg=1 nearest=165m blocked=land,off-chart within=200m {at_eight}"
-}
-
-test "only a route's end is warned of unknown currents on its last stretch" {
-  (tails, shore, west) = (["?...."; 9], "0.0045,0.0313", "0.0045,0.0005")
-  back = to_the_shore(tails, landing: west, options: "via={shore}")
-  expect back.has("TURN +36 0.00450,0.02982 270M") and not back.join("").contains("no-data")
-  out = to_the_shore(tails, landing: shore, options: "via=0.0045,0.0155")
-  expect out.has("END +36 0.00450,0.02982 no-data")
 }
 
 test "a later route that's cut off doesn't help, though the first has no heading" {
@@ -589,22 +413,12 @@ test "a gap by the shore only cuts a crossing off if it has currents at some hou
   expect lines.last() == "WAITING {verdict}"
 }
 
-const out_and_back = "0.0045,0.0005 0.0045,0.0005 3 via=0.0045,0.0335 within=1000 {at_eight}"
-
 test "a route isn't quicker because a passing gap turns it short" {
   var chart = from_eight([open_row; 9])
   set_flow(edit chart, none, columns: (25, 34), hours: (11, 22))
   lines = reply_lines(chart, out_and_back)
   expect lines[0].starts_with("LEGS 7 minutes=80 miss=0m ")
   expect lines.last_items(2) == ["LATER +120 minutes=59", "WAITING unknown"]
-}
-
-test "a route isn't better because a foul tide turns it short" {
-  var chart = from_eight([open_row; 9])
-  set_flow(edit chart, (-200, 0), columns: (25, 34), hours: (10, 22))
-  lines = reply_lines(chart, out_and_back)
-  expect lines[0].starts_with("LEGS 7 minutes=80 miss=0m ") and lines.has("LATER +90 minutes=59")
-  expect lines.last() == "WAITING no-help"
 }
 
 test "a turn shows no heading if its rest drifts to the landing" {
@@ -619,33 +433,6 @@ test "a turn shows no heading if its rest drifts to the next one, which has its 
   lines = reply_lines(from_eight([open_row; 9], all_day(80, 0)), line)
   expect lines.filter(text => text.starts_with("TURN") or text.starts_with("END"))
     == ["TURN +5 0.00490,0.00543 none", "TURN +30 0.00490,0.01621 090M", "END +63 0.00490,0.03438"]
-}
-
-test "what stops a track that's closing in is named, though a foul tide had set it back" {
-  islet = ".".repeat(15) + "x" + ".".repeat(19)
-  var chart = from_eight(nine_rows(islet, changed: (6, 7)))
-  set_flow(edit chart, (-200, 0), hours: (8, 8))
-  set_flow(edit chart, (-100, -50), hours: (9, 9))
-  expect reply_lines(chart, "0.0075,0.0205 0.0045,0.0335 2 {at_eight}")[0]
-    == "NONE 7 nearest=212m blocked=excluded,off-chart within=200m {at_eight}"
-}
-
-test "the twelve hours are named if a track is closing in again by then" {
-  var chart = Chart { ..from_eight([open_row; 9]), cell_width: 0.01, cell_height: 0.01 }
-  set_flow(edit chart, (-150, 0), hours: (8, 14))
-  expect reply_lines(chart, "0.045,0.305 0.045,0.335 1.5 {at_eight}")[0]
-    == "NONE 7 nearest=3340m blocked=off-chart,too-long within=200m {at_eight}"
-}
-
-test "a beach that blocks the first step is named if it's ahead, and not if it's behind" {
-  (west, north, start, shortfall) = each(
-    ("##.", 200, "0.00205", "nearest=2944m blocked=off-chart"),
-    ("..#", 0, "0.00195", "nearest=3507m blocked=land"),
-  )
-  row = west + ".".repeat(32)
-  chart = from_eight([row[..]; 9], all_day(0, chart.FlowPart(north)))
-  expect reply_lines(chart, "0.0045,{start} 0.0045,0.0335 3 {at_eight}")[0]
-    == "NONE 7 {shortfall} within=200m {at_eight}"
 }
 
 test "a rest that drifts onto the landing's own beach is blocked like any other" {
