@@ -1,15 +1,8 @@
-import ./samples { eastward, open_water, request_of }
+import ./samples { dummy_crossing, eastward, open_water, request_of }
 import ./search { Shortfall }
 
 fn taking(minutes: Size, miss_meters: Size = 0, is_cut_off: Bool = false) -> Route {
-  crossing = Crossing {
-    heading: 90,
-    track: List.filled(minutes * 4 + 1, Point { east: 0, north: 0 }),
-    miss_millimeters: miss_meters * 1000,
-    has_partial_step: false,
-    is_stopped_by_gap: is_cut_off,
-  }
-
+  crossing = dummy_crossing(minutes * 4, miss_millimeters: miss_meters * 1000)
   trip = Trip(open_water([]), request_of(eastward))
   Route { legs: [Leg { trip, crossing, is_cut_off }], finding: :found(crossing) }
 }

@@ -1,6 +1,6 @@
 // The form of a reply, and its size. The tests in replies/ go through what it says, by topic.
 import ./replies/asking { reply_lines }
-import ./samples { eastward, open_water, steady }
+import ./samples { dummy_crossing, eastward, open_water, steady }
 
 test "a heading comes with its duration, its miss and the terms that it was found on" {
   expect reply_lines(open_water(steady(0, 0)), eastward)[0]
@@ -34,21 +34,13 @@ test "a start that's already within the tolerance is refused" {
 fn longest_reply(turns: track.TurnCount, minutes: Size) -> Text {
   corner = geo.Position { latitude: -80, longitude: -170 }
   chart = Chart { ..open_water([]), corner }
-  point = Point { east: 0, north: 0 }
-  crossing = Crossing {
-    heading: 0,
-    track: List.filled(minutes * 4 + 1, point),
-    miss_millimeters: 2_000_000,
-    has_partial_step: false,
-    is_stopped_by_gap: false,
-  }
-
+  crossing = dummy_crossing(minutes * 4, miss_millimeters: 2_000_000)
   trip = track.Trip(chart, samples.request_of("-80,-170 -80,-170 3 within=2000"))
   leg = route.Leg { trip, crossing, is_cut_off: false }  // So each turn is as late as the end.
   found = route.Route { legs: List.filled(turns + 1, leg), finding: :found(crossing) }
   made = Plan {
     trip,
-    turning_points: List.filled(turns, point),
+    turning_points: List.filled(turns, crossing.end()),
     route: found,
     stretch_lacks_currents: true,
     later: [15, 30, 45, 60, 90, 120].map(delay => Later { delay, route: found }),

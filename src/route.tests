@@ -1,4 +1,4 @@
-import ./samples { cape, chart_of, eastward, open_water, request_of, steady }
+import ./samples { cape, chart_of, eastward, open_water, request_of, set_flow, steady }
 import ./request
 
 // In ten-thousandths of a degree.
@@ -50,15 +50,22 @@ test "a leg that takes all twelve hours leaves the next one no steps" {
   expect found.finding is :no_heading(shortfall) and shortfall.obstacles == [:too_long]
 }
 
-test "a route is cut off if its last leg is" {
-  chart = open_water(steady(0, 0, hours: 2))
-  found = route(chart, "0.015,0.005 0.015,0.056 3", [place(150, 300)])
-  expect found.legs.map(leg => leg.is_cut_off) == [false, true]
-  expect found.finding is :found(_) and found.is_cut_off()
+test "a route is cut off if any of its legs is" {
+  // The charts end as the second leg nears its point.
+  late = route(open_water(steady(0, 0, hours: 2)), "0.015,0.005 0.015,0.056 3", [place(150, 300)])
+  expect late.legs.map(leg => leg.is_cut_off) == [false, true]
+  expect late.finding is :found(_) and late.is_cut_off()
+
+  // A passing gap stops the first leg just short of its point.
+  var chart = open_water(steady(0, 0))
+  set_flow(edit chart, none, columns: (3, 6), hours: (9, 12))
+  early = route(chart, "0.015,0.005 0.015,0.005 3", [place(150, 310)])
+  expect early.legs.map(leg => leg.is_cut_off) == [true, false]
+  expect early.finding is :found(_) and early.is_cut_off()
 }
 
-// Points are spaced to prevent this, but near a pole the lengths of a degree at two of them can
-// differ by enough to allow it.
+// A rest can drift that near. Without one, a request's points are spaced to prevent it, except that
+// near a pole the lengths of a degree at two of them can differ by enough.
 test "a leg that begins within its tolerance may take no steps" {
   found = route(open_water(steady(0, 0)), eastward, [place(150, 550)])
   expect found.legs.map(leg => leg.crossing.minutes()) == [60, 0]

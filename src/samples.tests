@@ -1,9 +1,10 @@
 // Charts and requests for the tests. They lie just north of 0,0, where a cell of 0.01 degrees is
 // 1,113 m wide and 1,106 m high.
 import time
-import ./chart { CellSize, Chart, Flow, Terrain }
+import ./chart { CellSize, Chart, Flow, Point, Terrain }
 import ./geo { Position }
 import ./request { Request }
+import ./track { Crossing }
 
 pub fn nine_o_clock() -> Moment {
   time.parse("2027-06-05T09:00:00Z") else panic("that's a time")
@@ -47,6 +48,17 @@ pub fn request_of(line: Str) -> Request {
 
 // Due east along the middle row of `open_water`: 5,566 m, which takes 60.1 minutes in still water.
 pub const eastward = "0.015,0.005 0.015,0.055 3"
+
+// It stays at the chart's corner, so it's only for tests of its duration and its miss.
+pub fn dummy_crossing(steps: Size, miss_millimeters: Int = 0) -> Crossing {
+  Crossing {
+    heading: 90,
+    track: List.filled(steps + 1, Point { east: 0, north: 0 }),
+    miss_millimeters,
+    has_partial_step: false,
+    is_stopped_by_gap: false,
+  }
+}
 
 // Cells that are 111 m each way, with `flows` for each hour from eight o'clock.
 pub fn from_eight(rows: [Str], flows: [Flow?] = all_day(0, 0)) -> Chart {

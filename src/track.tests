@@ -1,4 +1,4 @@
-import ./samples { chart_of, eastward, open_water, request_of, set_flow, steady }
+import ./samples { chart_of, dummy_crossing, eastward, open_water, request_of, set_flow, steady }
 
 fn outcome(chart: Chart, line: Str, heading: Heading) -> Outcome {
   follow(chart, Trip(chart, request_of(line)), heading)
@@ -112,16 +112,7 @@ test "checkpoints come at round times before the end, however long the crossing"
     (max_steps, 2, [180, 360, 540]),
     (max_steps, 3, [180, 360, 540]),
   )
-  points = List.filled_by(steps + 1, east => Point { east, north: 0 })
-  found = Crossing {
-    heading: 90,
-    track: points,
-    miss_millimeters: 0,
-    has_partial_step: false,
-    is_stopped_by_gap: false,
-  }
-
-  expect found.checkpoints(turns).map(mark => mark.minutes) == expected
+  expect dummy_crossing(steps).checkpoints(turns).map(mark => mark.minutes) == expected
 }
 
 fn drift_from_start(chart: Chart, steps_done: Int, minutes: RestMinutes) -> Drift {

@@ -93,7 +93,7 @@ test "a route isn't quicker because a passing gap turns it short" {
   expect lines.last_items(2) == ["LATER +120 minutes=59", "WAITING unknown"]
 }
 
-test "a track that ends where the currents run out says so, and changes no verdict" {
+test "water that never has currents is warned of, but cuts no crossing off" {
   row = ".".repeat(17) + "?".repeat(18)
   chart = from_eight([row[..]; 9], steady(0, 0, hours: 7))
   lines = reply_lines(chart, "0.0045,0.0005 0.0045,0.0313 3 within=2000 {at_eight}")
