@@ -1,4 +1,5 @@
 // These tests run the real main on a simulated network and clock.
+import json
 import time
 import server/scenarios { checkpoint, send_sigterm, udp_connect_to, wait, write_bytes }
 
@@ -66,12 +67,51 @@ test "a crossing has to start on open water, and end on the chart" {
   })
 }
 
-test "the server doesn't start with a flawed chart" {
-  ragged = pond.replace("x#", "x")
-  scenarios.run(main, autostart: false, files: [("chart.json", ragged)], () => {
+// The server exits with 2, and its message ends with `reason`.
+fn expect_refusal(chart: Str, reason: Str) {
+  scenarios.run(main, autostart: false, files: [("chart.json", chart)], () => {
     run = scenarios.run_command(options.join(" "))
-    expect run.exit_code == 2 and run.stderr.contains("aren't all the same length")
+    expect run.exit_code == 2 and run.stderr.ends_with("{reason}\n")
   })
+}
+
+test "the server doesn't start with a flawed chart" {
+  expect_refusal(pond.replace("x#", "x"), "aren't all the same length")
+}
+
+// Nine rows of still water, from 08:00 to 22:00.
+fn still_water(cell_width: Str, cell_height: Str, columns: Size) -> Text {
+  currents = json.encode(List.filled(9, List.filled(columns, (0, 0))))
+  hours = List.filled_by(15, at => {
+    `{"time":"2027-06-05T` + (8 + at).zero_pad(2) + `:00:00Z","currents":` + currents + "}"
+  })
+
+  `{"south":0,"west":0,"variation":0,`
+    + "\"cell_width\":{cell_width},\"cell_height\":{cell_height},"
+    + "\"terrain\":{json.encode(List.filled(9, ".".repeat(columns)))},"
+    + "\"hours\":[{hours.join(",")}]}"
+}
+
+test "the server starts with a chart that's right at a limit" {
+  (width, height, columns) = each(("0.008333333", "0.001", 35), ("1", "1", 180))
+  chart = still_water(width, height, columns)
+  scenarios.run(main, settings: options, files: [("chart.json", chart)], () => {
+    expect ask("ann", "CROSS 1").starts_with("ERROR 1 syntax")
+  })
+}
+
+test "a chart's degrees have nine decimal places at most" {
+  expect_refusal(
+    still_water("0.0083333333", "0.001", columns: 35),
+    `"cell_width": must have at most 9 digits after the point`,
+  )
+}
+
+test "a chart goes halfway round the world at most" {
+  expect_refusal(
+    still_water("1", "1", columns: 181),
+    "the chart goes past latitude 85, or more than halfway round the world",
+  )
 }
 
 fn pond_with(current: Str) -> Text {
@@ -88,11 +128,7 @@ test "the server doesn't start with a filler for a current, and says where it is
     ("[9999999999999999999999, 0]", 0),
     ("[0, -99999]", 1),
   )
-  scenarios.run(main, autostart: false, files: [("chart.json", pond_with(current))], () => {
-    run = scenarios.run_command(options.join(" "))
-    expect run.exit_code == 2
-    expect run.stderr.ends_with("\"hours[1].currents[0][0][{part}]\": must be -900 to 900\n")
-  })
+  expect_refusal(pond_with(current), "\"hours[1].currents[0][0][{part}]\": must be -900 to 900")
 }
 
 test "the server starts with a current that's right at the limit" {

@@ -1,6 +1,6 @@
 // Missing currents are never taken for still water, and are never a reason to wait.
 import ../samples {
-  all_day, cape, chart_of, eastward, from_eight, open_row, open_water, set_flow, steady,
+  all_day, cape, chart_of, eastward, from_eight, nine_rows, open_row, open_water, set_flow, steady,
 }
 import ./asking {
   at_eight, each_later, off_the_cape, out_and_back, reply_lines, round_the_cape, still_water_legs,
@@ -112,6 +112,18 @@ test "a gap by the shore only cuts a crossing off if it has currents at some hou
   expect lines.last() == "WAITING {verdict}"
 }
 
+test "a leg with no steps is only cut off in the direction of the heading that won its tie" {
+  // That heading is north. The gap is just north of the track, or else just south of it.
+  (row, north, verdict) = each((3, "0.00499", "unknown"), (5, "0.00401", "no-help"))
+  var chart = from_eight([open_row; 9], all_day(80, 0))
+  set_flow(edit chart, none, rows: (row, row), columns: (18, 34), hours: (8, 21))
+  lines =
+    reply_lines(chart, "{north},0.0005 {north},0.0205 2 via={north},0.0105 rest=25 {at_eight}")
+  expect lines[0].starts_with("LEGS 7 minutes=36 miss=99m ")
+  expect lines.has("TURN +11 {north},0.01060 none")
+  expect lines.last_items(7) == each_later("minutes=36", verdict)
+}
+
 // Legs that are in doubt
 
 test "a gap that may have changed the first leg is named when the second has no heading" {
@@ -136,4 +148,17 @@ test "a gap that's reached too late to change the first leg isn't named for the 
   lines = reply_lines(chart, "0.0075,0.0125 0.0025,0.0335 3 {at_eight} {off_the_cape}")
   expect lines[0].starts_with("NONE 7 leg=2 ") and not lines[0].contains("no-data")
   expect lines[1..] == each_later("none", "no-help")
+}
+
+test "a gap that may have changed the first leg is named when the rest after it is blocked" {
+  var chart = from_eight(nine_rows("#".repeat(35), changed: (0, 0)), all_day(0, 50))
+  line = "0.0045,0.0005 0.0045,0.0335 3 via=0.0045,0.0155 rest=20 {at_eight}"
+  expect reply_lines(chart, line)
+    == ["NONE 7 leg=2 nearest=2046m blocked=land within=200m {at_eight}"]
+      + each_later("none", "no-help")
+
+  set_flow(edit chart, none, rows: (7, 7), columns: (3, 3))
+  expect reply_lines(chart, line)
+    == ["NONE 7 leg=2 nearest=2046m blocked=land,no-data within=200m {at_eight}"]
+      + each_later("no-data", "unknown")
 }

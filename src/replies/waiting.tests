@@ -36,6 +36,14 @@ test "waiting is no help if the tide then sweeps the group past its landing" {
     .starts_with("HEADING 7 151M minutes=43 miss=1995m ")
 }
 
+test "a later crossing that ends much nearer is no help unless it also saves ten minutes" {
+  var chart = from_eight([open_row; 9])
+  set_flow(edit chart, (-150, 0), hours: (9, 9))
+  lines = reply_lines(chart, "0.0045,0.0125 0.0045,0.0335 2 within=2000 {at_eight}")
+  expect lines[0].starts_with("HEADING 7 090M minutes=42 miss=1060m ")
+  expect lines.last_items(2) == ["LATER +120 090M minutes=38", "WAITING no-help"]
+}
+
 test "each later departure plans the whole route afresh" {
   chart = cape([(-80, 30), (-40, -30)] + steady(40, 0, hours: 13))
   expect reply_lines(chart, round_the_cape) == [
