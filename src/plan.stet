@@ -4,7 +4,8 @@ import ./request { Request }
 import ./route { Leg, Route, find_route }
 import ./search { last_stretch, weigh }
 import ./stretch { Stretch }
-import ./track { Crossing, Trip }
+import ./track { Crossing }
+import ./trip { Trip, distance_to }
 
 // The turning points are numbered from 1.
 pub type Place = start | via(number: Int) | landing
@@ -165,7 +166,7 @@ spec fn is_deserved(refusal: Refusal, chart: Chart, trip: Trip, turning_points: 
       and chart.terrain_under(point) == :excluded
     :already_there => turning_points.size == 0 and trip.has_arrived(trip.start)
     :too_close => turning_points.size > 0 and any at in 1..points.size {
-      track.distance_to(chart, points[at - 1], points[at]) <= trip.tolerance * 2000
+      distance_to(chart, points[at - 1], points[at]) <= trip.tolerance * 2000
     }
   }
 }

@@ -1,6 +1,7 @@
 // The form of a reply, and its size. The tests in replies/ go through what it says, by topic.
 import ./replies/asking { reply_lines }
 import ./samples { dummy_crossing, eastward, open_water, steady }
+import ./trip { Trip }
 
 test "a heading comes with its duration, its miss and the terms that it was found on" {
   expect reply_lines(open_water(steady(0, 0)), eastward)[0]
@@ -35,7 +36,7 @@ fn longest_reply(turns: track.TurnCount, minutes: Size) -> Text {
   corner = geo.Position { latitude: -80, longitude: -170 }
   chart = Chart { ..open_water([]), corner }
   crossing = dummy_crossing(minutes * 4, miss_millimeters: 2_000_000)
-  trip = track.Trip(chart, samples.request_of("-80,-170 -80,-170 3 within=2000"))
+  trip = Trip(chart, samples.request_of("-80,-170 -80,-170 3 within=2000"))
   leg = route.Leg { trip, crossing, is_cut_off: false }  // So each turn is as late as the end.
   found = route.Route { legs: List.filled(turns + 1, leg), finding: :found(crossing) }
   made = Plan {

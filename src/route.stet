@@ -1,7 +1,8 @@
 // Plans one departure leg by leg. A crossing with no turning points is a route with one leg.
 import ./chart { Chart, Obstacle, Point }
 import ./search { Finding, Shortfall, find_heading, gap_may_change }
-import ./track { Crossing, Heading, Trip, drift, is_cut_off, is_part_of }
+import ./track { Crossing, Heading, drift, is_cut_off, is_part_of }
+import ./trip { Trip, distance_to }
 
 pub data Leg { trip: Trip, crossing: Crossing, is_cut_off: Bool }
 
@@ -124,7 +125,7 @@ spec fn is_steered(
   point: Point,
 ) -> Bool {
   0 <= first <= last < whole.size
-    and track.distance_to(chart, whole[last], point) <= trip.tolerance * 1000
+    and distance_to(chart, whole[last], point) <= trip.tolerance * 1000
     and every step in first..last {
       track.leads_to(chart, trip, heading, whole[step], whole[step + 1], step, step + 1 == last)
     }
@@ -192,7 +193,7 @@ pub spec fn counts_every_rest(rest: Int, legs: [Leg]) -> Bool {
 
 pub spec fn starts_outside_tolerance(chart: Chart, trip: Trip, turning_points: [Point]) -> Bool {
   first_point = turning_points.first() else trip.landing
-  track.distance_to(chart, trip.start, first_point) > trip.tolerance * 1000
+  distance_to(chart, trip.start, first_point) > trip.tolerance * 1000
 }
 
 // The first leg has a step.

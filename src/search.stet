@@ -2,7 +2,8 @@
 // heading to the next, so it tries all of them instead of homing in on one.
 import ./chart { Chart, Obstacle }
 import ./stretch { Stretch }
-import ./track { Crossing, Heading, Trip, follow }
+import ./track { Crossing, Heading, follow }
+import ./trip { Trip }
 
 // How near any heading came, and what was to blame for their misses.
 pub data Shortfall { nearest_millimeters: Int, obstacles: List<Obstacle> }

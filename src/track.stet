@@ -1,85 +1,13 @@
 // Steps one steady heading through the charts.
 import ./chart { Chart, Obstacle, Point }
-import ./geo { Scale, Velocity }
-import ./request { Request, RestMinutes, Speed, ToleranceMeters }
-
-// A departure is on a whole minute, so no step straddles an hour.
-const step_seconds = 15
-const step_time = Duration.from_seconds(step_seconds)
-
-// Twelve hours, which is about a whole cycle of the tide.
-const max_steps = 12 * 3600 / step_seconds
+import ./geo { Velocity }
+import ./request { RestMinutes, Speed }
+import ./trip { Trip, max_steps, step_seconds, step_time, steps_in_twelve_hours, steps_per_minute }
 
 const meters_per_second_in_a_knot = 1852.0 / 3600.0
 
 // In whole degrees from magnetic north, since nobody can hold a kayak to less than one.
 pub type Heading = Int where 0 <= it < 360
-
-pub type StepCount = Int where 0 <= it <= max_steps
-
-// A request, placed on a chart, or one leg of it.
-pub data Trip {
-  start: Point,
-  landing: Point,
-  scale_at_landing: Scale,
-  speed: Speed,
-  departure: Moment,  // A leg has its whole route's.
-  tolerance: ToleranceMeters,
-  rest: RestMinutes,  // at each turning point
-  // Those of the earlier legs and rests, which count toward the twelve hours.
-  steps_before: StepCount = 0,
-}
-
-pub fn Trip.new(chart: Chart, request: Request) -> Trip {
-  claim result.is_as_asked(chart, request)
-
-  landing = chart.point_of(request.landing)
-  Trip {
-    start: chart.point_of(request.start),
-    landing,
-    scale_at_landing: chart.scale_at(landing),
-    speed: request.speed,
-    departure: request.departure,
-    tolerance: request.tolerance,
-    rest: request.rest,
-  }
-}
-
-pub spec fn Trip.is_as_asked(self, chart: Chart, request: Request) -> Bool {
-  chart.is_place_of(@start, request.start)
-    and chart.is_place_of(@landing, request.landing)
-    and identical(@scale_at_landing, chart.scale_at(@landing))
-    and (@speed, @departure, @tolerance) == (request.speed, request.departure, request.tolerance)
-    and @rest == request.rest
-    and @steps_before == 0
-}
-
-pub fn Trip.delayed(self, minutes: Int) -> Trip {
-  claim identical(result, Trip { ..self, departure: @departure + 60s * minutes })
-
-  Trip { ..self, departure: @departure + 1m * minutes }
-}
-
-pub fn Trip.leg(self, chart: Chart, start: Point, to: Point, steps_before: StepCount) -> Trip {
-  Trip { ..self, start, landing: to, scale_at_landing: chart.scale_at(to), steps_before }
-}
-
-pub fn Trip.time_after(self, steps: Int) -> Moment {
-  @departure + step_time * (@steps_before + steps)
-}
-
-// From the departure, and rounded up.
-pub fn Trip.minutes_after(self, steps: Int) -> Int {
-  ((@steps_before + steps) * step_seconds).ceil_div(60)
-}
-
-pub fn Trip.millimeters_left(self, point: Point) -> Int {
-  point.millimeters_to(@landing, @scale_at_landing)
-}
-
-pub fn Trip.is_near_enough(self, millimeters_left: Int) -> Bool {
-  millimeters_left <= @tolerance * 1000
-}
 
 pub data Crossing {
   heading: Heading,
@@ -193,11 +121,11 @@ fn step(
 
 // A step can be longer than the tolerance is wide, and one that's blocked may have reached it
 // first. `left` is the distance to the landing from `from`, where the step begins.
-fn Trip.may_skip_landing(self, from: Point, left: Int, taken: Step) -> Bool {
-  if @is_near_enough(left) { return false }
+fn may_skip_landing(trip: Trip, from: Point, left: Int, taken: Step) -> Bool {
+  if trip.is_near_enough(left) { return false }
   :to(next) = taken else return true
-  @is_near_enough(left - from.millimeters_to(next, @scale_at_landing))
-    and not @is_near_enough(@millimeters_left(next))
+  trip.is_near_enough(left - from.millimeters_to(next, trip.scale_at_landing))
+    and not trip.is_near_enough(trip.millimeters_left(next))
 }
 
 // Where such a step comes nearest to the landing at a whole second before its end, if that's within
@@ -219,15 +147,8 @@ fn end_midway(chart: Chart, trip: Trip, paddle: Velocity, from: Point, steps_don
   best
 }
 
-// The claims' own account of a replay, from README.md: steps of 15 seconds, for twelve hours.
-const last_step = 2880
-const steps_per_minute = 4
-
-pub spec fn Trip.time_at(self, steps: Int) -> Moment { @departure + 15s * (@steps_before + steps) }
-
 // Where a step would be after `length` if nothing were in its way, or none if its current isn't
-// known. Here and in `distance_between`, `returns _` gives the proofs a value for inputs on which
-// the code would panic.
+// known. `returns _` gives the proofs a value for inputs on which the code would panic.
 spec fn aim(chart: Chart, paddle: Velocity, from: Point, time: Moment, length: Duration) -> Point? {
   current = try chart.current_at(from, time)
   velocity = Velocity { east: paddle.east + current.east, north: paddle.north + current.north }
@@ -249,7 +170,7 @@ spec fn stepped(
 ) -> Point? {
   opaque
 
-  if trip.steps_before + steps_done >= last_step { return none }
+  if trip.steps_before + steps_done >= steps_in_twelve_hours { return none }
   time = trip.time_at(steps_done)
   to = try aim(chart, paddle, from, time, length)
   if chart.is_clear_between(from, to, time) { to } else { none }
@@ -267,7 +188,7 @@ spec fn blocks(
 ) -> Bool {
   opaque
 
-  if trip.steps_before + steps_done >= last_step { return obstacle == :too_long }
+  if trip.steps_before + steps_done >= steps_in_twelve_hours { return obstacle == :too_long }
   time = trip.time_at(steps_done)
   to = aim(chart, paddle, from, time, 15s) else return obstacle == :no_data
   chart.is_in_the_way(obstacle, from, to, time)
@@ -277,19 +198,9 @@ spec fn blocks(
 // Where a replay of `heading` is after some steps, or none if something has stopped it by then.
 spec fn replayed(chart: Chart, trip: Trip, heading: Heading, steps: Int) -> Point? {
   if steps <= 0 { return trip.start }
-  if steps > last_step { return none }
+  if steps > steps_in_twelve_hours { return none }
   from = try replayed(chart, trip, heading, steps - 1)
   stepped(chart, trip, paddling(chart, trip.speed, heading), from, steps - 1, 15s)
-}
-
-// Neither end of a step is within the tolerance, but some of its way could be. `next` is none if
-// the step is blocked.
-spec fn Trip.could_skip_landing(self, from: Point, next: Point?) -> Bool {
-  not @has_arrived(from)
-    and if next is some(to) {
-      not @has_arrived(to)
-        and @distance_from(from) - @distance_between(from, to) <= @tolerance * 1000
-    }
 }
 
 // `end` is the nearest place within the tolerance that a step reaches before `limit` seconds, or
@@ -349,7 +260,7 @@ spec fn ends_midway(
 // A replay of `heading` comes within the tolerance of the landing, at the end of a step or at a
 // whole second of one.
 pub spec fn gets_there(chart: Chart, trip: Trip, heading: Heading) -> Bool {
-  any steps in 0..=last_step {
+  any steps in 0..=steps_in_twelve_hours {
     (replayed(chart, trip, heading, steps) is some(point) and trip.has_arrived(point))
       or arrives_midway(chart, trip, heading, steps)
   }
@@ -358,7 +269,7 @@ pub spec fn gets_there(chart: Chart, trip: Trip, heading: Heading) -> Bool {
 pub spec fn comes_as_near_as(distance: Int, chart: Chart, trip: Trip, heading: Heading) -> Bool {
   opaque
 
-  any steps in 0..=last_step {
+  any steps in 0..=steps_in_twelve_hours {
     replayed(chart, trip, heading, steps) is some(point) and trip.distance_from(point) == distance
   }
 }
@@ -371,7 +282,7 @@ pub spec fn comes_no_nearer_than(
 ) -> Bool {
   opaque
 
-  every steps in 0..=last_step {
+  every steps in 0..=steps_in_twelve_hours {
     if replayed(chart, trip, heading, steps) is some(point) {
       trip.distance_from(point) >= distance
     }
@@ -381,7 +292,7 @@ pub spec fn comes_no_nearer_than(
 pub spec fn is_stopped_by(obstacle: Obstacle, chart: Chart, trip: Trip, heading: Heading) -> Bool {
   opaque
 
-  any steps in 0..=last_step {
+  any steps in 0..=steps_in_twelve_hours {
     replayed(chart, trip, heading, steps) is some(from)
       and blocks(obstacle, chart, trip, paddling(chart, trip.speed, heading), from, steps)
   }
@@ -393,10 +304,10 @@ pub spec fn is_stopped_closing_in(chart: Chart, trip: Trip, heading: Heading) ->
   opaque
 
   paddle = paddling(chart, trip.speed, heading)
-  any steps in 0..=last_step {
+  any steps in 0..=steps_in_twelve_hours {
     replayed(chart, trip, heading, steps) is some(from)
       and replayed(chart, trip, heading, steps + 1) is none
-      and if trip.steps_before + steps < last_step {
+      and if trip.steps_before + steps < steps_in_twelve_hours {
         aim(chart, paddle, from, trip.time_at(steps), 15s) is some(to)
           and trip.distance_from(to) < trip.distance_from(from)
       } else if steps > 0 {
@@ -417,35 +328,6 @@ pub spec fn is_stopped_whatever_is_missing(chart: Chart, trip: Trip, heading: He
   }
 }
 
-spec fn Trip.distance_between(self, from: Point, to: Point) -> Int {
-  if from.millimeters_to(to, @scale_at_landing) returns _ {
-    from.millimeters_to(to, @scale_at_landing)
-  } else {
-    Int.max_value()
-  }
-}
-
-// By the length of a degree at `to`.
-pub spec fn distance_to(chart: Chart, from: Point, to: Point) -> Int {
-  if from.millimeters_to(to, chart.scale_at(to)) returns _ {
-    from.millimeters_to(to, chart.scale_at(to))
-  } else {
-    Int.max_value()
-  }
-}
-
-pub spec fn Trip.distance_from(self, point: Point) -> Int { @distance_between(point, @landing) }
-
-pub spec fn Trip.has_arrived(self, point: Point) -> Bool {
-  @distance_from(point) <= @tolerance * 1000
-}
-
-// The group has arrived at `point`, and going on to `next` would bring it no nearer.
-spec fn Trip.is_done(self, point: Point, next: Point?) -> Bool {
-  @has_arrived(point)
-    and if next is some(further) { @distance_from(further) >= @distance_from(point) } else { true }
-}
-
 // Missing currents block the step that follows `steps_done` others in a replay of `heading`.
 pub spec fn meets_gap(chart: Chart, trip: Trip, heading: Heading, steps_done: Int) -> Bool {
   replayed(chart, trip, heading, steps_done) is some(from)
@@ -462,7 +344,7 @@ pub spec fn runs_out_of_currents(chart: Chart, trip: Trip, crossing: Crossing) -
   steps = if replayed(chart, trip, crossing.heading, last) == end { last } else { last - 1 }
   (paddle, time) = (paddling(chart, trip.speed, crossing.heading), trip.time_at(steps))
   not chart.has_currents(end, trip.time_at(last))
-    or (trip.steps_before + steps < last_step
+    or (trip.steps_before + steps < steps_in_twelve_hours
       and replayed(chart, trip, crossing.heading, steps) is some(from)
       and chart.is_passing_gap_in_the_way(
         from,
@@ -476,7 +358,7 @@ pub spec fn runs_out_of_currents(chart: Chart, trip: Trip, crossing: Crossing) -
 pub spec fn is_sound(chart: Chart, trip: Trip, crossing: Crossing) -> Bool {
   track = crossing.track
   last = track.size - 1
-  0 <= last <= last_step
+  0 <= last <= steps_in_twelve_hours
     and (every steps in 0..last {
       replayed(chart, trip, crossing.heading, steps) == track[steps]
     })
@@ -529,7 +411,7 @@ pub proof fn is_part_of(chart: Chart, trip: Trip, leg: Trip, crossing: Crossing)
   require leg.speed == trip.speed, leg.departure == trip.departure
 
   claim crossing.track.first() == leg.start
-  claim leg.steps_before + crossing.track.size - 1 <= last_step
+  claim leg.steps_before + crossing.track.size - 1 <= steps_in_twelve_hours
   claim every steps in 1..crossing.track.size {
     (from, to) = (crossing.track[steps - 1], crossing.track[steps])
     is_last = steps == crossing.track.size - 1
@@ -556,8 +438,6 @@ pub proof fn is_part_of(chart: Chart, trip: Trip, leg: Trip, crossing: Crossing)
   }
 }
 
-pub spec fn Trip.leaves_on_the_minute(self) -> Bool { @departure.micros() % 60_000_000 == 0 }
-
 // A step is only checked against the hour that it begins in. This says that no moment of it is
 // spent on land, in excluded water or without currents.
 pub proof fn is_never_in_trouble(
@@ -579,9 +459,9 @@ pub proof fn is_never_in_trouble(
 // `track` is all of a heading's replay. The step that's blocked is judged as if it were taken
 // whole, but at the twelve hours there's no such step, so the one before is judged.
 fn is_closing_in(chart: Chart, trip: Trip, heading: Heading, track: [Point]) -> Bool {
-  proved require 1 <= track.size <= last_step + 1
+  proved require 1 <= track.size <= steps_in_twelve_hours + 1
   proved require every steps, point in track { replayed(chart, trip, heading, steps) == point }
-  proved require every later in track.size..=last_step + 1 {
+  proved require every later in track.size..=steps_in_twelve_hours + 1 {
     replayed(chart, trip, heading, later) is none
   }
 
@@ -645,7 +525,7 @@ pub fn follow(chart: Chart, trip: Trip, heading: Heading) -> Outcome {
     from = track[steps_done]
     taken = step(chart, trip, paddle, from, steps_done, step_time)
     is_stopped_by_gap = taken == :blocked(:no_data)
-    if trip.may_skip_landing(from, left, taken)
+    if may_skip_landing(trip, from, left, taken)
         and end_midway(chart, trip, paddle, from, steps_done) is some(end) {
       prove chart.is_clear_between(from, end, trip.time_at(steps_done))
       track.push(end)
@@ -665,7 +545,7 @@ pub fn follow(chart: Chart, trip: Trip, heading: Heading) -> Outcome {
       :blocked(_) if is_within_tolerance => break
       :blocked(obstacle) => {
         // A replay that has been stopped stays stopped.
-        prove every later in track.size..=last_step {
+        prove every later in track.size..=steps_in_twelve_hours {
           replayed(chart, trip, heading, later) is none
         }
 
@@ -697,20 +577,21 @@ pub fn is_cut_off(chart: Chart, trip: Trip, crossing: Crossing) -> Bool {
 
 // Missing currents stop a replay of `heading` before it has gone on for longer than `time`.
 pub fn runs_into_gap(chart: Chart, trip: Trip, heading: Heading, time: Duration) -> Bool {
-  claim result == any steps in 0..=last_step {
+  claim result == any steps in 0..=steps_in_twelve_hours {
     15s * steps <= time and meets_gap(chart, trip, heading, steps)
   }
 
   paddle = paddling(chart, trip.speed, heading)
   var from = trip.start, steps_done = 0
   while step_time * steps_done <= time {
-    invariant 0 <= steps_done <= last_step and replayed(chart, trip, heading, steps_done) == from
+    invariant 0 <= steps_done <= steps_in_twelve_hours
+      and replayed(chart, trip, heading, steps_done) == from
     invariant every steps in 0..steps_done { not meets_gap(chart, trip, heading, steps) }
 
     match step(chart, trip, paddle, from, steps_done, step_time) {
       :to(next) => from = next
       :blocked(obstacle) => {
-        prove every later in steps_done + 1..=last_step {
+        prove every later in steps_done + 1..=steps_in_twelve_hours {
           replayed(chart, trip, heading, later) is none
         }
 
@@ -792,7 +673,8 @@ pub fn drift(
     result.places.size == minutes * steps_per_minute
   }
 
-  claim result.places.is_empty() or trip.steps_before + steps_done + result.places.size <= last_step
+  claim result.places.is_empty()
+    or trip.steps_before + steps_done + result.places.size <= steps_in_twelve_hours
 
   var places = List<Point>()
   for steps in 0..minutes * 60 / step_seconds {
