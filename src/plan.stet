@@ -51,7 +51,7 @@ fn are_far_enough_apart(chart: Chart, trip: Trip, before: Point, point: Point) -
 fn check_places(chart: Chart, trip: Trip, turning_points: [Point]) fails Refusal {
   check_terrain(chart, :start, trip.start)
   for at, point in turning_points { check_terrain(chart, :via(at + 1), point) }
-  check_terrain(chart, :landing, trip.landing)
+  check_terrain(chart, :landing, trip.target)
 
   if turning_points.is_empty() {
     // Otherwise every heading would count as arriving, even one that's swept away.
@@ -59,7 +59,7 @@ fn check_places(chart: Chart, trip: Trip, turning_points: [Point]) fails Refusal
     return
   }
 
-  points = [trip.start] + turning_points + [trip.landing]
+  points = [trip.start] + turning_points + [trip.target]
   for at in 1..points.size {
     if not are_far_enough_apart(chart, trip, points[at - 1], points[at]) { fail :too_close }
   }
@@ -150,12 +150,12 @@ spec fn point_for(place: Place, trip: Trip, turning_points: [Point]) -> Point? {
     } else {
       none
     }
-    :landing => trip.landing
+    :landing => trip.target
   }
 }
 
 spec fn is_deserved(refusal: Refusal, chart: Chart, trip: Trip, turning_points: [Point]) -> Bool {
-  points = [trip.start] + turning_points + [trip.landing]
+  points = [trip.start] + turning_points + [trip.target]
   match refusal {
     :off_chart(place) =>
       point_for(place, trip, turning_points) is some(point) and chart.terrain_under(point) is none
@@ -226,7 +226,7 @@ pub fn make(chart: Chart, request: Request) -> Plan fails Refusal {
 
   claim if succeeds and result.route.finding is :found(crossing) {
     steps = crossing.track.size - 1
-    stretch = Stretch { from: crossing.track[steps], to: result.trip.landing }
+    stretch = Stretch { from: crossing.track[steps], to: result.trip.target }
     result.stretch_lacks_currents
       == stretch.crosses_unknown_currents(chart, result.trip.time_at(steps))
   }

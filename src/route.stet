@@ -37,8 +37,8 @@ spec fn is_next(
 ) -> Bool {
   0 <= count <= legs.size
     and count < points.size
-    and leg.landing == points[count]
-    and identical(leg.scale_at_landing, chart.scale_at(leg.landing))
+    and leg.target == points[count]
+    and identical(leg.scale_at_target, chart.scale_at(leg.target))
     and (leg.speed, leg.departure, leg.tolerance) == (trip.speed, trip.departure, trip.tolerance)
     and if count == 0 {
       leg.start == trip.start and leg.steps_before == 0
@@ -96,7 +96,7 @@ spec fn is_blocked_rest(chart: Chart, trip: Trip, next: Trip, shortfall: Shortfa
 pub spec fn is_right(chart: Chart, trip: Trip, turning_points: [Point], route: Route) -> Bool {
   opaque
 
-  (points, legs) = (turning_points + [trip.landing], route.legs)
+  (points, legs) = (turning_points + [trip.target], route.legs)
   are_chained(chart, trip, points, legs) and match route.finding {
     :found(whole) => legs.size == points.size
       and not route.is_in_doubt
@@ -179,7 +179,7 @@ pub spec fn can_be_paddled(
 
   if route.finding is :found(whole) {
     route.legs.size == turning_points.size + 1
-      and is_one_track(chart, trip, turning_points + [trip.landing], route.legs, whole.track)
+      and is_one_track(chart, trip, turning_points + [trip.target], route.legs, whole.track)
   }
 }
 
@@ -192,7 +192,7 @@ pub spec fn counts_every_rest(rest: Int, legs: [Leg]) -> Bool {
 }
 
 pub spec fn starts_outside_tolerance(chart: Chart, trip: Trip, turning_points: [Point]) -> Bool {
-  first_point = turning_points.first() else trip.landing
+  first_point = turning_points.first() else trip.target
   distance_to(chart, trip.start, first_point) > trip.tolerance * 1000
 }
 
@@ -219,7 +219,7 @@ pub fn find_route(chart: Chart, trip: Trip, turning_points: [Point]) -> Route {
   claim if starts_outside_tolerance(chart, trip, turning_points) { sets_out(result.legs) }
 
   var legs = List<Leg>(), track: List<Point> = [trip.start]
-  points = turning_points + [trip.landing]
+  points = turning_points + [trip.target]
   for at, point in points {
     invariant legs.size == at and are_chained(chart, trip, points, legs)
     invariant is_joined(track, legs) and counts_every_rest(trip.rest, legs)

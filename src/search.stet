@@ -11,22 +11,22 @@ pub data Shortfall { nearest_millimeters: Int, obstacles: List<Obstacle> }
 pub type Finding = found(Crossing) | no_heading(Shortfall)
 
 // In milliseconds. Each meter of miss counts as three seconds, which is longer than paddling it
-// takes unless the tide nearly stops the group. So a heading that's aimed at the landing beats a
+// takes unless the tide nearly stops the group. So a heading that's aimed at the target beats a
 // quicker one that grazes the tolerance, and one that takes far longer to end a few meters nearer.
 pub fn weigh(seconds: Int, miss_millimeters: Int) -> Int { seconds * 1000 + miss_millimeters * 3 }
 
 fn cost(crossing: Crossing) -> Int { weigh(crossing.seconds(), crossing.miss_millimeters) }
 
 pub fn last_stretch(trip: Trip, crossing: Crossing) -> Stretch {
-  Stretch { from: crossing.end(), to: trip.landing }
+  Stretch { from: crossing.end(), to: trip.target }
 }
 
 // In millimeters of miss, at three seconds to the meter. A step is 15 seconds.
 spec fn score(crossing: Crossing) -> Int { crossing.track.size * 5000 + crossing.miss_millimeters }
 
-// What bars the way from the end of a crossing to the landing.
+// What bars the way from the end of a crossing to the target.
 spec fn barred_by(chart: Chart, trip: Trip, crossing: Crossing) -> Obstacle? {
-  Stretch { from: try crossing.track.last(), to: trip.landing }.barred_by(chart)
+  Stretch { from: try crossing.track.last(), to: trip.target }.barred_by(chart)
 }
 
 spec fn may_be_offered(chart: Chart, trip: Trip, crossing: Crossing) -> Bool {
@@ -123,10 +123,10 @@ pub fn find_heading(chart: Chart, trip: Trip) -> Finding {
   claim is_right(chart, trip, result)
   claim if result is :found(crossing) { track.is_sound(chart, trip, crossing) }
 
-  // The group can go straight on from the end of its track to the landing.
+  // The group can go straight on from the end of its track to the target.
   claim if result is :found(crossing) {
     crossing.track.last() is some(end)
-      and Stretch { from: end, to: trip.landing }.barred_by(chart) is none
+      and Stretch { from: end, to: trip.target }.barred_by(chart) is none
   }
 
   var best: Crossing? = none

@@ -1,4 +1,5 @@
-// The last stretch is the straight line on the chart from a track's end to the landing.
+// The last stretch is the straight line on the chart from a track's end to its target, which is
+// the landing or a turning point.
 import ./chart { Chart, Obstacle, Point, Terrain }
 
 part proofs/stretch

@@ -120,15 +120,15 @@ fn step(
 }
 
 // A step can be longer than the tolerance is wide, and one that's blocked may have reached it
-// first. `left` is the distance to the landing from `from`, where the step begins.
-fn may_skip_landing(trip: Trip, from: Point, left: Int, taken: Step) -> Bool {
+// first. `left` is the distance to the target from `from`, where the step begins.
+fn may_skip_target(trip: Trip, from: Point, left: Int, taken: Step) -> Bool {
   if trip.is_near_enough(left) { return false }
   :to(next) = taken else return true
-  trip.is_near_enough(left - from.millimeters_to(next, trip.scale_at_landing))
+  trip.is_near_enough(left - from.millimeters_to(next, trip.scale_at_target))
     and not trip.is_near_enough(trip.millimeters_left(next))
 }
 
-// Where such a step comes nearest to the landing at a whole second before its end, if that's within
+// Where such a step comes nearest to the target at a whole second before its end, if that's within
 // the tolerance.
 fn end_midway(chart: Chart, trip: Trip, paddle: Velocity, from: Point, steps_done: Int) -> Point? {
   claim is_nearest_midway(result, chart, trip, paddle, from, steps_done, 15)
@@ -177,7 +177,7 @@ spec fn stepped(
 }
 
 // The obstacle is really in that step's way. Missing data that's in its way is always the one
-// that's named, since it might hide a landing that comes before any other obstacle.
+// that's named, since it might hide a target that comes before any other obstacle.
 spec fn blocks(
   obstacle: Obstacle,
   chart: Chart,
@@ -236,7 +236,7 @@ spec fn is_nearest_midway(
 spec fn arrives_midway(chart: Chart, trip: Trip, heading: Heading, steps_done: Int) -> Bool {
   paddle = paddling(chart, trip.speed, heading)
   replayed(chart, trip, heading, steps_done) is some(from)
-    and trip.could_skip_landing(from, replayed(chart, trip, heading, steps_done + 1))
+    and trip.could_skip_target(from, replayed(chart, trip, heading, steps_done + 1))
     and any seconds in 1..15 {
       stepped(chart, trip, paddle, from, steps_done, 1s * seconds) is some(point)
         and trip.has_arrived(point)
@@ -253,11 +253,11 @@ spec fn ends_midway(
 ) -> Bool {
   paddle = paddling(chart, trip.speed, heading)
   replayed(chart, trip, heading, steps_done) is some(from)
-    and trip.could_skip_landing(from, replayed(chart, trip, heading, steps_done + 1))
+    and trip.could_skip_target(from, replayed(chart, trip, heading, steps_done + 1))
     and is_nearest_midway(end, chart, trip, paddle, from, steps_done, 15)
 }
 
-// A replay of `heading` comes within the tolerance of the landing, at the end of a step or at a
+// A replay of `heading` comes within the tolerance of the target, at the end of a step or at a
 // whole second of one.
 pub spec fn gets_there(chart: Chart, trip: Trip, heading: Heading) -> Bool {
   any steps in 0..=steps_in_twelve_hours {
@@ -298,7 +298,7 @@ pub spec fn is_stopped_by(obstacle: Obstacle, chart: Chart, trip: Trip, heading:
   }
 }
 
-// The step that stops a replay of `heading` would have ended nearer to the landing than it began.
+// The step that stops a replay of `heading` would have ended nearer to the target than it began.
 // At the twelve hours that's asked of the last step that was taken, and is so if there's none.
 pub spec fn is_stopped_closing_in(chart: Chart, trip: Trip, heading: Heading) -> Bool {
   opaque
@@ -353,7 +353,7 @@ pub spec fn runs_out_of_currents(chart: Chart, trip: Trip, crossing: Crossing) -
       ))
 }
 
-// The crossing is its heading's track to the landing, whether or not its last stretch is barred.
+// The crossing is its heading's track to the target, whether or not its last stretch is barred.
 // Each heading has at most one.
 pub spec fn is_sound(chart: Chart, trip: Trip, crossing: Crossing) -> Bool {
   track = crossing.track
@@ -525,7 +525,7 @@ pub fn follow(chart: Chart, trip: Trip, heading: Heading) -> Outcome {
     from = track[steps_done]
     taken = step(chart, trip, paddle, from, steps_done, step_time)
     is_stopped_by_gap = taken == :blocked(:no_data)
-    if may_skip_landing(trip, from, left, taken)
+    if may_skip_target(trip, from, left, taken)
         and end_midway(chart, trip, paddle, from, steps_done) is some(end) {
       prove chart.is_clear_between(from, end, trip.time_at(steps_done))
       track.push(end)

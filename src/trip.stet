@@ -15,8 +15,8 @@ pub type StepCount = Int where 0 <= it <= max_steps
 // A request, placed on a chart, or one leg of it.
 pub data Trip {
   start: Point,
-  landing: Point,
-  scale_at_landing: Scale,
+  target: Point,  // the landing, or the turning point that a leg leads to
+  scale_at_target: Scale,
   speed: Speed,
   departure: Moment,  // A leg has its whole route's.
   tolerance: ToleranceMeters,
@@ -28,11 +28,11 @@ pub data Trip {
 pub fn Trip.new(chart: Chart, request: Request) -> Trip {
   claim result.is_as_asked(chart, request)
 
-  landing = chart.point_of(request.landing)
+  target = chart.point_of(request.landing)
   Trip {
     start: chart.point_of(request.start),
-    landing,
-    scale_at_landing: chart.scale_at(landing),
+    target,
+    scale_at_target: chart.scale_at(target),
     speed: request.speed,
     departure: request.departure,
     tolerance: request.tolerance,
@@ -46,8 +46,8 @@ pub fn Trip.delayed(self, minutes: Int) -> Trip {
   Trip { ..self, departure: @departure + 1m * minutes }
 }
 
-pub fn Trip.leg(self, chart: Chart, start: Point, to: Point, steps_before: StepCount) -> Trip {
-  Trip { ..self, start, landing: to, scale_at_landing: chart.scale_at(to), steps_before }
+pub fn Trip.leg(self, chart: Chart, start: Point, target: Point, steps_before: StepCount) -> Trip {
+  Trip { ..self, start, target, scale_at_target: chart.scale_at(target), steps_before }
 }
 
 pub fn Trip.time_after(self, steps: Int) -> Moment {
@@ -60,7 +60,7 @@ pub fn Trip.minutes_after(self, steps: Int) -> Int {
 }
 
 pub fn Trip.millimeters_left(self, point: Point) -> Int {
-  point.millimeters_to(@landing, @scale_at_landing)
+  point.millimeters_to(@target, @scale_at_target)
 }
 
 pub fn Trip.is_near_enough(self, millimeters_left: Int) -> Bool {
@@ -74,8 +74,8 @@ pub const steps_in_twelve_hours = 2880
 
 pub spec fn Trip.is_as_asked(self, chart: Chart, request: Request) -> Bool {
   chart.is_place_of(@start, request.start)
-    and chart.is_place_of(@landing, request.landing)
-    and identical(@scale_at_landing, chart.scale_at(@landing))
+    and chart.is_place_of(@target, request.landing)
+    and identical(@scale_at_target, chart.scale_at(@target))
     and (@speed, @departure, @tolerance) == (request.speed, request.departure, request.tolerance)
     and @rest == request.rest
     and @steps_before == 0
@@ -87,8 +87,8 @@ pub spec fn Trip.leaves_on_the_minute(self) -> Bool { @departure.micros() % 60_0
 
 // `returns _` gives the proofs a value for inputs on which the code would panic.
 spec fn Trip.distance_between(self, from: Point, to: Point) -> Int {
-  if from.millimeters_to(to, @scale_at_landing) returns _ {
-    from.millimeters_to(to, @scale_at_landing)
+  if from.millimeters_to(to, @scale_at_target) returns _ {
+    from.millimeters_to(to, @scale_at_target)
   } else {
     Int.max_value()
   }
@@ -103,7 +103,7 @@ pub spec fn distance_to(chart: Chart, from: Point, to: Point) -> Int {
   }
 }
 
-pub spec fn Trip.distance_from(self, point: Point) -> Int { @distance_between(point, @landing) }
+pub spec fn Trip.distance_from(self, point: Point) -> Int { @distance_between(point, @target) }
 
 pub spec fn Trip.has_arrived(self, point: Point) -> Bool {
   @distance_from(point) <= @tolerance * 1000
@@ -117,7 +117,7 @@ pub spec fn Trip.is_done(self, point: Point, next: Point?) -> Bool {
 
 // Neither end of a step is within the tolerance, but some of its way could be. `next` is none if
 // the step is blocked.
-pub spec fn Trip.could_skip_landing(self, from: Point, next: Point?) -> Bool {
+pub spec fn Trip.could_skip_target(self, from: Point, next: Point?) -> Bool {
   not @has_arrived(from)
     and if next is some(to) {
       not @has_arrived(to)
