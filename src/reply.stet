@@ -6,7 +6,8 @@ import ./plan { Later, Place, Plan, Refusal, Waiting }
 import ./request { Envelope, Id }
 import ./route { Turn }
 import ./search { Shortfall }
-import ./track { Crossing, Heading }
+import ./step { Heading }
+import ./track { Crossing }
 
 type ShownDegrees = Decimal(5)  // The last place is about a meter.
 

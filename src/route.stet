@@ -1,7 +1,9 @@
 // Plans one departure leg by leg. A crossing with no turning points is a route with one leg.
 import ./chart { Chart, Obstacle, Point }
+import ./drift { drift, drifted, drifts_to, stops_drift }
 import ./search { Finding, Shortfall, find_heading, gap_may_change }
-import ./track { Crossing, Heading, drift, is_cut_off, is_part_of }
+import ./step { Heading, leads_to }
+import ./track { Crossing, is_cut_off, is_part_of }
 import ./trip { Trip, distance_to }
 
 pub data Leg { trip: Trip, crossing: Crossing, is_cut_off: Bool }
@@ -46,7 +48,7 @@ spec fn is_next(
       stopped = legs[count - 1].last_step()
       legs[count - 1].crossing.track.last() is some(end)
         and leg.steps_before >= stopped
-        and track.drifted(chart, trip, end, stopped, leg.steps_before - stopped) == leg.start
+        and drifted(chart, trip, end, stopped, leg.steps_before - stopped) == leg.start
     }
 }
 
@@ -88,7 +90,7 @@ pub spec fn knows_cut_offs(chart: Chart, legs: [Leg]) -> Bool {
 // The shortfall names just what stops a drift at the start of `next`, and says how far is left.
 spec fn is_blocked_rest(chart: Chart, trip: Trip, next: Trip, shortfall: Shortfall) -> Bool {
   shortfall.obstacles.size == 1
-    and track.stops_drift(shortfall.obstacles[0], chart, trip, next.start, next.steps_before)
+    and stops_drift(shortfall.obstacles[0], chart, trip, next.start, next.steps_before)
     and shortfall.nearest_millimeters == next.distance_from(next.start)
 }
 
@@ -127,15 +129,14 @@ spec fn is_steered(
   0 <= first <= last < whole.size
     and distance_to(chart, whole[last], point) <= trip.tolerance * 1000
     and every step in first..last {
-      track.leads_to(chart, trip, heading, whole[step], whole[step + 1], step, step + 1 == last)
+      leads_to(chart, trip, heading, whole[step], whole[step + 1], step, step + 1 == last)
     }
 }
 
 // The current alone leads along that part of the whole track.
 spec fn is_rest(chart: Chart, trip: Trip, whole: [Point], first: Int, last: Int) -> Bool {
-  0 <= first <= last < whole.size and every step in first..last {
-    track.drifts_to(chart, trip, whole[step], whole[step + 1], step)
-  }
+  0 <= first <= last < whole.size
+    and every step in first..last { drifts_to(chart, trip, whole[step], whole[step + 1], step) }
 }
 
 spec fn is_one_track(

@@ -1,8 +1,9 @@
 // Finds the heading for one departure. Islands and turning tides make the miss jump about from one
 // heading to the next, so it tries all of them instead of homing in on one.
 import ./chart { Chart, Obstacle }
+import ./step { Heading }
 import ./stretch { Stretch }
-import ./track { Crossing, Heading, follow }
+import ./track { Crossing, follow }
 import ./trip { Trip }
 
 // How near any heading came, and what was to blame for their misses.

@@ -1,13 +1,9 @@
 // Steps one steady heading through the charts.
 import ./chart { Chart, Obstacle, Point }
 import ./geo { Velocity }
-import ./request { RestMinutes, Speed }
+import ./request
+import ./step { Heading, Step, aim, blocks, destination, leads_to, paddling, step, stepped }
 import ./trip { Trip, max_steps, step_seconds, step_time, steps_in_twelve_hours, steps_per_minute }
-
-const meters_per_second_in_a_knot = 1852.0 / 3600.0
-
-// In whole degrees from magnetic north, since nobody can hold a kayak to less than one.
-pub type Heading = Int where 0 <= it < 360
 
 pub data Crossing {
   heading: Heading,
@@ -68,57 +64,6 @@ pub data Miss { nearest_millimeters: Int, blocked_by: Obstacle? }
 
 pub type Outcome = arrives(Crossing) | misses(Miss)
 
-type Step = to(Point) | blocked(Obstacle)
-
-// The group's velocity through the water.
-fn paddling(chart: Chart, speed: Speed, heading: Heading) -> Velocity {
-  angle = (F64(heading) + chart.variation).to_radians()
-  meters_per_second = F64(speed) * meters_per_second_in_a_knot
-  Velocity { east: meters_per_second * angle.sin(), north: meters_per_second * angle.cos() }
-}
-
-// Where a step would be after `length` with nothing in its way, if its current is known.
-fn destination(
-  chart: Chart,
-  paddle: Velocity,
-  from: Point,
-  time: Moment,
-  length: Duration,
-) -> Point? {
-  current = try chart.current_at(from, time)
-  over_ground = Velocity { east: paddle.east + current.east, north: paddle.north + current.north }
-  chart.moved(from, over_ground, length)
-}
-
-// The first `length` of the step that follows `steps_done` others, and begins at `from`.
-fn step(
-  chart: Chart,
-  trip: Trip,
-  paddle: Velocity,
-  from: Point,
-  steps_done: Int,
-  length: Duration,
-) -> Step {
-  claim match result {
-    :to(next) => stepped(chart, trip, paddle, from, steps_done, length) == next
-    :blocked(obstacle) => stepped(chart, trip, paddle, from, steps_done, length) is none
-      and if length == 15s { blocks(obstacle, chart, trip, paddle, from, steps_done) }
-  }
-
-  claim if length == 15s {
-    (result == :blocked(:no_data)) == blocks(:no_data, chart, trip, paddle, from, steps_done)
-  }
-
-  if trip.steps_before + steps_done >= max_steps { return :blocked(:too_long) }
-  time = trip.time_after(steps_done)
-  to = destination(chart, paddle, from, time, length) else return :blocked(:no_data)
-  if chart.obstacle_between(from, to, time) is some(obstacle) {
-    :blocked(obstacle)
-  } else {
-    :to(to)
-  }
-}
-
 // A step can be longer than the tolerance is wide, and one that's blocked may have reached it
 // first. `left` is the distance to the target from `from`, where the step begins.
 fn may_skip_target(trip: Trip, from: Point, left: Int, taken: Step) -> Bool {
@@ -145,54 +90,6 @@ fn end_midway(chart: Chart, trip: Trip, paddle: Velocity, from: Point, steps_don
   }
 
   best
-}
-
-// Where a step would be after `length` if nothing were in its way, or none if its current isn't
-// known. `returns _` gives the proofs a value for inputs on which the code would panic.
-spec fn aim(chart: Chart, paddle: Velocity, from: Point, time: Moment, length: Duration) -> Point? {
-  current = try chart.current_at(from, time)
-  velocity = Velocity { east: paddle.east + current.east, north: paddle.north + current.north }
-  if chart.moved(from, velocity, length) returns _ {
-    chart.moved(from, velocity, length)
-  } else {
-    none
-  }
-}
-
-// A step is taken if there's time left and its way is clear, and not otherwise.
-spec fn stepped(
-  chart: Chart,
-  trip: Trip,
-  paddle: Velocity,
-  from: Point,
-  steps_done: Int,
-  length: Duration,
-) -> Point? {
-  opaque
-
-  if trip.steps_before + steps_done >= steps_in_twelve_hours { return none }
-  time = trip.time_at(steps_done)
-  to = try aim(chart, paddle, from, time, length)
-  if chart.is_clear_between(from, to, time) { to } else { none }
-}
-
-// The obstacle is really in that step's way. Missing data that's in its way is always the one
-// that's named, since it might hide a target that comes before any other obstacle.
-spec fn blocks(
-  obstacle: Obstacle,
-  chart: Chart,
-  trip: Trip,
-  paddle: Velocity,
-  from: Point,
-  steps_done: Int,
-) -> Bool {
-  opaque
-
-  if trip.steps_before + steps_done >= steps_in_twelve_hours { return obstacle == :too_long }
-  time = trip.time_at(steps_done)
-  to = aim(chart, paddle, from, time, 15s) else return obstacle == :no_data
-  chart.is_in_the_way(obstacle, from, to, time)
-    and (obstacle == :no_data or not chart.is_in_the_way(:no_data, from, to, time))
 }
 
 // Where a replay of `heading` is after some steps, or none if something has stopped it by then.
@@ -383,26 +280,6 @@ pub proof fn is_the_only_one(chart: Chart, trip: Trip, a: Crossing, b: Crossing)
 
   claim a.track.size == b.track.size and a.miss_millimeters == b.miss_millimeters
   claim a.track.last() == b.track.last()
-}
-
-// Holding `heading` leads from `from` to `to` in the step that follows `steps_done` others, or in
-// some whole seconds of it if it `may_be_partial`.
-pub spec fn leads_to(
-  chart: Chart,
-  trip: Trip,
-  heading: Heading,
-  from: Point,
-  to: Point,
-  steps_done: Int,
-  may_be_partial: Bool,
-) -> Bool {
-  opaque
-
-  paddle = paddling(chart, trip.speed, heading)
-  stepped(chart, trip, paddle, from, steps_done, 15s) == to
-    or (may_be_partial and any seconds in 1..15 {
-      stepped(chart, trip, paddle, from, steps_done, 1s * seconds) == to
-    })
 }
 
 // A leg's steps are also steps of its whole trip, which counts them from the departure.
@@ -603,88 +480,4 @@ pub fn runs_into_gap(chart: Chart, trip: Trip, heading: Heading, time: Duration)
   }
 
   false
-}
-
-const no_paddling = Velocity { east: 0.0, north: 0.0 }
-
-// `places` has where the group is after each step, for as far as it gets.
-pub data Drift { places: List<Point>, blocked_by: Obstacle? }
-
-// With nobody paddling, the step that follows `steps_done` others leads from `from` to `to`.
-pub spec fn drifts_to(chart: Chart, trip: Trip, from: Point, to: Point, steps_done: Int) -> Bool {
-  opaque
-
-  stepped(chart, trip, Velocity { east: 0.0, north: 0.0 }, from, steps_done, 15s) == to
-}
-
-// A group that stops paddling at `from`, after `steps_done` steps, is then at each of `places` in
-// turn.
-pub spec fn is_drift(
-  chart: Chart,
-  trip: Trip,
-  from: Point,
-  steps_done: Int,
-  places: [Point],
-) -> Bool {
-  every at, place in places {
-    before = if at == 0 { from } else { places[at - 1] }
-    drifts_to(chart, trip, before, place, steps_done + at)
-      and chart.is_clear_between(before, place, trip.time_at(steps_done + at))
-  }
-}
-
-pub spec fn stops_drift(
-  obstacle: Obstacle,
-  chart: Chart,
-  trip: Trip,
-  from: Point,
-  steps_done: Int,
-) -> Bool {
-  opaque
-
-  blocks(obstacle, chart, trip, Velocity { east: 0.0, north: 0.0 }, from, steps_done)
-}
-
-// Where such a group is after `steps` more, or none if something has stopped it by then.
-pub spec fn drifted(chart: Chart, trip: Trip, from: Point, steps_done: Int, steps: Int) -> Point? {
-  if steps <= 0 { return from }
-  before = try drifted(chart, trip, from, steps_done, steps - 1)
-  stepped(chart, trip, Velocity { east: 0.0, north: 0.0 }, before, steps_done + steps - 1, 15s)
-}
-
-// A group that stops paddling goes with the current. It stops at `from`, after `steps_done` steps.
-pub fn drift(
-  chart: Chart,
-  trip: Trip,
-  from: Point,
-  steps_done: Int,
-  minutes: RestMinutes,
-) -> Drift {
-  claim is_drift(chart, trip, from, steps_done, result.places)
-  claim drifted(chart, trip, from, steps_done, result.places.size)
-    == (result.places.last() else from)
-
-  // It lasts for all of `minutes`, unless something that's in its way stops it sooner.
-  claim if result.blocked_by is some(obstacle) {
-    steps = result.places.size
-    steps < minutes * steps_per_minute
-      and stops_drift(obstacle, chart, trip, result.places.last() else from, steps_done + steps)
-  } else {
-    result.places.size == minutes * steps_per_minute
-  }
-
-  claim result.places.is_empty()
-    or trip.steps_before + steps_done + result.places.size <= steps_in_twelve_hours
-
-  var places = List<Point>()
-  for steps in 0..minutes * 60 / step_seconds {
-    invariant drifted(chart, trip, from, steps_done, steps) == (places.last() else from)
-
-    match step(chart, trip, no_paddling, places.last() else from, steps_done + steps, step_time) {
-      :to(next) => places.push(next)
-      :blocked(obstacle) => return Drift { places, blocked_by: obstacle }
-    }
-  }
-
-  Drift { places, blocked_by: none }
 }
