@@ -1,9 +1,10 @@
 // Plans one departure leg by leg. A crossing with no turning points is a route with one leg.
 import ./chart { Chart, Obstacle, Point }
 import ./drift { drift, drifted, drifts_to, stops_drift }
+import ./replay { is_part_of }
 import ./search { Finding, Shortfall, find_heading, gap_may_change }
 import ./step { Heading, leads_to }
-import ./track { Crossing, is_cut_off, is_part_of }
+import ./track { Crossing, is_cut_off }
 import ./trip { Trip, distance_to }
 
 pub data Leg { trip: Trip, crossing: Crossing, is_cut_off: Bool }

@@ -1,6 +1,7 @@
 // Finds the heading for one departure. Islands and turning tides make the miss jump about from one
 // heading to the next, so it tries all of them instead of homing in on one.
 import ./chart { Chart, Obstacle }
+import ./replay
 import ./step { Heading }
 import ./stretch { Stretch }
 import ./track { Crossing, follow }
@@ -31,7 +32,7 @@ spec fn barred_by(chart: Chart, trip: Trip, crossing: Crossing) -> Obstacle? {
 }
 
 spec fn may_be_offered(chart: Chart, trip: Trip, crossing: Crossing) -> Bool {
-  track.is_sound(chart, trip, crossing) and barred_by(chart, trip, crossing) is none
+  replay.is_sound(chart, trip, crossing) and barred_by(chart, trip, crossing) is none
 }
 
 // No heading below `limit` has a better crossing that may be offered.
@@ -60,15 +61,15 @@ spec fn is_accounted_for(
   nearest: Int,
   named: [Obstacle],
 ) -> Bool {
-  (not track.gets_there(chart, trip, heading)
-      and track.comes_no_nearer_than(nearest, chart, trip, heading)
-      and (if track.is_stopped_closing_in(chart, trip, heading) {
-        any obstacle in named { track.is_stopped_by(obstacle, chart, trip, heading) }
+  (not replay.gets_there(chart, trip, heading)
+      and replay.comes_no_nearer_than(nearest, chart, trip, heading)
+      and (if replay.is_stopped_closing_in(chart, trip, heading) {
+        any obstacle in named { replay.is_stopped_by(obstacle, chart, trip, heading) }
       })
-      and (named.has(:no_data) or track.is_stopped_whatever_is_missing(chart, trip, heading)))
+      and (named.has(:no_data) or replay.is_stopped_whatever_is_missing(chart, trip, heading)))
     or any crossing: Crossing {
       crossing.heading == heading
-        and track.is_sound(chart, trip, crossing)
+        and replay.is_sound(chart, trip, crossing)
         and crossing.miss_millimeters >= nearest
         and (named.has(:no_data) or not crossing.is_stopped_by_gap)
         and barred_by(chart, trip, crossing) is some(barrier)
@@ -77,23 +78,23 @@ spec fn is_accounted_for(
 }
 
 spec fn is_reached(distance: Int, chart: Chart, trip: Trip) -> Bool {
-  (any heading in 0..360 { track.comes_as_near_as(distance, chart, trip, heading) })
+  (any heading in 0..360 { replay.comes_as_near_as(distance, chart, trip, heading) })
     or any crossing: Crossing {
-      track.is_sound(chart, trip, crossing) and crossing.miss_millimeters == distance
+      replay.is_sound(chart, trip, crossing) and crossing.miss_millimeters == distance
     }
 }
 
 // Only missing data is to blame for stopping a track that had arrived, or wasn't closing in.
 spec fn stops_or_bars(obstacle: Obstacle, chart: Chart, trip: Trip) -> Bool {
   (any heading in 0..360 {
-    track.is_stopped_by(obstacle, chart, trip, heading)
+    replay.is_stopped_by(obstacle, chart, trip, heading)
       and if obstacle != :no_data {
-        not track.gets_there(chart, trip, heading)
-          and track.is_stopped_closing_in(chart, trip, heading)
+        not replay.gets_there(chart, trip, heading)
+          and replay.is_stopped_closing_in(chart, trip, heading)
       }
   })
     or any crossing: Crossing {
-      track.is_sound(chart, trip, crossing) and barred_by(chart, trip, crossing) == obstacle
+      replay.is_sound(chart, trip, crossing) and barred_by(chart, trip, crossing) == obstacle
     }
 }
 
@@ -122,7 +123,7 @@ pub spec fn is_right(chart: Chart, trip: Trip, finding: Finding) -> Bool {
 
 pub fn find_heading(chart: Chart, trip: Trip) -> Finding {
   claim is_right(chart, trip, result)
-  claim if result is :found(crossing) { track.is_sound(chart, trip, crossing) }
+  claim if result is :found(crossing) { replay.is_sound(chart, trip, crossing) }
 
   // The group can go straight on from the end of its track to the target.
   claim if result is :found(crossing) {
@@ -149,12 +150,12 @@ pub fn find_heading(chart: Chart, trip: Trip) -> Finding {
       :arrives(crossing) => {
         // Any sound crossing on this heading is judged the same as the one that was followed.
         prove every other: Crossing {
-          if other.heading == heading and track.is_sound(chart, trip, other) {
+          if other.heading == heading and replay.is_sound(chart, trip, other) {
             score(other) == score(crossing)
               and barred_by(chart, trip, other) == barred_by(chart, trip, crossing)
           }
         } by {
-          track.is_the_only_one(chart, trip, crossing, other)
+          replay.is_the_only_one(chart, trip, crossing, other)
         }
 
         if best is some(rival) and cost(rival) <= cost(crossing) { continue }
@@ -186,7 +187,7 @@ pub spec fn is_in_doubt(chart: Chart, trip: Trip, crossing: Crossing) -> Bool {
 
   any heading in 0..360 {
     any steps in 0..=12 * 60 * 4 {
-      (steps + 1) * 5000 <= score(crossing) and track.meets_gap(chart, trip, heading, steps)
+      (steps + 1) * 5000 <= score(crossing) and replay.meets_gap(chart, trip, heading, steps)
     }
   }
 }

@@ -1,8 +1,9 @@
 // Steps one steady heading through the charts.
 import ./chart { Chart, Obstacle, Point }
 import ./geo { Velocity }
+import ./replay { arrives_midway, is_nearest_midway, is_sound, meets_gap, replayed }
 import ./request
-import ./step { Heading, Step, aim, blocks, destination, leads_to, paddling, step, stepped }
+import ./step { Heading, Step, aim, destination, paddling, step }
 import ./trip { Trip, max_steps, step_seconds, step_time, steps_in_twelve_hours, steps_per_minute }
 
 pub data Crossing {
@@ -92,145 +93,6 @@ fn end_midway(chart: Chart, trip: Trip, paddle: Velocity, from: Point, steps_don
   best
 }
 
-// Where a replay of `heading` is after some steps, or none if something has stopped it by then.
-spec fn replayed(chart: Chart, trip: Trip, heading: Heading, steps: Int) -> Point? {
-  if steps <= 0 { return trip.start }
-  if steps > steps_in_twelve_hours { return none }
-  from = try replayed(chart, trip, heading, steps - 1)
-  stepped(chart, trip, paddling(chart, trip.speed, heading), from, steps - 1, 15s)
-}
-
-// `end` is the nearest place within the tolerance that a step reaches before `limit` seconds, or
-// the earliest of those if they tie. It's none if there's no such place.
-spec fn is_nearest_midway(
-  end: Point?,
-  chart: Chart,
-  trip: Trip,
-  paddle: Velocity,
-  from: Point,
-  steps_done: Int,
-  limit: Int,
-) -> Bool {
-  (if end is some(nearest) {
-    trip.has_arrived(nearest) and any seconds in 1..limit {
-      stepped(chart, trip, paddle, from, steps_done, 1s * seconds) == nearest
-        and every earlier in 1..seconds {
-          if stepped(chart, trip, paddle, from, steps_done, 1s * earlier) is some(point) {
-            trip.distance_from(point) > trip.distance_from(nearest)
-          }
-        }
-    }
-  })
-    and every seconds in 1..limit {
-      if stepped(chart, trip, paddle, from, steps_done, 1s * seconds) is some(point)
-          and trip.has_arrived(point) {
-        end is some(nearest) and trip.distance_from(nearest) <= trip.distance_from(point)
-      }
-    }
-}
-
-// A replay comes within the tolerance at a whole second of such a step.
-spec fn arrives_midway(chart: Chart, trip: Trip, heading: Heading, steps_done: Int) -> Bool {
-  paddle = paddling(chart, trip.speed, heading)
-  replayed(chart, trip, heading, steps_done) is some(from)
-    and trip.could_skip_target(from, replayed(chart, trip, heading, steps_done + 1))
-    and any seconds in 1..15 {
-      stepped(chart, trip, paddle, from, steps_done, 1s * seconds) is some(point)
-        and trip.has_arrived(point)
-    }
-}
-
-// And `end` is where it's nearest then.
-spec fn ends_midway(
-  end: Point,
-  chart: Chart,
-  trip: Trip,
-  heading: Heading,
-  steps_done: Int,
-) -> Bool {
-  paddle = paddling(chart, trip.speed, heading)
-  replayed(chart, trip, heading, steps_done) is some(from)
-    and trip.could_skip_target(from, replayed(chart, trip, heading, steps_done + 1))
-    and is_nearest_midway(end, chart, trip, paddle, from, steps_done, 15)
-}
-
-// A replay of `heading` comes within the tolerance of the target, at the end of a step or at a
-// whole second of one.
-pub spec fn gets_there(chart: Chart, trip: Trip, heading: Heading) -> Bool {
-  any steps in 0..=steps_in_twelve_hours {
-    (replayed(chart, trip, heading, steps) is some(point) and trip.has_arrived(point))
-      or arrives_midway(chart, trip, heading, steps)
-  }
-}
-
-pub spec fn comes_as_near_as(distance: Int, chart: Chart, trip: Trip, heading: Heading) -> Bool {
-  opaque
-
-  any steps in 0..=steps_in_twelve_hours {
-    replayed(chart, trip, heading, steps) is some(point) and trip.distance_from(point) == distance
-  }
-}
-
-pub spec fn comes_no_nearer_than(
-  distance: Int,
-  chart: Chart,
-  trip: Trip,
-  heading: Heading,
-) -> Bool {
-  opaque
-
-  every steps in 0..=steps_in_twelve_hours {
-    if replayed(chart, trip, heading, steps) is some(point) {
-      trip.distance_from(point) >= distance
-    }
-  }
-}
-
-pub spec fn is_stopped_by(obstacle: Obstacle, chart: Chart, trip: Trip, heading: Heading) -> Bool {
-  opaque
-
-  any steps in 0..=steps_in_twelve_hours {
-    replayed(chart, trip, heading, steps) is some(from)
-      and blocks(obstacle, chart, trip, paddling(chart, trip.speed, heading), from, steps)
-  }
-}
-
-// The step that stops a replay of `heading` would have ended nearer to the target than it began.
-// At the twelve hours that's asked of the last step that was taken, and is so if there's none.
-pub spec fn is_stopped_closing_in(chart: Chart, trip: Trip, heading: Heading) -> Bool {
-  opaque
-
-  paddle = paddling(chart, trip.speed, heading)
-  any steps in 0..=steps_in_twelve_hours {
-    replayed(chart, trip, heading, steps) is some(from)
-      and replayed(chart, trip, heading, steps + 1) is none
-      and if trip.steps_before + steps < steps_in_twelve_hours {
-        aim(chart, paddle, from, trip.time_at(steps), 15s) is some(to)
-          and trip.distance_from(to) < trip.distance_from(from)
-      } else if steps > 0 {
-        replayed(chart, trip, heading, steps - 1) is some(before)
-          and trip.distance_from(from) < trip.distance_from(before)
-      } else {
-        true
-      }
-  }
-}
-
-// It runs on known currents into something that more data wouldn't take away.
-pub spec fn is_stopped_whatever_is_missing(chart: Chart, trip: Trip, heading: Heading) -> Bool {
-  opaque
-
-  any obstacle: Obstacle {
-    obstacle != :no_data and is_stopped_by(obstacle, chart, trip, heading)
-  }
-}
-
-// Missing currents block the step that follows `steps_done` others in a replay of `heading`.
-pub spec fn meets_gap(chart: Chart, trip: Trip, heading: Heading, steps_done: Int) -> Bool {
-  replayed(chart, trip, heading, steps_done) is some(from)
-    and blocks(:no_data, chart, trip, paddling(chart, trip.speed, heading), from, steps_done)
-}
-
 // The currents run out where the crossing ends, or a passing gap blocks the step after its end, or
 // the step that it ends partway through.
 pub spec fn runs_out_of_currents(chart: Chart, trip: Trip, crossing: Crossing) -> Bool {
@@ -250,89 +112,6 @@ pub spec fn runs_out_of_currents(chart: Chart, trip: Trip, crossing: Crossing) -
       ))
 }
 
-// The crossing is its heading's track to the target, whether or not its last stretch is barred.
-// Each heading has at most one.
-pub spec fn is_sound(chart: Chart, trip: Trip, crossing: Crossing) -> Bool {
-  track = crossing.track
-  last = track.size - 1
-  0 <= last <= steps_in_twelve_hours
-    and (every steps in 0..last {
-      replayed(chart, trip, crossing.heading, steps) == track[steps]
-    })
-    and ((replayed(chart, trip, crossing.heading, last) == track[last]
-        and trip.is_done(track[last], replayed(chart, trip, crossing.heading, last + 1))
-        and crossing.is_stopped_by_gap == meets_gap(chart, trip, crossing.heading, last))
-      or (last > 0
-        and ends_midway(track[last], chart, trip, crossing.heading, last - 1)
-        and crossing.is_stopped_by_gap == meets_gap(chart, trip, crossing.heading, last - 1)))
-    and (every steps in 0..last - 1 { not arrives_midway(chart, trip, crossing.heading, steps) })
-    and crossing.miss_millimeters == trip.distance_from(track[last])
-    and crossing.has_partial_step == (replayed(chart, trip, crossing.heading, last) != track[last])
-    and (every steps in 1..track.size { not trip.is_done(track[steps - 1], track[steps]) })
-    and every steps in 1..track.size {
-      chart.is_clear_between(track[steps - 1], track[steps], trip.time_at(steps - 1))
-    }
-}
-
-// Lets a search compare the crossing that it followed with any that's sound.
-pub proof fn is_the_only_one(chart: Chart, trip: Trip, a: Crossing, b: Crossing) {
-  require is_sound(chart, trip, a), is_sound(chart, trip, b), a.heading == b.heading
-
-  claim a.track.size == b.track.size and a.miss_millimeters == b.miss_millimeters
-  claim a.track.last() == b.track.last()
-}
-
-// A leg's steps are also steps of its whole trip, which counts them from the departure.
-pub proof fn is_part_of(chart: Chart, trip: Trip, leg: Trip, crossing: Crossing) {
-  require is_sound(chart, leg, crossing), trip.steps_before == 0
-  require leg.speed == trip.speed, leg.departure == trip.departure
-
-  claim crossing.track.first() == leg.start
-  claim leg.steps_before + crossing.track.size - 1 <= steps_in_twelve_hours
-  claim every steps in 1..crossing.track.size {
-    (from, to) = (crossing.track[steps - 1], crossing.track[steps])
-    is_last = steps == crossing.track.size - 1
-    leads_to(chart, trip, crossing.heading, from, to, leg.steps_before + steps - 1, is_last)
-  }
-
-  last = crossing.track.size - 1
-  if last > 0 {
-    (from, paddle) = (crossing.track[last - 1], paddling(chart, trip.speed, crossing.heading))
-    prove every seconds in 1..15 {
-      stepped(chart, leg, paddle, from, last - 1, 1s * seconds)
-        == stepped(chart, trip, paddle, from, leg.steps_before + last - 1, 1s * seconds)
-    }
-
-    prove leads_to(
-      chart,
-      trip,
-      crossing.heading,
-      from,
-      crossing.track[last],
-      leg.steps_before + last - 1,
-      true,
-    )
-  }
-}
-
-// A step is only checked against the hour that it begins in. This says that no moment of it is
-// spent on land, in excluded water or without currents.
-pub proof fn is_never_in_trouble(
-  chart: Chart,
-  trip: Trip,
-  crossing: Crossing,
-  steps: Int,
-  point: Point,
-  time: Moment,
-) {
-  require trip.leaves_on_the_minute()
-  require is_sound(chart, trip, crossing), 1 <= steps < crossing.track.size
-  require point.is_between(crossing.track[steps - 1], crossing.track[steps])
-  require trip.time_at(steps - 1) <= time < trip.time_at(steps)
-
-  claim chart.terrain_under(point) == :water and chart.has_currents(point, time)
-}
-
 // `track` is all of a heading's replay. The step that's blocked is judged as if it were taken
 // whole, but at the twelve hours there's no such step, so the one before is judged.
 fn is_closing_in(chart: Chart, trip: Trip, heading: Heading, track: [Point]) -> Bool {
@@ -342,7 +121,7 @@ fn is_closing_in(chart: Chart, trip: Trip, heading: Heading, track: [Point]) -> 
     replayed(chart, trip, heading, later) is none
   }
 
-  claim result == is_stopped_closing_in(chart, trip, heading)
+  claim result == replay.is_stopped_closing_in(chart, trip, heading)
 
   steps_done = track.size - 1
   (from, time) = (track[steps_done], trip.time_after(steps_done))
@@ -363,15 +142,18 @@ pub fn follow(chart: Chart, trip: Trip, heading: Heading) -> Outcome {
   }
 
   claim if result is :misses(miss) {
-    not gets_there(chart, trip, heading)
-      and comes_as_near_as(miss.nearest_millimeters, chart, trip, heading)
-      and comes_no_nearer_than(miss.nearest_millimeters, chart, trip, heading)
-      and (if miss.blocked_by is some(obstacle) { is_stopped_by(obstacle, chart, trip, heading) })
-      and (miss.blocked_by == :no_data or is_stopped_whatever_is_missing(chart, trip, heading))
+    not replay.gets_there(chart, trip, heading)
+      and replay.comes_as_near_as(miss.nearest_millimeters, chart, trip, heading)
+      and replay.comes_no_nearer_than(miss.nearest_millimeters, chart, trip, heading)
+      and (if miss.blocked_by is some(obstacle) {
+        replay.is_stopped_by(obstacle, chart, trip, heading)
+      })
+      and (miss.blocked_by == :no_data
+        or replay.is_stopped_whatever_is_missing(chart, trip, heading))
   }
 
   claim if result is :misses(miss) and miss.blocked_by != :no_data {
-    (miss.blocked_by is not none) == is_stopped_closing_in(chart, trip, heading)
+    (miss.blocked_by is not none) == replay.is_stopped_closing_in(chart, trip, heading)
   }
 
   paddle = paddling(chart, trip.speed, heading)

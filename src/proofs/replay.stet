@@ -1,0 +1,61 @@
+// What follows from a crossing's being sound.
+part of replay
+
+// Lets a search compare the crossing that it followed with any that's sound.
+pub proof fn is_the_only_one(chart: Chart, trip: Trip, a: Crossing, b: Crossing) {
+  require is_sound(chart, trip, a), is_sound(chart, trip, b), a.heading == b.heading
+
+  claim a.track.size == b.track.size and a.miss_millimeters == b.miss_millimeters
+  claim a.track.last() == b.track.last()
+}
+
+// A leg's steps are also steps of its whole trip, which counts them from the departure.
+pub proof fn is_part_of(chart: Chart, trip: Trip, leg: Trip, crossing: Crossing) {
+  require is_sound(chart, leg, crossing), trip.steps_before == 0
+  require leg.speed == trip.speed, leg.departure == trip.departure
+
+  claim crossing.track.first() == leg.start
+  claim leg.steps_before + crossing.track.size - 1 <= steps_in_twelve_hours
+  claim every steps in 1..crossing.track.size {
+    (from, to) = (crossing.track[steps - 1], crossing.track[steps])
+    is_last = steps == crossing.track.size - 1
+    leads_to(chart, trip, crossing.heading, from, to, leg.steps_before + steps - 1, is_last)
+  }
+
+  last = crossing.track.size - 1
+  if last > 0 {
+    (from, paddle) = (crossing.track[last - 1], paddling(chart, trip.speed, crossing.heading))
+    prove every seconds in 1..15 {
+      stepped(chart, leg, paddle, from, last - 1, 1s * seconds)
+        == stepped(chart, trip, paddle, from, leg.steps_before + last - 1, 1s * seconds)
+    }
+
+    prove leads_to(
+      chart,
+      trip,
+      crossing.heading,
+      from,
+      crossing.track[last],
+      leg.steps_before + last - 1,
+      true,
+    )
+  }
+}
+
+// A step is only checked against the hour that it begins in. This says that no moment of it is
+// spent on land, in excluded water or without currents.
+pub proof fn is_never_in_trouble(
+  chart: Chart,
+  trip: Trip,
+  crossing: Crossing,
+  steps: Int,
+  point: Point,
+  time: Moment,
+) {
+  require trip.leaves_on_the_minute()
+  require is_sound(chart, trip, crossing), 1 <= steps < crossing.track.size
+  require point.is_between(crossing.track[steps - 1], crossing.track[steps])
+  require trip.time_at(steps - 1) <= time < trip.time_at(steps)
+
+  claim chart.terrain_under(point) == :water and chart.has_currents(point, time)
+}
