@@ -1,5 +1,6 @@
 // Works out what to tell a guide.
 import ./chart { Chart, Point }
+import ./gaps
 import ./request { Request }
 import ./route { Leg, Route, find_route }
 import ./search { last_stretch, weigh }
@@ -134,9 +135,7 @@ spec fn score(whole: Crossing, legs: [Leg]) -> Int {
 // it's no quicker, or that it's no better once every leg's miss is counted.
 spec fn is_worth_the_wait(chart: Chart, first: Route, later: Route) -> Bool {
   later.finding is :found(after)
-    and (every leg in later.legs {
-      not track.runs_out_of_currents(chart, leg.trip, leg.crossing)
-    })
+    and (every leg in later.legs { not gaps.runs_out_of_currents(chart, leg.trip, leg.crossing) })
     and if first.finding is :found(before) {
       after.track.size < before.track.size and score(after, later.legs) < score(before, first.legs)
     }

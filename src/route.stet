@@ -1,10 +1,11 @@
 // Plans one departure leg by leg. A crossing with no turning points is a route with one leg.
 import ./chart { Chart, Obstacle, Point }
 import ./drift { drift, drifted, drifts_to, stops_drift }
+import ./gaps { gap_may_change, is_cut_off }
 import ./replay { is_part_of }
-import ./search { Finding, Shortfall, find_heading, gap_may_change }
+import ./search { Finding, Shortfall, find_heading }
 import ./step { Heading, leads_to }
-import ./track { Crossing, is_cut_off }
+import ./track { Crossing }
 import ./trip { Trip, distance_to }
 
 pub data Leg { trip: Trip, crossing: Crossing, is_cut_off: Bool }
@@ -84,7 +85,7 @@ spec fn are_chained(chart: Chart, trip: Trip, points: [Point], legs: [Leg]) -> B
 
 pub spec fn knows_cut_offs(chart: Chart, legs: [Leg]) -> Bool {
   every leg in legs {
-    leg.is_cut_off == track.runs_out_of_currents(chart, leg.trip, leg.crossing)
+    leg.is_cut_off == gaps.runs_out_of_currents(chart, leg.trip, leg.crossing)
   }
 }
 
@@ -111,8 +112,7 @@ pub spec fn is_right(chart: Chart, trip: Trip, turning_points: [Point], route: R
       is_next(next, chart, trip, points, legs, legs.size)
         and ((next.steps_before == rested and search.is_right(chart, next, route.finding))
           or (next.steps_before < rested and is_blocked_rest(chart, trip, next, shortfall)))
-        and route.is_in_doubt
-          == any leg in legs { search.is_in_doubt(chart, leg.trip, leg.crossing) }
+        and route.is_in_doubt == any leg in legs { gaps.is_in_doubt(chart, leg.trip, leg.crossing) }
     }
   }
 }

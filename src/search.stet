@@ -17,14 +17,16 @@ pub type Finding = found(Crossing) | no_heading(Shortfall)
 // quicker one that grazes the tolerance, and one that takes far longer to end a few meters nearer.
 pub fn weigh(seconds: Int, miss_millimeters: Int) -> Int { seconds * 1000 + miss_millimeters * 3 }
 
-fn cost(crossing: Crossing) -> Int { weigh(crossing.seconds(), crossing.miss_millimeters) }
+pub fn cost(crossing: Crossing) -> Int { weigh(crossing.seconds(), crossing.miss_millimeters) }
 
 pub fn last_stretch(trip: Trip, crossing: Crossing) -> Stretch {
   Stretch { from: crossing.end(), to: trip.target }
 }
 
 // In millimeters of miss, at three seconds to the meter. A step is 15 seconds.
-spec fn score(crossing: Crossing) -> Int { crossing.track.size * 5000 + crossing.miss_millimeters }
+pub spec fn score(crossing: Crossing) -> Int {
+  crossing.track.size * 5000 + crossing.miss_millimeters
+}
 
 // What bars the way from the end of a crossing to the target.
 spec fn barred_by(chart: Chart, trip: Trip, crossing: Crossing) -> Obstacle? {
@@ -179,27 +181,4 @@ pub fn find_heading(chart: Chart, trip: Trip) -> Finding {
   in_order = Obstacle.all.filter(obstacle => obstacles.has(obstacle))
   prove every obstacle: Obstacle { in_order.has(obstacle) == obstacles.has(obstacle) }
   :no_heading(Shortfall { nearest_millimeters: nearest, obstacles: in_order })
-}
-
-// Some heading meets missing currents while its time is still no more than this crossing's score.
-pub spec fn is_in_doubt(chart: Chart, trip: Trip, crossing: Crossing) -> Bool {
-  opaque
-
-  any heading in 0..360 {
-    any steps in 0..=12 * 60 * 4 {
-      (steps + 1) * 5000 <= score(crossing) and replay.meets_gap(chart, trip, heading, steps)
-    }
-  }
-}
-
-// With the missing currents, the best crossing might end somewhere else. A track that has already
-// taken longer than this one's cost can't beat it, whatever comes after.
-pub fn gap_may_change(chart: Chart, trip: Trip, best: Crossing) -> Bool {
-  claim result == is_in_doubt(chart, trip, best)
-
-  for heading in 0..360 {
-    if track.runs_into_gap(chart, trip, heading, Duration.from_ms(cost(best))) { return true }
-  }
-
-  false
 }

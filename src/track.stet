@@ -1,9 +1,9 @@
 // Steps one steady heading through the charts.
 import ./chart { Chart, Obstacle, Point }
 import ./geo { Velocity }
-import ./replay { arrives_midway, is_nearest_midway, is_sound, meets_gap, replayed }
+import ./replay { arrives_midway, is_nearest_midway, is_sound, replayed }
 import ./request
-import ./step { Heading, Step, aim, destination, paddling, step }
+import ./step { Heading, Step, destination, paddling, step }
 import ./trip { Trip, max_steps, step_seconds, step_time, steps_in_twelve_hours, steps_per_minute }
 
 pub data Crossing {
@@ -91,25 +91,6 @@ fn end_midway(chart: Chart, trip: Trip, paddle: Velocity, from: Point, steps_don
   }
 
   best
-}
-
-// The currents run out where the crossing ends, or a passing gap blocks the step after its end, or
-// the step that it ends partway through.
-pub spec fn runs_out_of_currents(chart: Chart, trip: Trip, crossing: Crossing) -> Bool {
-  opaque
-
-  end = crossing.track.last() else return false
-  last = crossing.track.size - 1
-  steps = if replayed(chart, trip, crossing.heading, last) == end { last } else { last - 1 }
-  (paddle, time) = (paddling(chart, trip.speed, crossing.heading), trip.time_at(steps))
-  not chart.has_currents(end, trip.time_at(last))
-    or (trip.steps_before + steps < steps_in_twelve_hours
-      and replayed(chart, trip, crossing.heading, steps) is some(from)
-      and chart.is_passing_gap_in_the_way(
-        from,
-        aim(chart, paddle, from, time, 15s) else from,
-        time,
-      ))
 }
 
 // `track` is all of a heading's replay. The step that's blocked is judged as if it were taken
@@ -216,50 +197,4 @@ pub fn follow(chart: Chart, trip: Trip, heading: Heading) -> Outcome {
   }
 
   :arrives(Crossing { heading, track, miss_millimeters: left, has_partial_step, is_stopped_by_gap })
-}
-
-// Missing currents may have ended the crossing sooner than they would at another time.
-pub fn is_cut_off(chart: Chart, trip: Trip, crossing: Crossing) -> Bool {
-  proved require is_sound(chart, trip, crossing)
-  claim result == runs_out_of_currents(chart, trip, crossing)
-
-  last = crossing.track.size - 1
-  if chart.current_at(crossing.end(), trip.time_after(last)) is none { return true }
-  if not crossing.is_stopped_by_gap { return false }
-
-  steps_done = if crossing.has_partial_step { last - 1 } else { last }
-  (from, time) = (crossing.track[steps_done], trip.time_after(steps_done))
-  to = destination(chart, paddling(chart, trip.speed, crossing.heading), from, time, step_time)
-    else panic("a track only ends in or after a step whose current is known")
-  chart.has_passing_gap_between(from, to, time)
-}
-
-// Missing currents stop a replay of `heading` before it has gone on for longer than `time`.
-pub fn runs_into_gap(chart: Chart, trip: Trip, heading: Heading, time: Duration) -> Bool {
-  claim result == any steps in 0..=steps_in_twelve_hours {
-    15s * steps <= time and meets_gap(chart, trip, heading, steps)
-  }
-
-  paddle = paddling(chart, trip.speed, heading)
-  var from = trip.start, steps_done = 0
-  while step_time * steps_done <= time {
-    invariant 0 <= steps_done <= steps_in_twelve_hours
-      and replayed(chart, trip, heading, steps_done) == from
-    invariant every steps in 0..steps_done { not meets_gap(chart, trip, heading, steps) }
-
-    match step(chart, trip, paddle, from, steps_done, step_time) {
-      :to(next) => from = next
-      :blocked(obstacle) => {
-        prove every later in steps_done + 1..=steps_in_twelve_hours {
-          replayed(chart, trip, heading, later) is none
-        }
-
-        return obstacle == :no_data
-      }
-    }
-
-    steps_done += 1
-  }
-
-  false
 }

@@ -1,0 +1,95 @@
+// What missing currents may have done to a crossing that arrives.
+import ./chart { Chart }
+import ./replay { is_sound, meets_gap, replayed }
+import ./search { cost, score }
+import ./step { Heading, aim, destination, paddling, step }
+import ./track { Crossing }
+import ./trip { Trip, step_time, steps_in_twelve_hours }
+
+// Missing currents may have ended the crossing sooner than they would at another time.
+pub fn is_cut_off(chart: Chart, trip: Trip, crossing: Crossing) -> Bool {
+  proved require is_sound(chart, trip, crossing)
+  claim result == runs_out_of_currents(chart, trip, crossing)
+
+  last = crossing.track.size - 1
+  if chart.current_at(crossing.end(), trip.time_after(last)) is none { return true }
+  if not crossing.is_stopped_by_gap { return false }
+
+  steps_done = if crossing.has_partial_step { last - 1 } else { last }
+  (from, time) = (crossing.track[steps_done], trip.time_after(steps_done))
+  to = destination(chart, paddling(chart, trip.speed, crossing.heading), from, time, step_time)
+    else panic("a track only ends in or after a step whose current is known")
+  chart.has_passing_gap_between(from, to, time)
+}
+
+// The currents run out where the crossing ends, or a passing gap blocks the step after its end, or
+// the step that it ends partway through.
+pub spec fn runs_out_of_currents(chart: Chart, trip: Trip, crossing: Crossing) -> Bool {
+  opaque
+
+  end = crossing.track.last() else return false
+  last = crossing.track.size - 1
+  steps = if replayed(chart, trip, crossing.heading, last) == end { last } else { last - 1 }
+  (paddle, time) = (paddling(chart, trip.speed, crossing.heading), trip.time_at(steps))
+  not chart.has_currents(end, trip.time_at(last))
+    or (trip.steps_before + steps < steps_in_twelve_hours
+      and replayed(chart, trip, crossing.heading, steps) is some(from)
+      and chart.is_passing_gap_in_the_way(
+        from,
+        aim(chart, paddle, from, time, 15s) else from,
+        time,
+      ))
+}
+
+// With the missing currents, the best crossing might end somewhere else. A track that has already
+// taken longer than this one's cost can't beat it, whatever comes after.
+pub fn gap_may_change(chart: Chart, trip: Trip, best: Crossing) -> Bool {
+  claim result == is_in_doubt(chart, trip, best)
+
+  for heading in 0..360 {
+    if runs_into_gap(chart, trip, heading, Duration.from_ms(cost(best))) { return true }
+  }
+
+  false
+}
+
+// Some heading meets missing currents while its time is still no more than this crossing's score.
+pub spec fn is_in_doubt(chart: Chart, trip: Trip, crossing: Crossing) -> Bool {
+  opaque
+
+  any heading in 0..360 {
+    any steps in 0..=12 * 60 * 4 {
+      (steps + 1) * 5000 <= score(crossing) and meets_gap(chart, trip, heading, steps)
+    }
+  }
+}
+
+// Missing currents stop a replay of `heading` before it has gone on for longer than `time`.
+fn runs_into_gap(chart: Chart, trip: Trip, heading: Heading, time: Duration) -> Bool {
+  claim result == any steps in 0..=steps_in_twelve_hours {
+    15s * steps <= time and meets_gap(chart, trip, heading, steps)
+  }
+
+  paddle = paddling(chart, trip.speed, heading)
+  var from = trip.start, steps_done = 0
+  while step_time * steps_done <= time {
+    invariant 0 <= steps_done <= steps_in_twelve_hours
+      and replayed(chart, trip, heading, steps_done) == from
+    invariant every steps in 0..steps_done { not meets_gap(chart, trip, heading, steps) }
+
+    match step(chart, trip, paddle, from, steps_done, step_time) {
+      :to(next) => from = next
+      :blocked(obstacle) => {
+        prove every later in steps_done + 1..=steps_in_twelve_hours {
+          replayed(chart, trip, heading, later) is none
+        }
+
+        return obstacle == :no_data
+      }
+    }
+
+    steps_done += 1
+  }
+
+  false
+}
