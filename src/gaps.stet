@@ -11,12 +11,12 @@ pub fn is_cut_off(chart: Chart, trip: Trip, crossing: Crossing) -> Bool {
   proved require is_sound(chart, trip, crossing)
   claim result == runs_out_of_currents(chart, trip, crossing)
 
-  last = crossing.track.size - 1
-  if chart.current_at(crossing.end(), trip.time_after(last)) is none { return true }
+  last = crossing.track.steps()
+  if chart.current_at(crossing.track.end(), trip.time_after(last)) is none { return true }
   if not crossing.is_stopped_by_gap { return false }
 
   steps_done = if crossing.has_partial_step { last - 1 } else { last }
-  (from, time) = (crossing.track[steps_done], trip.time_after(steps_done))
+  (from, time) = (crossing.track.points[steps_done], trip.time_after(steps_done))
   to = destination(chart, paddling(chart, trip.speed, crossing.heading), from, time, step_time)
     else panic("a track only ends in or after a step whose current is known")
   chart.has_passing_gap_between(from, to, time)
@@ -27,8 +27,8 @@ pub fn is_cut_off(chart: Chart, trip: Trip, crossing: Crossing) -> Bool {
 pub spec fn runs_out_of_currents(chart: Chart, trip: Trip, crossing: Crossing) -> Bool {
   opaque
 
-  end = crossing.track.last() else return false
-  last = crossing.track.size - 1
+  end = crossing.track.points.last() else return false
+  last = crossing.track.steps()
   steps = if replayed(chart, trip, crossing.heading, last) == end { last } else { last - 1 }
   (paddle, time) = (paddling(chart, trip.speed, crossing.heading), trip.time_at(steps))
   not chart.has_currents(end, trip.time_at(last))

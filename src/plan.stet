@@ -69,7 +69,7 @@ fn check_places(chart: Chart, trip: Trip, turning_points: [Point]) fails Refusal
 // The lowest is the best. Every leg's miss counts, or a route would gain by turning short.
 fn cost(route: Route) -> Int {
   :found(whole) = route.finding else panic("only departures with headings are compared")
-  weigh(whole.seconds(), route.legs.sum(leg => leg.crossing.miss_millimeters))
+  weigh(whole.track.seconds(), route.legs.sum(leg => leg.crossing.miss_millimeters))
 }
 
 // A crossing may be shorter only because it ends farther from the landing, so its minutes alone
@@ -78,7 +78,7 @@ fn is_improvement(first: Route, later: Route) -> Bool {
   :found(after) = later.finding else return false
   if later.is_cut_off() { return false }
   :found(before) = first.finding else return true
-  before.minutes() - after.minutes() >= min_minutes_saved and cost(later) < cost(first)
+  before.track.minutes() - after.track.minutes() >= min_minutes_saved and cost(later) < cost(first)
 }
 
 // Picks the best of the departures that help, or the earliest of those if they tie.
@@ -110,7 +110,7 @@ spec fn helps(first: Route, later: Route) -> Bool {
   later.finding is :found(after)
     and (every leg in later.legs { not leg.is_cut_off })
     and if first.finding is :found(before) {
-      after.minutes() + 10 <= before.minutes()
+      after.track.minutes() + 10 <= before.track.minutes()
         and score(after, later.legs) < score(before, first.legs)
     }
 }
@@ -128,7 +128,7 @@ spec fn is_first_best(first: Route, later: [Later], best: Int) -> Bool {
 
 // In millimeters of miss, at three seconds to the meter. A step is 15 seconds.
 spec fn score(whole: Crossing, legs: [Leg]) -> Int {
-  whole.track.size * 5000 + legs.sum(leg => leg.crossing.miss_millimeters)
+  whole.track.points.size * 5000 + legs.sum(leg => leg.crossing.miss_millimeters)
 }
 
 // Nobody waits to find that there's no heading then, that missing currents stop any leg of it, that
@@ -137,7 +137,8 @@ spec fn is_worth_the_wait(chart: Chart, first: Route, later: Route) -> Bool {
   later.finding is :found(after)
     and (every leg in later.legs { not gaps.runs_out_of_currents(chart, leg.trip, leg.crossing) })
     and if first.finding is :found(before) {
-      after.track.size < before.track.size and score(after, later.legs) < score(before, first.legs)
+      after.track.points.size < before.track.points.size
+        and score(after, later.legs) < score(before, first.legs)
     }
 }
 
@@ -224,8 +225,8 @@ pub fn make(chart: Chart, request: Request) -> Plan fails Refusal {
   }
 
   claim if succeeds and result.route.finding is :found(crossing) {
-    steps = crossing.track.size - 1
-    stretch = Stretch { from: crossing.track[steps], to: result.trip.target }
+    steps = crossing.track.steps()
+    stretch = Stretch { from: crossing.track.points[steps], to: result.trip.target }
     result.stretch_lacks_currents
       == stretch.crosses_unknown_currents(chart, result.trip.time_at(steps))
   }
@@ -253,7 +254,7 @@ pub fn make(chart: Chart, request: Request) -> Plan fails Refusal {
   prove route.starts_outside_tolerance(chart, trip, turning_points)
   first = find_route(chart, trip, turning_points)
   stretch_lacks_currents = first.finding is :found(crossing)
-    and last_stretch(trip, crossing).lacks_currents(chart, trip.time_after(crossing.track.size - 1))
+    and last_stretch(trip, crossing).lacks_currents(chart, trip.time_after(crossing.track.steps()))
   var later = List<Later>()
   for delay in delays {
     later.push(Later { delay, route: find_route(chart, trip.delayed(delay), turning_points) })

@@ -150,7 +150,7 @@ pub spec fn meets_gap(chart: Chart, trip: Trip, heading: Heading, steps_done: In
 // The crossing is its heading's track to the target, whether or not its last stretch is barred.
 // Each heading has at most one.
 pub spec fn is_sound(chart: Chart, trip: Trip, crossing: Crossing) -> Bool {
-  track = crossing.track
+  track = crossing.track.points
   last = track.size - 1
   0 <= last <= steps_in_twelve_hours
     and (every steps in 0..last {

@@ -1,6 +1,7 @@
 // Turns a request into the text of its reply.
 import time
 import ./chart { Chart, Obstacle, Point }
+import ./checkpoints { checkpoints }
 import ./geo { Degrees }
 import ./plan { Later, Place, Plan, Refusal, Waiting }
 import ./request { Envelope, Id }
@@ -56,7 +57,7 @@ fn first_departure_text(chart: Chart, id: Id, made: Plan, has_turns: Bool) -> Te
     :found(crossing) => {
       miss = "miss={meters(crossing.miss_millimeters)}"
       opening = if has_turns {
-        "LEGS {id} minutes={crossing.minutes()} {miss} {terms}\n"
+        "LEGS {id} minutes={crossing.track.minutes()} {miss} {terms}\n"
           + "STEER {heading_text(crossing.heading)}\n"
       } else {
         "HEADING {id} {crossing_text(crossing)} {miss} {terms}\n"
@@ -76,7 +77,7 @@ fn first_departure_text(chart: Chart, id: Id, made: Plan, has_turns: Bool) -> Te
 fn later_text(later: Later, has_turns: Bool) -> Text {
   match later.route.finding {
     // A route's first heading alone would mislead.
-    :found(crossing) if has_turns => "LATER +{later.delay} minutes={crossing.minutes()}\n"
+    :found(crossing) if has_turns => "LATER +{later.delay} minutes={crossing.track.minutes()}\n"
     :found(crossing) => "LATER +{later.delay} {crossing_text(crossing)}\n"
     :no_heading(_) if later.route.lacks_data() => "LATER +{later.delay} no-data\n"
     :no_heading(_) => "LATER +{later.delay} none\n"
@@ -94,7 +95,7 @@ fn waiting_text(waiting: Waiting) -> Text {
 fn heading_text(heading: Heading) -> Text { "{heading.zero_pad(3)}M" }
 
 fn crossing_text(crossing: Crossing) -> Text {
-  "{heading_text(crossing.heading)} minutes={crossing.minutes()}"
+  "{heading_text(crossing.heading)} minutes={crossing.track.minutes()}"
 }
 
 // The turns and the checkpoints, in order of time. The sort is stable, so a turn is first in a tie.
@@ -106,7 +107,7 @@ fn marks_text(chart: Chart, crossing: Crossing, turns: [Turn]) -> Text {
     lines.push((turn.minutes, "TURN +{turn.minutes} {place} {heading}\n"))
   }
 
-  for check in crossing.checkpoints(turns.size) {
+  for check in checkpoints(crossing.track, turns.size) {
     lines.push((check.minutes, "CHECK +{check.minutes} {position_text(chart, check.point)}\n"))
   }
 
@@ -116,7 +117,7 @@ fn marks_text(chart: Chart, crossing: Crossing, turns: [Turn]) -> Text {
 
 fn end_text(chart: Chart, crossing: Crossing, stretch_lacks_currents: Bool) -> Text {
   warning = if stretch_lacks_currents { " no-data" } else { "" }
-  "END +{crossing.minutes()} {position_text(chart, crossing.end())}{warning}\n"
+  "END +{crossing.track.minutes()} {position_text(chart, crossing.track.end())}{warning}\n"
 }
 
 fn position_text(chart: Chart, point: Point) -> Text {

@@ -32,7 +32,7 @@ test "a start that's already within the tolerance is refused" {
 }
 
 // Every number in it has as many digits as it can.
-fn longest_reply(turns: track.TurnCount, minutes: Size) -> Text {
+fn longest_reply(turns: checkpoints.TurnCount, minutes: Size) -> Text {
   corner = geo.Position { latitude: -80, longitude: -170 }
   chart = Chart { ..open_water([]), corner }
   crossing = dummy_crossing(minutes * 4, miss_millimeters: 2_000_000)
@@ -41,7 +41,7 @@ fn longest_reply(turns: track.TurnCount, minutes: Size) -> Text {
   found = route.Route { legs: List.filled(turns + 1, leg), finding: :found(crossing) }
   made = Plan {
     trip,
-    turning_points: List.filled(turns, crossing.end()),
+    turning_points: List.filled(turns, crossing.track.end()),
     route: found,
     stretch_lacks_currents: true,
     later: [15, 30, 45, 60, 90, 120].map(delay => Later { delay, route: found }),

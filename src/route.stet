@@ -5,7 +5,7 @@ import ./gaps { gap_may_change, is_cut_off }
 import ./replay { is_part_of }
 import ./search { Finding, Shortfall, find_heading }
 import ./step { Heading, leads_to }
-import ./track { Crossing }
+import ./track { Crossing, Track }
 import ./trip { Trip, distance_to }
 
 pub data Leg { trip: Trip, crossing: Crossing, is_cut_off: Bool }
@@ -48,14 +48,14 @@ spec fn is_next(
       leg.start == trip.start and leg.steps_before == 0
     } else {
       stopped = legs[count - 1].last_step()
-      legs[count - 1].crossing.track.last() is some(end)
+      legs[count - 1].crossing.track.points.last() is some(end)
         and leg.steps_before >= stopped
         and drifted(chart, trip, end, stopped, leg.steps_before - stopped) == leg.start
     }
 }
 
 // Counted from the departure.
-spec fn Leg.last_step(self) -> Int { @trip.steps_before + @crossing.track.size - 1 }
+spec fn Leg.last_step(self) -> Int { @trip.steps_before + @crossing.track.steps() }
 
 // When the first `count` of the legs are over.
 spec fn end_step(legs: [Leg], count: Int) -> Int {
@@ -70,7 +70,9 @@ spec fn first_step(trip: Trip, legs: [Leg], at: Int) -> Int {
 // The track has each leg's track at that leg's time, and ends with the last.
 spec fn is_joined(track: [Point], legs: [Leg]) -> Bool {
   track.size - 1 == end_step(legs, legs.size) and every leg in legs {
-    every steps, point in leg.crossing.track { track.get(leg.trip.steps_before + steps) == point }
+    every steps, point in leg.crossing.track.points {
+      track.get(leg.trip.steps_before + steps) == point
+    }
   }
 }
 
@@ -104,7 +106,7 @@ pub spec fn is_right(chart: Chart, trip: Trip, turning_points: [Point], route: R
   are_chained(chart, trip, points, legs) and match route.finding {
     :found(whole) => legs.size == points.size
       and not route.is_in_doubt
-      and is_joined(whole.track, legs)
+      and is_joined(whole.track.points, legs)
       and whole.heading == legs[0].crossing.heading
       and whole.miss_millimeters == legs[legs.size - 1].crossing.miss_millimeters
     :no_heading(shortfall) => any next: Trip {
@@ -181,7 +183,7 @@ pub spec fn can_be_paddled(
 
   if route.finding is :found(whole) {
     route.legs.size == turning_points.size + 1
-      and is_one_track(chart, trip, turning_points + [trip.target], route.legs, whole.track)
+      and is_one_track(chart, trip, turning_points + [trip.target], route.legs, whole.track.points)
   }
 }
 
@@ -189,7 +191,7 @@ pub spec fn can_be_paddled(
 // turn before it.
 pub spec fn counts_every_rest(rest: Int, legs: [Leg]) -> Bool {
   every at, leg in legs {
-    leg.last_step() == legs[..at + 1].sum(each => each.crossing.track.size - 1) + at * rest * 4
+    leg.last_step() == legs[..at + 1].sum(each => each.crossing.track.steps()) + at * rest * 4
   }
 }
 
@@ -200,7 +202,7 @@ pub spec fn starts_outside_tolerance(chart: Chart, trip: Trip, turning_points: [
 
 // The first leg has a step.
 pub spec fn sets_out(legs: [Leg]) -> Bool {
-  if legs.size > 0 { legs[0].crossing.track.size > 1 }
+  if legs.size > 0 { legs[0].crossing.track.points.size > 1 }
 }
 
 // The rest before the leg was blocked, with the group at the leg's start.
@@ -228,7 +230,7 @@ pub fn find_route(chart: Chart, trip: Trip, turning_points: [Point]) -> Route {
     invariant is_one_track(chart, trip, points, legs, track) and knows_cut_offs(chart, legs)
     invariant if starts_outside_tolerance(chart, trip, turning_points) { sets_out(legs) }
     invariant track.last()
-      == if legs.last() is some(last) { last.crossing.track.last() } else { trip.start }
+      == if legs.last() is some(last) { last.crossing.track.points.last() } else { trip.start }
 
     minutes = if at > 0 { trip.rest } else { 0 }
     rest = drift(chart, trip, track[track.size - 1], track.size - 1, minutes)
@@ -244,7 +246,7 @@ pub fn find_route(chart: Chart, trip: Trip, turning_points: [Point]) -> Route {
     match finding {
       :found(crossing) => {
         proof is_part_of(chart, trip, leg, crossing)
-        track.extend(crossing.track[1..])
+        track.extend(crossing.track.points[1..])
         legs.push(Leg { trip: leg, crossing, is_cut_off: is_cut_off(chart, leg, crossing) })
       }
       :no_heading(shortfall) => {
@@ -254,7 +256,12 @@ pub fn find_route(chart: Chart, trip: Trip, turning_points: [Point]) -> Route {
     }
   }
 
-  whole = Crossing { ..legs[legs.size - 1].crossing, heading: legs[0].crossing.heading, track }
+  whole = Crossing {
+    ..legs[legs.size - 1].crossing,
+    heading: legs[0].crossing.heading,
+    track: Track { points: track },
+  }
+
   Route { legs, finding: :found(whole) }
 }
 
@@ -266,17 +273,18 @@ pub fn Route.turns(self) -> List<Turn> {
   claim result.size == @legs.size - 1
   claim every at, turn in result {
     (ended, next) = (@legs[at], @legs[at + 1])
-    ended.crossing.track.last() == turn.point
-      and turn.heading == (if next.crossing.track.size > 1 { next.crossing.heading } else { none })
+    ended.crossing.track.points.last() == turn.point
+      and turn.heading
+        == (if next.crossing.track.points.size > 1 { next.crossing.heading } else { none })
       and (turn.minutes - 1) * 4 < ended.last_step() <= turn.minutes * 4
   }
 
   List.filled_by(@legs.size - 1, at => {
     (ended, next) = (@legs[at], @legs[at + 1].crossing)
     Turn {
-      minutes: ended.trip.minutes_after(ended.crossing.track.size - 1),
-      point: ended.crossing.end(),
-      heading: if next.seconds() > 0 { next.heading } else { none },
+      minutes: ended.trip.minutes_after(ended.crossing.track.steps()),
+      point: ended.crossing.track.end(),
+      heading: if next.track.seconds() > 0 { next.heading } else { none },
     }
   })
 }
@@ -293,8 +301,8 @@ pub proof fn is_never_in_trouble(
   time: Moment,
 ) {
   require trip.leaves_on_the_minute(), can_be_paddled(chart, trip, turning_points, route)
-  require route.finding == :found(whole), 1 <= steps < whole.track.size
-  require point.is_between(whole.track[steps - 1], whole.track[steps])
+  require route.finding == :found(whole), 1 <= steps < whole.track.points.size
+  require point.is_between(whole.track.points[steps - 1], whole.track.points[steps])
   require trip.time_at(steps - 1) <= time < trip.time_at(steps)
 
   claim chart.terrain_under(point) == :water and chart.has_currents(point, time)

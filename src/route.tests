@@ -23,9 +23,9 @@ test "a leg begins where and when the one before it ends, and not at the turning
   [first, second] = found.legs[..] else panic("there are two legs")
   :found(whole) = found.finding else panic("both have headings")
   expect (first.crossing.heading, second.crossing.heading) == (74, 107)
-  expect second.trip.start == first.crossing.end() and second.trip.start != place(75, 175)
+  expect second.trip.start == first.crossing.track.end() and second.trip.start != place(75, 175)
   expect second.trip.time_after(0) == first.trip.departure + 21m + 15s
-  expect whole.track == first.crossing.track + second.crossing.track[1..]
+  expect whole.track.points == first.crossing.track.points + second.crossing.track.points[1..]
   expect whole.miss_millimeters == second.crossing.miss_millimeters
 }
 
@@ -46,7 +46,7 @@ test "the twelve hours are for the whole route" {
 test "a leg that takes all twelve hours leaves the next one no steps" {
   chart = open_water(steady(0, 0, hours: 15))
   found = route(chart, "0.015,0.005 0.025,0.055 0.25", [place(150, 550)])
-  expect found.legs.map(leg => leg.crossing.minutes()) == [720]
+  expect found.legs.map(leg => leg.crossing.track.minutes()) == [720]
   expect found.finding is :no_heading(shortfall) and shortfall.obstacles == [:too_long]
 }
 
@@ -68,7 +68,7 @@ test "a route is cut off if any of its legs is" {
 // near a pole the lengths of a degree at two of them can differ by enough.
 test "a leg that begins within its tolerance may take no steps" {
   found = route(open_water(steady(0, 0)), eastward, [place(150, 550)])
-  expect found.legs.map(leg => leg.crossing.minutes()) == [60, 0]
+  expect found.legs.map(leg => leg.crossing.track.minutes()) == [60, 0]
   expect found.finding is :found(whole) and whole.track == found.legs[0].crossing.track
 }
 
@@ -78,8 +78,8 @@ test "a rest comes after each leg but the last, and a turn is where and when it 
   expect brisk.turns().map(turn => turn.minutes) == [18, 42]
   expect rested.turns().map(turn => turn.minutes) == [18, 49]
   expect rested.turns().map(turn => turn.point) == brisk.turns().map(turn => turn.point)
-  expect brisk.finding is :found(whole) and whole.minutes() == 60
-  expect rested.finding is :found(whole) and whole.minutes() == 74
+  expect brisk.finding is :found(whole) and whole.track.minutes() == 60
+  expect rested.finding is :found(whole) and whole.track.minutes() == 74
 }
 
 test "the leg after a rest begins where the current has taken the group" {
@@ -87,12 +87,13 @@ test "the leg after a rest begins where the current has taken the group" {
   found = route(open_water(steady(0, 50)), eastward, [place(150, 300)], rest: 30)
   [first, second] = found.legs[..] else panic("there are two legs")
   :found(whole) = found.finding else panic("both have headings")
-  turn = first.crossing.end()
+  turn = first.crossing.track.end()
   expect found.turns()[0].point == turn
   expect second.trip.start.east == turn.east
   expect (second.trip.start.north - turn.north - 8_140_000).abs() < 10_000
-  expect second.trip.time_after(0) == first.trip.time_after(first.crossing.track.size - 1) + 30m
-  expect whole.track.last_items(second.crossing.track.size) == second.crossing.track
+  expect second.trip.time_after(0) == first.trip.time_after(first.crossing.track.steps()) + 30m
+  expect whole.track.points.last_items(second.crossing.track.points.size)
+    == second.crossing.track.points
 }
 
 test "a rest that's blocked leaves the next leg no heading" {
@@ -113,6 +114,6 @@ test "a rest that would end after the twelve hours is too long" {
     [place(150, 550)],
     rest: 30,
   )
-  expect found.legs.map(leg => leg.crossing.minutes()) == [694]
+  expect found.legs.map(leg => leg.crossing.track.minutes()) == [694]
   expect found.finding is :no_heading(shortfall) and shortfall.obstacles == [:too_long]
 }

@@ -4,7 +4,7 @@ import time
 import ./chart { CellSize, Chart, Flow, Point, Terrain }
 import ./geo { Position }
 import ./request { Request }
-import ./track { Crossing }
+import ./track { Crossing, Track }
 
 pub fn nine_o_clock() -> Moment {
   time.parse("2027-06-05T09:00:00Z") else panic("that's a time")
@@ -53,7 +53,7 @@ pub const eastward = "0.015,0.005 0.015,0.055 3"
 pub fn dummy_crossing(steps: Size, miss_millimeters: Int = 0) -> Crossing {
   Crossing {
     heading: 90,
-    track: List.filled(steps + 1, Point { east: 0, north: 0 }),
+    track: Track { points: List.filled(steps + 1, Point { east: 0, north: 0 }) },
     miss_millimeters,
     has_partial_step: false,
     is_stopped_by_gap: false,

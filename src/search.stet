@@ -17,20 +17,22 @@ pub type Finding = found(Crossing) | no_heading(Shortfall)
 // quicker one that grazes the tolerance, and one that takes far longer to end a few meters nearer.
 pub fn weigh(seconds: Int, miss_millimeters: Int) -> Int { seconds * 1000 + miss_millimeters * 3 }
 
-pub fn cost(crossing: Crossing) -> Int { weigh(crossing.seconds(), crossing.miss_millimeters) }
+pub fn cost(crossing: Crossing) -> Int {
+  weigh(crossing.track.seconds(), crossing.miss_millimeters)
+}
 
 pub fn last_stretch(trip: Trip, crossing: Crossing) -> Stretch {
-  Stretch { from: crossing.end(), to: trip.target }
+  Stretch { from: crossing.track.end(), to: trip.target }
 }
 
 // In millimeters of miss, at three seconds to the meter. A step is 15 seconds.
 pub spec fn score(crossing: Crossing) -> Int {
-  crossing.track.size * 5000 + crossing.miss_millimeters
+  crossing.track.points.size * 5000 + crossing.miss_millimeters
 }
 
 // What bars the way from the end of a crossing to the target.
 spec fn barred_by(chart: Chart, trip: Trip, crossing: Crossing) -> Obstacle? {
-  Stretch { from: try crossing.track.last(), to: trip.target }.barred_by(chart)
+  Stretch { from: try crossing.track.points.last(), to: trip.target }.barred_by(chart)
 }
 
 spec fn may_be_offered(chart: Chart, trip: Trip, crossing: Crossing) -> Bool {
@@ -129,7 +131,7 @@ pub fn find_heading(chart: Chart, trip: Trip) -> Finding {
 
   // The group can go straight on from the end of its track to the target.
   claim if result is :found(crossing) {
-    crossing.track.last() is some(end)
+    crossing.track.points.last() is some(end)
       and Stretch { from: end, to: trip.target }.barred_by(chart) is none
   }
 

@@ -23,7 +23,7 @@ test "the heading is the textbook ferry angle, however wide the tolerance" {
 test "of two headings that arrive, the quick one is offered" {
   // In a 4 knot current toward the landing, a group that faces upstream gets there too.
   found = crossing(open_water(steady(206, 0)), eastward)
-  expect found.heading == 90 and found.seconds() < 30 * 60
+  expect found.heading == 90 and found.track.seconds() < 30 * 60
 }
 
 test "a landing on the shore is reached, however the steps fall" {

@@ -1,4 +1,4 @@
-import ./samples { chart_of, dummy_crossing, eastward, open_water, request_of, steady }
+import ./samples { chart_of, eastward, open_water, request_of, steady }
 
 fn outcome(chart: Chart, line: Str, heading: Heading) -> Outcome {
   follow(chart, Trip(chart, request_of(line)), heading)
@@ -17,12 +17,12 @@ fn blocked_by(chart: Chart, line: Str, heading: Heading) -> Obstacle? {
 test "in still water, the time is the distance over the speed" {
   // It's 3,606 s exactly, and the nearest step ends 6 s and 10 m short.
   found = crossing(open_water(steady(0, 0)), eastward, 90)
-  expect found.seconds() == 3600 and found.miss_millimeters / 100 == 99
+  expect found.track.seconds() == 3600 and found.miss_millimeters / 100 == 99
 }
 
 test "a current of half the paddler's speed takes a ferry angle of 30 degrees" {
   chart = open_water(steady(0, 77))
-  expect crossing(chart, eastward, 120).seconds() == 4170  // 3,606 s / cos 30 is 4,164 s.
+  expect crossing(chart, eastward, 120).track.seconds() == 4170  // 3,606 s / cos 30 is 4,164 s.
   expect outcome(chart, eastward, 90) is :misses(_)
 }
 
@@ -30,7 +30,7 @@ test "a tide that turns halfway carries the group out and back" {
   found = crossing(open_water([(0, 100), (0, -100)]), eastward, 90)
 
   // It slackens evenly over half an hour, which adds up to 900 m, or 0.00814 degrees.
-  expect (found.track[120].north - 23_140_000).abs() < 100_000
+  expect (found.track.points[120].north - 23_140_000).abs() < 100_000
   expect found.miss_millimeters < 20_000
 }
 
@@ -42,7 +42,7 @@ test "the heading is magnetic" {
 
 test "at 60 degrees south, the same longitudes are half as far apart" {
   chart = Chart { ..open_water(steady(0, 0)), corner: geo.Position { latitude: -60, longitude: 0 } }
-  expect crossing(chart, "-59.985,0.005 -59.985,0.055 3", 90).seconds() == 1815  // 2,791 m
+  expect crossing(chart, "-59.985,0.005 -59.985,0.055 3", 90).track.seconds() == 1815  // 2,791 m
 }
 
 test "a track stops at the shore, and has arrived if the landing is near enough" {
@@ -67,7 +67,7 @@ test "a step that's blocked reaches a landing before the obstacle, but not one b
   (symbol, obstacle) = each(("#", Obstacle.land), ("x", Obstacle.excluded), ("?", Obstacle.no_data))
   chart = chart_of([".....{symbol}....."], steady(0, 0), cell_size: 0.0001)
   found = crossing(chart, "0.00005,0 0.00005,0.0006 10 within=25", 90)
-  expect found.track.size == 2 and found.miss_millimeters / 1000 == 15
+  expect found.track.points.size == 2 and found.miss_millimeters / 1000 == 15
   expect blocked_by(chart, "0.00005,0 0.00005,0.0007 10 within=25", 90) == obstacle
 }
 
@@ -91,28 +91,12 @@ test "a track can't use an hour that has no currents" {
 
 test "a track ends after twelve hours" {
   chart = open_water(steady(0, 0, hours: 15))
-  expect crossing(chart, "0.015,0.005 0.015,0.055 0.25", 90).seconds() == 12 * 3600
+  expect crossing(chart, "0.015,0.005 0.015,0.055 0.25", 90).track.seconds() == 12 * 3600
   expect blocked_by(chart, "0.015,0.005 0.015,0.055 0.24", 90) == :too_long
 }
 
 test "what stops a track that has passed the landing isn't to blame" {
   expect blocked_by(open_water(steady(0, 0)), eastward, 85) is none
-}
-
-test "checkpoints come at round times before the end, however long the crossing" {
-  (steps, turns, expected) = each<(Int, TurnCount, List<Int>)>(
-    (20, 0, []),
-    (21, 0, [5]),
-    (140, 0, [5, 10, 15, 20, 25, 30]),
-    (141, 0, [10, 20, 30]),
-    (max_steps, 0, [120, 240, 360, 480, 600]),
-    (120, 1, [5, 10, 15, 20, 25]),
-    (121, 1, [10, 20, 30]),
-    (max_steps, 1, [120, 240, 360, 480, 600]),
-    (max_steps, 2, [180, 360, 540]),
-    (max_steps, 3, [180, 360, 540]),
-  )
-  expect dummy_crossing(steps).checkpoints(turns).map(mark => mark.minutes) == expected
 }
 
 test "a step that would overshoot isn't closing in, though the part before the obstacle would be" {

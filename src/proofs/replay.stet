@@ -5,8 +5,8 @@ part of replay
 pub proof fn is_the_only_one(chart: Chart, trip: Trip, a: Crossing, b: Crossing) {
   require is_sound(chart, trip, a), is_sound(chart, trip, b), a.heading == b.heading
 
-  claim a.track.size == b.track.size and a.miss_millimeters == b.miss_millimeters
-  claim a.track.last() == b.track.last()
+  claim a.track.points.size == b.track.points.size and a.miss_millimeters == b.miss_millimeters
+  claim a.track.points.last() == b.track.points.last()
 }
 
 // A leg's steps are also steps of its whole trip, which counts them from the departure.
@@ -14,17 +14,18 @@ pub proof fn is_part_of(chart: Chart, trip: Trip, leg: Trip, crossing: Crossing)
   require is_sound(chart, leg, crossing), trip.steps_before == 0
   require leg.speed == trip.speed, leg.departure == trip.departure
 
-  claim crossing.track.first() == leg.start
-  claim leg.steps_before + crossing.track.size - 1 <= steps_in_twelve_hours
-  claim every steps in 1..crossing.track.size {
-    (from, to) = (crossing.track[steps - 1], crossing.track[steps])
-    is_last = steps == crossing.track.size - 1
+  claim crossing.track.points.first() == leg.start
+  claim leg.steps_before + crossing.track.steps() <= steps_in_twelve_hours
+  claim every steps in 1..crossing.track.points.size {
+    (from, to) = (crossing.track.points[steps - 1], crossing.track.points[steps])
+    is_last = steps == crossing.track.steps()
     leads_to(chart, trip, crossing.heading, from, to, leg.steps_before + steps - 1, is_last)
   }
 
-  last = crossing.track.size - 1
+  last = crossing.track.steps()
   if last > 0 {
-    (from, paddle) = (crossing.track[last - 1], paddling(chart, trip.speed, crossing.heading))
+    (from, paddle) =
+      (crossing.track.points[last - 1], paddling(chart, trip.speed, crossing.heading))
     prove every seconds in 1..15 {
       stepped(chart, leg, paddle, from, last - 1, 1s * seconds)
         == stepped(chart, trip, paddle, from, leg.steps_before + last - 1, 1s * seconds)
@@ -35,7 +36,7 @@ pub proof fn is_part_of(chart: Chart, trip: Trip, leg: Trip, crossing: Crossing)
       trip,
       crossing.heading,
       from,
-      crossing.track[last],
+      crossing.track.points[last],
       leg.steps_before + last - 1,
       true,
     )
@@ -53,8 +54,8 @@ pub proof fn is_never_in_trouble(
   time: Moment,
 ) {
   require trip.leaves_on_the_minute()
-  require is_sound(chart, trip, crossing), 1 <= steps < crossing.track.size
-  require point.is_between(crossing.track[steps - 1], crossing.track[steps])
+  require is_sound(chart, trip, crossing), 1 <= steps < crossing.track.points.size
+  require point.is_between(crossing.track.points[steps - 1], crossing.track.points[steps])
   require trip.time_at(steps - 1) <= time < trip.time_at(steps)
 
   claim chart.terrain_under(point) == :water and chart.has_currents(point, time)
