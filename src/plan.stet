@@ -5,7 +5,7 @@ import ./request { Request }
 import ./route { Leg, Route, find_route }
 import ./search { last_stretch, weigh }
 import ./stretch { Stretch }
-import ./track { Crossing }
+import ./track { Track }
 import ./trip { Trip, distance_to }
 
 // The turning points are numbered from 1.
@@ -68,17 +68,25 @@ fn check_places(chart: Chart, trip: Trip, turning_points: [Point]) fails Refusal
 
 // The lowest is the best. Every leg's miss counts, or a route would gain by turning short.
 fn cost(route: Route) -> Int {
-  :found(whole) = route.finding else panic("only departures with headings are compared")
-  weigh(whole.track.seconds(), route.legs.sum(leg => leg.crossing.miss_millimeters))
+  :lands(whole) = route.ending else panic("only departures with headings are compared")
+  weigh(whole.seconds(), route.legs.sum(leg => leg.crossing.miss_millimeters))
 }
 
 // A crossing may be shorter only because it ends farther from the landing, so its minutes alone
 // don't show that it's better.
 fn is_improvement(first: Route, later: Route) -> Bool {
-  :found(after) = later.finding else return false
+  :lands(after) = later.ending else return false
   if later.is_cut_off() { return false }
-  :found(before) = first.finding else return true
-  before.track.minutes() - after.track.minutes() >= min_minutes_saved and cost(later) < cost(first)
+  :lands(before) = first.ending else return true
+  before.minutes() - after.minutes() >= min_minutes_saved and cost(later) < cost(first)
+}
+
+// With more currents, the departure might turn out to help.
+fn might_help(later: Route) -> Bool {
+  match later.ending {
+    :lands(_) => later.is_cut_off()
+    :no_heading(shortfall) => shortfall.obstacles.has(:no_data)
+  }
 }
 
 // Picks the best of the departures that help, or the earliest of those if they tie.
@@ -87,7 +95,7 @@ fn judge_waiting(first: Route, later: [Later]) -> Waiting {
 
   helpful = later.filter(option => is_improvement(first, option.route))
   if helpful.min_by(option => cost(option.route)) is some(best) { return :helps(best.delay) }
-  if later.any(option => option.route.lacks_data()) { :unknown } else { :no_help }
+  if later.any(option => might_help(option.route)) { :unknown } else { :no_help }
 }
 
 // The rule in NOTES.md. `later` is in order of departure.
@@ -98,28 +106,28 @@ spec fn is_fair(waiting: Waiting, first: Route, later: [Later]) -> Bool {
     }
     :no_help | :unknown => (every option in later { not helps(first, option.route) })
       and (waiting == :unknown) == any option in later {
-        match option.route.finding {
-          :found(_) => any leg in option.route.legs { leg.is_cut_off }
-          :no_heading(shortfall) => option.route.is_in_doubt or shortfall.obstacles.has(:no_data)
+        match option.route.ending {
+          :lands(_) => any leg in option.route.legs { leg.is_cut_off }
+          :no_heading(shortfall) => shortfall.obstacles.has(:no_data)
         }
       }
   }
 }
 
 spec fn helps(first: Route, later: Route) -> Bool {
-  later.finding is :found(after)
+  later.ending is :lands(after)
     and (every leg in later.legs { not leg.is_cut_off })
-    and if first.finding is :found(before) {
-      after.track.minutes() + 10 <= before.track.minutes()
+    and if first.ending is :lands(before) {
+      after.minutes() + 10 <= before.minutes()
         and score(after, later.legs) < score(before, first.legs)
     }
 }
 
 spec fn is_first_best(first: Route, later: [Later], best: Int) -> Bool {
   0 <= best < later.size
-    and later[best].route.finding is :found(chosen)
+    and later[best].route.ending is :lands(chosen)
     and every at, option in later {
-      if option.route.finding is :found(rival) and helps(first, option.route) {
+      if option.route.ending is :lands(rival) and helps(first, option.route) {
         (least, other) = (score(chosen, later[best].route.legs), score(rival, option.route.legs))
         least < other or (least == other and best <= at)
       }
@@ -127,17 +135,17 @@ spec fn is_first_best(first: Route, later: [Later], best: Int) -> Bool {
 }
 
 // In millimeters of miss, at three seconds to the meter. A step is 15 seconds.
-spec fn score(whole: Crossing, legs: [Leg]) -> Int {
-  whole.track.points.size * 5000 + legs.sum(leg => leg.crossing.miss_millimeters)
+spec fn score(whole: Track, legs: [Leg]) -> Int {
+  whole.points.size * 5000 + legs.sum(leg => leg.crossing.miss_millimeters)
 }
 
 // Nobody waits to find that there's no heading then, that missing currents stop any leg of it, that
 // it's no quicker, or that it's no better once every leg's miss is counted.
 spec fn is_worth_the_wait(chart: Chart, first: Route, later: Route) -> Bool {
-  later.finding is :found(after)
+  later.ending is :lands(after)
     and (every leg in later.legs { not gaps.runs_out_of_currents(chart, leg.trip, leg.crossing) })
-    and if first.finding is :found(before) {
-      after.track.points.size < before.track.points.size
+    and if first.ending is :lands(before) {
+      after.points.size < before.points.size
         and score(after, later.legs) < score(before, first.legs)
     }
 }
@@ -224,9 +232,9 @@ pub fn make(chart: Chart, request: Request) -> Plan fails Refusal {
       and every delay in delays { result.trip.delayed(delay).leaves_on_the_minute() }
   }
 
-  claim if succeeds and result.route.finding is :found(crossing) {
-    steps = crossing.track.steps()
-    stretch = Stretch { from: crossing.track.points[steps], to: result.trip.target }
+  claim if succeeds and result.route.ending is :lands(whole) {
+    steps = whole.steps()
+    stretch = Stretch { from: whole.points[steps], to: result.trip.target }
     result.stretch_lacks_currents
       == stretch.crosses_unknown_currents(chart, result.trip.time_at(steps))
   }
@@ -253,8 +261,8 @@ pub fn make(chart: Chart, request: Request) -> Plan fails Refusal {
   check_places(chart, trip, turning_points)
   prove route.starts_outside_tolerance(chart, trip, turning_points)
   first = find_route(chart, trip, turning_points)
-  stretch_lacks_currents = first.finding is :found(crossing)
-    and last_stretch(trip, crossing).lacks_currents(chart, trip.time_after(crossing.track.steps()))
+  stretch_lacks_currents = first.ending is :lands(whole)
+    and last_stretch(trip, whole).lacks_currents(chart, trip.time_after(whole.steps()))
   var later = List<Later>()
   for delay in delays {
     later.push(Later { delay, route: find_route(chart, trip.delayed(delay), turning_points) })

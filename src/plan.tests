@@ -1,15 +1,16 @@
 import ./samples { dummy_crossing, eastward, open_water, request_of }
 import ./search { Shortfall }
+import ./track { Crossing }
 
 fn taking(minutes: Size, miss_meters: Size = 0, is_cut_off: Bool = false) -> Route {
   crossing = dummy_crossing(minutes * 4, miss_millimeters: miss_meters * 1000)
   trip = Trip(open_water([]), request_of(eastward))
-  Route { legs: [Leg { trip, crossing, is_cut_off }], finding: :found(crossing) }
+  Route { legs: [Leg { trip, crossing, is_cut_off }], ending: :lands(crossing.track) }
 }
 
 fn stopped_by(obstacle: chart.Obstacle) -> Route {
-  shortfall = Shortfall { nearest_millimeters: 900_000, obstacles: [obstacle] }
-  Route { legs: [], finding: :no_heading(shortfall) }
+  shortfall = Shortfall { nearest_millimeters: 900_000, obstacles: Set.of([obstacle]) }
+  Route { legs: [], ending: :no_heading(shortfall) }
 }
 
 fn judge(first: Route, later: [Route]) -> Waiting {
@@ -51,7 +52,7 @@ fn missing_by(millimeters: [Size], minutes: Size) -> Route {
     Leg { ..last, crossing: Crossing { ..last.crossing, miss_millimeters } }
   })
 
-  Route { legs, finding: :found(legs[legs.size - 1].crossing) }
+  Route { legs, ending: :lands(last.crossing.track) }
 }
 
 test "routes are compared by the unrounded misses of all their legs" {

@@ -8,7 +8,7 @@ import ./request { Envelope, Id }
 import ./route { Turn }
 import ./search { Shortfall }
 import ./step { Heading }
-import ./track { Crossing }
+import ./track { Track }
 
 type ShownDegrees = Decimal(5)  // The last place is about a meter.
 
@@ -53,33 +53,36 @@ fn plan_text(chart: Chart, id: Id, made: Plan) -> Text {
 
 fn first_departure_text(chart: Chart, id: Id, made: Plan, has_turns: Bool) -> Text {
   terms = "within={made.trip.tolerance}m leave={time.Timestamp.of(made.trip.departure)}"
-  match made.route.finding {
-    :found(crossing) => {
-      miss = "miss={meters(crossing.miss_millimeters)}"
+  match made.route.ending {
+    :lands(whole) => {
+      heading = heading_text(made.route.first_heading())
+      summary = "minutes={whole.minutes()} miss={meters(made.route.miss_millimeters())} {terms}"
       opening = if has_turns {
-        "LEGS {id} minutes={crossing.track.minutes()} {miss} {terms}\n"
-          + "STEER {heading_text(crossing.heading)}\n"
+        "LEGS {id} {summary}\nSTEER {heading}\n"
       } else {
-        "HEADING {id} {crossing_text(crossing)} {miss} {terms}\n"
+        "HEADING {id} {heading} {summary}\n"
       }
 
       opening
-        + marks_text(chart, crossing, made.route.turns())
-        + end_text(chart, crossing, made.stretch_lacks_currents)
+        + marks_text(chart, whole, made.route.turns())
+        + end_text(chart, whole, made.stretch_lacks_currents)
     }
     :no_heading(shortfall) => {
       leg = if has_turns { " leg={made.route.legs.size + 1}" } else { "" }
-      "NONE {id}{leg} {shortfall_text(shortfall, made.route.is_in_doubt)} {terms}\n"
+      "NONE {id}{leg} {shortfall_text(shortfall)} {terms}\n"
     }
   }
 }
 
 fn later_text(later: Later, has_turns: Bool) -> Text {
-  match later.route.finding {
+  match later.route.ending {
     // A route's first heading alone would mislead.
-    :found(crossing) if has_turns => "LATER +{later.delay} minutes={crossing.track.minutes()}\n"
-    :found(crossing) => "LATER +{later.delay} {crossing_text(crossing)}\n"
-    :no_heading(_) if later.route.lacks_data() => "LATER +{later.delay} no-data\n"
+    :lands(whole) if has_turns => "LATER +{later.delay} minutes={whole.minutes()}\n"
+    :lands(whole) => {
+      heading = heading_text(later.route.first_heading())
+      "LATER +{later.delay} {heading} minutes={whole.minutes()}\n"
+    }
+    :no_heading(shortfall) if shortfall.obstacles.has(:no_data) => "LATER +{later.delay} no-data\n"
     :no_heading(_) => "LATER +{later.delay} none\n"
   }
 }
@@ -94,12 +97,8 @@ fn waiting_text(waiting: Waiting) -> Text {
 
 fn heading_text(heading: Heading) -> Text { "{heading.zero_pad(3)}M" }
 
-fn crossing_text(crossing: Crossing) -> Text {
-  "{heading_text(crossing.heading)} minutes={crossing.track.minutes()}"
-}
-
 // The turns and the checkpoints, in order of time. The sort is stable, so a turn is first in a tie.
-fn marks_text(chart: Chart, crossing: Crossing, turns: [Turn]) -> Text {
+fn marks_text(chart: Chart, whole: Track, turns: [Turn]) -> Text {
   var lines = List<(Int, Text)>()
   for turn in turns {
     place = position_text(chart, turn.point)
@@ -107,7 +106,7 @@ fn marks_text(chart: Chart, crossing: Crossing, turns: [Turn]) -> Text {
     lines.push((turn.minutes, "TURN +{turn.minutes} {place} {heading}\n"))
   }
 
-  for check in checkpoints(crossing.track, turns.size) {
+  for check in checkpoints(whole, turns.size) {
     lines.push((check.minutes, "CHECK +{check.minutes} {position_text(chart, check.point)}\n"))
   }
 
@@ -115,9 +114,9 @@ fn marks_text(chart: Chart, crossing: Crossing, turns: [Turn]) -> Text {
   lines.map(((_, text)) => text).join("")
 }
 
-fn end_text(chart: Chart, crossing: Crossing, stretch_lacks_currents: Bool) -> Text {
+fn end_text(chart: Chart, whole: Track, stretch_lacks_currents: Bool) -> Text {
   warning = if stretch_lacks_currents { " no-data" } else { "" }
-  "END +{crossing.track.minutes()} {position_text(chart, crossing.track.end())}{warning}\n"
+  "END +{whole.minutes()} {position_text(chart, whole.end())}{warning}\n"
 }
 
 fn position_text(chart: Chart, point: Point) -> Text {
@@ -129,12 +128,9 @@ fn rounded(degrees: Degrees) -> ShownDegrees {
   ShownDegrees.from_decimal(degrees, :half_even) else panic("dropping places can't overflow")
 }
 
-fn shortfall_text(shortfall: Shortfall, is_in_doubt: Bool) -> Text {
+fn shortfall_text(shortfall: Shortfall) -> Text {
   nearest = "nearest={meters(shortfall.nearest_millimeters)}"
-  named = Obstacle.all.filter(obstacle => {
-    shortfall.obstacles.has(obstacle) or (obstacle == :no_data and is_in_doubt)
-  })
-
+  named = Obstacle.all.filter(obstacle => shortfall.obstacles.has(obstacle))
   if named.is_empty() { return nearest }
   "{nearest} blocked={named.map(obstacle => obstacle.word).join(",")}"
 }

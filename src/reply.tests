@@ -38,7 +38,7 @@ fn longest_reply(turns: checkpoints.TurnCount, minutes: Size) -> Text {
   crossing = dummy_crossing(minutes * 4, miss_millimeters: 2_000_000)
   trip = Trip(chart, samples.request_of("-80,-170 -80,-170 3 within=2000"))
   leg = route.Leg { trip, crossing, is_cut_off: false }  // So each turn is as late as the end.
-  found = route.Route { legs: List.filled(turns + 1, leg), finding: :found(crossing) }
+  found = route.Route { legs: List.filled(turns + 1, leg), ending: :lands(crossing.track) }
   made = Plan {
     trip,
     turning_points: List.filled(turns, crossing.track.end()),

@@ -10,24 +10,30 @@ import ./trip { Trip, distance_to }
 
 pub data Leg { trip: Trip, crossing: Crossing, is_cut_off: Bool }
 
+// A route that lands has one whole track, of all its legs and rests. Otherwise the shortfall is
+// that of its first leg with no heading, with `no_data` added if an earlier leg is in doubt.
+pub type Ending = lands(Track) | no_heading(Shortfall)
+
 pub data Route {
   legs: List<Leg>,  // in order, up to the first that has no heading
-  // Why that one has none. Otherwise it's the legs and the rests joined into one crossing, which
-  // has the first leg's heading and ends as the last one does.
-  finding: Finding,
-  // A leg has no heading, but missing currents may have decided where or when it begins.
-  is_in_doubt: Bool = false,
+  ending: Ending,
+}
+
+// The heading that a route that lands opens with.
+pub fn Route.first_heading(self) -> Heading {
+  claim @legs.first()?.crossing.heading == result
+
+  @legs[0].crossing.heading
+}
+
+// How far such a route ends from the landing.
+pub fn Route.miss_millimeters(self) -> Int {
+  claim @legs.last()?.crossing.miss_millimeters == result
+
+  @legs[@legs.size - 1].crossing.miss_millimeters
 }
 
 pub fn Route.is_cut_off(self) -> Bool { @legs.any(leg => leg.is_cut_off) }
-
-// Missing currents might be hiding a heading, or the end of a leg.
-pub fn Route.lacks_data(self) -> Bool {
-  match @finding {
-    :found(_) => @is_cut_off()
-    :no_heading(shortfall) => shortfall.obstacles.has(:no_data) or @is_in_doubt
-  }
-}
 
 // `leg` is the part of `trip` that follows the first `count` of `legs`, and leads to its point. It
 // starts where the group has drifted to by then.
@@ -94,27 +100,46 @@ pub spec fn knows_cut_offs(chart: Chart, legs: [Leg]) -> Bool {
 // The shortfall names just what stops a drift at the start of `next`, and says how far is left.
 spec fn is_blocked_rest(chart: Chart, trip: Trip, next: Trip, shortfall: Shortfall) -> Bool {
   shortfall.obstacles.size == 1
-    and stops_drift(shortfall.obstacles[0], chart, trip, next.start, next.steps_before)
+    and (every obstacle in shortfall.obstacles {
+      stops_drift(obstacle, chart, trip, next.start, next.steps_before)
+    })
     and shortfall.nearest_millimeters == next.distance_from(next.start)
 }
 
-// Either the legs reach the landing, or the finding says why the next one has no heading.
+// The shortfall says why the leg after `legs` has no heading, or why the rest before it is blocked.
+spec fn stops_next_leg(
+  shortfall: Shortfall,
+  chart: Chart,
+  trip: Trip,
+  points: [Point],
+  legs: [Leg],
+) -> Bool {
+  rested = first_step(trip, legs, legs.size)
+  any next: Trip {
+    is_next(next, chart, trip, points, legs, legs.size)
+      and ((next.steps_before == rested and search.is_right(chart, next, :no_heading(shortfall)))
+        or (next.steps_before < rested and is_blocked_rest(chart, trip, next, shortfall)))
+  }
+}
+
+// `shortfall` is `own`, with `no_data` added just if one of `legs` is in doubt.
+spec fn adds_doubts(shortfall: Shortfall, own: Shortfall, chart: Chart, legs: [Leg]) -> Bool {
+  has_doubt = any leg in legs { gaps.is_in_doubt(chart, leg.trip, leg.crossing) }
+  shortfall.nearest_millimeters == own.nearest_millimeters and every obstacle: Obstacle {
+    shortfall.obstacles.has(obstacle)
+      == (own.obstacles.has(obstacle) or (obstacle == :no_data and has_doubt))
+  }
+}
+
+// Either the legs reach the landing, or the shortfall says why the next one has no heading.
 pub spec fn is_right(chart: Chart, trip: Trip, turning_points: [Point], route: Route) -> Bool {
   opaque
 
   (points, legs) = (turning_points + [trip.target], route.legs)
-  are_chained(chart, trip, points, legs) and match route.finding {
-    :found(whole) => legs.size == points.size
-      and not route.is_in_doubt
-      and is_joined(whole.track.points, legs)
-      and whole.heading == legs[0].crossing.heading
-      and whole.miss_millimeters == legs[legs.size - 1].crossing.miss_millimeters
-    :no_heading(shortfall) => any next: Trip {
-      rested = first_step(trip, legs, legs.size)
-      is_next(next, chart, trip, points, legs, legs.size)
-        and ((next.steps_before == rested and search.is_right(chart, next, route.finding))
-          or (next.steps_before < rested and is_blocked_rest(chart, trip, next, shortfall)))
-        and route.is_in_doubt == any leg in legs { gaps.is_in_doubt(chart, leg.trip, leg.crossing) }
+  are_chained(chart, trip, points, legs) and match route.ending {
+    :lands(whole) => legs.size == points.size and is_joined(whole.points, legs)
+    :no_heading(shortfall) => any own: Shortfall {
+      stops_next_leg(own, chart, trip, points, legs) and adds_doubts(shortfall, own, chart, legs)
     }
   }
 }
@@ -181,9 +206,9 @@ pub spec fn can_be_paddled(
 ) -> Bool {
   opaque
 
-  if route.finding is :found(whole) {
+  if route.ending is :lands(whole) {
     route.legs.size == turning_points.size + 1
-      and is_one_track(chart, trip, turning_points + [trip.target], route.legs, whole.track.points)
+      and is_one_track(chart, trip, turning_points + [trip.target], route.legs, whole.points)
   }
 }
 
@@ -209,8 +234,21 @@ pub spec fn sets_out(legs: [Leg]) -> Bool {
 fn never_begun(leg: Trip, obstacle: Obstacle) -> Finding {
   :no_heading(Shortfall {
     nearest_millimeters: leg.millimeters_left(leg.start),
-    obstacles: [obstacle],
+    obstacles: Set.of([obstacle]),
   })
+}
+
+// Missing currents may have decided where or when the leg after `legs` begins, and so may be to
+// blame for its having no heading.
+fn with_doubts(chart: Chart, own: Shortfall, legs: [Leg]) -> Shortfall {
+  claim adds_doubts(result, own, chart, legs)
+
+  var shortfall = own
+  if legs.any(leg => gap_may_change(chart, leg.trip, leg.crossing)) {
+    shortfall.obstacles.add(:no_data)
+  }
+
+  shortfall
 }
 
 // Each leg takes its own best heading, and is never changed to suit a later one.
@@ -249,20 +287,14 @@ pub fn find_route(chart: Chart, trip: Trip, turning_points: [Point]) -> Route {
         track.extend(crossing.track.points[1..])
         legs.push(Leg { trip: leg, crossing, is_cut_off: is_cut_off(chart, leg, crossing) })
       }
-      :no_heading(shortfall) => {
-        is_in_doubt = legs.any(earlier => gap_may_change(chart, earlier.trip, earlier.crossing))
-        return Route { legs, finding: :no_heading(shortfall), is_in_doubt }
+      :no_heading(own) => {
+        shortfall = with_doubts(chart, own, legs)
+        return Route { legs, ending: :no_heading(shortfall) }
       }
     }
   }
 
-  whole = Crossing {
-    ..legs[legs.size - 1].crossing,
-    heading: legs[0].crossing.heading,
-    track: Track { points: track },
-  }
-
-  Route { legs, finding: :found(whole) }
+  Route { legs, ending: :lands(Track { points: track }) }
 }
 
 // Where a leg ends and the rest begins, and the next leg's heading, or none if that leg has no
@@ -295,14 +327,14 @@ pub proof fn is_never_in_trouble(
   trip: Trip,
   turning_points: [Point],
   route: Route,
-  whole: Crossing,
+  whole: Track,
   steps: Int,
   point: Point,
   time: Moment,
 ) {
   require trip.leaves_on_the_minute(), can_be_paddled(chart, trip, turning_points, route)
-  require route.finding == :found(whole), 1 <= steps < whole.track.points.size
-  require point.is_between(whole.track.points[steps - 1], whole.track.points[steps])
+  require route.ending == :lands(whole), 1 <= steps < whole.points.size
+  require point.is_between(whole.points[steps - 1], whole.points[steps])
   require trip.time_at(steps - 1) <= time < trip.time_at(steps)
 
   claim chart.terrain_under(point) == :water and chart.has_currents(point, time)

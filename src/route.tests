@@ -15,18 +15,24 @@ fn round_the_cape(chart: Chart, knots: Str) -> Route {
 test "with no turning points, a route is just its crossing" {
   chart = open_water(steady(0, each(0, 77, 200)))
   trip = Trip(chart, request_of(eastward))
-  expect find_route(chart, trip, []).finding == find_heading(chart, trip)
+  expect find_route(chart, trip, []) == match find_heading(chart, trip) {
+    :found(crossing) => Route {
+      legs: [Leg { trip, crossing, is_cut_off: false }],
+      ending: :lands(crossing.track),
+    }
+    :no_heading(shortfall) => Route { legs: [], ending: :no_heading(shortfall) }
+  }
 }
 
 test "a leg begins where and when the one before it ends, and not at the turning point" {
   found = round_the_cape(cape(), "3")
   [first, second] = found.legs[..] else panic("there are two legs")
-  :found(whole) = found.finding else panic("both have headings")
+  :lands(whole) = found.ending else panic("both have headings")
   expect (first.crossing.heading, second.crossing.heading) == (74, 107)
   expect second.trip.start == first.crossing.track.end() and second.trip.start != place(75, 175)
   expect second.trip.time_after(0) == first.trip.departure + 21m + 15s
-  expect whole.track.points == first.crossing.track.points + second.crossing.track.points[1..]
-  expect whole.miss_millimeters == second.crossing.miss_millimeters
+  expect whole.points == first.crossing.track.points + second.crossing.track.points[1..]
+  expect found.miss_millimeters() == second.crossing.miss_millimeters
 }
 
 test "a partial step counts as a whole one before the next leg" {
@@ -40,28 +46,29 @@ test "a partial step counts as a whole one before the next leg" {
 test "the twelve hours are for the whole route" {
   found = round_the_cape(cape(), "0.15")
   expect found.legs.size == 1
-  expect found.finding is :no_heading(shortfall) and shortfall.obstacles.has(:too_long)
+  expect found.ending is :no_heading(shortfall) and shortfall.obstacles.has(:too_long)
 }
 
 test "a leg that takes all twelve hours leaves the next one no steps" {
   chart = open_water(steady(0, 0, hours: 15))
   found = route(chart, "0.015,0.005 0.025,0.055 0.25", [place(150, 550)])
   expect found.legs.map(leg => leg.crossing.track.minutes()) == [720]
-  expect found.finding is :no_heading(shortfall) and shortfall.obstacles == [:too_long]
+  expect found.ending is :no_heading(shortfall)
+    and shortfall.obstacles == Set.of([Obstacle.too_long])
 }
 
 test "a route is cut off if any of its legs is" {
   // The charts end as the second leg nears its point.
   late = route(open_water(steady(0, 0, hours: 2)), "0.015,0.005 0.015,0.056 3", [place(150, 300)])
   expect late.legs.map(leg => leg.is_cut_off) == [false, true]
-  expect late.finding is :found(_) and late.is_cut_off()
+  expect late.ending is :lands(_) and late.is_cut_off()
 
   // A passing gap stops the first leg just short of its point.
   var chart = open_water(steady(0, 0))
   set_flow(edit chart, none, columns: (3, 6), hours: (9, 12))
   early = route(chart, "0.015,0.005 0.015,0.005 3", [place(150, 310)])
   expect early.legs.map(leg => leg.is_cut_off) == [true, false]
-  expect early.finding is :found(_) and early.is_cut_off()
+  expect early.ending is :lands(_) and early.is_cut_off()
 }
 
 // A rest can drift that near. Without one, a request's points are spaced to prevent it, except that
@@ -69,7 +76,7 @@ test "a route is cut off if any of its legs is" {
 test "a leg that begins within its tolerance may take no steps" {
   found = route(open_water(steady(0, 0)), eastward, [place(150, 550)])
   expect found.legs.map(leg => leg.crossing.track.minutes()) == [60, 0]
-  expect found.finding is :found(whole) and whole.track == found.legs[0].crossing.track
+  expect found.ending is :lands(whole) and whole == found.legs[0].crossing.track
 }
 
 test "a rest comes after each leg but the last, and a turn is where and when it begins" {
@@ -78,22 +85,21 @@ test "a rest comes after each leg but the last, and a turn is where and when it 
   expect brisk.turns().map(turn => turn.minutes) == [18, 42]
   expect rested.turns().map(turn => turn.minutes) == [18, 49]
   expect rested.turns().map(turn => turn.point) == brisk.turns().map(turn => turn.point)
-  expect brisk.finding is :found(whole) and whole.track.minutes() == 60
-  expect rested.finding is :found(whole) and whole.track.minutes() == 74
+  expect brisk.ending is :lands(whole) and whole.minutes() == 60
+  expect rested.ending is :lands(whole) and whole.minutes() == 74
 }
 
 test "the leg after a rest begins where the current has taken the group" {
   // Half a meter a second for half an hour is 900 m, or 0.00814 degrees.
   found = route(open_water(steady(0, 50)), eastward, [place(150, 300)], rest: 30)
   [first, second] = found.legs[..] else panic("there are two legs")
-  :found(whole) = found.finding else panic("both have headings")
+  :lands(whole) = found.ending else panic("both have headings")
   turn = first.crossing.track.end()
   expect found.turns()[0].point == turn
   expect second.trip.start.east == turn.east
   expect (second.trip.start.north - turn.north - 8_140_000).abs() < 10_000
   expect second.trip.time_after(0) == first.trip.time_after(first.crossing.track.steps()) + 30m
-  expect whole.track.points.last_items(second.crossing.track.points.size)
-    == second.crossing.track.points
+  expect whole.points.last_items(second.crossing.track.points.size) == second.crossing.track.points
 }
 
 test "a rest that's blocked leaves the next leg no heading" {
@@ -101,10 +107,10 @@ test "a rest that's blocked leaves the next leg no heading" {
   (row, obstacle) =
     each(("#######", Obstacle.land), ("xxxxxxx", Obstacle.excluded), ("???????", Obstacle.no_data))
   chart = chart_of([row, ".......", "......."], steady(0, 50))
-  expect route(chart, eastward, [place(150, 300)], rest: 15).finding is :found(_)
+  expect route(chart, eastward, [place(150, 300)], rest: 15).ending is :lands(_)
   found = route(chart, eastward, [place(150, 300)], rest: 20)
   expect found.legs.size == 1
-  expect found.finding is :no_heading(shortfall) and shortfall.obstacles == [obstacle]
+  expect found.ending is :no_heading(shortfall) and shortfall.obstacles == Set.of([obstacle])
 }
 
 test "a rest that would end after the twelve hours is too long" {
@@ -115,5 +121,6 @@ test "a rest that would end after the twelve hours is too long" {
     rest: 30,
   )
   expect found.legs.map(leg => leg.crossing.track.minutes()) == [694]
-  expect found.finding is :no_heading(shortfall) and shortfall.obstacles == [:too_long]
+  expect found.ending is :no_heading(shortfall)
+    and shortfall.obstacles == Set.of([Obstacle.too_long])
 }

@@ -4,11 +4,11 @@ import ./chart { Chart, Obstacle }
 import ./replay
 import ./step { Heading }
 import ./stretch { Stretch }
-import ./track { Crossing, follow }
+import ./track { Crossing, Track, follow }
 import ./trip { Trip }
 
 // How near any heading came, and what was to blame for their misses.
-pub data Shortfall { nearest_millimeters: Int, obstacles: List<Obstacle> }
+pub data Shortfall { nearest_millimeters: Int, obstacles: Set<Obstacle> }
 
 pub type Finding = found(Crossing) | no_heading(Shortfall)
 
@@ -21,8 +21,8 @@ pub fn cost(crossing: Crossing) -> Int {
   weigh(crossing.track.seconds(), crossing.miss_millimeters)
 }
 
-pub fn last_stretch(trip: Trip, crossing: Crossing) -> Stretch {
-  Stretch { from: crossing.track.end(), to: trip.target }
+pub fn last_stretch(trip: Trip, track: Track) -> Stretch {
+  Stretch { from: track.end(), to: trip.target }
 }
 
 // In millimeters of miss, at three seconds to the meter. A step is 15 seconds.
@@ -63,7 +63,7 @@ spec fn is_accounted_for(
   trip: Trip,
   heading: Heading,
   nearest: Int,
-  named: [Obstacle],
+  named: Set<Obstacle>,
 ) -> Bool {
   (not replay.gets_there(chart, trip, heading)
       and replay.comes_no_nearer_than(nearest, chart, trip, heading)
@@ -136,7 +136,7 @@ pub fn find_heading(chart: Chart, trip: Trip) -> Finding {
   }
 
   var best: Crossing? = none
-  var nearest = trip.millimeters_left(trip.start), obstacles = List<Obstacle>()
+  var nearest = trip.millimeters_left(trip.start), obstacles = Set<Obstacle>()
   for heading in 0..360 {
     invariant if best is some(crossing) {
       may_be_offered(chart, trip, crossing) and is_best(chart, trip, crossing, heading)
@@ -163,24 +163,22 @@ pub fn find_heading(chart: Chart, trip: Trip) -> Finding {
         }
 
         if best is some(rival) and cost(rival) <= cost(crossing) { continue }
-        barrier = last_stretch(trip, crossing).barrier(chart) else {
+        barrier = last_stretch(trip, crossing.track).barrier(chart) else {
           best = crossing
           continue
         }
 
         nearest = min(nearest, crossing.miss_millimeters)
-        obstacles.push_unique(barrier)
-        if crossing.is_stopped_by_gap { obstacles.push_unique(:no_data) }
+        obstacles.add(barrier)
+        if crossing.is_stopped_by_gap { obstacles.add(:no_data) }
       }
       :misses(miss) => {
         nearest = min(nearest, miss.nearest_millimeters)
-        if miss.blocked_by is some(obstacle) { obstacles.push_unique(obstacle) }
+        if miss.blocked_by is some(obstacle) { obstacles.add(obstacle) }
       }
     }
   }
 
   if best is some(crossing) { return :found(crossing) }
-  in_order = Obstacle.all.filter(obstacle => obstacles.has(obstacle))
-  prove every obstacle: Obstacle { in_order.has(obstacle) == obstacles.has(obstacle) }
-  :no_heading(Shortfall { nearest_millimeters: nearest, obstacles: in_order })
+  :no_heading(Shortfall { nearest_millimeters: nearest, obstacles })
 }

@@ -49,7 +49,7 @@ test "what's in the way is named" {
   chart = chart_of([".......", "...{symbol}...", "......."], steady(0, 0))
 
   // The headings that clear it run off this narrow chart while they're still closing in.
-  expect shortfall(chart, eastward).obstacles == [obstacle, :off_chart]
+  expect shortfall(chart, eastward).obstacles == Set.of([obstacle, :off_chart])
 }
 
 // One row of cells that are 11 m wide. At 10 knots the first step would be 77 m, and it's blocked
@@ -64,7 +64,7 @@ test "a barred track is named for what bars it, and for a gap that blocks its la
     chart_of([row], steady(0, 0), cell_size: 0.0001),
     "0.00005,0 0.00005,0.0007 10 within=30",
   )
-  expect why.obstacles == expected and why.nearest_millimeters < 30_000
+  expect why.obstacles == Set.of(expected) and why.nearest_millimeters < 30_000
 }
 
 test "a turning tide can carry a steady heading around an island" {
