@@ -225,7 +225,7 @@ pub spec fn Chart.has_obstacle(self, obstacle: Obstacle, point: Point, time: Mom
 }
 
 // Some water in that rectangle lacks currents at `time`, but has them at some hour of the chart.
-pub spec fn Chart.is_passing_gap_in_the_way(self, a: Point, b: Point, time: Moment) -> Bool {
+pub spec fn Chart.has_passing_gap_between_spec(self, a: Point, b: Point, time: Moment) -> Bool {
   any point: Point {
     point.is_between(a, b)
       and @has_obstacle(:no_data, point, time)
@@ -292,7 +292,7 @@ spec fn Chart.is_passed(self, row: Int, column: Int, hour: Int, found: Obstacle?
 // A passing gap is water that lacks currents at `time`, but has them at some hour. This looks
 // through the whole chart, so it's too slow to ask for every heading.
 pub fn Chart.has_passing_gap_between(self, a: Point, b: Point, time: Moment) -> Bool {
-  claim result == @is_passing_gap_in_the_way(a, b, time)
+  claim result == @has_passing_gap_between_spec(a, b, time)
 
   low = @cell_of(Point { east: min(a.east, b.east), north: min(a.north, b.north) })
   high = @cell_of(Point { east: max(a.east, b.east), north: max(a.north, b.north) })

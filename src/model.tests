@@ -390,17 +390,17 @@ fn Sea.depart(self, crossing: Crossing, delay: Int) -> Departure {
     miss = crossing.millimeters_left([track[end]])[0]
 
     // The track has all of the replay just when it ends in the step that was blocked.
-    is_stopped_by_gap = obstacle == "no-data" and track.first_items(places.size) == places
+    meets_gap_at_end = obstacle == "no-data" and track.first_items(places.size) == places
     if @barrier(track[end], crossing.landing) is some(barrier) {
       nearest = min(nearest, miss)
       blocked.add(barrier)
-      if is_stopped_by_gap { blocked.add(obstacle) }
+      if meets_gap_at_end { blocked.add(obstacle) }
       continue
     }
 
     second = crossing.second_of(delay, end)
     is_cut_off = @current_in(@row_of(track[end]), @column_of(track[end]), second) is none
-      or (is_stopped_by_gap and @has_passing_gap(from, to, stopped_at))
+      or (meets_gap_at_end and @has_passing_gap(from, to, stopped_at))
     has_gap_ahead = @has_gap_between(track[end], crossing.landing, second)
     steered: Int? = if end > 0 { heading } else { none }
     arrivals.push(Arrival { heading: steered, track, miss, is_cut_off, has_gap_ahead })
@@ -460,15 +460,15 @@ fn Sea.refusal(self, crossing: Crossing) -> Text? {
     }
   }
 
-  gaps = List.filled_by(points.size - 1, at => {
+  distances = List.filled_by(points.size - 1, at => {
     Crossing { ..crossing, landing: points[at + 1] }.millimeters_left([points[at]])[0]
   })
 
   if crossing.via.is_empty() {
-    if gaps[0] <= crossing.within * 1000 {
+    if distances[0] <= crossing.within * 1000 {
       return "within: the start is already that near the landing"
     }
-  } else if gaps.any(gap => gap <= crossing.within * 2000) {
+  } else if distances.any(distance => distance <= crossing.within * 2000) {
     return "within: points in a row must be over twice that far apart"
   }
 
@@ -499,15 +499,16 @@ fn first_lines(first: Departure, is_route: Bool, terms: Str) -> List<Text> {
   }
 
   turns = first.legs.size - 1
-  gap = [5, 10, 15, 20, 30, 60, 120, 180].first_where(gap => (7 - turns) * gap >= best.minutes())
-    else panic("that's over twelve hours")
+  spacing = [5, 10, 15, 20, 30, 60, 120, 180].first_where(
+    apart => (7 - turns) * apart >= best.minutes()
+  ) else panic("that's over twelve hours")
   for minute in 0..=best.minutes() {
     for turn in 0..turns {
       (ended, next) = (first.legs[turn], first.legs[turn + 1])
       if ended.minutes() == minute { lines.push("TURN {ended.end()} {next.steer()}") }
     }
 
-    if 0 < minute < best.minutes() and minute % gap == 0 {
+    if 0 < minute < best.minutes() and minute % spacing == 0 {
       lines.push("CHECK +{minute} {best.track[minute * 4].text(5)}")
     }
   }

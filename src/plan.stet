@@ -29,7 +29,7 @@ pub data Plan {
   turning_points: List<Point>,
   route: Route,
   // It's only a warning, and only for the departure that was asked for.
-  stretch_lacks_currents: Bool,
+  stretch_crosses_gap: Bool,
   later: List<Later>,
   waiting: Waiting,
 }
@@ -143,7 +143,7 @@ spec fn score(whole: Track, legs: [Leg]) -> Int {
 // it's no quicker, or that it's no better once every leg's miss is counted.
 spec fn is_worth_the_wait(chart: Chart, first: Route, later: Route) -> Bool {
   later.ending is :lands(after)
-    and (every leg in later.legs { not gaps.runs_out_of_currents(chart, leg.trip, leg.crossing) })
+    and (every leg in later.legs { not gaps.is_cut_off_spec(chart, leg.trip, leg.crossing) })
     and if first.ending is :lands(before) {
       after.points.size < before.points.size
         and score(after, later.legs) < score(before, first.legs)
@@ -235,8 +235,7 @@ pub fn make(chart: Chart, request: Request) -> Plan fails Refusal {
   claim if succeeds and result.route.ending is :lands(whole) {
     steps = whole.steps()
     stretch = Stretch { from: whole.points[steps], to: result.trip.target }
-    result.stretch_lacks_currents
-      == stretch.crosses_unknown_currents(chart, result.trip.time_at(steps))
+    result.stretch_crosses_gap == stretch.crosses_gap_spec(chart, result.trip.time_at(steps))
   }
 
   claim if succeeds {
@@ -261,13 +260,13 @@ pub fn make(chart: Chart, request: Request) -> Plan fails Refusal {
   check_places(chart, trip, turning_points)
   prove route.starts_outside_tolerance(chart, trip, turning_points)
   first = find_route(chart, trip, turning_points)
-  stretch_lacks_currents = first.ending is :lands(whole)
-    and last_stretch(trip, whole).lacks_currents(chart, trip.time_after(whole.steps()))
+  stretch_crosses_gap = first.ending is :lands(whole)
+    and last_stretch(trip, whole).crosses_gap(chart, trip.time_after(whole.steps()))
   var later = List<Later>()
   for delay in delays {
     later.push(Later { delay, route: find_route(chart, trip.delayed(delay), turning_points) })
   }
 
   waiting = judge_waiting(first, later)
-  Plan { trip, turning_points, route: first, stretch_lacks_currents, later, waiting }
+  Plan { trip, turning_points, route: first, stretch_crosses_gap, later, waiting }
 }

@@ -141,8 +141,8 @@ pub spec fn is_stopped_whatever_is_missing(chart: Chart, trip: Trip, heading: He
   }
 }
 
-// Missing currents block the step that follows `steps_done` others in a replay of `heading`.
-pub spec fn meets_gap(chart: Chart, trip: Trip, heading: Heading, steps_done: Int) -> Bool {
+// A gap blocks the step that follows `steps_done` others in a replay of `heading`.
+pub spec fn meets_gap_at(chart: Chart, trip: Trip, heading: Heading, steps_done: Int) -> Bool {
   replayed(chart, trip, heading, steps_done) is some(from)
     and blocks(:no_data, chart, trip, paddling(chart, trip.speed, heading), from, steps_done)
 }
@@ -158,10 +158,10 @@ pub spec fn is_sound(chart: Chart, trip: Trip, crossing: Crossing) -> Bool {
     })
     and ((replayed(chart, trip, crossing.heading, last) == track[last]
         and trip.is_done(track[last], replayed(chart, trip, crossing.heading, last + 1))
-        and crossing.is_stopped_by_gap == meets_gap(chart, trip, crossing.heading, last))
+        and crossing.meets_gap_at_end == meets_gap_at(chart, trip, crossing.heading, last))
       or (last > 0
         and ends_midway(track[last], chart, trip, crossing.heading, last - 1)
-        and crossing.is_stopped_by_gap == meets_gap(chart, trip, crossing.heading, last - 1)))
+        and crossing.meets_gap_at_end == meets_gap_at(chart, trip, crossing.heading, last - 1)))
     and (every steps in 0..last - 1 { not arrives_midway(chart, trip, crossing.heading, steps) })
     and crossing.miss_millimeters == trip.distance_from(track[last])
     and crossing.has_partial_step == (replayed(chart, trip, crossing.heading, last) != track[last])

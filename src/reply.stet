@@ -65,7 +65,7 @@ fn first_departure_text(chart: Chart, id: Id, made: Plan, has_turns: Bool) -> Te
 
       opening
         + marks_text(chart, whole, made.route.turns())
-        + end_text(chart, whole, made.stretch_lacks_currents)
+        + end_text(chart, whole, made.stretch_crosses_gap)
     }
     :no_heading(shortfall) => {
       leg = if has_turns { " leg={made.route.legs.size + 1}" } else { "" }
@@ -114,8 +114,8 @@ fn marks_text(chart: Chart, whole: Track, turns: [Turn]) -> Text {
   lines.map(((_, text)) => text).join("")
 }
 
-fn end_text(chart: Chart, whole: Track, stretch_lacks_currents: Bool) -> Text {
-  warning = if stretch_lacks_currents { " no-data" } else { "" }
+fn end_text(chart: Chart, whole: Track, stretch_crosses_gap: Bool) -> Text {
+  warning = if stretch_crosses_gap { " no-data" } else { "" }
   "END +{whole.minutes()} {position_text(chart, whole.end())}{warning}\n"
 }
 

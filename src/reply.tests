@@ -43,7 +43,7 @@ fn longest_reply(turns: checkpoints.TurnCount, minutes: Size) -> Text {
     trip,
     turning_points: List.filled(turns, crossing.track.end()),
     route: found,
-    stretch_lacks_currents: true,
+    stretch_crosses_gap: true,
     later: [15, 30, 45, 60, 90, 120].map(delay => Later { delay, route: found }),
     waiting: :helps(120),
   }

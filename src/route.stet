@@ -1,7 +1,7 @@
 // Plans one departure leg by leg. A crossing with no turning points is a route with one leg.
 import ./chart { Chart, Obstacle, Point }
 import ./drift { drift, drifted, drifts_to, stops_drift }
-import ./gaps { gap_may_change, is_cut_off }
+import ./gaps { is_in_doubt, is_cut_off }
 import ./replay { is_part_of }
 import ./search { Finding, Shortfall, find_heading }
 import ./step { Heading, leads_to }
@@ -93,7 +93,7 @@ spec fn are_chained(chart: Chart, trip: Trip, points: [Point], legs: [Leg]) -> B
 
 pub spec fn knows_cut_offs(chart: Chart, legs: [Leg]) -> Bool {
   every leg in legs {
-    leg.is_cut_off == gaps.runs_out_of_currents(chart, leg.trip, leg.crossing)
+    leg.is_cut_off == gaps.is_cut_off_spec(chart, leg.trip, leg.crossing)
   }
 }
 
@@ -124,7 +124,7 @@ spec fn stops_next_leg(
 
 // `shortfall` is `own`, with `no_data` added just if one of `legs` is in doubt.
 spec fn adds_doubts(shortfall: Shortfall, own: Shortfall, chart: Chart, legs: [Leg]) -> Bool {
-  has_doubt = any leg in legs { gaps.is_in_doubt(chart, leg.trip, leg.crossing) }
+  has_doubt = any leg in legs { gaps.is_in_doubt_spec(chart, leg.trip, leg.crossing) }
   shortfall.nearest_millimeters == own.nearest_millimeters and every obstacle: Obstacle {
     shortfall.obstacles.has(obstacle)
       == (own.obstacles.has(obstacle) or (obstacle == :no_data and has_doubt))
@@ -238,13 +238,13 @@ fn never_begun(leg: Trip, obstacle: Obstacle) -> Finding {
   })
 }
 
-// Missing currents may have decided where or when the leg after `legs` begins, and so may be to
-// blame for its having no heading.
+// If one of `legs` is in doubt, a gap may have decided where or when the next one begins, and so
+// may be to blame for its having no heading.
 fn with_doubts(chart: Chart, own: Shortfall, legs: [Leg]) -> Shortfall {
   claim adds_doubts(result, own, chart, legs)
 
   var shortfall = own
-  if legs.any(leg => gap_may_change(chart, leg.trip, leg.crossing)) {
+  if legs.any(leg => is_in_doubt(chart, leg.trip, leg.crossing)) {
     shortfall.obstacles.add(:no_data)
   }
 

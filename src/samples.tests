@@ -56,7 +56,7 @@ pub fn dummy_crossing(steps: Size, miss_millimeters: Int = 0) -> Crossing {
     track: Track { points: List.filled(steps + 1, Point { east: 0, north: 0 }) },
     miss_millimeters,
     has_partial_step: false,
-    is_stopped_by_gap: false,
+    meets_gap_at_end: false,
   }
 }
 

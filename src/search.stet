@@ -75,7 +75,7 @@ spec fn is_accounted_for(
       crossing.heading == heading
         and replay.is_sound(chart, trip, crossing)
         and crossing.miss_millimeters >= nearest
-        and (named.has(:no_data) or not crossing.is_stopped_by_gap)
+        and (named.has(:no_data) or not crossing.meets_gap_at_end)
         and barred_by(chart, trip, crossing) is some(barrier)
         and named.has(barrier)
     }
@@ -170,7 +170,7 @@ pub fn find_heading(chart: Chart, trip: Trip) -> Finding {
 
         nearest = min(nearest, crossing.miss_millimeters)
         obstacles.add(barrier)
-        if crossing.is_stopped_by_gap { obstacles.add(:no_data) }
+        if crossing.meets_gap_at_end { obstacles.add(:no_data) }
       }
       :misses(miss) => {
         nearest = min(nearest, miss.nearest_millimeters)

@@ -113,8 +113,8 @@ pub fn Stretch.barrier(self, chart: Chart) -> Obstacle? {
 }
 
 // Some of its water has no currents for one of the two hours around `time`.
-pub fn Stretch.lacks_currents(self, chart: Chart, time: Moment) -> Bool {
-  claim result == @crosses_unknown_currents(chart, time)
+pub fn Stretch.crosses_gap(self, chart: Chart, time: Moment) -> Bool {
+  claim result == @crosses_gap_spec(chart, time)
 
   proof ticks_miss_no_gap(self, chart, time)
   var tick = 0
@@ -169,7 +169,7 @@ pub spec fn Stretch.barred_by(self, chart: Chart) -> Obstacle? {
   if @has_water_beyond_land(chart) { :land } else { none }
 }
 
-pub spec fn Stretch.crosses_unknown_currents(self, chart: Chart, time: Moment) -> Bool {
+pub spec fn Stretch.crosses_gap_spec(self, chart: Chart, time: Moment) -> Bool {
   opaque
 
   any share: Share {

@@ -30,8 +30,8 @@ pub data Crossing {
   heading: Heading,
   track: Track,
   miss_millimeters: Int,
-  has_partial_step: Bool,   // It ends partway through its last step.
-  is_stopped_by_gap: Bool,  // It ends in or before a step that missing currents block.
+  has_partial_step: Bool,  // It ends partway through its last step.
+  meets_gap_at_end: Bool,  // It ends in or before a step that a gap blocks.
 }
 
 // `blocked_by` is what ended the track, if it was then closing in. Missing data is always named,
@@ -115,7 +115,7 @@ pub fn follow(chart: Chart, trip: Trip, heading: Heading) -> Outcome {
   paddle = paddling(chart, trip.speed, heading)
   var points: List<Point> = [trip.start]
   var left = trip.millimeters_left(trip.start)
-  var nearest = left, has_partial_step = false, is_stopped_by_gap = false
+  var nearest = left, has_partial_step = false, meets_gap_at_end = false
   loop {
     invariant every steps, point in points { replayed(chart, trip, heading, steps) == point }
     invariant every steps in 1..points.size {
@@ -139,7 +139,7 @@ pub fn follow(chart: Chart, trip: Trip, heading: Heading) -> Outcome {
     is_within_tolerance = trip.is_near_enough(left)
     from = points[steps_done]
     taken = step(chart, trip, paddle, from, steps_done, step_time)
-    is_stopped_by_gap = taken == :blocked(:no_data)
+    meets_gap_at_end = taken == :blocked(:no_data)
     if may_skip_target(trip, from, left, taken)
         and end_midway(chart, trip, paddle, from, steps_done) is some(end) {
       prove chart.is_clear_between(from, end, trip.time_at(steps_done))
@@ -172,5 +172,5 @@ pub fn follow(chart: Chart, trip: Trip, heading: Heading) -> Outcome {
   }
 
   track = Track { points }
-  :arrives(Crossing { heading, track, miss_millimeters: left, has_partial_step, is_stopped_by_gap })
+  :arrives(Crossing { heading, track, miss_millimeters: left, has_partial_step, meets_gap_at_end })
 }

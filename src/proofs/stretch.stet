@@ -216,8 +216,7 @@ proof fn ticks_miss_nothing(stretch: Stretch, chart: Chart) {
 
 proof fn ticks_miss_no_gap(stretch: Stretch, chart: Chart, time: Moment) {
   spec limit = stretch.tick_count() + 1
-  claim stretch.crosses_unknown_currents(chart, time)
-    == stretch.is_in_gap_before(chart, time, limit)
+  claim stretch.crosses_gap_spec(chart, time) == stretch.is_in_gap_before(chart, time, limit)
 
   prove every share: Share {
     if share.is_valid() {

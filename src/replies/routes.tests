@@ -77,8 +77,8 @@ test "the start, the turning points and the landing are checked in order, and th
 
 test "each point has to be over twice the tolerance from the one before" {
   // On this chart, 400 m is 0.0035933 degrees of longitude.
-  (gap, answer) = each(("3593", "ERROR 7 within: points in a row "), ("3594", "LEGS 7 "))
-  (west, near, east) = ("0.0075,0.01", "0.0075,0.01{gap}", "0.0075,0.03")
+  (digits, answer) = each(("3593", "ERROR 7 within: points in a row "), ("3594", "LEGS 7 "))
+  (west, near, east) = ("0.0075,0.01", "0.0075,0.01{digits}", "0.0075,0.03")
   line = each(
     "{west} {east} 3 via={near}",
     "{east} {east} 3 via={west} via={near}",
