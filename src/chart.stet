@@ -34,6 +34,9 @@ pub data Point { east: Int, north: Int }
 
 data Cell { column: Int, row: Int }
 
+// A rectangle of cells, by the ones at its southwest and northeast corners.
+data Block { low: Cell, high: Cell }
+
 const full_circle: Degrees = 360
 const units_per_degree = 1e9
 const seconds_per_hour = 3600
@@ -63,6 +66,14 @@ fn Chart.cell_of(self, point: Point) -> Cell {
   Cell {
     column: point.east.floor_div(@cell_width.units),
     row: point.north.floor_div(@cell_height.units),
+  }
+}
+
+// The cells of the rectangle that has `a` and `b` as its corners.
+fn Chart.cells_between(self, a: Point, b: Point) -> Block {
+  Block {
+    low: @cell_of(Point { east: min(a.east, b.east), north: min(a.north, b.north) }),
+    high: @cell_of(Point { east: max(a.east, b.east), north: max(a.north, b.north) }),
   }
 }
 
@@ -233,6 +244,27 @@ pub spec fn Chart.has_passing_gap_between_spec(self, a: Point, b: Point, time: M
   }
 }
 
+// Each cell that a rectangle's rows and columns span has a point of the rectangle in it.
+proof fn has_a_point_between(chart: Chart, a: Point, b: Point, row: Int, column: Int) {
+  spec low = Point { east: min(a.east, b.east), north: min(a.north, b.north) }
+  spec high = Point { east: max(a.east, b.east), north: max(a.north, b.north) }
+
+  require chart.row_at(low) <= row <= chart.row_at(high)
+  require chart.column_at(low) <= column <= chart.column_at(high)
+
+  claim any point: Point {
+    point.is_between(a, b) and chart.row_at(point) == row and chart.column_at(point) == column
+  }
+
+  inside = Point {
+    east: max(low.east, column * chart.cell_width.units),
+    north: max(low.north, row * chart.cell_height.units),
+  }
+
+  prove inside.is_between(a, b) and chart.row_at(inside) == row
+  prove chart.column_at(inside) == column
+}
+
 // Looks in every cell of the rectangle that has `a` and `b` as its corners, so that a step can't
 // jump over a reef, cut a corner, or slip between two cells that only touch diagonally. Missing
 // data is named before any other obstacle.
@@ -241,8 +273,7 @@ pub fn Chart.obstacle_between(self, a: Point, b: Point, time: Moment) -> Obstacl
   claim if result is some(obstacle) { @is_in_the_way(obstacle, a, b, time) }
   claim (result == :no_data) == @is_in_the_way(:no_data, a, b, time)
 
-  low = @cell_of(Point { east: min(a.east, b.east), north: min(a.north, b.north) })
-  high = @cell_of(Point { east: max(a.east, b.east), north: max(a.north, b.north) })
+  Block { low, high } = @cells_between(a, b)
   hour = @hour_of(time)
   var found: Obstacle? = none
   for row in low.row..high.row + 1 {
@@ -263,14 +294,7 @@ pub fn Chart.obstacle_between(self, a: Point, b: Point, time: Moment) -> Obstacl
       }
 
       if @obstacle_in(Cell { column, row }, hour) is some(obstacle) {
-        // This point is in both the cell and the rectangle.
-        spec inside = Point {
-          east: max(min(a.east, b.east), column * @cell_width.units),
-          north: max(min(a.north, b.north), row * @cell_height.units),
-        }
-
-        prove @row_at(inside) == row and @column_at(inside) == column
-        prove inside.is_between(a, b) and @has_obstacle(obstacle, inside, time)
+        proof has_a_point_between(self, a, b, row, column)
         if obstacle == :no_data { return obstacle }
         found = found else obstacle
       }
@@ -294,8 +318,7 @@ spec fn Chart.is_passed(self, row: Int, column: Int, hour: Int, found: Obstacle?
 pub fn Chart.has_passing_gap_between(self, a: Point, b: Point, time: Moment) -> Bool {
   claim result == @has_passing_gap_between_spec(a, b, time)
 
-  low = @cell_of(Point { east: min(a.east, b.east), north: min(a.north, b.north) })
-  high = @cell_of(Point { east: max(a.east, b.east), north: max(a.north, b.north) })
+  Block { low, high } = @cells_between(a, b)
   hour = @hour_of(time)
   for other_hour, grid in @hours {
     // No gap in the rectangle has currents at any of the hours so far.
@@ -318,14 +341,7 @@ pub fn Chart.has_passing_gap_between(self, a: Point, b: Point, time: Moment) -> 
 
         cell = Cell { column, row }
         if @obstacle_in(cell, hour) == :no_data and @flow_in(cell, other_hour) is not none {
-          // This point is in both the cell and the rectangle.
-          spec inside = Point {
-            east: max(min(a.east, b.east), column * @cell_width.units),
-            north: max(min(a.north, b.north), row * @cell_height.units),
-          }
-
-          prove @row_at(inside) == row and @column_at(inside) == column
-          prove inside.is_between(a, b) and @has_obstacle(:no_data, inside, time)
+          proof has_a_point_between(self, a, b, row, column)
           return true
         }
       }
