@@ -6,7 +6,7 @@
 // - A leg is *in doubt* if a gap may be hiding a better heading, which would end somewhere else.
 import ./chart { Chart }
 import ./replay { is_sound, meets_gap_at, replayed }
-import ./search { cost, score }
+import ./search { cost, score, step_score }
 import ./step { Heading, aim, destination, paddling, step }
 import ./track { Crossing }
 import ./trip { Trip, step_time, steps_in_twelve_hours }
@@ -32,7 +32,7 @@ pub spec fn is_cut_off_spec(chart: Chart, trip: Trip, crossing: Crossing) -> Boo
   opaque
 
   end = crossing.track.points.last() else return false
-  last = crossing.track.steps()
+  last = crossing.track.steps_spec()
   steps = if replayed(chart, trip, crossing.heading, last) == end { last } else { last - 1 }
   (paddle, time) = (paddling(chart, trip.speed, crossing.heading), trip.time_at(steps))
   not chart.has_currents(end, trip.time_at(last))
@@ -57,13 +57,13 @@ pub fn is_in_doubt(chart: Chart, trip: Trip, best: Crossing) -> Bool {
   false
 }
 
-// Some heading meets a gap while its time is still no more than this crossing's score.
+// Some heading meets a gap while the steps that it has taken score no more than this crossing.
 pub spec fn is_in_doubt_spec(chart: Chart, trip: Trip, crossing: Crossing) -> Bool {
   opaque
 
   any heading in 0..360 {
-    any steps in 0..=12 * 60 * 4 {
-      (steps + 1) * 5000 <= score(crossing) and meets_gap_at(chart, trip, heading, steps)
+    any steps in 0..=steps_in_twelve_hours {
+      steps * step_score <= score(crossing) and meets_gap_at(chart, trip, heading, steps)
     }
   }
 }

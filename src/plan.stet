@@ -3,7 +3,7 @@ import ./chart { Chart, Point }
 import ./gaps
 import ./request { Request }
 import ./route { Leg, Route, find_route }
-import ./search { last_stretch, weigh }
+import ./search { last_stretch, step_score, weigh }
 import ./stretch { Stretch }
 import ./track { Track }
 import ./trip { Trip, distance_to }
@@ -134,9 +134,9 @@ spec fn is_first_best(first: Route, later: [Later], best: Int) -> Bool {
     }
 }
 
-// In millimeters of miss, at three seconds to the meter. A step is 15 seconds.
+// In millimeters of miss.
 spec fn score(whole: Track, legs: [Leg]) -> Int {
-  whole.points.size * 5000 + legs.sum(leg => leg.crossing.miss_millimeters)
+  whole.steps_spec() * step_score + legs.sum(leg => leg.crossing.miss_millimeters)
 }
 
 // Nobody waits to find that there's no heading then, that missing currents stop any leg of it, that
@@ -145,7 +145,7 @@ spec fn is_worth_the_wait(chart: Chart, first: Route, later: Route) -> Bool {
   later.ending is :lands(after)
     and (every leg in later.legs { not gaps.is_cut_off_spec(chart, leg.trip, leg.crossing) })
     and if first.ending is :lands(before) {
-      after.points.size < before.points.size
+      after.steps_spec() < before.steps_spec()
         and score(after, later.legs) < score(before, first.legs)
     }
 }
@@ -233,7 +233,7 @@ pub fn make(chart: Chart, request: Request) -> Plan fails Refusal {
   }
 
   claim if succeeds and result.route.ending is :lands(whole) {
-    steps = whole.steps()
+    steps = whole.steps_spec()
     stretch = Stretch { from: whole.points[steps], to: result.trip.target }
     result.stretch_crosses_gap == stretch.crosses_gap_spec(chart, result.trip.time_at(steps))
   }

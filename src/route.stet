@@ -1,12 +1,12 @@
 // Plans one departure leg by leg. A crossing with no turning points is a route with one leg.
 import ./chart { Chart, Obstacle, Point }
 import ./drift { drift, drifted, drifts_to, stops_drift }
-import ./gaps { is_in_doubt, is_cut_off }
+import ./gaps { is_cut_off, is_in_doubt }
 import ./replay { is_part_of }
 import ./search { Finding, Shortfall, find_heading }
 import ./step { Heading, leads_to }
 import ./track { Crossing, Track }
-import ./trip { Trip, distance_to }
+import ./trip { Trip, distance_to, steps_in_twelve_hours, steps_per_minute }
 
 pub data Leg { trip: Trip, crossing: Crossing, is_cut_off: Bool }
 
@@ -61,7 +61,7 @@ spec fn is_next(
 }
 
 // Counted from the departure.
-spec fn Leg.last_step(self) -> Int { @trip.steps_before + @crossing.track.steps() }
+spec fn Leg.last_step(self) -> Int { @trip.steps_before + @crossing.track.steps_spec() }
 
 // When the first `count` of the legs are over.
 spec fn end_step(legs: [Leg], count: Int) -> Int {
@@ -70,7 +70,7 @@ spec fn end_step(legs: [Leg], count: Int) -> Int {
 
 // A leg begins a whole rest after the one before it ends.
 spec fn first_step(trip: Trip, legs: [Leg], at: Int) -> Int {
-  end_step(legs, at) + if at > 0 { trip.rest * 4 } else { 0 }
+  end_step(legs, at) + if at > 0 { trip.rest * steps_per_minute } else { 0 }
 }
 
 // The track has each leg's track at that leg's time, and ends with the last.
@@ -175,7 +175,7 @@ spec fn is_one_track(
   whole: [Point],
 ) -> Bool {
   whole.first() == trip.start
-    and whole.size - 1 == end_step(legs, legs.size) <= 12 * 60 * 4
+    and whole.size - 1 == end_step(legs, legs.size) <= steps_in_twelve_hours
     and legs.size <= points.size
     and (every at, leg in legs {
       is_steered(
@@ -216,7 +216,8 @@ pub spec fn can_be_paddled(
 // turn before it.
 pub spec fn counts_every_rest(rest: Int, legs: [Leg]) -> Bool {
   every at, leg in legs {
-    leg.last_step() == legs[..at + 1].sum(each => each.crossing.track.steps()) + at * rest * 4
+    paddled = legs[..at + 1].sum(each => each.crossing.track.steps_spec())
+    leg.last_step() == paddled + at * rest * steps_per_minute
   }
 }
 
@@ -227,7 +228,7 @@ pub spec fn starts_outside_tolerance(chart: Chart, trip: Trip, turning_points: [
 
 // The first leg has a step.
 pub spec fn sets_out(legs: [Leg]) -> Bool {
-  if legs.size > 0 { legs[0].crossing.track.points.size > 1 }
+  if legs.size > 0 { legs[0].crossing.track.steps_spec() > 0 }
 }
 
 // The rest before the leg was blocked, with the group at the leg's start.
@@ -307,8 +308,9 @@ pub fn Route.turns(self) -> List<Turn> {
     (ended, next) = (@legs[at], @legs[at + 1])
     ended.crossing.track.points.last() == turn.point
       and turn.heading
-        == (if next.crossing.track.points.size > 1 { next.crossing.heading } else { none })
-      and (turn.minutes - 1) * 4 < ended.last_step() <= turn.minutes * 4
+        == (if next.crossing.track.steps_spec() > 0 { next.crossing.heading } else { none })
+      and (turn.minutes - 1) * steps_per_minute < ended.last_step()
+      and ended.last_step() <= turn.minutes * steps_per_minute
   }
 
   List.filled_by(@legs.size - 1, at => {
@@ -316,7 +318,7 @@ pub fn Route.turns(self) -> List<Turn> {
     Turn {
       minutes: ended.trip.minutes_after(ended.crossing.track.steps()),
       point: ended.crossing.track.end(),
-      heading: if next.track.seconds() > 0 { next.heading } else { none },
+      heading: if next.track.steps() > 0 { next.heading } else { none },
     }
   })
 }

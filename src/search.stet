@@ -25,9 +25,11 @@ pub fn last_stretch(trip: Trip, track: Track) -> Stretch {
   Stretch { from: track.end(), to: trip.target }
 }
 
-// In millimeters of miss, at three seconds to the meter. A step is 15 seconds.
+// The claims' own weight for a step, in millimeters of miss: 15 seconds, at three to the meter.
+pub const step_score = 5000
+
 pub spec fn score(crossing: Crossing) -> Int {
-  crossing.track.points.size * 5000 + crossing.miss_millimeters
+  crossing.track.steps_spec() * step_score + crossing.miss_millimeters
 }
 
 // What bars the way from the end of a crossing to the target.

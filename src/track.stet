@@ -8,17 +8,16 @@ import ./trip { Trip, max_steps, step_seconds, step_time, steps_in_twelve_hours,
 // The start, and then the place after each step. A leg's last step may be cut short.
 pub data Track { points: List<Point> }
 
-pub fn Track.steps(self) -> Int {
-  claim result == @points.size - 1
+pub fn Track.steps(self) -> Int { @points.size - 1 }
 
-  @points.size - 1
-}
+// The claims count for themselves.
+pub spec fn Track.steps_spec(self) -> Int { @points.size - 1 }
 
 pub fn Track.seconds(self) -> Int { @steps() * step_seconds }
 
 // Rounded up.
 pub fn Track.minutes(self) -> Int {
-  claim (result - 1) * steps_per_minute < @steps() <= result * steps_per_minute
+  claim (result - 1) * steps_per_minute < @steps_spec() <= result * steps_per_minute
 
   @seconds().ceil_div(60)
 }

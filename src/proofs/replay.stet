@@ -15,14 +15,14 @@ pub proof fn is_part_of(chart: Chart, trip: Trip, leg: Trip, crossing: Crossing)
   require leg.speed == trip.speed, leg.departure == trip.departure
 
   claim crossing.track.points.first() == leg.start
-  claim leg.steps_before + crossing.track.steps() <= steps_in_twelve_hours
+  claim leg.steps_before + crossing.track.steps_spec() <= steps_in_twelve_hours
   claim every steps in 1..crossing.track.points.size {
     (from, to) = (crossing.track.points[steps - 1], crossing.track.points[steps])
-    is_last = steps == crossing.track.steps()
+    is_last = steps == crossing.track.steps_spec()
     leads_to(chart, trip, crossing.heading, from, to, leg.steps_before + steps - 1, is_last)
   }
 
-  last = crossing.track.steps()
+  last = crossing.track.steps_spec()
   if last > 0 {
     (from, paddle) =
       (crossing.track.points[last - 1], paddling(chart, trip.speed, crossing.heading))
