@@ -147,6 +147,13 @@ pub spec fn meets_gap_at(chart: Chart, trip: Trip, heading: Heading, steps_done:
     and blocks(:no_data, chart, trip, paddling(chart, trip.speed, heading), from, steps_done)
 }
 
+// Each step's way is clear when the step begins. `is_never_in_trouble` says what follows from that.
+pub spec fn stays_clear(chart: Chart, trip: Trip, points: [Point]) -> Bool {
+  every steps in 1..points.size {
+    chart.is_clear_between(points[steps - 1], points[steps], trip.time_at(steps - 1))
+  }
+}
+
 // The crossing is its heading's track to the target, whether or not its last stretch is barred.
 // Each heading has at most one.
 pub spec fn is_sound(chart: Chart, trip: Trip, crossing: Crossing) -> Bool {
@@ -166,7 +173,5 @@ pub spec fn is_sound(chart: Chart, trip: Trip, crossing: Crossing) -> Bool {
     and crossing.miss_millimeters == trip.distance_from(track[last])
     and crossing.has_partial_step == (replayed(chart, trip, crossing.heading, last) != track[last])
     and (every steps in 1..track.size { not trip.is_done(track[steps - 1], track[steps]) })
-    and every steps in 1..track.size {
-      chart.is_clear_between(track[steps - 1], track[steps], trip.time_at(steps - 1))
-    }
+    and stays_clear(chart, trip, track)
 }

@@ -2,7 +2,7 @@
 import ./chart { Chart, Obstacle, Point }
 import ./drift { drift, drifted, drifts_to, stops_drift }
 import ./gaps { is_cut_off, is_in_doubt }
-import ./replay { is_part_of }
+import ./replay { is_part_of, stays_clear }
 import ./search { Finding, Shortfall, find_heading }
 import ./step { Heading, leads_to }
 import ./track { Crossing, Track }
@@ -191,9 +191,7 @@ spec fn is_one_track(
     and (every at in 1..legs.size {
       is_rest(chart, trip, whole, end_step(legs, at), first_step(trip, legs, at))
     })
-    and every step in 1..whole.size {
-      chart.is_clear_between(whole[step - 1], whole[step], trip.time_at(step - 1))
-    }
+    and stays_clear(chart, trip, whole)
 }
 
 // Rules 11 and 12 in NOTES.md, from the group's side: by one clock that starts at the departure,
@@ -321,23 +319,4 @@ pub fn Route.turns(self) -> List<Turn> {
       heading: if next.track.steps() > 0 { next.heading } else { none },
     }
   })
-}
-
-// No moment of a whole route is spent on land, in excluded water or without currents.
-pub proof fn is_never_in_trouble(
-  chart: Chart,
-  trip: Trip,
-  turning_points: [Point],
-  route: Route,
-  whole: Track,
-  steps: Int,
-  point: Point,
-  time: Moment,
-) {
-  require trip.leaves_on_the_minute(), can_be_paddled(chart, trip, turning_points, route)
-  require route.ending == :lands(whole), 1 <= steps < whole.points.size
-  require point.is_between(whole.points[steps - 1], whole.points[steps])
-  require trip.time_at(steps - 1) <= time < trip.time_at(steps)
-
-  claim chart.terrain_under(point) == :water and chart.has_currents(point, time)
 }

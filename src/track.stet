@@ -117,9 +117,7 @@ pub fn follow(chart: Chart, trip: Trip, heading: Heading) -> Outcome {
   var nearest = left, has_partial_step = false, meets_gap_at_end = false
   loop {
     invariant every steps, point in points { replayed(chart, trip, heading, steps) == point }
-    invariant every steps in 1..points.size {
-      chart.is_clear_between(points[steps - 1], points[steps], trip.time_at(steps - 1))
-    }
+    invariant replay.stays_clear(chart, trip, points)
 
     // `left` is the last point's distance, and there was no reason to stop at an earlier one.
     invariant left == trip.distance_from(points[points.size - 1])

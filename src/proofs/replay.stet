@@ -1,4 +1,4 @@
-// What follows from a crossing's being sound.
+// What follows from the account of a replay.
 part of replay
 
 // Lets a search compare the crossing that it followed with any that's sound.
@@ -44,18 +44,19 @@ pub proof fn is_part_of(chart: Chart, trip: Trip, leg: Trip, crossing: Crossing)
 }
 
 // A step is only checked against the hour that it begins in. This says that no moment of it is
-// spent on land, in excluded water or without currents.
+// spent on land, in excluded water or without currents. It covers each crossing that's sound, and
+// each whole route that can be paddled, since both have to stay clear.
 pub proof fn is_never_in_trouble(
   chart: Chart,
   trip: Trip,
-  crossing: Crossing,
+  points: [Point],
   steps: Int,
   point: Point,
   time: Moment,
 ) {
   require trip.leaves_on_the_minute()
-  require is_sound(chart, trip, crossing), 1 <= steps < crossing.track.points.size
-  require point.is_between(crossing.track.points[steps - 1], crossing.track.points[steps])
+  require stays_clear(chart, trip, points), 1 <= steps < points.size
+  require point.is_between(points[steps - 1], points[steps])
   require trip.time_at(steps - 1) <= time < trip.time_at(steps)
 
   claim chart.terrain_under(point) == :water and chart.has_currents(point, time)
