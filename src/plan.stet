@@ -179,76 +179,59 @@ spec fn is_deserved(refusal: Refusal, chart: Chart, trip: Trip, turning_points: 
   }
 }
 
+// The plan has the request's own places and terms, and all six later departures.
+spec fn Plan.is_as_asked(self, chart: Chart, request: Request) -> Bool {
+  @trip.is_as_asked(chart, request)
+    and @turning_points.size == request.turning_points.size
+    and (every at, point in @turning_points {
+      chart.is_place_of(point, request.turning_points[at])
+    })
+    and @later.map(option => option.delay) == [15, 30, 45, 60, 90, 120]
+}
+
+// All that's claimed of one departure. Each part is explained where it's defined.
+spec fn is_well_planned(chart: Chart, trip: Trip, turning_points: [Point], planned: Route) -> Bool {
+  trip.leaves_on_the_minute()
+    and route.is_right(chart, trip, turning_points, planned)
+    and route.can_be_paddled(chart, trip, turning_points, planned)
+    and route.counts_every_rest(trip.rest, planned.legs)
+    and route.knows_cut_offs(chart, planned.legs)
+    and route.sets_out(planned.legs)
+}
+
 pub fn make(chart: Chart, request: Request) -> Plan fails Refusal {
-  // A request is refused for a reason that's true of it, and is planned if there's none.
+  // A request is only refused for a reason that's true of it.
   claim if fails refusal {
     points = request.turning_points.map(position => chart.point_of(position))
     is_deserved(refusal, chart, Trip(chart, request), points)
   }
 
+  // It's only planned if there's no such reason, and then just as it was asked.
   claim if succeeds {
-    every refusal: Refusal {
+    result.is_as_asked(chart, request) and every refusal: Refusal {
       not is_deserved(refusal, chart, result.trip, result.turning_points)
     }
   }
 
-  claim if succeeds { result.trip.is_as_asked(chart, request) }
+  // The departure that was asked for is well planned, and so is each later one.
   claim if succeeds {
-    result.turning_points.size == request.turning_points.size
-      and every at, point in result.turning_points {
-        chart.is_place_of(point, request.turning_points[at])
-      }
-  }
-
-  claim if succeeds {
-    result.later.map(option => option.delay) == [15, 30, 45, 60, 90, 120]
-  }
-
-  claim if succeeds {
-    route.is_right(chart, result.trip, result.turning_points, result.route)
-  }
-
-  claim if succeeds {
-    every option in result.later {
-      route.is_right(chart, result.trip.delayed(option.delay), result.turning_points, option.route)
+    (trip, points) = (result.trip, result.turning_points)
+    is_well_planned(chart, trip, points, result.route) and every option in result.later {
+      is_well_planned(chart, trip.delayed(option.delay), points, option.route)
     }
   }
 
-  claim if succeeds {
-    route.can_be_paddled(chart, result.trip, result.turning_points, result.route)
-      and every option in result.later {
-        trip = result.trip.delayed(option.delay)
-        route.can_be_paddled(chart, trip, result.turning_points, option.route)
-      }
-  }
-
-  claim if succeeds {
-    route.counts_every_rest(request.rest, result.route.legs)
-      and every option in result.later { route.counts_every_rest(request.rest, option.route.legs) }
-  }
-
-  claim if succeeds {
-    result.trip.leaves_on_the_minute()
-      and every delay in delays { result.trip.delayed(delay).leaves_on_the_minute() }
-  }
-
+  // The last stretch is warned of just if it crosses a gap when the track ends.
   claim if succeeds and result.route.ending is :lands(whole) {
     steps = whole.steps_spec()
     stretch = Stretch { from: whole.points[steps], to: result.trip.target }
     result.stretch_crosses_gap == stretch.crosses_gap_spec(chart, result.trip.time_at(steps))
   }
 
-  claim if succeeds {
-    every option in result.later { route.knows_cut_offs(chart, option.route.legs) }
-  }
-
-  // The heading that a departure opens with is one to steer.
-  claim if succeeds {
-    route.sets_out(result.route.legs)
-      and every option in result.later { route.sets_out(option.route.legs) }
-  }
-
+  // The verdict on waiting follows its rule.
   claim if succeeds { is_fair(result.waiting, result.route, result.later) }
+
+  // Whatever that rule is, nobody is told to wait in vain.
   claim if succeeds and result.waiting is :helps(delay) {
     any option in result.later {
       option.delay == delay and is_worth_the_wait(chart, result.route, option.route)

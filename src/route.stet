@@ -91,6 +91,7 @@ spec fn are_chained(chart: Chart, trip: Trip, points: [Point], legs: [Leg]) -> B
   }
 }
 
+// Each leg is marked as cut off just if it is.
 pub spec fn knows_cut_offs(chart: Chart, legs: [Leg]) -> Bool {
   every leg in legs {
     leg.is_cut_off == gaps.is_cut_off_spec(chart, leg.trip, leg.crossing)
@@ -224,7 +225,7 @@ pub spec fn starts_outside_tolerance(chart: Chart, trip: Trip, turning_points: [
   distance_to(chart, trip.start, first_point) > trip.tolerance * 1000
 }
 
-// The first leg has a step.
+// The first leg has a step, so the heading that a departure opens with is one to steer.
 pub spec fn sets_out(legs: [Leg]) -> Bool {
   if legs.size > 0 { legs[0].crossing.track.steps_spec() > 0 }
 }

@@ -83,6 +83,7 @@ pub spec fn Trip.is_as_asked(self, chart: Chart, request: Request) -> Bool {
 
 pub spec fn Trip.time_at(self, steps: Int) -> Moment { @departure + 15s * (@steps_before + steps) }
 
+// So no step straddles an hour.
 pub spec fn Trip.leaves_on_the_minute(self) -> Bool { @departure.micros() % 60_000_000 == 0 }
 
 // `returns _` gives the proofs a value for inputs on which the code would panic.
