@@ -5,7 +5,7 @@ import math { pi }
 import random
 import ./chart_file
 import ./reply
-import ./request
+import ./request { open }
 import ./samples { nine_o_clock }
 
 const degree = 1_000_000_000
@@ -23,7 +23,7 @@ data Sea {
   hours: List<List<List<(Int, Int)?>>?>,
 }
 
-data Crossing {
+data Request {
   start: Place,
   landing: Place,
   knots: F64,
@@ -35,11 +35,11 @@ data Crossing {
 }
 
 // When a step begins, in seconds past nine.
-fn Crossing.second_of(self, delay: Int, steps: Int) -> Int {
+fn Request.second_of(self, delay: Int, steps: Int) -> Int {
   (@minutes_past_nine + delay) * 60 + @seconds_used + steps * 15
 }
 
-fn Crossing.steps_left(self) -> Int { (12 * 3600 - @seconds_used) / 15 }
+fn Request.steps_left(self) -> Int { (12 * 3600 - @seconds_used) / 15 }
 
 fn between(edit rng: random.Rng, low: Int, high: Int) -> Int { low + rng.below(high - low + 1) }
 
@@ -218,9 +218,9 @@ fn Sea.has_passing_gap(self, a: Place, b: Place, second: Int) -> Bool {
 }
 
 // In meters a second, east and north.
-fn Sea.paddling(self, crossing: Crossing, heading: Int) -> (F64, F64) {
+fn Sea.paddling(self, request: Request, heading: Int) -> (F64, F64) {
   angle = (F64(heading) + @variation) * pi / 180.0
-  speed = crossing.knots * 1852.0 / 3600.0
+  speed = request.knots * 1852.0 / 3600.0
   (speed * angle.sin(), speed * angle.cos())
 }
 
@@ -236,12 +236,12 @@ fn Sea.moved(self, from: Place, paddling: (F64, F64), second: Int, seconds: Int)
 }
 
 // Where the group is every 15 seconds, and what stops it in the end.
-fn Sea.replay(self, crossing: Crossing, heading: Int, delay: Int) -> (List<Place>, Text) {
-  paddling = @paddling(crossing, heading)
-  var places: List<Place> = [crossing.start]
-  for steps in 0..crossing.steps_left() {
+fn Sea.replay(self, request: Request, heading: Int, delay: Int) -> (List<Place>, Text) {
+  paddling = @paddling(request, heading)
+  var places: List<Place> = [request.start]
+  for steps in 0..request.steps_left() {
     from = places[places.size - 1]
-    second = crossing.second_of(delay, steps)
+    second = request.second_of(delay, steps)
     to = @moved(from, paddling, second, 15) else return (places, "no-data")
     if @obstacle_between(from, to, second) is some(obstacle) { return (places, obstacle) }
     places.push(to)
@@ -251,16 +251,10 @@ fn Sea.replay(self, crossing: Crossing, heading: Int, delay: Int) -> (List<Place
 }
 
 // Where the group is at each whole second inside a step that begins at `from`, until it's blocked.
-fn Sea.inside_step(
-  self,
-  crossing: Crossing,
-  heading: Int,
-  from: Place,
-  second: Int,
-) -> List<Place> {
+fn Sea.inside_step(self, request: Request, heading: Int, from: Place, second: Int) -> List<Place> {
   var places = List<Place>()
   for seconds in 1..15 {
-    place = @moved(from, @paddling(crossing, heading), second, seconds) else break
+    place = @moved(from, @paddling(request, heading), second, seconds) else break
     if @obstacle_between(from, place, second) is not none { break }
     places.push(place)
   }
@@ -268,9 +262,9 @@ fn Sea.inside_step(
   places
 }
 
-fn Crossing.leave(self) -> Text { "2027-06-05T09:{@minutes_past_nine.zero_pad(2)}:00Z" }
+fn Request.leave(self) -> Text { "2027-06-05T09:{@minutes_past_nine.zero_pad(2)}:00Z" }
 
-fn Crossing.millimeters_left(self, places: [Place]) -> List<Int> {
+fn Request.millimeters_left(self, places: [Place]) -> List<Int> {
   (east, north) = meters_per_degree(@landing.latitude)
   places.map(place => {
     x = F64(place.longitude - @landing.longitude) * east
@@ -315,7 +309,7 @@ fn Sea.barrier(self, end: Place, landing: Place) -> Text? {
   if symbols.contains("#.") { "land" } else { none }
 }
 
-fn Sea.has_gap_between(self, end: Place, landing: Place, second: Int) -> Bool {
+fn Sea.crosses_gap(self, end: Place, landing: Place, second: Int) -> Bool {
   @places_along(end, landing).any(place => {
     @symbol_at(place) == '.' and @current_in(@row_of(place), @column_of(place), second) is none
   })
@@ -326,7 +320,7 @@ data Arrival {
   track: List<Place>,
   miss: Int,
   is_cut_off: Bool,
-  has_gap_ahead: Bool,
+  stretch_crosses_gap: Bool,
 }
 
 fn Arrival.seconds(self) -> Int { (@track.size - 1) * 15 }
@@ -336,20 +330,20 @@ fn Arrival.cost(self) -> Int { @seconds() * 1000 + @miss * 3 }
 // The part of a replay that leads to the landing, if it gets there.
 fn Sea.track_to_landing(
   self,
-  crossing: Crossing,
+  request: Request,
   heading: Int,
   delay: Int,
   places: [Place],
 ) -> List<Place>? {
-  left = crossing.millimeters_left(places)
-  tolerance = crossing.within * 1000
-  longest_step = whole(((crossing.knots * 0.52 + 2.0) * 15e3).ceil())  // Currents are under 2 m/s.
+  left = request.millimeters_left(places)
+  tolerance = request.within * 1000
+  longest_step = whole(((request.knots * 0.52 + 2.0) * 15e3).ceil())  // Currents are under 2 m/s.
   first_within = left.find_where(distance => distance <= tolerance)
-  for steps in 0..(first_within.map(at => at - 1) else min(places.size, crossing.steps_left())) {
+  for steps in 0..(first_within.map(at => at - 1) else min(places.size, request.steps_left())) {
     if left[steps] > tolerance + longest_step { continue }
-    second = crossing.second_of(delay, steps)
-    inside = @inside_step(crossing, heading, places[steps], second)
-    distances = crossing.millimeters_left(inside)
+    second = request.second_of(delay, steps)
+    inside = @inside_step(request, heading, places[steps], second)
+    distances = request.millimeters_left(inside)
     nearest = distances.find_min_by(distance => distance) else continue
     if distances[nearest] <= tolerance { return places[..steps + 1] + [inside[nearest]] }
   }
@@ -367,19 +361,19 @@ fn Departure.cost(self) -> Int {
   (@best?.seconds() else panic("it has no heading")) * 1000 + @legs.sum(leg => leg.miss * 3)
 }
 
-fn Sea.depart(self, crossing: Crossing, delay: Int) -> Departure {
+fn Sea.depart(self, request: Request, delay: Int) -> Departure {
   var arrivals = List<Arrival>(), nearest = Int.max_value(), blocked = Set<Text>()
   for heading in 0..360 {
-    (places, obstacle) = @replay(crossing, heading, delay)
-    left = crossing.millimeters_left(places)
+    (places, obstacle) = @replay(request, heading, delay)
+    left = request.millimeters_left(places)
     least = left.min() else panic("a track has its start")
 
     // The step that's blocked.
-    (from, stopped_at) = (places[places.size - 1], crossing.second_of(delay, places.size - 1))
-    to = @moved(from, @paddling(crossing, heading), stopped_at, 15) else from
-    track = @track_to_landing(crossing, heading, delay, places) else {
+    (from, stopped_at) = (places[places.size - 1], request.second_of(delay, places.size - 1))
+    to = @moved(from, @paddling(request, heading), stopped_at, 15) else from
+    track = @track_to_landing(request, heading, delay, places) else {
       nearest = min(nearest, least)
-      ends = crossing.millimeters_left([from, to])
+      ends = request.millimeters_left([from, to])
       judged = if obstacle == "too-long" { left.last_items(2) } else { ends[..] }
       is_closing_in = judged.size == 1 or judged[1] < judged[0]
       if is_closing_in or obstacle == "no-data" { blocked.add(obstacle) }
@@ -387,23 +381,23 @@ fn Sea.depart(self, crossing: Crossing, delay: Int) -> Departure {
     }
 
     end = track.size - 1
-    miss = crossing.millimeters_left([track[end]])[0]
+    miss = request.millimeters_left([track[end]])[0]
 
     // The track has all of the replay just when it ends in the step that was blocked.
     meets_gap_at_end = obstacle == "no-data" and track.first_items(places.size) == places
-    if @barrier(track[end], crossing.landing) is some(barrier) {
+    if @barrier(track[end], request.landing) is some(barrier) {
       nearest = min(nearest, miss)
       blocked.add(barrier)
       if meets_gap_at_end { blocked.add(obstacle) }
       continue
     }
 
-    second = crossing.second_of(delay, end)
+    second = request.second_of(delay, end)
     is_cut_off = @current_in(@row_of(track[end]), @column_of(track[end]), second) is none
       or (meets_gap_at_end and @has_passing_gap(from, to, stopped_at))
-    has_gap_ahead = @has_gap_between(track[end], crossing.landing, second)
+    stretch_crosses_gap = @crosses_gap(track[end], request.landing, second)
     steered: Int? = if end > 0 { heading } else { none }
-    arrivals.push(Arrival { heading: steered, track, miss, is_cut_off, has_gap_ahead })
+    arrivals.push(Arrival { heading: steered, track, miss, is_cut_off, stretch_crosses_gap })
   }
 
   // The sort is stable, so the lower number wins a tie.
@@ -411,13 +405,13 @@ fn Sea.depart(self, crossing: Crossing, delay: Int) -> Departure {
   Departure { best: best.first(), nearest, blocked }
 }
 
-fn Sea.depart_by_legs(self, crossing: Crossing, delay: Int) -> Departure {
-  var leg = crossing, behind = List<Place>(), legs = List<Arrival>(), doubts = Set<Text>()
-  for point in crossing.via + [crossing.landing] {
+fn Sea.depart_by_legs(self, request: Request, delay: Int) -> Departure {
+  var leg = request, behind = List<Place>(), legs = List<Arrival>(), doubts = Set<Text>()
+  for point in request.via + [request.landing] {
     leg.landing = point
-    if legs.size > 0 and crossing.rest is some(minutes) {
+    if legs.size > 0 and request.rest is some(minutes) {
       // A drift is what any heading would do at no speed.
-      (places, obstacle) = @replay(Crossing { ..leg, knots: 0.0 }, 0, delay)
+      (places, obstacle) = @replay(Request { ..leg, knots: 0.0 }, 0, delay)
       if places.size <= minutes * 4 {
         nearest = leg.millimeters_left(places.last_items(1))[0]
         return Departure { best: none, nearest, legs, blocked: doubts.union(Set.of([obstacle])) }
@@ -448,8 +442,8 @@ fn Sea.depart_by_legs(self, crossing: Crossing, delay: Int) -> Departure {
   Departure { best: legs.last(), nearest: 0, blocked: Set(), legs }
 }
 
-fn Sea.refusal(self, crossing: Crossing) -> Text? {
-  points = [crossing.start] + crossing.via + [crossing.landing]
+fn Sea.refusal(self, request: Request) -> Text? {
+  points = [request.start] + request.via + [request.landing]
   for at, point in points {
     name = if at == 0 { "start" } else if at == points.size - 1 { "landing" } else { "via{at}" }
     symbol = @symbol_in(@row_of(point), @column_of(point))
@@ -461,14 +455,14 @@ fn Sea.refusal(self, crossing: Crossing) -> Text? {
   }
 
   distances = List.filled_by(points.size - 1, at => {
-    Crossing { ..crossing, landing: points[at + 1] }.millimeters_left([points[at]])[0]
+    Request { ..request, landing: points[at + 1] }.millimeters_left([points[at]])[0]
   })
 
-  if crossing.via.is_empty() {
-    if distances[0] <= crossing.within * 1000 {
+  if request.via.is_empty() {
+    if distances[0] <= request.within * 1000 {
       return "within: the start is already that near the landing"
     }
-  } else if distances.any(distance => distance <= crossing.within * 2000) {
+  } else if distances.any(distance => distance <= request.within * 2000) {
     return "within: points in a row must be over twice that far apart"
   }
 
@@ -513,17 +507,17 @@ fn first_lines(first: Departure, is_route: Bool, terms: Str) -> List<Text> {
     }
   }
 
-  lines + ["END {best.end()}{if best.has_gap_ahead { " no-data" } else { "" }}"]
+  lines + ["END {best.end()}{if best.stretch_crosses_gap { " no-data" } else { "" }}"]
 }
 
-fn Sea.reply(self, crossing: Crossing) -> List<Text> {
-  if @refusal(crossing) is some(refusal) { return ["ERROR 1 {refusal}"] }
-  first = @depart_by_legs(crossing, 0)
-  is_route = crossing.via.size > 0
-  var lines = first_lines(first, is_route, "within={crossing.within}m leave={crossing.leave()}")
+fn Sea.reply(self, request: Request) -> List<Text> {
+  if @refusal(request) is some(refusal) { return ["ERROR 1 {refusal}"] }
+  first = @depart_by_legs(request, 0)
+  is_route = request.via.size > 0
+  var lines = first_lines(first, is_route, "within={request.within}m leave={request.leave()}")
   var waiting: Text = "no-help", helpful = List<(Int, Int)>()
   for delay in [15, 30, 45, 60, 90, 120] {
-    later = @depart_by_legs(crossing, delay)
+    later = @depart_by_legs(request, delay)
     if later.best is some(best) {
       heading = if is_route { "" } else { "{best.steer()} " }
       lines.push("LATER +{delay} {heading}minutes={best.minutes()}")
@@ -546,10 +540,10 @@ fn Sea.reply(self, crossing: Crossing) -> List<Text> {
   lines + ["WAITING {waiting}"]
 }
 
-fn random_crossing(seed: Int, region: Region, cells: Cells) -> (Sea, Crossing) {
+fn random_request(seed: Int, region: Region, cells: Cells) -> (Sea, Request) {
   var rng = random.new(seed)
   sea = random_sea(edit rng, region, cells)
-  crossing = Crossing {
+  request = Request {
     start: sea.random_place(edit rng),
     landing: sea.random_place(edit rng),
     knots: F64(between(edit rng, 10, if rng.below(3) == 0 { 1000 } else { 400 })) / 100.0,
@@ -561,36 +555,36 @@ fn random_crossing(seed: Int, region: Region, cells: Cells) -> (Sea, Crossing) {
     minutes_past_nine: rng.below(60),
   }
 
-  (sea, crossing)
+  (sea, request)
 }
 
-fn Sea.servers_reply(self, crossing: Crossing) -> Text {
-  line = "CROSS 1 {crossing.start.text()} {crossing.landing.text()} {crossing.knots} "
-    + "within={crossing.within} leave={crossing.leave()}"
-    + crossing.via.map(point => " via={point.text()}").join("")
-    + (crossing.rest.map(minutes => " rest={minutes}") else "")
-  envelope = request.open(line) else panic("that's a request")
+fn Sea.servers_reply(self, request: Request) -> Text {
+  line = "CROSS 1 {request.start.text()} {request.landing.text()} {request.knots} "
+    + "within={request.within} leave={request.leave()}"
+    + request.via.map(point => " via={point.text()}").join("")
+    + (request.rest.map(minutes => " rest={minutes}") else "")
+  envelope = open(line) else panic("that's a request")
   reply.answer(chart_file.decode(@file()), envelope, nine_o_clock())
 }
 
-fn checked_reply(sea: Sea, crossing: Crossing) -> Text {
-  text = sea.servers_reply(crossing)
-  expect text == sea.reply(crossing).join("\n") + "\n"
+fn checked_reply(sea: Sea, request: Request) -> Text {
+  text = sea.servers_reply(request)
+  expect text == sea.reply(request).join("\n") + "\n"
   text
 }
 
 test "the server writes the model's reply" (seed: Int, region: Region, cells: Cells) {
   set_time_limit(120s)
-  (sea, crossing) = random_crossing(seed, region, cells)
-  _ = checked_reply(sea, crossing)
+  (sea, request) = random_request(seed, region, cells)
+  _ = checked_reply(sea, request)
 }
 
 test "every kind of chart often has a heading, and often has none" {
   set_time_limit(120s)
   (region, cells) = (each(Region.all), each(Cells.all))
   replies = List.filled_by(40, seed => {
-    (sea, crossing) = random_crossing(seed, region, cells)
-    checked_reply(sea, crossing)
+    (sea, request) = random_request(seed, region, cells)
+    checked_reply(sea, request)
   })
 
   expect replies.count(text => text.starts_with("HEADING")) >= 10
@@ -602,11 +596,11 @@ test "every kind of chart often has a heading, and often has none" {
 
 // Rocks, excluded water and gaps are strewn over the cells around the landing, and the tolerance
 // reaches across some of them.
-fn cluttered_crossing(seed: Int, region: Region, cells: Cells) -> (Sea, Crossing) {
-  var (sea, crossing) = random_crossing(seed, region, cells)
+fn cluttered_request(seed: Int, region: Region, cells: Cells) -> (Sea, Request) {
+  var (sea, request) = random_request(seed, region, cells)
   var rng = random.new(seed)
-  (row, column) = (sea.row_of(crossing.landing), sea.column_of(crossing.landing))
-  start = (sea.row_of(crossing.start), sea.column_of(crossing.start))
+  (row, column) = (sea.row_of(request.landing), sea.column_of(request.landing))
+  start = (sea.row_of(request.start), sea.column_of(request.start))
   mix = "##x" + ".".repeat(rng.below(4))  // With no water, they surround the landing.
   (reach, within) = if cells == :fine { (2, 100) } else { (1, 1200) }
   for near_row in row - reach..=row + reach {
@@ -628,8 +622,8 @@ fn cluttered_crossing(seed: Int, region: Region, cells: Cells) -> (Sea, Crossing
     }
   }
 
-  crossing.within = between(edit rng, within / 2, within)
-  (sea, crossing)
+  request.within = between(edit rng, within / 2, within)
+  (sea, request)
 }
 
 test "the server writes the model's reply for a landing among obstacles" (
@@ -638,8 +632,8 @@ test "the server writes the model's reply for a landing among obstacles" (
   cells: Cells,
 ) {
   set_time_limit(120s)
-  (sea, crossing) = cluttered_crossing(seed, region, cells)
-  _ = checked_reply(sea, crossing)
+  (sea, request) = cluttered_request(seed, region, cells)
+  _ = checked_reply(sea, request)
 }
 
 test "such a landing often has a heading, and often has only tracks that are barred" {
@@ -647,15 +641,15 @@ test "such a landing often has a heading, and often has only tracks that are bar
   cells = each(Cells.all)
   var offered = 0, warned = 0, barred = 0
   for seed in 0..80 {
-    (sea, crossing) = cluttered_crossing(seed, :anywhere, cells)
-    text = checked_reply(sea, crossing)
+    (sea, request) = cluttered_request(seed, :anywhere, cells)
+    text = checked_reply(sea, request)
     if text.starts_with("HEADING") { offered += 1 }
     if text.lines().any(line => line.starts_with("END") and line.ends_with("no-data")) {
       warned += 1
     }
 
     if text.strip_prefix("NONE 1 nearest=")?.cut('m').0.to_int() is some(nearest)
-        and nearest < crossing.within {
+        and nearest < request.within {
       barred += 1
     }
   }
@@ -664,26 +658,26 @@ test "such a landing often has a heading, and often has only tracks that are bar
 }
 
 // One to three turning points are put in. Most routes get a tolerance that their spacing allows.
-fn random_route(seed: Int, region: Region, cells: Cells, is_cluttered: Bool) -> (Sea, Crossing) {
-  var (sea, crossing) = if is_cluttered {
-    cluttered_crossing(seed, region, cells)
+fn random_route(seed: Int, region: Region, cells: Cells, is_cluttered: Bool) -> (Sea, Request) {
+  var (sea, request) = if is_cluttered {
+    cluttered_request(seed, region, cells)
   } else {
-    random_crossing(seed, region, cells)
+    random_request(seed, region, cells)
   }
 
   var rng = random.new(seed ^ 0x5eed)
-  crossing.via = List.filled_by(between(edit rng, 1, 3), _ => sea.random_place(edit rng))
+  request.via = List.filled_by(between(edit rng, 1, 3), _ => sea.random_place(edit rng))
 
   // The obstacles around the landing are then around a turning point.
-  if rng.below(3) == 0 { swap(edit crossing.via[0], edit crossing.landing) }
-  if rng.below(5) == 0 { crossing.landing = crossing.start }
+  if rng.below(3) == 0 { swap(edit request.via[0], edit request.landing) }
+  if rng.below(5) == 0 { request.landing = request.start }
   if rng.below(8) > 0 {
-    while crossing.within > 25 and sea.refusal(crossing)?.starts_with("within") == true {
-      crossing.within -= 1
+    while request.within > 25 and sea.refusal(request)?.starts_with("within") == true {
+      request.within -= 1
     }
   }
 
-  (sea, crossing)
+  (sea, request)
 }
 
 test "the server writes the model's reply for a route" (
@@ -693,16 +687,16 @@ test "the server writes the model's reply for a route" (
   is_cluttered: Bool,
 ) {
   set_time_limit(120s)
-  (sea, crossing) = random_route(seed, region, cells, is_cluttered)
-  _ = checked_reply(sea, crossing)
+  (sea, request) = random_route(seed, region, cells, is_cluttered)
+  _ = checked_reply(sea, request)
 }
 
 test "such routes often have headings, and are stopped on every leg" {
   set_time_limit(120s)
   cells = each(Cells.all)
   replies = List.filled_by(100, seed => {
-    (sea, crossing) = random_route(seed, Region.all[seed % 4], cells, is_cluttered: seed % 5 == 0)
-    checked_reply(sea, crossing)
+    (sea, request) = random_route(seed, Region.all[seed % 4], cells, is_cluttered: seed % 5 == 0)
+    checked_reply(sea, request)
   })
 
   expect replies.count(text => text.starts_with("LEGS")) >= 10
@@ -726,15 +720,15 @@ test "the server writes the model's reply for a route with rests" (
   is_cluttered: Bool,
 ) {
   set_time_limit(120s)
-  (sea, crossing) = random_route(seed, region, cells, is_cluttered)
-  _ = checked_reply(sea, Crossing { ..crossing, rest: random_rest(seed) })
+  (sea, request) = random_route(seed, region, cells, is_cluttered)
+  _ = checked_reply(sea, Request { ..request, rest: random_rest(seed) })
 }
 
 test "such rests often leave headings, and are blocked by each thing on a chart" {
   set_time_limit(120s)
   replies = List.filled_by(200, seed => {
-    (sea, crossing) = random_route(seed, Region.all[seed % 4], :coarse, is_cluttered: seed % 5 == 0)
-    checked_reply(sea, Crossing { ..crossing, rest: random_rest(seed) })
+    (sea, request) = random_route(seed, Region.all[seed % 4], :coarse, is_cluttered: seed % 5 == 0)
+    checked_reply(sea, Request { ..request, rest: random_rest(seed) })
   })
 
   expect replies.count(text => text.starts_with("LEGS")) >= 10
@@ -745,29 +739,29 @@ test "such rests often leave headings, and are blocked by each thing on a chart"
 }
 
 // The point after the first turn is put about where the rest there drifts to.
-fn drifting_route(seed: Int, region: Region) -> (Sea, Crossing) {
-  var (sea, crossing) = random_route(seed, region, :coarse, is_cluttered: false)
+fn drifting_route(seed: Int, region: Region) -> (Sea, Request) {
+  var (sea, request) = random_route(seed, region, :coarse, is_cluttered: false)
   var rng = random.new(seed ^ 0xd21f7)
   minutes = between(edit rng, 10, 20)
-  crossing.rest = minutes
-  crossing.within = between(edit rng, 25, 150)
-  if sea.refusal(crossing) is not none { return (sea, crossing) }
+  request.rest = minutes
+  request.within = between(edit rng, 25, 150)
+  if sea.refusal(request) is not none { return (sea, request) }
 
-  first = sea.depart(Crossing { ..crossing, landing: crossing.via[0] }, 0).best
-    else return (sea, crossing)
+  first =
+    sea.depart(Request { ..request, landing: request.via[0] }, 0).best else return (sea, request)
   start = first.track[first.track.size - 1]
-  resting = Crossing { ..crossing, start, knots: 0.0, seconds_used: first.seconds() }
-  end = sea.replay(resting, 0, 0).0.get(minutes * 4) else return (sea, crossing)
+  resting = Request { ..request, start, knots: 0.0, seconds_used: first.seconds() }
+  end = sea.replay(resting, 0, 0).0.get(minutes * 4) else return (sea, request)
   point = Place { ..end, latitude: end.latitude + between(edit rng, -200_000, 200_000) }
-  if crossing.via.size > 1 { crossing.via[1] = point } else { crossing.landing = point }
-  (sea, crossing)
+  if request.via.size > 1 { request.via[1] = point } else { request.landing = point }
+  (sea, request)
 }
 
 test "the server writes the model's reply for a rest that drifts to the next point" {
   set_time_limit(120s)
   replies = List.filled_by(100, seed => {
-    (sea, crossing) = drifting_route(seed, Region.all[seed % 4])
-    checked_reply(sea, crossing)
+    (sea, request) = drifting_route(seed, Region.all[seed % 4])
+    checked_reply(sea, request)
   })
 
   turns = replies.join("").lines().filter(line => line.starts_with("TURN")).map(line => Text(line))
@@ -777,21 +771,21 @@ test "the server writes the model's reply for a rest that drifts to the next poi
 
 test "a rest of no minutes changes no route's reply" (seed: Int, region: Region, cells: Cells) {
   set_time_limit(120s)
-  (sea, crossing) = random_route(seed, region, cells, is_cluttered: false)
-  expect sea.servers_reply(Crossing { ..crossing, rest: 0 }) == sea.servers_reply(crossing)
+  (sea, request) = random_route(seed, region, cells, is_cluttered: false)
+  expect sea.servers_reply(Request { ..request, rest: 0 }) == sea.servers_reply(request)
 }
 
 // The cell of each point but the start lacks currents from some hour on, which may be the first.
 // The chart has no other gaps.
-fn route_among_gaps(seed: Int, region: Region, cells: Cells) -> (Sea, Crossing) {
-  var (sea, crossing) = random_route(seed, region, cells, is_cluttered: false)
+fn route_among_gaps(seed: Int, region: Region, cells: Cells) -> (Sea, Request) {
+  var (sea, request) = random_route(seed, region, cells, is_cluttered: false)
   var rng = random.new(seed ^ 0x9a9)
-  crossing.via.truncate(rng.below(2))
+  request.via.truncate(rng.below(2))
   sea.hours = List.filled_by<List<List<(Int, Int)?>>?>(16, _ => {
     random_currents(edit rng, sea.terrain.size, has_gaps: false)
   })
 
-  for point in crossing.via + [crossing.landing] {
+  for point in request.via + [request.landing] {
     (row, column) = (sea.row_of(point), sea.column_of(point))
     if sea.symbol_in(row, column) is none { continue }
     first_hour = rng.below(4)
@@ -800,15 +794,15 @@ fn route_among_gaps(seed: Int, region: Region, cells: Cells) -> (Sea, Crossing) 
     }
   }
 
-  (sea, crossing)
+  (sea, request)
 }
 
 test "the server writes the model's reply among gaps that pass and gaps that don't" {
   set_time_limit(120s)
   cells = each(Cells.all)
   replies = List.filled_by(60, seed => {
-    (sea, crossing) = route_among_gaps(seed, Region.all[seed % 4], cells)
-    checked_reply(sea, crossing)
+    (sea, request) = route_among_gaps(seed, Region.all[seed % 4], cells)
+    checked_reply(sea, request)
   })
 
   all = replies.join("")
@@ -825,15 +819,15 @@ test "a departure that's ruled out stays so, whatever the missing currents are" 
   has_rests: Bool,
 ) {
   set_time_limit(120s)
-  var (sea, crossing) = if is_route {
+  var (sea, request) = if is_route {
     random_route(seed, region, :coarse, is_cluttered)
   } else if is_cluttered {
-    cluttered_crossing(seed, region, :coarse)
+    cluttered_request(seed, region, :coarse)
   } else {
-    random_crossing(seed, region, :coarse)
+    random_request(seed, region, :coarse)
   }
 
-  if is_route and has_rests { crossing.rest = random_rest(seed) }
+  if is_route and has_rests { request.rest = random_rest(seed) }
   var rng = random.new(seed)
   known_hours = between(edit rng, 2, 5)
   partial = Sea { ..sea, hours: sea.hours.first_items(known_hours) }
@@ -853,8 +847,8 @@ test "a departure that's ruled out stays so, whatever the missing currents are" 
     }),
   }
 
-  told = partial.servers_reply(crossing)
-  truth = complete.servers_reply(crossing)
+  told = partial.servers_reply(request)
+  truth = complete.servers_reply(request)
   for line in told.lines() {
     if line.ends_with(" none") or (line.starts_with("NONE") and not line.contains("no-data")) {
       expect truth.lines().has(line)
@@ -866,13 +860,13 @@ test "a departure that's ruled out stays so, whatever the missing currents are" 
 // are close together, so that the charts often end just before some crossing does.
 test "waiting never helps if the currents never change, wherever the charts end" (seed: Int) {
   set_time_limit(120s)
-  (sea, crossing) = random_crossing(seed, :anywhere, :coarse)
+  (sea, request) = random_request(seed, :anywhere, :coarse)
   var rng = random.new(seed)
   unchanging = Sea { ..sea, hours: List.filled(3, sea.hours[0]) }
   knots = F64(between(edit rng, 10, 200)) / 100.0
   within = between(edit rng, 25, 1000)
   for minutes_past_nine in 0..60 by 10 {
-    asked = Crossing { ..crossing, knots, within, minutes_past_nine }
+    asked = Request { ..request, knots, within, minutes_past_nine }
     expect not unchanging.servers_reply(asked).contains("WAITING helps")
   }
 }
@@ -884,18 +878,18 @@ test "a landing has a heading if the group would pass over it, or be stopped the
   cells: Cells,
 ) {
   set_time_limit(120s)
-  (sea, drawn) = random_crossing(seed, region, cells)
+  (sea, drawn) = random_request(seed, region, cells)
   var rng = random.new(seed)
-  crossing = Crossing { ..drawn, within: 25, knots: F64(between(edit rng, 300, 1000)) / 100.0 }
+  request = Request { ..drawn, within: 25, knots: F64(between(edit rng, 300, 1000)) / 100.0 }
   heading = rng.below(360)
-  if sea.symbol_in(sea.row_of(crossing.start), sea.column_of(crossing.start)) != '.' { return }
-  (places, _) = sea.replay(crossing, heading, delay: 0)
+  if sea.symbol_in(sea.row_of(request.start), sea.column_of(request.start)) != '.' { return }
+  (places, _) = sea.replay(request, heading, delay: 0)
   for steps in [rng.below(places.size), places.size - 1] {
     if steps == 12 * 60 * 4 { continue }  // The twelve hours are up.
-    second = crossing.minutes_past_nine * 60 + steps * 15
-    inside = sea.inside_step(crossing, heading, places[steps], second)
+    second = request.minutes_past_nine * 60 + steps * 15
+    inside = sea.inside_step(request, heading, places[steps], second)
     landing = if steps == places.size - 1 { inside.last() } else { rng.choice(inside) }
-    asked = Crossing { ..crossing, landing: landing else continue }
+    asked = Request { ..request, landing: landing else continue }
     expect not sea.servers_reply(asked).starts_with("NONE")
   }
 }
