@@ -361,43 +361,66 @@ fn Departure.cost(self) -> Int {
   (@best?.seconds() else panic("it has no heading")) * 1000 + @legs.sum(leg => leg.miss * 3)
 }
 
+// The step that ends a replay. It begins at `second`, and would have gone from `from` to `to`.
+data Stop { obstacle: Text, from: Place, to: Place, second: Int }
+
+// `places` is the whole replay of a heading that never arrives.
+fn is_to_blame(request: Request, places: [Place], stop: Stop) -> Bool {
+  if stop.obstacle == "no-data" { return true }
+  ends = [stop.from, stop.to]
+  judged = if stop.obstacle == "too-long" { places.last_items(2) } else { ends[..] }
+  left = request.millimeters_left(judged)
+  left.size == 1 or left[1] < left[0]
+}
+
+// A track ends at `end`, at `second`. `gap` is the step that it ends in or before, if a gap blocks
+// that step.
+fn Sea.is_cut_off(self, end: Place, second: Int, gap: Stop?) -> Bool {
+  @current_in(@row_of(end), @column_of(end), second) is none
+    or (gap is some(stop) and @has_passing_gap(stop.from, stop.to, stop.second))
+}
+
+// A heading is ruled out if it misses or is barred.
+type Fate = arrives(Arrival) | ruled_out(nearest: Int, blamed: List<Text>)
+
+fn Sea.fate_of(self, request: Request, heading: Int, delay: Int) -> Fate {
+  (places, obstacle) = @replay(request, heading, delay)
+  (from, second) = (places[places.size - 1], request.second_of(delay, places.size - 1))
+  to = @moved(from, @paddling(request, heading), second, 15) else from
+  stop = Stop { obstacle, from, to, second }
+  track = @track_to_landing(request, heading, delay, places) else {
+    nearest = request.millimeters_left(places).min() else panic("a track has its start")
+    return :ruled_out(nearest, if is_to_blame(request, places, stop) { [obstacle] } else { [] })
+  }
+
+  // The track has all of the replay just when it ends in the step that was blocked.
+  is_stopped = track.first_items(places.size) == places
+  gap: Stop? = if is_stopped and obstacle == "no-data" { stop } else { none }
+  (end, ended_at) = (track[track.size - 1], request.second_of(delay, track.size - 1))
+  miss = request.millimeters_left([end])[0]
+  if @barrier(end, request.landing) is some(barrier) {
+    return :ruled_out(miss, if gap is none { [barrier] } else { [barrier, "no-data"] })
+  }
+
+  :arrives(Arrival {
+    heading: if track.size > 1 { heading } else { none },
+    track,
+    miss,
+    is_cut_off: @is_cut_off(end, ended_at, gap),
+    stretch_crosses_gap: @crosses_gap(end, request.landing, ended_at),
+  })
+}
+
 fn Sea.depart(self, request: Request, delay: Int) -> Departure {
   var arrivals = List<Arrival>(), nearest = Int.max_value(), blocked = Set<Text>()
   for heading in 0..360 {
-    (places, obstacle) = @replay(request, heading, delay)
-    left = request.millimeters_left(places)
-    least = left.min() else panic("a track has its start")
-
-    // The step that's blocked.
-    (from, stopped_at) = (places[places.size - 1], request.second_of(delay, places.size - 1))
-    to = @moved(from, @paddling(request, heading), stopped_at, 15) else from
-    track = @track_to_landing(request, heading, delay, places) else {
-      nearest = min(nearest, least)
-      ends = request.millimeters_left([from, to])
-      judged = if obstacle == "too-long" { left.last_items(2) } else { ends[..] }
-      is_closing_in = judged.size == 1 or judged[1] < judged[0]
-      if is_closing_in or obstacle == "no-data" { blocked.add(obstacle) }
-      continue
+    match @fate_of(request, heading, delay) {
+      :arrives(arrival) => arrivals.push(arrival)
+      :ruled_out(distance, blamed) => {
+        nearest = min(nearest, distance)
+        blocked.extend(blamed)
+      }
     }
-
-    end = track.size - 1
-    miss = request.millimeters_left([track[end]])[0]
-
-    // The track has all of the replay just when it ends in the step that was blocked.
-    meets_gap_at_end = obstacle == "no-data" and track.first_items(places.size) == places
-    if @barrier(track[end], request.landing) is some(barrier) {
-      nearest = min(nearest, miss)
-      blocked.add(barrier)
-      if meets_gap_at_end { blocked.add(obstacle) }
-      continue
-    }
-
-    second = request.second_of(delay, end)
-    is_cut_off = @current_in(@row_of(track[end]), @column_of(track[end]), second) is none
-      or (meets_gap_at_end and @has_passing_gap(from, to, stopped_at))
-    stretch_crosses_gap = @crosses_gap(track[end], request.landing, second)
-    steered: Int? = if end > 0 { heading } else { none }
-    arrivals.push(Arrival { heading: steered, track, miss, is_cut_off, stretch_crosses_gap })
   }
 
   // The sort is stable, so the lower number wins a tie.
