@@ -195,7 +195,7 @@ spec fn is_one_track(
     and stays_clear(chart, trip, whole)
 }
 
-// Rules 11 and 12 in NOTES.md, from the group's side: by one clock that starts at the departure,
+// Rules 1 and 2 in NOTES.md, from the group's side: by one clock that starts at the departure,
 // and with nothing about how the legs were chosen.
 pub spec fn can_be_paddled(
   chart: Chart,
@@ -211,7 +211,7 @@ pub spec fn can_be_paddled(
   }
 }
 
-// Rule 13. By the end of each leg, the clock shows all of the paddling so far, and a rest for each
+// Rule 5. By the end of each leg, the clock shows all of the paddling so far, and a rest for each
 // turn before it.
 pub spec fn counts_every_rest(rest: Int, legs: [Leg]) -> Bool {
   every at, leg in legs {
