@@ -261,8 +261,10 @@ proof fn has_a_point_between(chart: Chart, a: Point, b: Point, row: Int, column:
     north: max(low.north, row * chart.cell_height.units),
   }
 
-  prove inside.is_between(a, b) and chart.row_at(inside) == row
-  prove chart.column_at(inside) == column
+  // That point is in both the rectangle and the cell.
+  prove inside.is_between(a, b)
+    and chart.row_at(inside) == row
+    and chart.column_at(inside) == column
 }
 
 // Looks in every cell of the rectangle that has `a` and `b` as its corners, so that a step can't
