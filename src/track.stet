@@ -136,13 +136,13 @@ pub fn follow(chart: Chart, trip: Trip, heading: Heading) -> Outcome {
     is_within_tolerance = trip.is_near_enough(left)
     from = points[steps_done]
     taken = step(chart, trip, paddle, from, steps_done, step_time)
-    meets_gap_at_end = taken == :blocked(:no_data)
     if may_skip_target(trip, from, left, taken)
         and end_midway(chart, trip, paddle, from, steps_done) is some(end) {
       prove chart.is_clear_between(from, end, trip.time_at(steps_done))
       points.push(end)
       left = trip.millimeters_left(end)
       has_partial_step = true
+      meets_gap_at_end = taken == :blocked(:no_data)
       break
     }
 
@@ -154,7 +154,10 @@ pub fn follow(chart: Chart, trip: Trip, heading: Heading) -> Outcome {
         left = left_at_next
         nearest = min(nearest, left)
       }
-      :blocked(_) if is_within_tolerance => break
+      :blocked(obstacle) if is_within_tolerance => {
+        meets_gap_at_end = obstacle == :no_data
+        break
+      }
       :blocked(obstacle) => {
         // A replay that has been stopped stays stopped.
         prove every later in points.size..=steps_in_twelve_hours {
